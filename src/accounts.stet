@@ -1,14 +1,27 @@
-// Logging in and out. Nobody can sign up: the first manager comes from the settings.
-import server/http { Anyone, NoLimit, Request, Response, SignedIn }
+// The staff's accounts. Nobody can sign up: the head manager comes from the settings, and managers
+// add everyone else.
+import json { Json }
+import server/account { Password }
+import server/http { Anyone, Created, NoLimit, Reply, Request, Response, SignedIn, Staff }
 import server/members
 import server/verbs { Verbs }
-import ./state { database }
+import ./state { database, manager_role }
 
 pub fn add_routes(edit router: http.Router<Text>) {
   router.write("POST /logout", log_out)
+  router.read("GET /staff", list)
+  router.write("DELETE /staff/:id", disable)
 
   // These hash a password, so they get a longer time limit.
-  router.with(members.slow, group => { group.write("POST /login", log_in) })
+  router.with(members.slow, group => {
+    group.write("POST /login", log_in)
+    group.write("POST /password", change_password)
+  })
+
+  // A request is usually stored as a hash in case it's repeated, and this one has a password.
+  router.with(http.Options { ..members.slow, sensitive: true }, group => {
+    group.write("POST /staff", add)
+  })
 }
 
 // server/members limits guessing itself.
@@ -18,4 +31,53 @@ fn log_in(_: Anyone<NoLimit>, request: Request) -> Response {
 
 fn log_out(caller: SignedIn<Text>, request: Request) -> Response {
   members.log_out(request, caller, database)
+}
+
+data NewPassword is Json { password: Password, new_password: Password }
+
+fn change_password(caller: SignedIn<Text>, request: Request, sent: NewPassword) -> Response {
+  members.new_password(
+    request,
+    caller,
+    sent.password,
+    sent.new_password,
+    database,
+    (_, member) => member.to_response(),
+  )
+}
+
+type Job = agent | manager
+data NewColleague is Json { name: Text, password: Text, job: Job }
+data Colleague is Json { id: Text, name: Text, job: Job, disabled: Bool = false }
+data Colleagues is Json { staff: List<Colleague> }
+
+fn list(_: SignedIn<Text>) -> Colleagues {
+  staff = database.members().list().items.map(member => Colleague {
+    id: member.id,
+    name: member.name,
+    job: if member.role >= manager_role { :manager } else { :agent },
+    disabled: member.disabled,
+  })
+
+  Colleagues { staff }
+}
+
+fn add(manager: Staff<Text>, request: Request, new: NewColleague) -> Response {
+  hash = members.hash_password(new.password, database)
+  database.write(request, manager, (_, tx) => {
+    member = members.add_account(edit tx, new.name, hash, database)
+    if new.job is :manager {
+      members.set_role(edit tx, member.id, manager_role, members.as_staff(manager), database)
+    }
+
+    Created(Colleague { id: member.id, name: member.name, job: new.job }).respond()
+  })
+}
+
+// The account is kept, since deals name the agent who reserved them.
+fn disable(manager: Staff<Text>, request: Request, id: Str) -> Response {
+  database.write(request, manager, (_, tx) => {
+    members.disable(edit tx, id, members.as_staff(manager), database)
+    http.empty(204)
+  })
 }

@@ -11,7 +11,7 @@ import server/members
 import server/saved_state
 import ./accounts
 import ./dramas
-import ./state { database, manager_role }
+import ./state { database, head_manager_role, manager_role }
 
 fn add_routes(edit router: http.Router<Text>) {
   accounts.add_routes(edit router)
@@ -32,7 +32,12 @@ fn main() {
   // Check the settings first, since opening the data may upgrade it, and that can't be undone.
   http_config.validate(host)
   with saved_state.Store = database.open() {
-    members.add_admin_from_env("MANAGER_NAME", "MANAGER_PASSWORD", database, role: manager_role)
+    members.add_admin_from_env(
+      "MANAGER_NAME",
+      "MANAGER_PASSWORD",
+      database,
+      role: head_manager_role,
+    )
     cores.each(config.core_count(port), _ => {
       http.serve(
         host,

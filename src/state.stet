@@ -5,6 +5,7 @@ import server/store
 
 // Everyone who can sign in is staff. Sales agents have role 0.
 pub const manager_role = 1
+pub const head_manager_role = 2  // The only difference is that they can disable a manager.
 
 pub type Title = Text where not it.is_blank() and it.size <= 400, "must be 1 to 400 bytes of text"
 
