@@ -1,0 +1,27 @@
+// Terms for the tests to start from. The tests count days from 1970-01-01, as the code does.
+import time
+import ./rights { Medium, NamedRights, Rights, Territory }
+import ./terms { Airing, Days, Leeway, Start, Terms, Trigger }
+
+pub fn spanish_in(territory: Territory, medium: Medium) -> Rights {
+  Rights.of(NamedRights { territories: [territory], languages: ["es"], media: [medium] })
+    else panic("no list is empty")
+}
+
+pub fn on(day: time.DayNumber) -> Start { :on(time.Date.from_day_number(day)) }
+
+pub fn after(deal: Str, airing: Airing, days: Days) -> Start {
+  :after(Trigger { deal, airing, days })
+}
+
+// 100 days of broadcast. The premiere is in the first 11, and the finale is 20 to 50 days later.
+pub fn broadcast(territory: Territory, start: Start) -> Terms {
+  Terms {
+    buyer: "Nova",
+    rights: spanish_in(territory, :broadcast),
+    start,
+    days: 100,
+    premiere: Leeway { min_days: 0, max_days: 10 },
+    finale: Leeway { min_days: 20, max_days: 50 },
+  }
+}

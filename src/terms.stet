@@ -1,0 +1,46 @@
+// What a deal's contract says. Every time in it is a whole number of days.
+import json { Json }
+import time
+import ./rights { Rights }
+
+const century = 36_525
+const max_holdbacks = 10
+
+pub type Days = Int where 0 <= it <= century
+pub type Offset = Int where -century <= it <= century
+pub type Name = Text where not it.is_blank() and it.size <= 400, "must be 1 to 400 bytes of text"
+pub type DealId = Text where it.size <= 64
+
+pub type Airing = premiere | finale
+
+// The period starts `days` after another deal's buyer airs its first or its final episode.
+pub data Trigger { deal: DealId, airing: Airing, days: Days }
+
+pub type Start = on(time.Date) | after(Trigger)
+
+// The agreed range for an airing, in days after the event before it.
+pub data Leeway { min_days: Days, max_days: Days }
+  where min_days <= max_days, "min_days can't be more than max_days"
+
+// The four dates that every deal has. `end` is the last day of its period.
+pub type Event = start | premiere | finale | end
+
+// A day that's counted from one of the deal's own events. A negative `days` is before the event.
+pub data Point { event: Event, days: Offset = 0 }
+
+// No other deal may use these rights on these days, including the first and the last.
+pub data Holdback { rights: Rights, from: Point, until: Point }
+
+pub type Holdbacks = List<Holdback> where it.size <= max_holdbacks
+
+pub data Terms {
+  buyer: Name,
+  rights: Rights,
+  start: Start,
+  days: Days,        // the length of the exclusive period
+  premiere: Leeway,  // after the start
+  finale: Leeway,    // after the premiere
+  holdbacks: Holdbacks = [],
+} where premiere.max_days + finale.max_days < days, "the latest finale must be inside the period"
+
+pub Terms is Json
