@@ -2,14 +2,15 @@
 import json { Json }
 import server/http { Created, Reply, Request, Response, SignedIn, Staff }
 import server/verbs { Verbs }
-import ./state { database, Drama, Title }
+import ./state { database, Drama }
+import ./terms { Name }
 
 pub fn add_routes(edit router: http.Router<Text>) {
   router.read("GET /dramas", list)
   router.write("POST /dramas", add)
 }
 
-data NewDrama is Json { title: Title }
+data NewDrama is Json { title: Name }
 data DramaReply is Json { id: Text, title: Text }
 
 fn add(manager: Staff<Text>, request: Request, new: NewDrama) -> Response {

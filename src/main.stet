@@ -10,12 +10,14 @@ import server/http
 import server/members
 import server/saved_state
 import ./accounts
+import ./deals
 import ./dramas
 import ./state { database, head_manager_role, manager_role }
 
 fn add_routes(edit router: http.Router<Text>) {
   accounts.add_routes(edit router)
   dramas.add_routes(edit router)
+  deals.add_routes(edit router)
   router.health("/healthz", () => true)
 }
 

@@ -1,7 +1,9 @@
 // These tests run the real server on a simulated network, disk and clock, which starts on
 // 2027-03-01.
 import json
-import server/scenarios { Reply, TestClient, anonymous, as_user }
+import server/scenarios { Reply, TestClient, anonymous, as_user, kill, start }
+import ./samples { after, broadcast, on }
+import ./terms { Terms }
 
 with scenarios
 
@@ -70,5 +72,64 @@ test "a new password replaces the one that the manager chose" {
     expect ayla.post("/password", change).status() == 200
     expect anonymous().post("/login", "name=ayla&password=ayla+password", :form).status() == 401
     expect anonymous().post("/login", "name=ayla&password=only+ayla+knows", :form).status() == 200
+  })
+}
+
+// A manager, two agents and the path of one drama's deals.
+type Office { meral: TestClient, ayla: TestClient, baran: TestClient, drama: Text, deals: Text }
+
+fn with_office(scene: fn(Office)) {
+  with_server(() => {
+    meral = log_in("meral")
+    drama = "/dramas/{meral.post("/dramas", `{"title":"Ezel"}`).text_at("id")}"
+    (ayla, baran) = (hire(meral, "ayla", "agent"), hire(meral, "baran", "agent"))
+    scene(Office { meral, ayla, baran, drama, deals: "{drama}/deals" })
+  })
+}
+
+const new_year = 20_819  // 2027-01-01
+
+// Has Ayla reserve a deal, and returns its id.
+fn Office.reserve(self, terms: Terms) -> Text {
+  reply = @ayla.post(@deals, json.encode(terms))
+  expect reply.status() == 201
+  reply.text_at("id")
+}
+
+fn Office.show(self, id: Str) -> Reply { @baran.get("{@deals}/{id}") }
+
+fn range_at(reply: Reply, event: Str) -> Text {
+  "{reply.text_at("dates.{event}.earliest")} to {reply.text_at("dates.{event}.latest")}"
+}
+
+fn refusal(reply: Reply) -> Text { "{reply.status()} {reply.text_at("error")}" }
+
+test "a reservation shows its earliest and latest dates, and survives a crash" {
+  with_office(office => {
+    spain = office.reserve(broadcast("ES", on(new_year)))
+    chile = office.reserve(broadcast("CL", after(spain, :finale, 30)))
+    kill()
+    start([])
+
+    expect range_at(office.show(spain), "finale") == "2027-01-21 to 2027-03-02"
+    shown = office.show(chile)
+    expect range_at(shown, "start") == "2027-02-20 to 2027-04-01"
+    expect range_at(shown, "premiere") == "2027-02-20 to 2027-04-11"
+    expect range_at(shown, "finale") == "2027-03-12 to 2027-05-31"
+    expect range_at(shown, "end") == "2027-05-30 to 2027-07-09"
+    expect shown.text_at("widest_period.from") == "2027-02-20"
+    expect shown.text_at("widest_period.until") == "2027-07-09"
+    expect office.baran.get(office.deals).json_at("deals.1.dates") == shown.json_at("dates")
+  })
+}
+
+test "a deal can only start after another deal for the same drama" {
+  with_office(office => {
+    spain = office.reserve(broadcast("ES", on(new_year)))
+    other = office.meral.post("/dramas", `{"title":"Anne"}`).text_at("id")
+    chile = json.encode(broadcast("CL", after(spain, :finale, 30)))
+    expect refusal(office.ayla.post("/dramas/{other}/deals", chile)) == "422 no_such_trigger"
+    expect office.ayla.post("/dramas/unknown/deals", chile).status() == 404
+    expect refusal(office.ayla.get("/dramas/{other}/deals/{spain}")) == "404 no_such_deal"
   })
 }

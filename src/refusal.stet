@@ -2,12 +2,11 @@
 import error
 
 pub table Refusal  | status: u16 | reason: Literal {
+  no_such_deal     | 404         | "this drama has no such deal"
   no_such_trigger  | 422         | "the deal that it starts after isn't one of this drama's"
   outside_calendar | 422         | "a date would fall outside the years 1900 to 8999"
   circle           | 409         | "deals' dates would depend on each other in a circle"
   too_many_deals   | 409         | "this drama has as many deals as it can have"
 }
 
-pub fn Refusal.to_error(self) -> error.Error {
-  error.with_code(error.new(@status, "{@reason}"), error.code_of(@name))
-}
+pub fn Refusal.to_error(self) -> error.Error { error.new(@status, "{@reason}", code: "{self}") }

@@ -1,20 +1,39 @@
 // The stored data, and the rules that it follows. Rows are kept in memory, and each change is
 // synced to a log on disk before its response is sent.
+import error
 import server/saved_state { Tx }
 import server/store
+import ./refusal { Refusal }
+import ./schedule { Schedule }
+import ./terms { Name }
 
 // Everyone who can sign in is staff. Sales agents have role 0.
 pub const manager_role = 1
 pub const head_manager_role = 2  // The only difference is that they can disable a manager.
 
-pub type Title = Text where not it.is_blank() and it.size <= 400, "must be 1 to 400 bytes of text"
-
-pub data Drama { title: Title }
+pub data Drama { title: Name, schedule: Schedule = Schedule.new() }
 
 pub type State { pub dramas: store.Table<Text, Drama> = store.Table() }
 pub State is store.Tables
 
 pub const database = saved_state.Database<State>.new()
+
+// Both of these fail with 404 if there's no such drama, and turn a refusal into its HTTP error.
+pub fn State.read_schedule<R: Owned>(self, drama: Str, look: fn(Schedule) -> R fails Refusal) -> R {
+  found = @dramas.read(drama, row => look(row.schedule)) catch e { fail e.to_error() }
+  error.found(found)
+}
+
+pub fn State.edit_schedule<R: Owned>(
+  edit self,
+  drama: Str,
+  change: fn(edit Schedule) -> R fails Refusal,
+) -> R {
+  var row = error.found(@dramas.get(drama))
+  outcome = change(edit row.schedule) catch e { fail e.to_error() }
+  @dramas.put(drama, row)
+  outcome
+}
 
 pub State is saved_state.Stored {
   keeps_members = true
@@ -23,7 +42,8 @@ pub State is saved_state.Stored {
   fn rules(before: State, after: State, edit tx: Tx) {
     State { dramas } = after  // A new table won't compile until it's listed here.
 
-    by_manager = tx.role >= manager_role or dramas.all_changes(before.dramas, (_, _, _) => false)
+    by_manager = tx.role >= manager_role
+      or dramas.all_changes(before.dramas, (_, was, now) => was?.title == now?.title)
     tx.guard_rule("only a manager changes the catalog", by_manager)
   }
 }
