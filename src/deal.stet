@@ -2,11 +2,18 @@
 import ./dates { Aired, Dates }
 import ./terms { Terms }
 
+pub type Status = reserved | confirmed
+
 pub data Deal {
   terms: Terms,
   agent: Text,  // the id of whoever reserved it
+  status: Status = :reserved,
+  revision: Int = 1,  // counts the versions of its terms
   aired: Aired = Aired {},
 }
+
+// Whether the buyer has been promised these rights.
+pub fn Deal.is_sold(self) -> Bool { @status is not :reserved }
 
 // `depth` counts the deals that come before this one in its chain.
 pub data Window { deal: Deal, dates: Dates, depth: Size }

@@ -1,15 +1,16 @@
 // The routes for a drama's deals.
 import json { Json }
-import server/http { Created, Reply, Request, Response, SignedIn }
+import server/http { Created, Reply, Request, Response, SignedIn, Staff }
 import server/verbs { Verbs }
 import ./state { database }
 import ./terms { Terms }
-import ./views { deal_view, DealView }
+import ./views { deal_view, DealView, full_view }
 
 pub fn add_routes(edit router: http.Router<Text>) {
   router.read("GET /dramas/:drama/deals", list)
   router.write("POST /dramas/:drama/deals", reserve)
   router.read("GET /dramas/:drama/deals/:id", show)
+  router.write("POST /dramas/:drama/deals/:id/confirm", confirm)
 }
 
 data DealList is Json { deals: List<DealView> }
@@ -21,15 +22,28 @@ fn list(_: SignedIn<Text>, request: Request, drama: Str) -> DealList {
 }
 
 fn show(_: SignedIn<Text>, request: Request, drama: Str, id: Str) -> DealView {
-  database.read(request, state => state.read_schedule(drama, schedule => {
-    deal_view(id, schedule.window(id))
-  }))
+  database.read(request, state => state.read_schedule(drama, schedule => full_view(schedule, id)))
 }
 
 fn reserve(caller: SignedIn<Text>, request: Request, drama: Str, terms: Terms) -> Response {
   database.write(request, caller, (state, tx) => state.edit_schedule(drama, schedule => {
     id = tx.new_id()
     schedule.reserve(id, terms, tx.user_id)
-    Created(deal_view(id, schedule.window(id))).respond()
+    Created(full_view(schedule, id)).respond()
+  }))
+}
+
+data Approval is Json { revision: Int }
+
+fn confirm(
+  manager: Staff<Text>,
+  request: Request,
+  drama: Str,
+  id: Str,
+  approval: Approval,
+) -> Response {
+  database.write(request, manager, (state, _) => state.edit_schedule(drama, schedule => {
+    schedule.confirm(id, approval.revision)
+    http.json_of(200, full_view(schedule, id))
   }))
 }

@@ -1,8 +1,9 @@
 // These tests run the real server on a simulated network, disk and clock, which starts on
 // 2027-03-01.
 import json
+import tasks
 import server/scenarios { Reply, TestClient, anonymous, as_user, kill, start }
-import ./samples { after, broadcast, on }
+import ./samples { after, broadcast, holding_back, on, streaming }
 import ./terms { Terms }
 
 with scenarios
@@ -131,5 +132,42 @@ test "a deal can only start after another deal for the same drama" {
     expect refusal(office.ayla.post("/dramas/{other}/deals", chile)) == "422 no_such_trigger"
     expect office.ayla.post("/dramas/unknown/deals", chile).status() == 404
     expect refusal(office.ayla.get("/dramas/{other}/deals/{spain}")) == "404 no_such_deal"
+  })
+}
+
+fn Office.confirm(self, id: Str) -> Reply { @meral.post("{@deals}/{id}/confirm", `{"revision":1}`) }
+
+fn Office.sell(self, terms: Terms) -> Text {
+  id = @reserve(terms)
+  expect @confirm(id).text_at("status") == "confirmed"
+  id
+}
+
+test "a deal that can't be confirmed shows what's in its way" {
+  with_office(office => {
+    nova = office.sell(holding_back(broadcast("ES", on(new_year)), "ES", 90))
+    vix = office.reserve(streaming("ES", on(new_year + 150)))
+    expect refusal(office.confirm(vix)) == "409 conflict"
+    expect office.show(vix).json_at("conflicts")
+      == `[{"deal":"` + nova + `","buyer":"Nova","status":"confirmed","reason":"their_holdback"}]`
+
+    shown = office.show(nova)
+    expect shown.text_at("conflicts.0.reason") == "own_holdback"
+    expect shown.json_at("widest_holdbacks") == `[{"from":"2027-01-01","until":"2027-05-31"}]`
+  })
+}
+
+test "an agent can't confirm a deal" {
+  with_office(office => {
+    id = office.reserve(broadcast("ES", on(new_year)))
+    expect office.ayla.post("{office.deals}/{id}/confirm", `{"revision":1}`).status() == 403
+  })
+}
+
+test "when rival deals are confirmed at the same time, exactly one wins" {
+  with_office(office => {
+    rivals = List.filled_by(3, i => office.reserve(broadcast("ES", on(new_year + i))))
+    statuses = simulate(only: [], () => tasks.map_index(3, i => office.confirm(rivals[i]).status()))
+    expect statuses.sorted() == [200, 409, 409]
   })
 }

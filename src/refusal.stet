@@ -6,6 +6,9 @@ pub table Refusal  | status: u16 | reason: Literal {
   no_such_trigger  | 422         | "the deal that it starts after isn't one of this drama's"
   outside_calendar | 422         | "a date would fall outside the years 1900 to 8999"
   circle           | 409         | "deals' dates would depend on each other in a circle"
+  conflict         | 409         | "it could overlap the exclusive period or a holdback of a deal that's been sold"
+  trigger_not_sold | 409         | "the deal that it starts after has to be confirmed first"
+  stale_revision   | 409         | "the deal's terms aren't at that revision, so read them again"
   too_many_deals   | 409         | "this drama has as many deals as it can have"
 }
 

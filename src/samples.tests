@@ -1,7 +1,7 @@
 // Terms for the tests to start from. The tests count days from 1970-01-01, as the code does.
 import time
 import ./rights { Medium, NamedRights, Rights, Territory }
-import ./terms { Airing, Days, Leeway, Start, Terms, Trigger }
+import ./terms { Airing, Days, Holdback, Leeway, Offset, Point, Start, Terms, Trigger }
 
 pub fn spanish_in(territory: Territory, medium: Medium) -> Rights {
   Rights.of(NamedRights { territories: [territory], languages: ["es"], media: [medium] })
@@ -24,4 +24,19 @@ pub fn broadcast(territory: Territory, start: Start) -> Terms {
     premiere: Leeway { min_days: 0, max_days: 10 },
     finale: Leeway { min_days: 20, max_days: 50 },
   }
+}
+
+// Nobody else may stream it in that territory from the start until `days` after the finale.
+pub fn holding_back(terms: Terms, territory: Territory, days: Offset) -> Terms {
+  holdback = Holdback {
+    rights: spanish_in(territory, :streaming),
+    from: Point { event: :start },
+    until: Point { event: :finale, days },
+  }
+
+  Terms { ..terms, holdbacks: [holdback] }
+}
+
+pub fn streaming(territory: Territory, start: Start) -> Terms {
+  Terms { ..broadcast(territory, start), buyer: "Vix", rights: spanish_in(territory, :streaming) }
 }

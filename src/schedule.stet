@@ -1,6 +1,7 @@
 // One drama's deals, and every change that can be made to them.
 import server/store
 import ./chains { is_chained }
+import ./conflicts { is_clear, is_conflict_free }
 import ./deal { Deal, Window, Windows }
 import ./refusal { Refusal }
 import ./terms { Terms }
@@ -10,6 +11,12 @@ pub const max_deals = 1000
 // A schedule is saved as one row, so that these claims cover all that's saved.
 pub type Schedule { pub readonly windows: Windows }
   claim is_chained(@windows)
+  // allow(slow-guard): it's only tested as a saved row is read, and that has `max_deals` at most.
+  claim is_conflict_free(@windows)
+  // Otherwise an agent could move a sold deal, by amending the reservation that it follows.
+  claim every _, window in @windows {
+    if window.deal.is_sold() { is_trigger_sold(window.deal.terms, @windows) }
+  }
 
 pub Schedule is store.Row
 
@@ -34,4 +41,31 @@ pub fn Schedule.reserve(edit self, id: Str, terms: Terms, agent: Str) {
   if @windows.size >= max_deals { fail Refusal.too_many_deals }
   window = chains.place(Deal { terms, agent }, @windows) else fail Refusal.no_such_trigger
   @windows[id] = window
+}
+
+fn is_trigger_sold(terms: Terms, windows: Windows) -> Bool {
+  match terms.start {
+    :on(_) => true
+    :after(trigger) => windows.get(trigger.deal) is some(earlier) and earlier.deal.is_sold()
+  }
+}
+
+// `revision` says which terms the manager has read, since an agent may have amended them since.
+pub fn Schedule.confirm(edit self, id: Str, revision: Int) {
+  claim succeeds
+    == (old @windows.get(id) is some(window)
+      and window.deal.revision == revision
+      and is_trigger_sold(window.deal.terms, old @windows)
+      and is_clear(id, window, old @windows))
+  claim if succeeds { @windows[id].deal.status is :confirmed }
+  claim if fails { identical(self, old self) }
+  claim every other: Text {
+    other == id or identical(@windows.get(other), old @windows.get(other))
+  }
+
+  window = @window(id)
+  if window.deal.revision != revision { fail Refusal.stale_revision }
+  if not is_trigger_sold(window.deal.terms, @windows) { fail Refusal.trigger_not_sold }
+  if not is_clear(id, window, @windows) { fail Refusal.conflict }
+  @windows[id].deal.status = :confirmed
 }

@@ -41,6 +41,24 @@ pub data Terms {
   premiere: Leeway,  // after the start
   finale: Leeway,    // after the premiere
   holdbacks: Holdbacks = [],
-} where premiere.max_days + finale.max_days < days, "the latest finale must be inside the period"
+}
+  where premiere.max_days + finale.max_days < days, "the latest finale must be inside the period",
+    holdbacks.all(holdback => holdback.can_last_a_day(days, premiere, finale)),
+    "a holdback can't end before it begins"
+
+// A holdback that's written backward would protect nothing, and nobody would notice.
+fn Holdback.can_last_a_day(self, days: Days, premiere: Leeway, finale: Leeway) -> Bool {
+  first = @from.days_after_start(days, premiere.min_days, finale.min_days)
+  first <= @until.days_after_start(days, premiere.max_days, finale.max_days)
+}
+
+fn Point.days_after_start(self, length: Days, to_premiere: Days, to_finale: Days) -> Int {
+  @days + match @event {
+    :start => 0
+    :premiere => to_premiere
+    :finale => to_premiere + to_finale
+    :end => length - 1
+  }
+}
 
 pub Terms is Json

@@ -1,8 +1,10 @@
 // What clients are shown of a deal, with days as calendar dates.
 import json { Json }
 import time { Date }
+import ./conflicts { conflict, Conflict }
 import ./dates { Day, Period, Range }
-import ./deal { Window }
+import ./deal { Status, Window }
+import ./schedule { Schedule }
 import ./terms { Terms }
 
 data DateRange { earliest: Date, latest: Date, aired: Bool? = none }
@@ -11,11 +13,17 @@ pub data DatePeriod is Json { from: Date, until: Date }
 
 pub data DealView is Json {
   id: Text,
+  status: Status,
+  revision: Int,
   agent: Text,
   terms: Terms,
   dates: DealDates,
   widest_period: DatePeriod,
+  widest_holdbacks: List<DatePeriod>,     // in the order of `terms.holdbacks`
+  conflicts: List<ConflictView>? = none,  // left out of lists, which would have one for each pair
 }
+
+data ConflictView { deal: Text, buyer: Text, status: Status, reason: Conflict }
 
 fn range_view(range: Range) -> DateRange {
   DateRange {
@@ -36,6 +44,8 @@ pub fn deal_view(id: Str, window: Window) -> DealView {
   Window { deal, dates, .. } = window
   DealView {
     id,
+    status: deal.status,
+    revision: deal.revision,
     agent: deal.agent,
     terms: deal.terms,
     dates: DealDates {
@@ -45,5 +55,22 @@ pub fn deal_view(id: Str, window: Window) -> DealView {
       end: range_view(dates.end),
     },
     widest_period: period_view(dates.widest_period()),
+    widest_holdbacks: deal.terms.holdbacks.map(each => period_view(dates.widest_holdback(each))),
   }
+}
+
+// A deal, with every other that it conflicts with, whether that's been sold or only reserved.
+pub fn full_view(schedule: Schedule, id: Str) -> DealView {
+  window = schedule.window(id)
+  found = schedule.windows.filter_map((other_id, other) => {
+    if other_id == id { return none }
+    ConflictView {
+      deal: other_id,
+      buyer: other.deal.terms.buyer,
+      status: other.deal.status,
+      reason: try conflict(window, other),
+    }
+  })
+
+  DealView { ..deal_view(id, window), conflicts: found }
 }

@@ -1,0 +1,61 @@
+import ./samples { after, broadcast, holding_back, on, streaming }
+
+fn Schedule.sell(edit self, id: Str, terms: Terms) {
+  @reserve(id, terms, "ayla")
+  @confirm(id, 1)
+}
+
+// Returns a schedule in which these deals are confirmed, under the ids "a", "b" and so on.
+fn sold(deals: [Terms]) -> Schedule {
+  var schedule = Schedule.new()
+  for i, terms in deals { schedule.sell("{Char(u8('a' + i))}", terms) }
+  schedule
+}
+
+test "one exclusive period can follow another, but can't share a day with it" {
+  first = broadcast("ES", on(1000))
+  expect sold([first, broadcast("ES", on(each(901, 1000, 1099)))]) fails :conflict
+  _ = sold([first, broadcast("ES", on(900)), broadcast("ES", on(1100))])
+  _ = sold([first, broadcast("CL", on(1000)), streaming("ES", on(1000))])
+}
+
+test "a period whose start isn't known takes every day that it could cover" {
+  // It starts between days 1020 and 1060, so it may last until 1159.
+  chain: List<Terms> = [broadcast("ES", on(1000)), broadcast("CL", after("a", :finale, 0))]
+  expect sold(chain + [broadcast("CL", on(each(921, 1159)))]) fails :conflict
+  _ = sold(chain + [broadcast("CL", on(920)), broadcast("CL", on(1160))])
+}
+
+test "a holdback keeps others out, whichever deal is confirmed first" {
+  held = holding_back(broadcast("ES", on(1000)), "ES", 90)  // until day 1150 at the latest
+  expect sold([held, streaming("ES", on(1150))]) fails :conflict
+  expect sold([streaming("ES", on(1150)), held]) fails :conflict
+  _ = sold([held, streaming("ES", on(1151)), streaming("CL", on(1000))])
+}
+
+test "holdbacks may overlap each other, and their own deal's period" {
+  spain = holding_back(broadcast("ES", on(1000)), "MX", 90)
+  _ = sold([spain, holding_back(broadcast("CL", on(1000)), "MX", 90)])
+  _ = sold([holding_back(streaming("ES", on(1000)), "ES", 90)])
+}
+
+test "a reservation doesn't keep another deal from being confirmed" {
+  var schedule = Schedule.new()
+  schedule.reserve("early", broadcast("ES", on(1000)), "ayla")
+  schedule.sell("late", broadcast("ES", on(1000)))
+  expect schedule.confirm("early", 1) fails :conflict
+}
+
+test "a chain is confirmed from its beginning" {
+  var schedule = Schedule.new()
+  schedule.reserve("a", broadcast("ES", on(1000)), "ayla")
+  expect schedule.sell("b", broadcast("CL", after("a", :premiere, 7))) fails :trigger_not_sold
+  for id in ["a", "b"] { schedule.confirm(id, 1) }
+}
+
+test "a drama has room for 1,000 deals" {
+  var schedule = Schedule.new()
+  terms = broadcast("ES", on(1000))
+  for i in 0..1000 { schedule.reserve("{i}", terms, "ayla") }
+  expect schedule.reserve("more", terms, "ayla") fails :too_many_deals
+}
