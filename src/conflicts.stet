@@ -69,3 +69,27 @@ pub spec fn is_conflict_free(windows: Windows) -> Bool {
     }
   }
 }
+
+// Whether two sold deals conflict in `after` that didn't in `before`.
+pub fn has_new_conflict(before: Windows, after: Windows) -> Bool {
+  require after.all((id, _) => before.has(id))
+  claim result == any id, window in after {
+    any other_id, other in after {
+      id != other_id
+        and window.deal.is_sold()
+        and other.deal.is_sold()
+        and blocks(window, other)
+        and not blocks(before[id], before[other_id])
+        and not blocks(before[other_id], before[id])
+    }
+  }
+
+  after.any((id, window) => {
+    window.deal.is_sold() and after.any((other_id, other) => {
+      other.deal.is_sold()
+        and blocks(window, other)
+        and other_id != id
+        and conflict(before[id], before[other_id]) is none
+    })
+  })
+}

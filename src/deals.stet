@@ -2,6 +2,8 @@
 import json { Json }
 import server/http { Created, Reply, Request, Response, SignedIn, Staff }
 import server/verbs { Verbs }
+import ./access { may_change }
+import ./refusal { Refusal }
 import ./state { database }
 import ./terms { Terms }
 import ./views { deal_view, DealView, full_view }
@@ -10,6 +12,8 @@ pub fn add_routes(edit router: http.Router<Text>) {
   router.read("GET /dramas/:drama/deals", list)
   router.write("POST /dramas/:drama/deals", reserve)
   router.read("GET /dramas/:drama/deals/:id", show)
+  router.write("PUT /dramas/:drama/deals/:id", amend)
+  router.write("DELETE /dramas/:drama/deals/:id", cancel)
   router.write("POST /dramas/:drama/deals/:id/confirm", confirm)
 }
 
@@ -30,6 +34,22 @@ fn reserve(caller: SignedIn<Text>, request: Request, drama: Str, terms: Terms) -
     id = tx.new_id()
     schedule.reserve(id, terms, tx.user_id)
     Created(full_view(schedule, id)).respond()
+  }))
+}
+
+fn amend(caller: SignedIn<Text>, request: Request, drama: Str, id: Str, terms: Terms) -> Response {
+  database.write(request, caller, (state, tx) => state.edit_schedule(drama, schedule => {
+    if not may_change(tx.user_id, tx.role, schedule.window(id).deal) { fail Refusal.not_allowed }
+    schedule.amend(id, terms)
+    http.json_of(200, full_view(schedule, id))
+  }))
+}
+
+fn cancel(caller: SignedIn<Text>, request: Request, drama: Str, id: Str) -> Response {
+  database.write(request, caller, (state, tx) => state.edit_schedule(drama, schedule => {
+    if not may_change(tx.user_id, tx.role, schedule.window(id).deal) { fail Refusal.not_allowed }
+    schedule.cancel(id)
+    http.empty(204)
   }))
 }
 

@@ -9,10 +9,11 @@ import server/config
 import server/http
 import server/members
 import server/saved_state
+import ./access { head_manager_role, manager_role }
 import ./accounts
 import ./deals
 import ./dramas
-import ./state { database, head_manager_role, manager_role }
+import ./state { database }
 
 fn add_routes(edit router: http.Router<Text>) {
   accounts.add_routes(edit router)

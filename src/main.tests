@@ -171,3 +171,33 @@ test "when rival deals are confirmed at the same time, exactly one wins" {
     expect statuses.sorted() == [200, 409, 409]
   })
 }
+
+test "an agent amends or cancels a deal only while it's their own reservation" {
+  with_office(office => {
+    id = office.reserve(broadcast("ES", on(new_year)))
+    (path, later) = ("{office.deals}/{id}", json.encode(broadcast("ES", on(new_year + 31))))
+    expect refusal(office.baran.put(path, later)) == "403 not_allowed"
+    expect refusal(office.baran.delete(path)) == "403 not_allowed"
+    expect office.ayla.put(path, later).text_at("dates.start.earliest") == "2027-02-01"
+
+    // The manager last saw the terms before that.
+    expect refusal(office.confirm(id)) == "409 stale_revision"
+    expect office.meral.post("{path}/confirm", `{"revision":2}`).status() == 200
+    expect refusal(office.ayla.put(path, later)) == "403 not_allowed"
+    expect refusal(office.ayla.delete(path)) == "403 not_allowed"
+    expect office.meral.delete(path).status() == 204
+    expect office.show(id).status() == 404
+  })
+}
+
+test "when two amendments would close a circle together, one is refused" {
+  with_office(office => {
+    ids = List.filled_by(2, _ => office.reserve(broadcast("ES", on(new_year))))
+    statuses = simulate(only: [], () => tasks.map_index(2, i => {
+      terms = broadcast("ES", after(ids[1 - i], :finale, 0))
+      office.ayla.put("{office.deals}/{ids[i]}", json.encode(terms)).status()
+    }))
+
+    expect statuses.sorted() == [200, 409]
+  })
+}

@@ -9,6 +9,8 @@ pub table Refusal  | status: u16 | reason: Literal {
   conflict         | 409         | "it could overlap the exclusive period or a holdback of a deal that's been sold"
   trigger_not_sold | 409         | "the deal that it starts after has to be confirmed first"
   stale_revision   | 409         | "the deal's terms aren't at that revision, so read them again"
+  has_dependents   | 409         | "another deal starts after this one, so amend or cancel that first"
+  not_allowed      | 403         | "an agent can only change their own reservations"
   too_many_deals   | 409         | "this drama has as many deals as it can have"
 }
 

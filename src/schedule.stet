@@ -1,7 +1,7 @@
 // One drama's deals, and every change that can be made to them.
 import server/store
 import ./chains { is_chained }
-import ./conflicts { is_clear, is_conflict_free }
+import ./conflicts { has_new_conflict, is_clear, is_conflict_free }
 import ./deal { Deal, Window, Windows }
 import ./refusal { Refusal }
 import ./terms { Terms }
@@ -68,4 +68,49 @@ pub fn Schedule.confirm(edit self, id: Str, revision: Int) {
   if not is_trigger_sold(window.deal.terms, @windows) { fail Refusal.trigger_not_sold }
   if not is_clear(id, window, @windows) { fail Refusal.conflict }
   @windows[id].deal.status = :confirmed
+}
+
+fn Schedule.deals(self) -> Map<Text, Deal> {
+  claim every id: Text { identical(result.get(id), @windows.get(id)?.deal) }
+
+  var deals = Map<Text, Deal>()
+  for id, window in @windows { deals[id] = window.deal }
+  deals
+}
+
+// Replaces a deal's terms, which moves the deals that follow it too. A deal that's been sold stays
+// sold, so this is refused if that would put any sold deal in another's way.
+pub fn Schedule.amend(edit self, id: Str, terms: Terms) {
+  claim if succeeds { identical(@windows[id].deal.terms, terms) }
+  claim if fails { identical(self, old self) }
+  claim every other: Text {
+    other == id or identical(@windows.get(other)?.deal, old @windows.get(other)?.deal)
+  }
+
+  deal = @window(id).deal
+  if terms.start is :after(trigger) and not @windows.has(trigger.deal) {
+    fail Refusal.no_such_trigger
+  }
+
+  var deals = @deals()
+  deals[id] = Deal { ..deal, terms, revision: deal.revision + 1 }
+  windows = chains.place_all(deals)
+  if deal.is_sold() and not is_trigger_sold(terms, windows) { fail Refusal.trigger_not_sold }
+  if has_new_conflict(@windows, windows) { fail Refusal.conflict }
+  @windows = windows
+}
+
+pub fn Schedule.cancel(edit self, id: Str) {
+  claim if succeeds { not @windows.has(id) }
+  claim if fails { identical(self, old self) }
+  claim every other: Text {
+    other == id or identical(@windows.get(other), old @windows.get(other))
+  }
+
+  _ = @window(id)
+  if @windows.any((_, other) => other.deal.terms.start is :after(trigger) and trigger.deal == id) {
+    fail Refusal.has_dependents
+  }
+
+  @windows.retain((other, _) => other != id)
 }

@@ -59,3 +59,62 @@ test "a drama has room for 1,000 deals" {
   for i in 0..1000 { schedule.reserve("{i}", terms, "ayla") }
   expect schedule.reserve("more", terms, "ayla") fails :too_many_deals
 }
+
+// Each of these starts when the one before it ends its run.
+fn chain_of_three() -> Schedule {
+  sold([
+    broadcast("ES", on(1000)),
+    broadcast("CL", after("a", :finale, 0)),
+    broadcast("MX", after("b", :finale, 0)),
+  ])
+}
+
+fn Schedule.start_of(self, id: Str) -> (Int, Int) {
+  start = @window(id).dates.start
+  (start.earliest, start.latest)
+}
+
+test "an amendment moves the whole chain" {
+  var schedule = chain_of_three()
+  expect schedule.start_of("c") == (1040, 1120)
+  schedule.amend("a", broadcast("ES", on(2000)))
+  expect schedule.start_of("c") == (2040, 2120)
+  expect schedule.window("c").deal.status is :confirmed
+}
+
+test "a deal can be moved behind one that was reserved later" {
+  var schedule = chain_of_three()
+  schedule.sell("d", broadcast("AR", on(3000)))
+  schedule.amend("b", broadcast("CL", after("d", :premiere, 5)))
+  expect schedule.start_of("c") == (3025, 3075)
+}
+
+test "an amendment that would close a circle, or depend on nothing, is refused" {
+  var schedule = chain_of_three()
+  expect schedule.amend(
+    "a",
+    broadcast("ES", after(each("a", "b", "c"), :premiere, 0)),
+  ) fails :circle
+  expect schedule.amend("a", broadcast("ES", after("z", :premiere, 0))) fails :no_such_trigger
+}
+
+test "an amendment can't push a confirmed deal further down the chain onto another" {
+  var schedule = chain_of_three()
+  schedule.sell("d", broadcast("MX", on(1221)))  // The last day that "c" can have is 1219.
+  schedule.amend("a", broadcast("ES", on(1001)))
+  expect schedule.amend("a", broadcast("ES", on(1002))) fails :conflict
+}
+
+test "a confirmed deal can't be made to follow a reservation" {
+  var schedule = chain_of_three()
+  schedule.reserve("d", broadcast("AR", on(3000)), "ayla")
+  expect schedule.amend("b", broadcast("CL", after("d", :finale, 0))) fails :trigger_not_sold
+}
+
+test "a chain is canceled from its end, which frees its days" {
+  var schedule = chain_of_three()
+  expect schedule.cancel("b") fails :has_dependents
+  for id in ["c", "b"] { schedule.cancel(id) }
+  expect schedule.cancel("b") fails :no_such_deal
+  schedule.sell("d", broadcast("CL", on(1020)))
+}

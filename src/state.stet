@@ -3,13 +3,10 @@
 import error
 import server/saved_state { Tx }
 import server/store
+import ./access { is_agents_own_change, manager_role }
 import ./refusal { Refusal }
 import ./schedule { Schedule }
 import ./terms { Name }
-
-// Everyone who can sign in is staff. Sales agents have role 0.
-pub const manager_role = 1
-pub const head_manager_role = 2  // The only difference is that they can disable a manager.
 
 pub data Drama { title: Name, schedule: Schedule = Schedule.new() }
 
@@ -45,5 +42,13 @@ pub State is saved_state.Stored {
     by_manager = tx.role >= manager_role
       or dramas.all_changes(before.dramas, (_, was, now) => was?.title == now?.title)
     tx.guard_rule("only a manager changes the catalog", by_manager)
+
+    only_own = tx.role >= manager_role or dramas.all_changes(before.dramas, (_, was, now) => {
+      was is some(earlier)
+        and now is some(later)
+        and is_agents_own_change(tx.user_id, earlier.schedule.windows, later.schedule.windows)
+    })
+
+    tx.guard_rule("an agent changes only their own reservations", only_own)
   }
 }

@@ -1,0 +1,25 @@
+// Who may change which deals. All of the staff may read everything, and routes that are only for
+// managers say so by taking a `Staff`.
+import ./deal { Deal, Windows }
+
+// Everyone who can sign in is staff. Sales agents have role 0.
+pub const manager_role = 1
+pub const head_manager_role = 2  // The only difference is that they can disable a manager.
+
+// Whether this person may amend or cancel the deal.
+pub fn may_change(user_id: Str, role: Int, deal: Deal) -> Bool {
+  role >= manager_role or deal.agent == user_id and not deal.is_sold()
+}
+
+// Whether a change touched only this agent's reservations. Other reservations' dates may have moved
+// with them, but a sold deal's may not.
+pub fn is_agents_own_change(agent: Str, before: Windows, after: Windows) -> Bool {
+  are_others_kept(agent, before, after) and are_others_kept(agent, after, before)
+}
+
+fn are_others_kept(agent: Str, from: Windows, to: Windows) -> Bool {
+  from.all((id, window) => {
+    if window.deal.is_sold() { return to.get(id) == window }
+    window.deal.agent == agent or to.get(id)?.deal == window.deal
+  })
+}
