@@ -53,6 +53,18 @@ pub fn Aired.day_of(self, airing: Airing) -> Day? {
   }
 }
 
+pub fn Aired.with_day(self, airing: Airing, day: Day?) -> Aired {
+  match airing {
+    :premiere => Aired { ..self, premiere: day }
+    :finale => Aired { ..self, finale: day }
+  }
+}
+
+pub fn Aired.is_in_order(self) -> Bool {
+  last = @finale else return true
+  @premiere is some(first) and first <= last
+}
+
 pub data Dates { start: Range, premiere: Range, finale: Range, end: Range }
 
 // An airing that's been recorded has just its own day. The period's end doesn't move with it.

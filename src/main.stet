@@ -11,6 +11,7 @@ import server/members
 import server/saved_state
 import ./access { head_manager_role, manager_role }
 import ./accounts
+import ./airings
 import ./deals
 import ./dramas
 import ./state { database }
@@ -19,6 +20,7 @@ fn add_routes(edit router: http.Router<Text>) {
   accounts.add_routes(edit router)
   dramas.add_routes(edit router)
   deals.add_routes(edit router)
+  airings.add_routes(edit router)
   router.health("/healthz", () => true)
 }
 

@@ -2,7 +2,7 @@
 // 2027-03-01.
 import json
 import tasks
-import server/scenarios { Reply, TestClient, anonymous, as_user, kill, start }
+import server/scenarios { Reply, TestClient, anonymous, as_user, kill, start, wait }
 import ./samples { after, broadcast, holding_back, on, streaming }
 import ./terms { Terms }
 
@@ -199,5 +199,37 @@ test "when two amendments would close a circle together, one is refused" {
     }))
 
     expect statuses.sorted() == [200, 409]
+  })
+}
+
+fn Office.record(self, id: Str, airing: Str, date: Str) -> Reply {
+  @meral.put("{@deals}/{id}/airings/{airing}", json.object().put("date", date).finish())
+}
+
+test "recording an airing reports each deal that it narrowed" {
+  with_office(office => {
+    spain = office.sell(broadcast("ES", on(new_year)))
+    _ = office.sell(broadcast("MX", on(new_year)))
+    chile = office.reserve(broadcast("CL", after(spain, :finale, 30)))
+    path = "{office.deals}/{spain}/airings/premiere"
+    expect office.ayla.put(path, `{"date":"2027-01-05"}`).status() == 403
+    expect office.record(spain, "pilot", "2027-01-05").status() == 404
+    expect refusal(office.record(spain, "premiere", "2027-01-12")) == "409 outside_range"
+
+    reply = office.record(spain, "premiere", "2027-01-05")
+    expect reply.int_at("changed.size") == 2 and reply.text_at("changed.1.id") == chile
+    expect reply.json_at("changed.0.dates.premiere")
+      == `{"earliest":"2027-01-05","latest":"2027-01-05","aired":true}`
+    expect range_at(office.show(chile), "start") == "2027-02-24 to 2027-03-26"
+  })
+}
+
+test "an airing can't be recorded until its day has begun somewhere" {
+  with_office(office => {
+    id = office.sell(broadcast("NZ", on(new_year + 55)))
+    expect refusal(office.record(id, "premiere", "2027-03-02")) == "422 not_yet_aired"
+    expect refusal(office.record(id, "premiere", "0227-03-02")) == "422 outside_calendar"
+    wait(1h)  // It's now just after 10:00 UTC, which is midnight in Kiribati.
+    expect office.record(id, "premiere", "2027-03-02").status() == 200
   })
 }

@@ -2,9 +2,11 @@
 import server/store
 import ./chains { is_chained }
 import ./conflicts { has_new_conflict, is_clear, is_conflict_free }
+import ./dates { Day }
 import ./deal { Deal, Window, Windows }
+import ./narrowing
 import ./refusal { Refusal }
-import ./terms { Terms }
+import ./terms { Airing, Terms }
 
 pub const max_deals = 1000
 
@@ -107,10 +109,40 @@ pub fn Schedule.cancel(edit self, id: Str) {
     other == id or identical(@windows.get(other), old @windows.get(other))
   }
 
-  _ = @window(id)
+  if @window(id).deal.aired.premiere is not none { fail Refusal.has_aired }
   if @windows.any((_, other) => other.deal.terms.start is :after(trigger) and trigger.deal == id) {
     fail Refusal.has_dependents
   }
 
   @windows.retain((other, _) => other != id)
+}
+
+// Returns the windows as they'd be with this day for the airing.
+fn Schedule.with_airing(self, id: Str, airing: Airing, day: Day?) -> Windows {
+  deal = @window(id).deal
+  if not deal.is_sold() { fail Refusal.not_sold }
+  aired = deal.aired.with_day(airing, day)
+  if not aired.is_in_order() { fail Refusal.out_of_order }
+
+  var deals = @deals()
+  deals[id] = Deal { ..deal, aired }
+  chains.place_all(deals)
+}
+
+// Records an airing that's within its agreed range.
+pub fn Schedule.record(edit self, id: Str, airing: Airing, day: Day) {
+  claim if succeeds { @windows[id].deal.aired.day_of(airing) == day }
+  claim if fails { identical(self, old self) }
+
+  // No date range widens, and no deal is lost or changes its terms or its status.
+  claim every key, was in old @windows {
+    @windows.get(key) is some(now)
+      and narrowing.is_narrower(now, was)
+      and now.deal.status == was.deal.status
+  }
+
+  windows = @with_airing(id, airing, day)
+  if not @window(id).dates.of_airing(airing).has(day) { fail Refusal.outside_range }
+  proof narrowing.everything_narrows(@windows, windows)
+  @windows = windows
 }

@@ -118,3 +118,40 @@ test "a chain is canceled from its end, which frees its days" {
   expect schedule.cancel("b") fails :no_such_deal
   schedule.sell("d", broadcast("CL", on(1020)))
 }
+
+test "each airing narrows the deals that follow it" {
+  var schedule = chain_of_three()
+  schedule.record("a", :premiere, 1004)
+  expect schedule.start_of("b") == (1024, 1054) and schedule.start_of("c") == (1044, 1114)
+  schedule.record("a", :finale, 1030)
+  expect schedule.start_of("b") == (1030, 1030) and schedule.start_of("c") == (1050, 1090)
+}
+
+test "a deal that was in the way of its own trigger is confirmed once that has aired" {
+  var schedule = sold([holding_back(broadcast("ES", on(1000)), "ES", 90)])
+  expect schedule.sell("b", streaming("ES", after("a", :finale, 91))) fails :conflict
+  schedule.record("a", :premiere, 1000)
+  schedule.record("a", :finale, 1050)
+  schedule.confirm("b", 1)
+}
+
+test "airings may be reported out of their chain's order, but a premiere comes before its finale" {
+  var schedule = chain_of_three()
+  expect schedule.record("b", :finale, 1080) fails :out_of_order
+  schedule.record("b", :premiere, 1040)
+  expect schedule.start_of("b") == (1020, 1060) and schedule.start_of("c") == (1060, 1090)
+}
+
+test "an airing is refused a day outside its range, or on a reservation" {
+  var schedule = chain_of_three()
+  expect schedule.record("a", :premiere, each(999, 1011)) fails :outside_range
+  schedule.reserve("d", broadcast("AR", on(1000)), "ayla")
+  expect schedule.record("d", :premiere, 1000) fails :not_sold
+}
+
+test "a recorded airing can be repeated, but not quietly changed or canceled" {
+  var schedule = sold([broadcast("ES", on(1000))])
+  for _ in 0..2 { schedule.record("a", :premiere, 1010) }
+  expect schedule.record("a", :premiere, 1009) fails :outside_range
+  expect schedule.cancel("a") fails :has_aired
+}

@@ -12,6 +12,7 @@ pub type Name = Text where not it.is_blank() and it.size <= 400, "must be 1 to 4
 pub type DealId = Text where it.size <= 64
 
 pub type Airing = premiere | finale
+pub Airing is Json
 
 // The period starts `days` after another deal's buyer airs its first or its final episode.
 pub data Trigger { deal: DealId, airing: Airing, days: Days }

@@ -74,3 +74,13 @@ pub fn full_view(schedule: Schedule, id: Str) -> DealView {
 
   DealView { ..deal_view(id, window), conflicts: found }
 }
+
+pub data Changes is Json { changed: List<DealView> }
+
+pub fn changes_view(before: Schedule, after: Schedule) -> Changes {
+  changed = after.windows.filter_map((id, window) => {
+    if before.windows.get(id) == window { none } else { deal_view(id, window) }
+  })
+
+  Changes { changed }
+}

@@ -1,0 +1,56 @@
+// The proof that airings within their ranges only narrow dates, all the way down each chain.
+import ./chains { is_chained }
+import ./conflicts { blocks }
+import ./dates { Day, Range }
+import ./deal { Window, Windows }
+
+spec fn is_in_range(recorded: Day?, was_recorded: Day?, range: Range) -> Bool {
+  match recorded {
+    some(day) => range.earliest <= day <= range.latest
+    none => was_recorded is none
+  }
+}
+
+// Whether `after` has the same deals and terms, and each new airing is within its range in
+// `before`.
+pub spec fn has_aired_as_agreed(before: Windows, after: Windows) -> Bool {
+  every id, was in before {
+    after.get(id) is some(now)
+      and identical(now.deal.terms, was.deal.terms)
+      and is_in_range(now.deal.aired.premiere, was.deal.aired.premiere, was.dates.premiere)
+      and is_in_range(now.deal.aired.finale, was.deal.aired.finale, was.dates.finale)
+  }
+}
+
+proof fn dates_narrow(before: Windows, after: Windows, id: Text) {
+  require is_chained(before), is_chained(after), has_aired_as_agreed(before, after), before.has(id)
+  decreases before[id].depth
+  claim after[id].dates.is_within(before[id].dates)
+
+  if before[id].deal.terms.start is :after(trigger) { dates_narrow(before, after, trigger.deal) }
+}
+
+pub spec fn is_narrower(now: Window, was: Window) -> Bool {
+  identical(now.deal.terms, was.deal.terms) and now.dates.is_within(was.dates)
+}
+
+// Narrowing never brings two deals into conflict.
+proof fn conflicts_narrow(a: Window, b: Window, old_a: Window, old_b: Window) {
+  require is_narrower(a, old_a), is_narrower(b, old_b), blocks(a, b)
+  claim blocks(old_a, old_b)
+}
+
+pub proof fn everything_narrows(before: Windows, after: Windows) {
+  require is_chained(before), is_chained(after), has_aired_as_agreed(before, after)
+  claim every id, was in before { is_narrower(after[id], was) } by {
+    dates_narrow(before, after, id)
+  }
+
+  claim every a, old_a in before {
+    every b, old_b in before {
+      if blocks(after[a], after[b]) { blocks(old_a, old_b) }
+    }
+  } by {
+    conflicts_narrow(after[a], after[b], old_a, old_b)
+  }
+}
