@@ -11,6 +11,7 @@ import ./views { changes_view }
 
 pub fn add_routes(edit router: http.Router<Text>) {
   router.write("PUT /dramas/:drama/deals/:id/airings/:airing", record)
+  router.write("DELETE /dramas/:drama/deals/:id/airings/:airing", withdraw)
 }
 
 // An airing has its buyer's local date, and no clock is further ahead of UTC than this.
@@ -21,7 +22,8 @@ fn day_of_airing(date: Date, now: Moment) -> Day {
   Day.of(date.day_number()) else fail Refusal.outside_calendar
 }
 
-data Report is Json { date: Date }
+// A date outside the range is more often a slip than a breach, so it needs `force`.
+data Report is Json { date: Date, force: Bool = false }
 
 fn record(
   manager: Staff<Text>,
@@ -33,7 +35,27 @@ fn record(
 ) -> Response {
   database.write(request, manager, (state, tx) => state.edit_schedule(drama, schedule => {
     before = copy schedule
-    schedule.record(id, airing, day_of_airing(report.date, tx.now))
+    day = day_of_airing(report.date, tx.now)
+    if report.force {
+      schedule.force_airing(id, airing, day)
+    } else {
+      schedule.record(id, airing, day)
+    }
+
+    http.json_of(200, changes_view(before, schedule))
+  }))
+}
+
+fn withdraw(
+  manager: Staff<Text>,
+  request: Request,
+  drama: Str,
+  id: Str,
+  airing: Airing,
+) -> Response {
+  database.write(request, manager, (state, _) => state.edit_schedule(drama, schedule => {
+    before = copy schedule
+    schedule.force_airing(id, airing, none)
     http.json_of(200, changes_view(before, schedule))
   }))
 }

@@ -70,26 +70,22 @@ pub spec fn is_conflict_free(windows: Windows) -> Bool {
   }
 }
 
-// Whether two sold deals conflict in `after` that didn't in `before`.
-pub fn has_new_conflict(before: Windows, after: Windows) -> Bool {
-  require after.all((id, _) => before.has(id))
-  claim result == any id, window in after {
-    any other_id, other in after {
-      id != other_id
-        and window.deal.is_sold()
+// Whether this deal is sold, and conflicts with another sold deal in `after` but not in `before`.
+pub fn gains_conflict(id: Str, before: Windows, after: Windows) -> Bool {
+  proved require after.has(id), after.all((key, _) => before.has(key))
+  claim result
+    == (after[id].deal.is_sold() and any other_id, other in after {
+      other_id != id
         and other.deal.is_sold()
-        and blocks(window, other)
-        and not blocks(before[id], before[other_id])
-        and not blocks(before[other_id], before[id])
-    }
-  }
-
-  after.any((id, window) => {
-    window.deal.is_sold() and after.any((other_id, other) => {
-      other.deal.is_sold()
-        and blocks(window, other)
-        and other_id != id
+        and conflict(after[id], other) is not none
         and conflict(before[id], before[other_id]) is none
     })
+
+  (was, now) = (before[id], after[id])
+  now.deal.is_sold() and after.any((other_id, other) => {
+    other.deal.is_sold()
+      and conflict(now, other) is not none
+      and other_id != id
+      and conflict(was, before[other_id]) is none
   })
 }

@@ -2,7 +2,9 @@
 import ./dates { Aired, Dates }
 import ./terms { Terms }
 
-pub type Status = reserved | confirmed
+// A confirmed deal becomes disputed if an airing outside its range pushes it into another's way. It
+// still keeps others out, until a manager amends it, cancels it or confirms it again.
+pub type Status = reserved | confirmed | disputed
 
 pub data Deal {
   terms: Terms,

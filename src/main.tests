@@ -233,3 +233,19 @@ test "an airing can't be recorded until its day has begun somewhere" {
     expect office.record(id, "premiere", "2027-03-02").status() == 200
   })
 }
+
+test "a forced airing reports the deal that it put in dispute, and can be withdrawn" {
+  with_office(office => {
+    spain = office.sell(broadcast("ES", on(new_year)))
+    chile = office.sell(broadcast("CL", after(spain, :premiere, 0)))
+    next = office.sell(broadcast("CL", on(new_year + 110)))
+    path = "{office.deals}/{spain}/airings/premiere"
+    reply = office.meral.put(path, `{"date":"2027-01-12","force":true}`)
+    expect reply.text_at("changed.1.status") == "disputed"
+    expect office.show(next).text_at("conflicts.0.deal") == chile
+
+    expect office.ayla.delete(path).status() == 403
+    expect office.meral.delete(path).int_at("changed.size") == 2
+    expect office.confirm(chile).text_at("status") == "confirmed"
+  })
+}

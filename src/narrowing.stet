@@ -35,9 +35,8 @@ pub spec fn is_narrower(now: Window, was: Window) -> Bool {
 }
 
 // Narrowing never brings two deals into conflict.
-proof fn conflicts_narrow(a: Window, b: Window, old_a: Window, old_b: Window) {
-  require is_narrower(a, old_a), is_narrower(b, old_b), blocks(a, b)
-  claim blocks(old_a, old_b)
+pub proof fn conflicts_narrow(a: Window, b: Window, old_a: Window, old_b: Window) {
+  claim if is_narrower(a, old_a) and is_narrower(b, old_b) and blocks(a, b) { blocks(old_a, old_b) }
 }
 
 pub proof fn everything_narrows(before: Windows, after: Windows) {

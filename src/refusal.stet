@@ -13,7 +13,7 @@ pub table Refusal  | status: u16 | reason: Literal {
   has_aired        | 409         | "a deal that has aired can't be canceled"
   not_sold         | 409         | "the deal has to be confirmed before an airing is recorded"
   out_of_order     | 409         | "a finale can only be recorded with a premiere on or before its day"
-  outside_range    | 409         | "that date is outside the airing's agreed range"
+  outside_range    | 409         | "that date is outside the airing's range, so it takes force"
   not_yet_aired    | 422         | "an airing can't be recorded before its day"
   not_allowed      | 403         | "an agent can only change their own reservations"
   too_many_deals   | 409         | "this drama has as many deals as it can have"

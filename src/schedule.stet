@@ -1,9 +1,10 @@
 // One drama's deals, and every change that can be made to them.
 import server/store
 import ./chains { is_chained }
-import ./conflicts { has_new_conflict, is_clear, is_conflict_free }
+import ./conflicts { gains_conflict, is_clear, is_conflict_free }
 import ./dates { Day }
 import ./deal { Deal, Window, Windows }
+import ./disputes { with_disputes }
 import ./narrowing
 import ./refusal { Refusal }
 import ./terms { Airing, Terms }
@@ -98,7 +99,7 @@ pub fn Schedule.amend(edit self, id: Str, terms: Terms) {
   deals[id] = Deal { ..deal, terms, revision: deal.revision + 1 }
   windows = chains.place_all(deals)
   if deal.is_sold() and not is_trigger_sold(terms, windows) { fail Refusal.trigger_not_sold }
-  if has_new_conflict(@windows, windows) { fail Refusal.conflict }
+  if windows.any((key, _) => gains_conflict(key, @windows, windows)) { fail Refusal.conflict }
   @windows = windows
 }
 
@@ -145,4 +146,21 @@ pub fn Schedule.record(edit self, id: Str, airing: Airing, day: Day) {
   if not @window(id).dates.of_airing(airing).has(day) { fail Refusal.outside_range }
   proof narrowing.everything_narrows(@windows, windows)
   @windows = windows
+}
+
+// Sets an airing to any day, or to none, for a buyer who broke the contract or a record that was
+// wrong. This can widen ranges. It's a fact, so a conflict that it causes can't refuse it.
+pub fn Schedule.force_airing(edit self, id: Str, airing: Airing, day: Day?) {
+  claim if succeeds { @windows[id].deal.aired.day_of(airing) == day }
+  claim if fails { identical(self, old self) }
+
+  // No deal is lost or changes its terms, and one whose dates haven't widened keeps its status.
+  claim every key, was in old @windows {
+    @windows.get(key) is some(now)
+      and identical(now.deal.terms, was.deal.terms)
+      and now.deal.is_sold() == was.deal.is_sold()
+      and (now.deal.status == was.deal.status or not now.dates.is_within(was.dates))
+  }
+
+  @windows = with_disputes(@windows, @with_airing(id, airing, day))
 }

@@ -1,3 +1,4 @@
+import ./deal { Status }
 import ./samples { after, broadcast, holding_back, on, streaming }
 
 fn Schedule.sell(edit self, id: Str, terms: Terms) {
@@ -154,4 +155,48 @@ test "a recorded airing can be repeated, but not quietly changed or canceled" {
   for _ in 0..2 { schedule.record("a", :premiere, 1010) }
   expect schedule.record("a", :premiere, 1009) fails :outside_range
   expect schedule.cancel("a") fails :has_aired
+}
+
+fn Schedule.statuses(self) -> List<Status> { @windows.map((_, window) => window.deal.status) }
+
+// "b" was to end by day 1159, and "d" begins the day after. Then "a" airs its finale a day late.
+fn after_late_finale() -> Schedule {
+  var schedule = chain_of_three()
+  schedule.sell("d", broadcast("CL", on(1160)))
+  schedule.record("a", :premiere, 1010)
+  schedule.force_airing("a", :finale, 1061)
+  schedule
+}
+
+test "a late airing moves the chain, and disputes only the deal that it pushed onto another" {
+  schedule = after_late_finale()
+  expect schedule.start_of("b") == (1061, 1061) and schedule.start_of("c") == (1081, 1121)
+  expect schedule.statuses() == [:confirmed, :disputed, :confirmed, :confirmed]
+}
+
+test "a disputed deal still keeps others out, and is confirmed again once it's clear" {
+  var schedule = after_late_finale()
+  expect schedule.sell("e", broadcast("CL", on(1000))) fails :conflict
+  expect schedule.confirm("b", 1) fails :conflict
+  schedule.amend("b", Terms { ..broadcast("CL", after("a", :finale, 0)), days: 99 })
+  schedule.confirm("b", 2)
+}
+
+test "a dispute doesn't hold up other changes, and can't be spread by an amendment" {
+  var schedule = after_late_finale()
+  schedule.record("d", :premiere, 1160)
+  schedule.amend("d", Terms { ..broadcast("CL", on(1160)), buyer: "Mega" })
+  schedule.sell("e", broadcast("AR", on(1100)))
+  expect schedule.amend("b", broadcast("AR", after("a", :finale, 0))) fails :conflict
+  expect schedule.statuses() == [:confirmed, :disputed, :confirmed, :confirmed, :confirmed]
+}
+
+test "withdrawing an airing widens the chain again, and disputes what was sold on the strength of it" {
+  var schedule = chain_of_three()
+  schedule.record("a", :premiere, 1000)
+  schedule.record("a", :finale, 1020)
+  schedule.sell("d", broadcast("CL", on(1120)))
+  expect schedule.force_airing("a", :premiere, each(none, some(1021))) fails :out_of_order
+  schedule.force_airing("a", :finale, none)
+  expect schedule.start_of("b") == (1020, 1050) and schedule.window("b").deal.status is :disputed
 }
