@@ -14,6 +14,7 @@ import ./accounts
 import ./airings
 import ./deals
 import ./dramas
+import ./report
 import ./state { database }
 
 fn add_routes(edit router: http.Router<Text>) {
@@ -21,6 +22,7 @@ fn add_routes(edit router: http.Router<Text>) {
   dramas.add_routes(edit router)
   deals.add_routes(edit router)
   airings.add_routes(edit router)
+  report.add_routes(edit router)
   router.health("/healthz", () => true)
 }
 

@@ -249,3 +249,61 @@ test "a forced airing reports the deal that it put in dispute, and can be withdr
     expect office.confirm(chile).text_at("status") == "confirmed"
   })
 }
+
+fn Office.availability(self, query: Str) -> Reply { @baran.get("{@drama}/availability?{query}") }
+
+const spanish_streaming = "territory=ES&language=es&medium=streaming"
+
+test "the report shows what's safe for the next ten years, and what's in the way" {
+  with_office(office => {
+    nova = office.sell(holding_back(broadcast("ES", on(new_year)), "ES", 90))
+    vix = office.reserve(streaming("ES", on(new_year + 365)))
+    shown = office.availability(spanish_streaming)
+    expect shown.json_at("safe")
+      == `[{"from":"2027-06-01","until":"2027-12-31"},{"from":"2028-04-10","until":"2037-03-01"}]`
+    expect shown.text_at("obstacles.0.deal") == nova
+      and shown.text_at("obstacles.0.kind") == "holdback"
+    expect shown.text_at("obstacles.1.deal") == vix
+      and shown.text_at("obstacles.1.status") == "reserved"
+    expect office.availability("{spanish_streaming}&ignore_reservations=true").json_at("safe")
+      == `[{"from":"2027-06-01","until":"2037-03-01"}]`
+  })
+}
+
+test "a day is safe only if it's free in every territory that was asked about" {
+  with_office(office => {
+    _ = office.sell(streaming("ES", on(new_year)))
+    _ = office.sell(streaming("CL", on(new_year + 101)))
+    shown = office.availability("{spanish_streaming}&territory=CL&from=2027-01-01&until=2027-05-01")
+    expect shown.json_at("safe") == `[{"from":"2027-04-11","until":"2027-04-11"}]`
+  })
+}
+
+test "the report warns of an airing whose range has passed with nothing recorded" {
+  with_office(office => {
+    id = office.sell(broadcast("CL", on(new_year)))
+    _ = office.reserve(broadcast("MX", on(new_year)))
+    expect office.availability(spanish_streaming).json_at("overdue")
+      == `[{"deal":"` + id + `","airing":"premiere","due":"2027-01-11"}]`
+
+    expect office.record(id, "premiere", "2027-01-10").status() == 200  // The finale is due today.
+    expect office.availability(spanish_streaming).int_at("overdue.size") == 0
+    wait(24h)
+    expect office.availability(spanish_streaming).text_at("overdue.0.airing") == "finale"
+  })
+}
+
+test "a question that makes no sense is refused, and not answered with safe" {
+  with_office(office => {
+    for query in [
+      "territory=UK&language=en&medium=streaming",
+      "territories=ES&language=es&medium=streaming",
+      "territory=&language=es&medium=streaming",
+      "territory=ES&language=es",
+      "territory=ES&language=es&medium=streaming&from=2028-01-02&until=2028-01-01",
+      "territory=ES&language=es&medium=streaming&from=9999-01-01",
+    ] {
+      expect office.availability(query).status() == 400
+    }
+  })
+}
