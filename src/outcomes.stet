@@ -1,0 +1,134 @@
+// Proofs about what really happens. They're worded from the contracts, for any dates that the
+// buyers might choose, and not from the ranges that the service works out.
+import ./availability { availability, is_among, Question }
+import ./chains { is_chained }
+import ./conflicts { blocks, may_forbid, may_show }
+import ./dates { Day }
+import ./deal { Deal, Windows }
+import ./rights { Outlet }
+import ./schedule { Schedule }
+import ./terms { Leeway, Point }
+
+// The days on which one deal turns out to start and to air.
+pub data Actual { start: Int, premiere: Int, finale: Int }
+
+pub type Outcome = Map<Text, Actual>
+
+spec fn is_allowed(day: Int, recorded: Day?, since: Int, leeway: Leeway) -> Bool {
+  match recorded {
+    some(known) => day == known
+    none => leeway.min_days <= day - since <= leeway.max_days
+  }
+}
+
+spec fn keeps_contract(deal: Deal, actual: Actual, outcome: Outcome) -> Bool {
+  starts_as_agreed = match deal.terms.start {
+    :on(date) => actual.start == date.day_number()
+    :after(trigger) => outcome.get(trigger.deal) is some(earlier)
+      and actual.start - trigger.days
+        == if trigger.airing is :premiere { earlier.premiere } else { earlier.finale }
+  }
+
+  starts_as_agreed
+    and is_allowed(actual.premiere, deal.aired.premiere, actual.start, deal.terms.premiere)
+    and is_allowed(actual.finale, deal.aired.finale, actual.premiere, deal.terms.finale)
+}
+
+// Whether it agrees with the recorded airings, and has every other one within its agreed range.
+pub spec fn is_possible(outcome: Outcome, windows: Windows) -> Bool {
+  every id, window in windows {
+    outcome.get(id) is some(actual) and keeps_contract(window.deal, actual, outcome)
+  }
+}
+
+spec fn day_of(point: Point, deal: Deal, actual: Actual) -> Int {
+  point.days + match point.event {
+    :start => actual.start
+    :premiere => actual.premiere
+    :finale => actual.finale
+    :end => actual.start + deal.terms.days - 1
+  }
+}
+
+pub spec fn is_licensed(deal: Deal, actual: Actual, outlet: Outlet, day: Int) -> Bool {
+  deal.terms.rights.covers(outlet) and actual.start <= day < actual.start + deal.terms.days
+}
+
+pub spec fn is_held_back(deal: Deal, actual: Actual, outlet: Outlet, day: Int) -> Bool {
+  any holdback in deal.terms.holdbacks {
+    holdback.rights.covers(outlet)
+      and day_of(holdback.from, deal, actual) <= day <= day_of(holdback.until, deal, actual)
+  }
+}
+
+pub proof fn real_dates_are_in_range(windows: Windows, outcome: Outcome, id: Text) {
+  require is_chained(windows), is_possible(outcome, windows), windows.has(id)
+  decreases windows[id].depth
+  claim windows[id].dates.start.has(outcome[id].start)
+  claim windows[id].dates.premiere.has(outcome[id].premiere)
+  claim windows[id].dates.finale.has(outcome[id].finale)
+
+  if windows[id].deal.terms.start is :after(trigger) {
+    real_dates_are_in_range(windows, outcome, trigger.deal)
+  }
+}
+
+proof fn real_days_are_covered(
+  windows: Windows,
+  outcome: Outcome,
+  id: Text,
+  outlet: Outlet,
+  day: Int,
+) {
+  require is_chained(windows), is_possible(outcome, windows), windows.has(id)
+  claim if is_licensed(windows[id].deal, outcome[id], outlet, day) {
+    may_show(windows[id], outlet, day)
+  }
+
+  claim if is_held_back(windows[id].deal, outcome[id], outlet, day) {
+    may_forbid(windows[id], outlet, day)
+  }
+
+  real_dates_are_in_range(windows, outcome, id)
+}
+
+// No buyer with a confirmed deal ever finds that another has the same day, or has held it back.
+pub proof fn nothing_is_sold_twice(
+  schedule: Schedule,
+  outcome: Outcome,
+  a: Text,
+  b: Text,
+  outlet: Outlet,
+  day: Int,
+) {
+  require is_possible(outcome, schedule.windows), a != b
+  require schedule.windows.get(a)?.deal.status == :confirmed
+  require schedule.windows.get(b)?.deal.status == :confirmed
+  require is_licensed(schedule.windows[b].deal, outcome[b], outlet, day)
+  claim not is_licensed(schedule.windows[a].deal, outcome[a], outlet, day)
+  claim not is_held_back(schedule.windows[a].deal, outcome[a], outlet, day)
+
+  real_days_are_covered(schedule.windows, outcome, a, outlet, day)
+  real_days_are_covered(schedule.windows, outcome, b, outlet, day)
+  prove not blocks(schedule.windows[a], schedule.windows[b])
+}
+
+// A day that was reported as safe never turns out to be sold or held back.
+pub proof fn safe_days_stay_free(
+  schedule: Schedule,
+  outcome: Outcome,
+  question: Question,
+  id: Text,
+  outlet: Outlet,
+  day: Int,
+) {
+  require is_possible(outcome, schedule.windows), question.rights.covers(outlet)
+  require schedule.windows.get(id) is some(window)
+    and (window.deal.status is not :reserved or not question.ignore_reservations)
+  claim if is_among(day, availability(schedule.windows, question).safe) {
+    not is_licensed(schedule.windows[id].deal, outcome[id], outlet, day)
+      and not is_held_back(schedule.windows[id].deal, outcome[id], outlet, day)
+  }
+
+  real_days_are_covered(schedule.windows, outcome, id, outlet, day)
+}
