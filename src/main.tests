@@ -2,9 +2,12 @@
 // 2027-03-01.
 import json
 import tasks
+import server/access_test { Customer }
+import server/request_search
 import server/scenarios { Reply, TestClient, anonymous, as_user, kill, start, wait }
+import ./rights { NamedRights, Rights }
 import ./samples { after, broadcast, holding_back, on, streaming }
-import ./terms { Terms }
+import ./terms { Holdback, Point, Terms }
 
 with scenarios
 
@@ -306,4 +309,103 @@ test "a question that makes no sense is refused, and not answered with safe" {
       expect office.availability(query).status() == 400
     }
   })
+}
+
+test "an airing that's recorded as a rival is confirmed never leaves both confirmed" {
+  with_office(office => {
+    spain = office.sell(broadcast("ES", on(new_year)))
+    chile = office.sell(broadcast("CL", after(spain, :premiere, 0)))
+    rival = office.reserve(broadcast("CL", on(new_year + 110)))
+    late = `{"date":"2027-01-12","force":true}`
+    _ = simulate(only: [], () => tasks.map_index(2, i => match i {
+      0 => office.meral.put("{office.deals}/{spain}/airings/premiere", late)
+      else => office.confirm(rival)
+    }))
+
+    statuses = "{office.show(chile).text_at("status")} {office.show(rival).text_at("status")}"
+    expect statuses is "confirmed reserved" | "disputed confirmed"
+  })
+}
+
+// This runs many times, each with a different fault inside `simulate`: a crash, a power loss, a
+// full disk or a failed sync.
+test "whatever fails, what was acknowledged is kept and a retry doesn't reserve twice" {
+  with_office(office => {
+    spain = office.sell(broadcast("ES", on(new_year)))
+    chile = office.reserve(broadcast("CL", after(spain, :premiere, 0)))
+    agent = office.ayla.with_header("idempotency-key", "mexico")
+    mexico = json.encode(broadcast("MX", on(new_year)))
+    replies = simulate(() => tasks.map_index(3, i => match i {
+      0 => office.record(spain, "premiere", "2027-01-05")
+      1 => office.confirm(chile)
+      else => agent.post(office.deals, mexico)
+    }))
+
+    // An airing and the dates that follow from it are saved together, or not at all.
+    expect range_at(office.show(chile), "start") == range_at(office.show(spain), "premiere")
+    if replies[0].end is :status(200) {
+      expect range_at(office.show(chile), "start") == "2027-01-05 to 2027-01-05"
+    }
+
+    if replies[1].end is :status(200) { expect office.show(chile).text_at("status") == "confirmed" }
+    if replies[2].end is :status(201) {
+      expect office.show(replies[2].text_at("id")).status() == 200
+    }
+
+    expect agent.post(office.deals, mexico).status() == 201
+    expect office.baran.get(office.deals).int_at("deals.size") == 3
+  })
+}
+
+// Sends one request that works to each route, for the next two tests to vary.
+fn set_up_staff(name: Str) -> Customer {
+  meral = log_in("meral")
+  (manager, agent) = (hire(meral, "{name}-manager", "manager"), hire(meral, name, "agent"))
+  spare = add_colleague(manager, "{name}-spare", "agent").text_at("id")
+  dismissed = log_in("{name}-spare")
+  expect manager.delete("/staff/{spare}").status() == 204
+
+  drama =
+    "/dramas/{manager.post("/dramas", json.object().put("title", name).finish()).text_at("id")}"
+  office = Office { meral: manager, ayla: agent, baran: agent, drama, deals: "{drama}/deals" }
+  spain =
+    office.sell(holding_back(Terms { ..broadcast("ES", on(new_year)), buyer: name }, "ES", 90))
+  andes = Rights.of(NamedRights {
+    territories: ["CL", "PE"],
+    languages: ["es", "qu"],
+    media: [:pay_tv],
+  }) else panic("no list is empty")
+
+  late = Holdback { rights: andes, from: Point { event: :finale }, until: Point { event: :end } }
+  chile = Terms { ..broadcast("CL", after(spain, :finale, 0)), rights: andes, holdbacks: [late] }
+  (kept, dropped) = (office.reserve(chile), office.reserve(chile))
+  expect agent.put("{office.deals}/{kept}", json.encode(chile)).status() == 200
+  expect agent.delete("{office.deals}/{dropped}").status() == 204
+  expect office.record(spain, "premiere", "2027-01-05").status() == 200
+  expect office.record(spain, "finale", "2027-02-05").status() == 200
+  expect manager.delete("{office.deals}/{spain}/airings/finale").status() == 200
+  expect office.availability(spanish_streaming).status() == 200
+
+  expect log_in(name).post("/logout", "").status() == 204
+
+  Customer {
+    people: [manager, agent],
+    refused: [
+      (dismissed, "/dramas/*"),
+      (agent, "POST /dramas"),
+      (agent, "POST DELETE /staff/*"),
+      (agent, "POST /dramas/:drama/deals/:id/confirm"),
+      (agent, "PUT DELETE /dramas/:drama/deals/:id/airings/:airing"),
+    ],
+  }
+}
+
+// All of the staff work for one distributor, so they share everything with each other.
+test "strangers see nothing, and agents can't use the managers' routes" {
+  set_time_limit(5m)
+  access_test.run(with_server, set_up_staff, [:shared("/*")])
+}
+
+test "no sequence of requests breaks a rule or causes a panic" (seed: request_search.Seed) {
+  request_search.run(with_server, seed, set_up_staff)
 }
