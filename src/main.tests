@@ -7,7 +7,7 @@ import server/request_search
 import server/scenarios { Reply, TestClient, anonymous, as_user, kill, start, wait }
 import ./rights { NamedRights, Rights }
 import ./samples { after, broadcast, holding_back, on, streaming }
-import ./terms { Holdback, Point, Terms }
+import ./terms { Event, Holdback, Point, Terms }
 
 with scenarios
 
@@ -376,10 +376,18 @@ fn set_up_staff(name: Str) -> Customer {
     media: [:pay_tv],
   }) else panic("no list is empty")
 
-  late = Holdback { rights: andes, from: Point { event: :finale }, until: Point { event: :end } }
-  chile = Terms { ..broadcast("CL", after(spain, :finale, 0)), rights: andes, holdbacks: [late] }
+  holdbacks = Event.all.map(event => Holdback {
+    rights: andes,
+    from: Point { event },
+    until: Point { event },
+  })
+
+  chile = Terms { ..broadcast("CL", after(spain, :finale, 0)), rights: andes, holdbacks }
   (kept, dropped) = (office.reserve(chile), office.reserve(chile))
-  expect agent.put("{office.deals}/{kept}", json.encode(chile)).status() == 200
+  for terms in [Terms { ..chile, start: on(new_year) }, chile] {
+    expect agent.put("{office.deals}/{kept}", json.encode(terms)).status() == 200
+  }
+
   expect agent.delete("{office.deals}/{dropped}").status() == 204
   expect office.record(spain, "premiere", "2027-01-05").status() == 200
   expect office.record(spain, "finale", "2027-02-05").status() == 200
@@ -408,4 +416,13 @@ test "strangers see nothing, and agents can't use the managers' routes" {
 
 test "no sequence of requests breaks a rule or causes a panic" (seed: request_search.Seed) {
   request_search.run(with_server, seed, set_up_staff)
+}
+
+test "a bad code is refused with the name of its field" {
+  with_office(office => {
+    sent = json.encode(broadcast("ES", on(new_year)))
+    reply = office.ayla.post(office.deals, sent.replace("ES", "UK"))
+    expect reply.status() == 400 and reply.text_at("field") == "rights.territories[0]"
+    expect office.ayla.post(office.deals, sent.replace(`"ES"`, "")).text_at("field") == "rights"
+  })
 }

@@ -1,6 +1,8 @@
 // What a deal or a holdback covers: some territories, in some languages, on some media.
 import bitset { BitSet }
+import format
 import json { Json }
+import server/store
 
 pub type Medium = broadcast | pay_tv | streaming | home_video | in_flight
 
@@ -15,7 +17,7 @@ pub type Language = Text
 
 const everywhere = "all"
 
-// Rights as people write them, which is also how they're sent and saved.
+// Rights as people write them.
 pub data NamedRights {
   territories: List<Territory>,
   languages: List<Language>,
@@ -39,18 +41,24 @@ pub fn Rights.of(named: NamedRights) -> Rights? {
   }
 }
 
-pub Rights is StandIn {
-  rejection = "must list at least one territory, one language and one medium"
-
-  fn stand_in(self) -> NamedRights {
-    NamedRights {
-      territories: codes_of(@territories, 'A').map(code => Territory(code)),
-      languages: codes_of(@languages, 'a').map(code => Language(code)),
-      media: @media,
-    }
+fn Rights.named(self) -> NamedRights {
+  NamedRights {
+    territories: codes_of(@territories, 'A').map(code => Territory(code)),
+    languages: codes_of(@languages, 'a').map(code => Language(code)),
+    media: @media,
   }
+}
 
-  fn from_stand_in(take named: NamedRights) -> Rights? { Rights.of(named) }
+// Rights are saved as their bits, which keeps a drama's row small, and sent by name.
+pub Rights is store.Row
+
+pub Rights is Json {
+  fn put_to(self, edit out: json.Out, depth: format.Levels) { @named().put_to(edit out, depth) }
+
+  fn get_from<I: format.Reader of json.In>(edit input: I, depth: format.Levels) -> Rights? {
+    named = try NamedRights.get_from(edit input, depth)
+    input.read_or_unfit(Rights.of(named), "must have a territory, a language and a medium")
+  }
 }
 
 // One way to show a drama. Its territory and language are numbers from `number_of`.
@@ -119,7 +127,7 @@ fn listing(codes: Str, a: u8) -> List<Bool> {
   listed
 }
 
-// Saved deals are read through these lists, so never remove a code. XK, for Kosovo, isn't in the
+// Saved deals are shown through these lists, so never remove a code. XK, for Kosovo, isn't in the
 // standard, but is the code in common use.
 const territory_codes: List<Bool> = listing(
   """
