@@ -4,7 +4,10 @@ import time
 import ./rights { Rights }
 
 const century = 36_525
-const max_holdbacks = 10
+
+// A change may compare every holdback of a drama with every deal, and the store gives it about a
+// second. slow/largest.py times that.
+const max_holdbacks = 5
 
 pub type Days = Int where 0 <= it <= century
 pub type Offset = Int where -century <= it <= century

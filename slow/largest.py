@@ -1,0 +1,117 @@
+#!/usr/bin/env python3
+"""Fills one drama to its limits, and times each route on it.
+
+Run it in an empty folder, with the built server's path in PROGRAM and a free port in PORT.
+
+The 1,000 deals form one chain and all cover the same days. Each has five holdbacks that list nearly
+every territory, and that miss the other deals only by their medium, which is compared last.
+"""
+import http.client
+import itertools
+import json
+import os
+import string
+import subprocess
+import time
+
+DEALS = 1000
+HOLDBACKS = 5
+LOGIN = {"name": "meral", "password": "a long password"}
+slowest = {}
+token = ""
+
+
+def start():
+    began = time.monotonic()
+    settings = {"MANAGER_NAME": LOGIN["name"], "MANAGER_PASSWORD": LOGIN["password"]}
+    server = subprocess.Popen(
+        [os.environ["PROGRAM"]], env=os.environ | settings, stdout=subprocess.PIPE
+    )
+    assert server.stdout.readline(), "the server didn't start"
+    slowest["start"] = time.monotonic() - began
+    return server
+
+
+def send(method, path, body=None):
+    connection = http.client.HTTPConnection("127.0.0.1", int(os.environ["PORT"]), timeout=60)
+    headers = {"content-type": "application/json"}
+    if token:
+        headers["authorization"] = f"Bearer {token}"
+    connection.request(method, path, body and json.dumps(body), headers)
+    response = connection.getresponse()
+    return response.status, response.read()
+
+
+def call(label, method, path, body=None):
+    began = time.monotonic()
+    status, reply = send(method, path, body)
+    slowest[label] = max(slowest.get(label, 0), time.monotonic() - began)
+    assert status < 300, (label, status, reply)
+    return reply and json.loads(reply)
+
+
+def accepted_codes(letters, path):
+    codes = map("".join, itertools.product(letters, repeat=2))
+    return [code for code in codes if send("GET", path.format(code))[0] == 200]
+
+
+def terms(number, begins, territories, languages):
+    holdback = {
+        "rights": {"territories": territories, "languages": languages, "media": ["streaming"]},
+        "from": {"event": "start"},
+        "until": {"event": "end"},
+    }
+    return {
+        "buyer": "b" * 400,
+        "rights": {
+            "territories": [territories[number % len(territories)]],
+            "languages": [languages[-1 - number // len(territories)]],
+            "media": ["broadcast"],
+        },
+        "start": begins,
+        "days": 3650,
+        "premiere": {"min_days": 0, "max_days": 1},
+        "finale": {"min_days": 0, "max_days": 100},
+        "holdbacks": [holdback] * HOLDBACKS,
+    }
+
+
+server = start()
+try:
+    token = call("log in", "POST", "/login", LOGIN)["token"]
+    drama = "/dramas/" + call("add a drama", "POST", "/dramas", {"title": "Ezel"})["id"]
+    ask = drama + "/availability?medium=streaming&from=2020-01-01&"
+    territories = accepted_codes(string.ascii_uppercase, ask + "language=all&territory={}")
+    languages = accepted_codes(string.ascii_lowercase, ask + "territory=all&language={}")
+
+    paths, begins = [], {"on": "2020-01-01"}
+    for number in range(DEALS):
+        sent = terms(number, begins, territories, languages)
+        deal = call("reserve", "POST", drama + "/deals", sent)["id"]
+        paths.append(f"{drama}/deals/{deal}")
+        call("confirm", "POST", paths[-1] + "/confirm", {"revision": 1})
+        begins = {"after": {"deal": deal, "airing": "premiere", "days": 0}}
+    assert send("POST", drama + "/deals", sent)[0] == 409
+
+    call("amend", "PUT", paths[0], terms(0, {"on": "2020-02-01"}, territories, languages))
+    premiere = paths[0] + "/airings/premiere"
+    for label, method, body in [
+        ("record", "PUT", {"date": "2020-02-01"}),
+        ("force", "PUT", {"date": "2020-03-01", "force": True}),
+        ("withdraw", "DELETE", None),
+    ]:
+        assert len(call(label, method, premiere, body)["changed"]) == DEALS
+    call("cancel", "DELETE", paths.pop())
+    call("show", "GET", paths[-1])
+    report = call("availability", "GET", ask + "territory=all&language=all")
+    assert len(report["obstacles"]) == len(paths) * HOLDBACKS
+
+    server.kill()
+    server.wait()
+    server = start()
+    listed = call("list", "GET", drama + "/deals")["deals"]
+    assert [deal["status"] for deal in listed] == ["confirmed"] * len(paths)
+finally:
+    server.kill()
+    for label, seconds in slowest.items():
+        print(f"{label}: {seconds:.3f} s")
