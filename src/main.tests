@@ -222,7 +222,7 @@ test "recording an airing reports each deal that it narrowed" {
     reply = office.record(spain, "premiere", "2027-01-05")
     expect reply.int_at("changed.size") == 2 and reply.text_at("changed.1.id") == chile
     expect reply.json_at("changed.0.dates.premiere")
-      == `{"earliest":"2027-01-05","latest":"2027-01-05","aired":true}`
+      == `{"earliest":"2027-01-05","latest":"2027-01-05","aired":true,"in_breach":false}`
     expect range_at(office.show(chile), "start") == "2027-02-24 to 2027-03-26"
   })
 }
@@ -244,12 +244,24 @@ test "a forced airing reports the deal that it put in dispute, and can be withdr
     next = office.sell(broadcast("CL", on(new_year + 110)))
     path = "{office.deals}/{spain}/airings/premiere"
     reply = office.meral.put(path, `{"date":"2027-01-12","force":true}`)
+    expect reply.json_at("changed.0.dates.premiere.in_breach") == "true"
     expect reply.text_at("changed.1.status") == "disputed"
     expect office.show(next).text_at("conflicts.0.deal") == chile
 
     expect office.ayla.delete(path).status() == 403
     expect office.meral.delete(path).int_at("changed.size") == 2
     expect office.confirm(chile).text_at("status") == "confirmed"
+  })
+}
+
+test "a premiere is marked once its trigger shows that it came too early" {
+  with_office(office => {
+    spain = office.sell(broadcast("ES", on(new_year)))
+    chile = office.sell(broadcast("CL", after(spain, :premiere, 0)))
+    early = office.record(chile, "premiere", "2027-01-04")
+    expect early.json_at("changed.0.dates.premiere.in_breach") == "false"
+    trigger = office.record(spain, "premiere", "2027-01-05")
+    expect trigger.json_at("changed.1.dates.premiere.in_breach") == "true"
   })
 }
 

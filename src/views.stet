@@ -5,9 +5,9 @@ import ./conflicts { conflict, Conflict }
 import ./dates { Day, Period, Range }
 import ./deal { Status, Window }
 import ./schedule { Schedule }
-import ./terms { Terms }
+import ./terms { Leeway, Terms }
 
-data DateRange { earliest: Date, latest: Date, aired: Bool? = none }
+data DateRange { earliest: Date, latest: Date, aired: Bool? = none, in_breach: Bool? = none }
 data DealDates { start: DateRange, premiere: DateRange, finale: DateRange, end: DateRange }
 pub data DatePeriod is Json { from: Date, until: Date }
 
@@ -32,8 +32,14 @@ fn range_view(range: Range) -> DateRange {
   }
 }
 
-fn airing_view(range: Range, recorded: Day?) -> DateRange {
-  DateRange { ..range_view(range), aired: recorded is not none }
+// An airing is in breach if it was forced, but also if the deal that it follows has since aired
+// and shown it to be early or late.
+fn airing_view(range: Range, recorded: Day?, since: Range, leeway: Leeway) -> DateRange {
+  in_breach = recorded.map(day => {
+    day < since.earliest + leeway.min_days or day > since.latest + leeway.max_days
+  })
+
+  DateRange { ..range_view(range), aired: recorded is not none, in_breach }
 }
 
 pub fn period_view(period: Period) -> DatePeriod {
@@ -50,8 +56,8 @@ pub fn deal_view(id: Str, window: Window) -> DealView {
     terms: deal.terms,
     dates: DealDates {
       start: range_view(dates.start),
-      premiere: airing_view(dates.premiere, deal.aired.premiere),
-      finale: airing_view(dates.finale, deal.aired.finale),
+      premiere: airing_view(dates.premiere, deal.aired.premiere, dates.start, deal.terms.premiere),
+      finale: airing_view(dates.finale, deal.aired.finale, dates.premiere, deal.terms.finale),
       end: range_view(dates.end),
     },
     widest_period: period_view(dates.widest_period()),
