@@ -101,6 +101,12 @@ pub fn Dates.of_airing(self, airing: Airing) -> Range {
 }
 
 pub fn Dates.is_within(self, other: Dates) -> Bool {
+  // The claims that dates never widen rest on this.
+  claim result == Event.all.all(event => {
+    (own, theirs) = (@of_event(event), other.of_event(event))
+    own.earliest >= theirs.earliest and own.latest <= theirs.latest
+  })
+
   @start.is_within(other.start)
     and @premiere.is_within(other.premiere)
     and @finale.is_within(other.finale)
