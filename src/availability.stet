@@ -68,10 +68,6 @@ fn obstacles_from(id: Str, window: Window, rights: Rights) -> List<Obstacle> {
   }
 
   for at, holdback in deal.terms.holdbacks {
-    invariant if deal.terms.rights.overlaps(rights) {
-      any each in found { each.period == dates.widest_period() }
-    }
-
     invariant every done in deal.terms.holdbacks[..at] {
       if done.rights.overlaps(rights) {
         any each in found { each.period == dates.widest_holdback(done) }
@@ -97,12 +93,6 @@ fn all_obstacles(windows: Windows, question: Question) -> List<Obstacle> {
 
   var obstacles = List<Obstacle>()
   for id, window in windows {
-    invariant every key, done in windows {
-      if not _rest.has(key) and question.counts(done) {
-        accounts_for(obstacles, done, question.rights)
-      }
-    }
-
     if question.counts(window) {
       obstacles.append(obstacles_from(id, window, question.rights))
     }

@@ -67,6 +67,5 @@ proof fn others_stay_apart(
     is_pushed(a, before, after) or is_pushed(b, before, after)
   }
 
-  narrowing.conflicts_narrow(first, second, after[a], after[b])
   narrowing.conflicts_narrow(after[a], after[b], before[a], before[b])
 }

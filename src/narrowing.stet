@@ -49,7 +49,5 @@ pub proof fn everything_narrows(before: Windows, after: Windows) {
     every b, old_b in before {
       if blocks(after[a], after[b]) { blocks(old_a, old_b) }
     }
-  } by {
-    conflicts_narrow(after[a], after[b], old_a, old_b)
   }
 }

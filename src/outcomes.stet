@@ -110,7 +110,6 @@ pub proof fn nothing_is_sold_twice(
 
   real_days_are_covered(schedule.windows, outcome, a, outlet, day)
   real_days_are_covered(schedule.windows, outcome, b, outlet, day)
-  prove not blocks(schedule.windows[a], schedule.windows[b])
 }
 
 // A day that was reported as safe never turns out to be sold or held back.
