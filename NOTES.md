@@ -1,5 +1,18 @@
 # Notes
 
+## Open questions about the spec
+- **Should a deal be confirmed while its widest period overlaps that of the deal it follows?** Say
+  that streaming starts the day after a broadcaster's holdback ends, 90 days after its finale. The
+  two can never really overlap, but their widest periods do. The spec says widest, so the second
+  stays reserved until airings have narrowed them apart.
+- **What should an airing outside its agreed range do?** The spec only covers those inside. It's
+  refused unless the manager sends `force`. Then the chain moves, and a confirmed deal that's pushed
+  into another's way becomes `disputed`.
+- **Does "nobody else" let a holdback's own buyer take a second deal?** We assume not. A buyer is
+  only a name here, so two deals conflict even if they have the same one.
+- **Do contracts count in months?** Every length and delay is in days.
+- **Are any deals non-exclusive?** We assume not.
+
 ## Rules that must always hold
 1. Nothing is sold twice. A deal is confirmed only if its widest possible period avoids every
    conflicting exclusive and holdback, so two confirmed deals never claim the same day, territory,
@@ -9,7 +22,30 @@
 3. Recording an airing within its agreed range never widens any date range, and never costs anyone
    a confirmed deal.
 4. Deals never depend on each other in a circle, or on a deal that's gone.
-5. What's reported as safe to sell is safe: no deal or holdback can reach those days.
+5. What's reported as safe to sell is safe: while buyers keep to their agreed ranges, no deal or
+   holdback can reach those days.
 6. Only a manager confirms a deal, changes a confirmed one or records an airing, and nobody outside
    the staff sees anything.
 7. A change that was acknowledged survives a crash, and one that was refused changes nothing.
+
+## Other rules
+- A deal follows at most one other, which has to be for the same drama and is confirmed first.
+- A reservation never expires, and doesn't keep a rival from being confirmed. The first to be
+  confirmed wins.
+- Two holdbacks never conflict, and a deal's holdback doesn't bind that deal.
+- Terms are refused if the latest agreed finale is after the period, or if a holdback would always
+  end before it begins. One that only turns out that way shows an `until` before its `from`, and
+  holds nothing back.
+- An amendment is refused if it would bring two confirmed or disputed deals into a new conflict,
+  anywhere down the chain. It keeps the deal's status and its recorded airings.
+- A canceled deal is deleted. A deal can't be canceled if it has aired, or if another follows it.
+- Airings are only recorded on confirmed or disputed deals, a premiere before its finale, and not
+  before their date has begun somewhere in the world.
+- An airing may be recorded before the one that its deal follows. It narrows the deals after it, but
+  not those before it or its own start, since one buyer's airing doesn't bind an earlier buyer.
+- Changing a recorded date takes `force`, even to another day of the agreed range.
+- A late airing doesn't lengthen its own deal's period.
+- A dispute doesn't clear by itself, even if the airing is withdrawn. A manager confirms it again.
+- Time passing never narrows a range, since an airing may have happened without being recorded.
+  "Today" in the report is the date in UTC.
+- Only the head manager can disable a manager. A disabled agent's reservations stay.

@@ -1,4 +1,128 @@
 # Drama Licensing Windows
 
-An HTTP service that books exclusive showing periods for television dramas, when each period's
-dates can depend on another buyer's airings.
+An HTTP service that books exclusive showing periods for television dramas, when a period can start
+a set time after another buyer's premiere or finale. It works out the earliest and latest dates
+along those chains, narrows them as airings are recorded, and reports what's safe to sell.
+NOTES.md has the rules, and the questions that the spec leaves open.
+
+## Running it
+
+    stet build
+    MANAGER_NAME=meral MANAGER_PASSWORD='a long password' tmp/main
+
+Those two settings create the head manager, who adds the rest of the staff. It listens on `HOST` and
+`PORT` (127.0.0.1:8080), and keeps its data in the folder `DATA` (data/).
+
+## An example
+
+In another shell, log in and add a drama:
+
+```sh
+api() { curl -s "127.0.0.1:8080$1" ${TOKEN:+-H "Authorization: Bearer $TOKEN"} "${@:2}"; }
+field() { python3 -c "import json, sys; print(json.load(sys.stdin)['$1'])"; }
+TOKEN=$(api /login --json '{"name": "meral", "password": "a long password"}' | field token)
+DRAMA=/dramas/$(api /dramas --json '{"title": "Kara Sevda"}' | field id)
+```
+
+Nova buys a year of Spanish broadcast. It will premiere within 30 days of the start, and air the
+finale 100 to 160 days after the premiere. Nobody may stream the drama in Spain until 90 days after
+that. Mega's year in Chile starts 30 days after Nova's finale.
+
+```sh
+NOVA=$(api $DRAMA/deals --json '{
+  "buyer": "Nova",
+  "rights": {"territories": ["ES"], "languages": ["es"], "media": ["broadcast"]},
+  "start": {"on": "2026-03-01"},
+  "days": 365,
+  "premiere": {"min_days": 0, "max_days": 30},
+  "finale": {"min_days": 100, "max_days": 160},
+  "holdbacks": [{
+    "rights": {"territories": ["ES"], "languages": ["all"], "media": ["streaming"]},
+    "from": {"event": "start"},
+    "until": {"event": "finale", "days": 90}
+  }]
+}' | field id)
+api $DRAMA/deals/$NOVA/confirm --json '{"revision": 1}' | field status  # confirmed
+
+api $DRAMA/deals --json '{
+  "buyer": "Mega",
+  "rights": {"territories": ["CL"], "languages": ["es"], "media": ["broadcast"]},
+  "start": {"after": {"deal": "'$NOVA'", "airing": "finale", "days": 30}},
+  "days": 365,
+  "premiere": {"min_days": 0, "max_days": 30},
+  "finale": {"min_days": 100, "max_days": 160}
+}' | field dates  # It starts between 2026-07-09 and 2026-10-07.
+```
+
+Nova's airings fix Mega's start, and free 54 more days of streaming:
+
+```sh
+SPAIN="$DRAMA/availability?territory=ES&language=es&medium=streaming&from=2026-03-01"
+api "$SPAIN" | field safe  # from 2026-12-07
+api $DRAMA/deals/$NOVA/airings/premiere -X PUT --json '{"date": "2026-03-10"}' > /dev/null
+api $DRAMA/deals/$NOVA/airings/finale -X PUT --json '{"date": "2026-07-15"}' > /dev/null
+api "$SPAIN" | field safe  # from 2026-10-14
+```
+
+## Routes
+
+| Route | Who | What it does |
+|-|-|-|
+| `POST /login` | anyone | Takes `name` and `password`, and returns a bearer `token` |
+| `POST /logout`, `POST /password` | staff | Ends the session, or takes `password` and `new_password` |
+| `GET /staff` | staff | Lists the staff |
+| `POST /staff`, `DELETE /staff/:id` | managers | Adds someone (`name`, `password`, and `job`, which is `agent` or `manager`), or disables them |
+| `GET /dramas` | staff | Lists dramas, `limit` at a time. Pass a page's `next` as `from` |
+| `POST /dramas` | managers | Adds a drama, with a `title` |
+| `GET /healthz` | anyone | Says whether the server is ready |
+
+These are under `/dramas/:drama`:
+
+| Route | Who | What it does |
+|-|-|-|
+| `GET /deals` | staff | Lists the deals with their date ranges, each after the one that it follows |
+| `GET /deals/:id` | staff | Shows one, with its `conflicts` |
+| `POST /deals` | staff | Reserves a deal |
+| `PUT /deals/:id`, `DELETE /deals/:id` | managers, or its agent while it's reserved | Replaces its terms, or cancels it |
+| `POST /deals/:id/confirm` | managers | Confirms it, given the `revision` that the manager has read |
+| `PUT /deals/:id/airings/:airing` | managers | Records the `date` of the `premiere` or the `finale`, and returns the deals that `changed` |
+| `DELETE /deals/:id/airings/:airing` | managers | Withdraws a record that was a mistake |
+| `GET /availability` | staff | Reports the `safe` periods, the `obstacles`, and any airings that are `overdue` |
+
+- **Rights** list ISO 3166-1 territories and ISO 639-1 languages, or `all`. The media are
+  `broadcast`, `pay_tv`, `streaming`, `home_video` and `in_flight`.
+- **Periods** include their first and last days. A holdback's ends are counted in `days` from the
+  deal's `start`, `premiere`, `finale` or `end`, and a negative number is before it.
+- **A date outside the agreed range** takes `"force": true`, and is shown as `in_breach`. If that,
+  or a withdrawal, pushes a confirmed deal into another's way, it becomes `disputed`. It still keeps
+  others out, and a manager has to settle it by amending or canceling one, and confirming again.
+- **The report** takes one or more each of `territory`, `language` and `medium`, and a day is safe
+  if all of them are free. `from` and `until` default to the next ten years. Reservations count as
+  obstacles unless `ignore_reservations=true`. It assumes that buyers keep to their ranges, so chase
+  an `overdue` airing before relying on it.
+- **A refusal** is `{"error": code, "message": …}`, and src/refusal.stet lists the schedule's codes.
+  To retry a write safely, send an `idempotency-key` header.
+- **Limits:** 1,000 deals for a drama, 5 holdbacks for a deal, 100 years for a length or a delay,
+  and dates from 1900 to 8999. At those sizes the slowest change took half a second
+  (slow/largest.py), and other writes wait for it.
+
+## What's proved, and what's tested
+
+Proved, for every schedule that the server can hold:
+- No two confirmed deals' widest periods and holdbacks conflict. For any dates that the contracts
+  and the recorded airings allow, neither is ever licensed on a day that the other has or holds back.
+- Each deal's ranges follow from its terms and its chain, and contain any such dates.
+- Recording an airing without `force` never widens a range, and never changes a deal's status.
+- No deals depend on each other in a circle, or on one that's gone.
+- For any such dates, a day that's found to be safe isn't licensed or held back by any deal, apart
+  from reservations if those were ignored.
+- A refused change leaves the schedule as it was.
+
+Checked on every write: an agent changes only their own reservations, and can't move a sold deal.
+
+Only tested:
+- That nothing is refused, disputed or called unsafe without cause. That's compared with a model
+  that tries every outcome (src/model.tests).
+- Reading requests and writing replies, including territory and language codes, and the `conflicts`,
+  `in_breach` and `overdue` fields.
+- Signing in, who may use each route, simultaneous requests, and surviving crashes and disk faults.
