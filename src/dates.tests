@@ -1,5 +1,4 @@
-import json
-import ./samples { broadcast, holding_back, on, spanish_in }
+import ./samples { broadcast, on, spanish_in }
 
 fn range(earliest: Day, latest: Day) -> Range { Range { earliest, latest } }
 
@@ -47,17 +46,4 @@ test "dates run from 1900 to 8999" {
   expect "{first} {last}" == "1900-01-01 8999-12-31"
   expect Dates.of(broadcast("ES", on(0)), Aired {}, Range.only(2_567_555)) is not none
   expect Dates.of(broadcast("ES", on(0)), Aired {}, Range.only(2_567_556)) is none
-}
-
-test "terms are refused if the finale could fall after the period, or a range is backward" {
-  sent = json.encode(broadcast("ES", on(0)))
-  expect json.try_decode<Terms>(sent.replace(`"days":100`, `"days":61`)) is not none
-  expect json.try_decode<Terms>(sent.replace(`"days":100`, `"days":60`)) is none
-  expect json.try_decode<Terms>(sent.replace(`"min_days":20`, `"min_days":51`)) is none
-}
-
-test "a holdback that would always end before it begins is refused" {
-  sent = json.encode(holding_back(broadcast("ES", on(0)), "ES", -60))
-  expect json.try_decode<Terms>(sent) is not none
-  expect json.try_decode<Terms>(sent.replace("-60", "-61")) is none
 }

@@ -3,9 +3,9 @@ import json { Json }
 import server/http { Created, Reply, Request, Response, SignedIn, Staff }
 import server/verbs { Verbs }
 import ./access { may_change }
+import ./named_terms { NamedTerms }
 import ./refusal { Refusal }
 import ./state { database }
-import ./terms { Terms }
 import ./views { deal_view, DealView, full_view }
 
 pub fn add_routes(edit router: http.Router<Text>) {
@@ -29,18 +29,24 @@ fn show(_: SignedIn<Text>, request: Request, drama: Str, id: Str) -> DealView {
   database.read(request, state => state.read_schedule(drama, schedule => full_view(schedule, id)))
 }
 
-fn reserve(caller: SignedIn<Text>, request: Request, drama: Str, terms: Terms) -> Response {
+fn reserve(caller: SignedIn<Text>, request: Request, drama: Str, sent: NamedTerms) -> Response {
   database.write(request, caller, (state, tx) => state.edit_schedule(drama, schedule => {
     id = tx.new_id()
-    schedule.reserve(id, terms, tx.user_id)
+    schedule.reserve(id, sent.to_terms(), tx.user_id)
     Created(full_view(schedule, id)).respond()
   }))
 }
 
-fn amend(caller: SignedIn<Text>, request: Request, drama: Str, id: Str, terms: Terms) -> Response {
+fn amend(
+  caller: SignedIn<Text>,
+  request: Request,
+  drama: Str,
+  id: Str,
+  sent: NamedTerms,
+) -> Response {
   database.write(request, caller, (state, tx) => state.edit_schedule(drama, schedule => {
     if not may_change(tx.user_id, tx.role, schedule.window(id).deal) { fail Refusal.not_allowed }
-    schedule.amend(id, terms)
+    schedule.amend(id, sent.to_terms())
     http.json_of(200, full_view(schedule, id))
   }))
 }

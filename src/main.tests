@@ -6,7 +6,7 @@ import server/access_test { Customer }
 import server/request_search
 import server/scenarios { Reply, TestClient, anonymous, as_user, kill, start, wait }
 import ./rights { NamedRights, Rights }
-import ./samples { after, broadcast, holding_back, on, streaming }
+import ./samples { after, body_of, broadcast, holding_back, on, streaming }
 import ./terms { Event, Holdback, Point, Terms }
 
 with scenarios
@@ -95,7 +95,7 @@ const new_year = 20_819  // 2027-01-01
 
 // Has Ayla reserve a deal, and returns its id.
 fn Office.reserve(self, terms: Terms) -> Text {
-  reply = @ayla.post(@deals, json.encode(terms))
+  reply = @ayla.post(@deals, body_of(terms))
   expect reply.status() == 201
   reply.text_at("id")
 }
@@ -131,7 +131,7 @@ test "a deal can only start after another deal for the same drama" {
   with_office(office => {
     spain = office.reserve(broadcast("ES", on(new_year)))
     other = office.meral.post("/dramas", `{"title":"Anne"}`).text_at("id")
-    chile = json.encode(broadcast("CL", after(spain, :finale, 30)))
+    chile = body_of(broadcast("CL", after(spain, :finale, 30)))
     expect refusal(office.ayla.post("/dramas/{other}/deals", chile)) == "422 no_such_trigger"
     expect office.ayla.post("/dramas/unknown/deals", chile).status() == 404
     expect refusal(office.ayla.get("/dramas/{other}/deals/{spain}")) == "404 no_such_deal"
@@ -178,7 +178,7 @@ test "when rival deals are confirmed at the same time, exactly one wins" {
 test "an agent amends or cancels a deal only while it's their own reservation" {
   with_office(office => {
     id = office.reserve(broadcast("ES", on(new_year)))
-    (path, later) = ("{office.deals}/{id}", json.encode(broadcast("ES", on(new_year + 31))))
+    (path, later) = ("{office.deals}/{id}", body_of(broadcast("ES", on(new_year + 31))))
     expect refusal(office.baran.put(path, later)) == "403 not_allowed"
     expect refusal(office.baran.delete(path)) == "403 not_allowed"
     expect office.ayla.put(path, later).text_at("dates.start.earliest") == "2027-02-01"
@@ -198,7 +198,7 @@ test "when two amendments would close a circle together, one is refused" {
     ids = List.filled_by(2, _ => office.reserve(broadcast("ES", on(new_year))))
     statuses = simulate(only: [], () => tasks.map_index(2, i => {
       terms = broadcast("ES", after(ids[1 - i], :finale, 0))
-      office.ayla.put("{office.deals}/{ids[i]}", json.encode(terms)).status()
+      office.ayla.put("{office.deals}/{ids[i]}", body_of(terms)).status()
     }))
 
     expect statuses.sorted() == [200, 409]
@@ -346,7 +346,7 @@ test "whatever fails, what was acknowledged is kept and a retry doesn't reserve 
     spain = office.sell(broadcast("ES", on(new_year)))
     chile = office.reserve(broadcast("CL", after(spain, :premiere, 0)))
     agent = office.ayla.with_header("idempotency-key", "mexico")
-    mexico = json.encode(broadcast("MX", on(new_year)))
+    mexico = body_of(broadcast("MX", on(new_year)))
     replies = simulate(() => tasks.map_index(3, i => match i {
       0 => office.record(spain, "premiere", "2027-01-05")
       1 => office.confirm(chile)
@@ -382,11 +382,8 @@ fn set_up_staff(name: Str) -> Customer {
   office = Office { meral: manager, ayla: agent, baran: agent, drama, deals: "{drama}/deals" }
   spain =
     office.sell(holding_back(Terms { ..broadcast("ES", on(new_year)), buyer: name }, "ES", 90))
-  andes = Rights.of(NamedRights {
-    territories: ["CL", "PE"],
-    languages: ["es", "qu"],
-    media: [:pay_tv],
-  }) else panic("no list is empty")
+  andes =
+    Rights.of(NamedRights { territories: ["CL", "PE"], languages: ["es", "qu"], media: [:pay_tv] })
 
   holdbacks = Event.all.map(event => Holdback {
     rights: andes,
@@ -397,7 +394,7 @@ fn set_up_staff(name: Str) -> Customer {
   chile = Terms { ..broadcast("CL", after(spain, :finale, 0)), rights: andes, holdbacks }
   (kept, dropped) = (office.reserve(chile), office.reserve(chile))
   for terms in [Terms { ..chile, start: on(new_year) }, chile] {
-    expect agent.put("{office.deals}/{kept}", json.encode(terms)).status() == 200
+    expect agent.put("{office.deals}/{kept}", body_of(terms)).status() == 200
   }
 
   expect agent.delete("{office.deals}/{dropped}").status() == 204
@@ -432,7 +429,7 @@ test "no sequence of requests breaks a rule or causes a panic" (seed: request_se
 
 test "a bad code is refused with the name of its field" {
   with_office(office => {
-    sent = json.encode(broadcast("ES", on(new_year)))
+    sent = body_of(broadcast("ES", on(new_year)))
     reply = office.ayla.post(office.deals, sent.replace("ES", "UK"))
     expect reply.status() == 400 and reply.text_at("field") == "rights.territories[0]"
     expect office.ayla.post(office.deals, sent.replace(`"ES"`, "")).text_at("field") == "rights"

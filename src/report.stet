@@ -28,9 +28,11 @@ data Asked is http.Query {
 }
 
 fn Asked.question(self, today: Date) -> Question {
-  rights = Rights.of(NamedRights { territories: @territory, languages: @language, media: @medium })
-    else fail error.bad_request("give at least one territory, one language and one medium")
+  if @territory.is_empty() or @language.is_empty() or @medium.is_empty() {
+    fail error.bad_request("give at least one territory, one language and one medium")
+  }
 
+  rights = Rights.of(NamedRights { territories: @territory, languages: @language, media: @medium })
   from = @from else today
   until = error.check_field("until", @until else from.plus_months(usual_months), "is needed")
   error.check(from <= until, "until can't be before from")

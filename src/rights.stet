@@ -1,6 +1,5 @@
 // What a deal or a holdback covers: some territories, in some languages, on some media.
 import bitset { BitSet }
-import format
 import json { Json }
 import server/store
 
@@ -23,6 +22,9 @@ pub data NamedRights {
   languages: List<Language>,
   media: List<Medium>,
 }
+  // Rights with an empty list would conflict with nothing.
+  where not territories.is_empty() and not languages.is_empty() and not media.is_empty(),
+    "must have a territory, a language and a medium"
 
 pub NamedRights is Json
 
@@ -30,10 +32,8 @@ pub NamedRights is Json
 // every pair of deals.
 pub type Rights { territories: BitSet, languages: BitSet, media: List<Medium> }
 
-// Returns none if one of the lists is empty, since such rights would conflict with nothing.
-pub fn Rights.of(named: NamedRights) -> Rights? {
+pub fn Rights.of(named: NamedRights) -> Rights {
   NamedRights { territories, languages, media } = named
-  if territories.is_empty() or languages.is_empty() or media.is_empty() { return none }
   Rights {
     territories: numbers_of(territories, 'A'),
     languages: numbers_of(languages, 'a'),
@@ -41,7 +41,7 @@ pub fn Rights.of(named: NamedRights) -> Rights? {
   }
 }
 
-fn Rights.named(self) -> NamedRights {
+pub fn Rights.named(self) -> NamedRights {
   NamedRights {
     territories: codes_of(@territories, 'A').map(code => Territory(code)),
     languages: codes_of(@languages, 'a').map(code => Language(code)),
@@ -51,15 +51,6 @@ fn Rights.named(self) -> NamedRights {
 
 // Rights are saved as their bits, which keeps a drama's row small, and sent by name.
 pub Rights is store.Row
-
-pub Rights is Json {
-  fn put_to(self, edit out: json.Out, depth: format.Levels) { @named().put_to(edit out, depth) }
-
-  fn get_from<I: format.Reader of json.In>(edit input: I, depth: format.Levels) -> Rights? {
-    named = try NamedRights.get_from(edit input, depth)
-    input.read_or_unfit(Rights.of(named), "must have a territory, a language and a medium")
-  }
-}
 
 // One way to show a drama. Its territory and language are numbers from `number_of`.
 pub data Outlet { territory: Int, language: Int, medium: Medium }

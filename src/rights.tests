@@ -1,7 +1,7 @@
 import json
 
 fn rights(territories: List<Territory>, languages: List<Language>, media: List<Medium>) -> Rights {
-  Rights.of(NamedRights { territories, languages, media }) else panic("no list is empty")
+  Rights.of(NamedRights { territories, languages, media })
 }
 
 test "rights overlap only if they share a territory, a language and a medium" {
@@ -32,13 +32,13 @@ test "every code has a number of its own, and reads back" {
 test "rights are written in order, and without repeats" {
   sent =
     `{"territories":["TR","AZ","TR"],"languages":["tr","all"],"media":["streaming","broadcast"]}`
-  expect json.encode(json.decode<Rights>(sent))
+  expect json.encode(Rights.of(json.decode<NamedRights>(sent)).named())
     == `{"territories":["AZ","TR"],"languages":["all"],"media":["broadcast","streaming"]}`
 }
 
 test "an unknown code or an empty list is refused" {
   sent = `{"territories":["GB"],"languages":["en"],"media":["streaming"]}`
-  expect json.try_decode<Rights>(sent) is not none
+  expect json.try_decode<NamedRights>(sent) is not none
   (good, bad) = each(
     ("GB", "UK"),
     ("GB", "gb"),
@@ -53,5 +53,5 @@ test "an unknown code or an empty list is refused" {
     (`"streaming"`, ""),
   )
 
-  expect json.try_decode<Rights>(sent.replace(good, bad)) is none
+  expect json.try_decode<NamedRights>(sent.replace(good, bad)) is none
 }

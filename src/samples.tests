@@ -1,11 +1,12 @@
 // Terms for the tests to start from. The tests count days from 1970-01-01, as the code does.
+import json
 import time
+import ./named_terms { NamedTerms }
 import ./rights { Medium, NamedRights, Rights, Territory }
 import ./terms { Airing, Days, Holdback, Leeway, Offset, Point, Start, Terms, Trigger }
 
 pub fn spanish_in(territory: Territory, medium: Medium) -> Rights {
   Rights.of(NamedRights { territories: [territory], languages: ["es"], media: [medium] })
-    else panic("no list is empty")
 }
 
 pub fn on(day: time.DayNumber) -> Start { :on(time.Date.from_day_number(day)) }
@@ -40,3 +41,6 @@ pub fn holding_back(terms: Terms, territory: Territory, days: Offset) -> Terms {
 pub fn streaming(territory: Territory, start: Start) -> Terms {
   Terms { ..broadcast(territory, start), buyer: "Vix", rights: spanish_in(territory, :streaming) }
 }
+
+// The body that a client would send for these terms.
+pub fn body_of(terms: Terms) -> Text { json.encode(NamedTerms.of(terms)) }

@@ -7,7 +7,7 @@ const century = 36_525
 
 // A change may compare every holdback of a drama with every deal, and the store gives it about a
 // second. slow/largest.py times that.
-const max_holdbacks = 5
+pub const max_holdbacks = 5
 
 pub type Days = Int where 0 <= it <= century
 pub type Offset = Int where -century <= it <= century
@@ -45,15 +45,18 @@ pub data Terms {
   premiere: Leeway,  // after the start
   finale: Leeway,    // after the premiere
   holdbacks: Holdbacks = [],
-}
-  where premiere.max_days + finale.max_days < days, "the latest finale must be inside the period",
-    holdbacks.all(holdback => holdback.can_last_a_day(days, premiere, finale)),
-    "a holdback can't end before it begins"
+} where premiere.max_days + finale.max_days < days, "the latest finale must be inside the period"
 
 // A holdback that's written backward would protect nothing, and nobody would notice.
-fn Holdback.can_last_a_day(self, days: Days, premiere: Leeway, finale: Leeway) -> Bool {
-  first = @from.days_after_start(days, premiere.min_days, finale.min_days)
-  first <= @until.days_after_start(days, premiere.max_days, finale.max_days)
+pub fn can_last_a_day(
+  from: Point,
+  until: Point,
+  days: Days,
+  premiere: Leeway,
+  finale: Leeway,
+) -> Bool {
+  first = from.days_after_start(days, premiere.min_days, finale.min_days)
+  first <= until.days_after_start(days, premiere.max_days, finale.max_days)
 }
 
 fn Point.days_after_start(self, length: Days, to_premiere: Days, to_finale: Days) -> Int {
@@ -64,5 +67,3 @@ fn Point.days_after_start(self, length: Days, to_premiere: Days, to_finale: Days
     :end => length - 1
   }
 }
-
-pub Terms is Json

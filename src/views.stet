@@ -4,8 +4,9 @@ import time { Date }
 import ./conflicts { conflict, Conflict }
 import ./dates { Day, Period, Range }
 import ./deal { Status, Window }
+import ./named_terms { NamedTerms }
 import ./schedule { Schedule }
-import ./terms { Leeway, Terms }
+import ./terms { Leeway }
 
 data DateRange { earliest: Date, latest: Date, aired: Bool? = none, in_breach: Bool? = none }
 data DealDates { start: DateRange, premiere: DateRange, finale: DateRange, end: DateRange }
@@ -16,7 +17,7 @@ pub data DealView is Json {
   status: Status,
   revision: Int,
   agent: Text,
-  terms: Terms,
+  terms: NamedTerms,
   dates: DealDates,
   widest_period: DatePeriod,
   widest_holdbacks: List<DatePeriod>,     // in the order of `terms.holdbacks`
@@ -53,7 +54,7 @@ pub fn deal_view(id: Str, window: Window) -> DealView {
     status: deal.status,
     revision: deal.revision,
     agent: deal.agent,
-    terms: deal.terms,
+    terms: NamedTerms.of(deal.terms),
     dates: DealDates {
       start: range_view(dates.start),
       premiere: airing_view(dates.premiere, deal.aired.premiere, dates.start, deal.terms.premiere),

@@ -1,0 +1,46 @@
+// A deal's terms as clients send and see them, with rights by name. Keep their JSON derived: the
+// tests that make up requests can't see into a reader that's written by hand.
+import json { Json }
+import ./rights { NamedRights, Rights }
+import ./terms { can_last_a_day, Days, Holdback, Leeway, max_holdbacks, Name, Point, Start, Terms }
+
+pub data NamedHoldback { rights: NamedRights, from: Point, until: Point }
+
+pub type NamedHoldbacks = List<NamedHoldback> where it.size <= max_holdbacks
+
+pub data NamedTerms {
+  buyer: Name,
+  rights: NamedRights,
+  start: Start,
+  days: Days,
+  premiere: Leeway,
+  finale: Leeway,
+  holdbacks: NamedHoldbacks = [],
+}
+  where premiere.max_days + finale.max_days < days, "the latest finale must be inside the period",
+    holdbacks.all(each => can_last_a_day(each.from, each.until, days, premiere, finale)),
+    "a holdback can't end before it begins"
+
+pub NamedTerms is Json
+
+pub fn NamedTerms.of(terms: Terms) -> NamedTerms {
+  Terms { buyer, rights, start, days, premiere, finale, .. } = terms
+  holdbacks = terms.holdbacks.map(each => NamedHoldback {
+    rights: each.rights.named(),
+    from: each.from,
+    until: each.until,
+  })
+
+  NamedTerms { buyer, rights: rights.named(), start, days, premiere, finale, holdbacks }
+}
+
+pub fn NamedTerms.to_terms(self) -> Terms {
+  NamedTerms { buyer, rights, start, days, premiere, finale, .. } = self
+  holdbacks = @holdbacks.map(each => Holdback {
+    rights: Rights.of(each.rights),
+    from: each.from,
+    until: each.until,
+  })
+
+  Terms { buyer, rights: Rights.of(rights), start, days, premiere, finale, holdbacks }
+}
