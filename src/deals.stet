@@ -30,9 +30,10 @@ fn show(_: SignedIn<Text>, request: Request, drama: Str, id: Str) -> DealView {
 }
 
 fn reserve(caller: SignedIn<Text>, request: Request, drama: Str, sent: NamedTerms) -> Response {
+  terms = sent.to_terms()
   database.write(request, caller, (state, tx) => state.edit_schedule(drama, schedule => {
     id = tx.new_id()
-    schedule.reserve(id, sent.to_terms(), tx.user_id)
+    schedule.reserve(id, terms, tx.user_id)
     Created(full_view(schedule, id)).respond()
   }))
 }
@@ -44,9 +45,10 @@ fn amend(
   id: Str,
   sent: NamedTerms,
 ) -> Response {
+  terms = sent.to_terms()
   database.write(request, caller, (state, tx) => state.edit_schedule(drama, schedule => {
     if not may_change(tx.user_id, tx.role, schedule.window(id).deal) { fail Refusal.not_allowed }
-    schedule.amend(id, sent.to_terms())
+    schedule.amend(id, terms)
     http.json_of(200, full_view(schedule, id))
   }))
 }

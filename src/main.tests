@@ -435,3 +435,14 @@ test "a bad code is refused with the name of its field" {
     expect office.ayla.post(office.deals, sent.replace(`"ES"`, "")).text_at("field") == "rights"
   })
 }
+
+test "a holdback from 30 days after the finale until the finale is refused" {
+  with_office(office => {
+    terms = holding_back(broadcast("ES", on(new_year)), "ES", 0)
+    backward = body_of(terms).replace(`"event":"start","days":0`, `"event":"finale","days":30`)
+    path = "{office.deals}/{office.reserve(terms)}"
+    for reply in [office.ayla.post(office.deals, backward), office.ayla.put(path, backward)] {
+      expect reply.status() == 400 and reply.contains("a holdback can't end before it begins")
+    }
+  })
+}

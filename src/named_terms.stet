@@ -1,5 +1,6 @@
 // A deal's terms as clients send and see them, with rights by name. Keep their JSON derived: the
 // tests that make up requests can't see into a reader that's written by hand.
+import error
 import json { Json }
 import ./rights { NamedRights, Rights }
 import ./terms { can_last_a_day, Days, Holdback, Leeway, max_holdbacks, Name, Point, Start, Terms }
@@ -16,10 +17,7 @@ pub data NamedTerms {
   premiere: Leeway,
   finale: Leeway,
   holdbacks: NamedHoldbacks = [],
-}
-  where premiere.max_days + finale.max_days < days, "the latest finale must be inside the period",
-    holdbacks.all(each => can_last_a_day(each.from, each.until, days, premiere, finale)),
-    "a holdback can't end before it begins"
+} where premiere.max_days + finale.max_days < days, "the latest finale must be inside the period"
 
 pub NamedTerms is Json
 
@@ -34,8 +32,18 @@ pub fn NamedTerms.of(terms: Terms) -> NamedTerms {
   NamedTerms { buyer, rights: rights.named(), start, days, premiere, finale, holdbacks }
 }
 
+// A holdback that's written backward would protect nothing, and nobody would notice. That's refused
+// here, and not by a `where`, since an earlier release saved some that still have to be shown.
 pub fn NamedTerms.to_terms(self) -> Terms {
+  claim succeeds == every each in @holdbacks {
+    can_last_a_day(each.from, each.until, @days, @premiere, @finale)
+  }
+
   NamedTerms { buyer, rights, start, days, premiere, finale, .. } = self
+  if not @holdbacks.all(each => can_last_a_day(each.from, each.until, days, premiere, finale)) {
+    fail error.bad_request("a holdback can't end before it begins")
+  }
+
   holdbacks = @holdbacks.map(each => Holdback {
     rights: Rights.of(each.rights),
     from: each.from,

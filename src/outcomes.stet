@@ -7,7 +7,7 @@ import ./dates { Day }
 import ./deal { Deal, Windows }
 import ./rights { Outlet }
 import ./schedule { Schedule }
-import ./terms { Leeway, Point }
+import ./terms { can_last_a_day, Days, Leeway, Point }
 
 // The days on which one deal turns out to start and to air.
 pub data Actual { start: Int, premiere: Int, finale: Int }
@@ -59,6 +59,21 @@ pub spec fn is_held_back(deal: Deal, actual: Actual, outlet: Outlet, day: Int) -
     holdback.rights.covers(outlet)
       and day_of(holdback.from, deal, actual) <= day <= day_of(holdback.until, deal, actual)
   }
+}
+
+spec fn has_a_day(from: Point, until: Point, deal: Deal, first: Days, run: Days) -> Bool {
+  actual = Actual { start: 0, premiere: first, finale: first + run }
+  day_of(from, deal, actual) <= day_of(until, deal, actual)
+}
+
+// A holdback is accepted exactly when some airings in the agreed ranges would give it a day.
+pub proof fn only_empty_holdbacks_are_refused(deal: Deal, from: Point, until: Point) {
+  claim can_last_a_day(from, until, deal.terms.days, deal.terms.premiere, deal.terms.finale)
+    == any first in deal.terms.premiere.min_days..=deal.terms.premiere.max_days {
+      any run in deal.terms.finale.min_days..=deal.terms.finale.max_days {
+        has_a_day(from, until, deal, first, run)
+      }
+    }
 }
 
 pub proof fn real_dates_are_in_range(windows: Windows, outcome: Outcome, id: Text) {

@@ -47,7 +47,8 @@ pub data Terms {
   holdbacks: Holdbacks = [],
 } where premiere.max_days + finale.max_days < days, "the latest finale must be inside the period"
 
-// A holdback that's written backward would protect nothing, and nobody would notice.
+// Whether any airings in the agreed ranges would leave a day from `from` to `until`. Both ends are
+// counted from the same airings, and the gap between them is widest at an end of each range.
 pub fn can_last_a_day(
   from: Point,
   until: Point,
@@ -55,8 +56,12 @@ pub fn can_last_a_day(
   premiere: Leeway,
   finale: Leeway,
 ) -> Bool {
-  first = from.days_after_start(days, premiere.min_days, finale.min_days)
-  first <= until.days_after_start(days, premiere.max_days, finale.max_days)
+  [premiere.min_days, premiere.max_days].any(to_premiere => {
+    [finale.min_days, finale.max_days].any(to_finale => {
+      from.days_after_start(days, to_premiere, to_finale)
+        <= until.days_after_start(days, to_premiere, to_finale)
+    })
+  })
 }
 
 fn Point.days_after_start(self, length: Days, to_premiere: Days, to_finale: Days) -> Int {
