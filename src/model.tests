@@ -1,18 +1,34 @@
-// Compares a Schedule with a slow model, which lists every way that the airings could turn out and
-// every day that each deal could touch. It calls none of the code's date or conflict functions.
+// Compares a Schedule with a slow model, which lists every way that the airings could turn out, and
+// the days that each deal would really have in each. It calls none of the code's functions for
+// dates, rights or conflicts, and the code gets its terms as JSON, as it would from a client.
+import json { Json }
 import random
 import ./availability { availability, Question }
 import ./dates { Day, Period }
 import ./deal { Status }
-import ./rights { Territory }
-import ./samples { after, on, spanish_in }
+import ./named_terms { NamedTerms }
+import ./rights { Medium, NamedRights, Rights }
+import ./samples { after, on }
 import ./schedule { Schedule }
-import ./terms { Airing, Event, Holdback, Leeway, Point, Terms }
+import ./terms { Airing, Event, Leeway, Point, Start }
 
 const ids: List<Text> = ["a", "b", "c", "d", "e"]
-const territories: List<Territory> = ["ES", "CL"]
 
-data Contract { terms: Terms, status: Status, revision: Int, premiere: Int?, finale: Int? }
+// Terms that nothing has checked yet.
+data Scope is Json { territories: List<Text>, languages: List<Text>, media: List<Medium> }
+data Clause { rights: Scope, from: Point, until: Point }
+
+data Draft is Json {
+  buyer: Text = "Nova",
+  rights: Scope,
+  start: Start,
+  days: Int,
+  premiere: Leeway,
+  finale: Leeway,
+  holdbacks: List<Clause>,
+}
+
+data Contract { terms: Draft, status: Status, revision: Int, premiere: Int?, finale: Int? }
 type Model = Map<Text, Contract>
 
 // The days of the start, the premiere, the finale and the end, in the order of `Event`.
@@ -25,6 +41,17 @@ fn choices(recorded: Int?, since: Int, leeway: Leeway) -> List<Int> {
   List.filled_by(leeway.max_days - leeway.min_days + 1, i => since + leeway.min_days + i)
 }
 
+fn stories_from(start: Int, terms: Draft, premiere: Int?, finale: Int?) -> List<Story> {
+  var found = List<Story>()
+  for first in choices(premiere, start, terms.premiere) {
+    for last in choices(finale, first, terms.finale) {
+      found.push((start, first, last, start + terms.days - 1))
+    }
+  }
+
+  found
+}
+
 fn stories(model: Model, id: Str) -> List<Story> {
   Contract { terms, premiere, finale, .. } = model[id]
   starts: List<Int> = match terms.start {
@@ -34,16 +61,7 @@ fn stories(model: Model, id: Str) -> List<Story> {
     })
   }
 
-  var found = List<Story>()
-  for start in Set.of(starts) {
-    for first in choices(premiere, start, terms.premiere) {
-      for last in choices(finale, first, terms.finale) {
-        found.push((start, first, last, start + terms.days - 1))
-      }
-    }
-  }
-
-  found
+  Set.of(starts).keys().flat_map(start => stories_from(start, terms, premiere, finale))
 }
 
 fn range_of(model: Model, id: Str, event: Event) -> (Int, Int) {
@@ -51,40 +69,78 @@ fn range_of(model: Model, id: Str, event: Event) -> (Int, Int) {
   (days[0], days[days.size - 1])
 }
 
-// The territories and days that a deal could show in, or with its holdbacks, could keep others
-// from.
-fn reach(model: Model, id: Str, with_holdbacks: Bool) -> Set<(Text, Int)> {
-  terms = model[id].terms
-  own = Holdback {
-    rights: terms.rights,
-    from: Point { event: :start },
-    until: Point { event: :end },
+// The days that the clause covers in at least one of the stories.
+fn days_of(clause: Clause, possible: [Story]) -> Set<Int> {
+  var days = Set<Int>()
+  for story in possible {
+    first = day_in(story, clause.from.event) + clause.from.days
+    last = day_in(story, clause.until.event) + clause.until.days
+    for day in first..=last { days.add(day) }
   }
 
-  var cells = Set<(Text, Int)>()
-  for i, part in List.filled(1, own) + terms.holdbacks {
-    if i > 0 and not with_holdbacks { break }
-    territory = territories.first_where(each => part.rights == spanish_in(each, :broadcast))
-      else panic("the tests draw one territory")
+  days
+}
 
-    first = range_of(model, id, part.from.event).0 + part.from.days
-    last = range_of(model, id, part.until.event).1 + part.until.days
-    for day in first..=last { cells.add((territory, day)) }
+// Numbers each combination of a territory, a language and a medium. No terms name MX or en, so only
+// "all" covers those.
+fn outlets_of(scope: Scope) -> List<Int> {
+  var found = List<Int>()
+  for t, territory in ["ES", "CL", "MX"] {
+    for l, language in ["es", "ca", "en"] {
+      if scope.territories.any(each => each == territory or each == "all")
+          and scope.languages.any(each => each == language or each == "all") {
+        for medium in scope.media { found.push(100 * t + 10 * l + Int(medium)) }
+      }
+    }
   }
 
-  cells
+  found
+}
+
+fn is_valid(terms: Draft) -> Bool {
+  possible = stories_from(0, terms, none, none)
+  not outlets_of(terms.rights).is_empty()
+    and possible.all(story => day_in(story, :finale) <= day_in(story, :end))
+    and terms.holdbacks.all(clause => {
+      not outlets_of(clause.rights).is_empty() and not days_of(clause, possible).is_empty()
+    })
+}
+
+// Pairs of an outlet and a day.
+type Cells = Set<(Int, Int)>
+
+// What each deal could turn out to cover: first its exclusive period, and then each holdback.
+type Reach = Map<Text, List<Cells>>
+
+fn reach_of(model: Model) -> Reach {
+  Map.of(model.keys(), id => {
+    (terms, possible) = (model[id].terms, stories(model, id))
+    own = Clause {
+      rights: terms.rights,
+      from: Point { event: :start },
+      until: Point { event: :end },
+    }
+
+    parts = (List.filled(1, own) + terms.holdbacks).map(clause => {
+      days = days_of(clause, possible)
+      Set.of(outlets_of(clause.rights).flat_map(outlet => days.map(day => (outlet, day))))
+    })
+
+    (id, parts)
+  })
 }
 
 fn is_sold(model: Model, id: Str) -> Bool { model[id].status is not :reserved }
 
 // The sold deals that this one conflicts with.
 fn rivals(model: Model, id: Str) -> Set<Text> {
+  reach = reach_of(model)
   Set.of(
     model.keys().filter(
       other => other != id
         and is_sold(model, other)
-        and (reach(model, id, true).has_any(reach(model, other, false))
-          or reach(model, other, true).has_any(reach(model, id, false)))
+        and (reach[id].any(part => part.has_any(reach[other][0]))
+          or reach[other].any(part => part.has_any(reach[id][0])))
     )
   )
 }
@@ -109,7 +165,7 @@ fn is_anchored(model: Model, id: Str, steps_left: Int = 5) -> Bool {
     and is_anchored(model, trigger.deal, steps_left - 1)
 }
 
-type Step = write(Terms) | cancel | confirm | record(Airing, Day) | force(Airing, Day?)
+type Step = write(Draft) | cancel | confirm | record(Airing, Day) | force(Airing, Day?)
 
 fn with_airing(contract: Contract, airing: Airing, day: Int?) -> Contract? {
   changed = match airing {
@@ -123,6 +179,7 @@ fn with_airing(contract: Contract, airing: Airing, day: Int?) -> Contract? {
 
 // Returns none if the step should be refused.
 fn stepped(before: Model, id: Str, step: Step) -> Model? {
+  if step is :write(terms) and not is_valid(terms) { return none }
   var model = copy before
   if step is :write(terms) and not model.has(id) {
     model[id] = Contract { terms, status: :reserved, revision: 1, premiere: none, finale: none }
@@ -163,8 +220,14 @@ fn stepped(before: Model, id: Str, step: Step) -> Model? {
 
 fn apply(edit schedule: Schedule, id: Str, step: Step) {
   match step {
-    :write(terms) if schedule.windows.has(id) => schedule.amend(id, terms)
-    :write(terms) => schedule.reserve(id, terms, "ayla")
+    :write(draft) => {
+      terms = json.decode<NamedTerms>(json.encode(draft)).to_terms()
+      if schedule.windows.has(id) {
+        schedule.amend(id, terms)
+      } else {
+        schedule.reserve(id, terms, "ayla")
+      }
+    }
     :cancel => schedule.cancel(id)
     :confirm => schedule.confirm(id, schedule.window(id).deal.revision)
     :record(airing, day) => schedule.record(id, airing, day)
@@ -174,27 +237,46 @@ fn apply(edit schedule: Schedule, id: Str, step: Step) {
 
 fn pick<T: Copy>(edit rng: random.Rng, choices: [T]) -> T { choices[rng.below(choices.size)] }
 
-fn draw_terms(edit rng: random.Rng) -> Terms {
+// It's usually the first choice, so that deals often meet, and once in a while it's empty.
+fn draw_list<T: Copy + Owned>(edit rng: random.Rng, choices: [T]) -> List<T> {
+  match rng.below(100) {
+    0 => []
+    1..=50 => [choices[0]]
+    else => List.filled_by(1 + rng.below(2), _ => pick(edit rng, choices))
+  }
+}
+
+fn draw_scope(edit rng: random.Rng) -> Scope {
+  Scope {
+    territories: draw_list<Text>(edit rng, ["ES", "CL", "all"]),
+    languages: draw_list<Text>(edit rng, ["es", "ca", "all"]),
+    media: draw_list<Medium>(edit rng, [:broadcast, :streaming, :in_flight]),
+  }
+}
+
+fn draw_clause(edit rng: random.Rng) -> Clause {
+  Clause {
+    rights: draw_scope(edit rng),
+    from: Point { event: pick(edit rng, Event.all), days: 2 - rng.below(7) },
+    until: Point { event: pick(edit rng, Event.all), days: rng.below(7) - 2 },
+  }
+}
+
+// About a quarter of these aren't valid.
+fn draw_terms(edit rng: random.Rng) -> Draft {
   start = if rng.below(2) == 0 {
     on(rng.below(20))
   } else {
     after(pick(edit rng, ids), pick(edit rng, Airing.all), rng.below(8))
   }
 
-  holdback = Holdback {
-    rights: spanish_in(pick(edit rng, territories), :broadcast),
-    from: Point { event: pick(edit rng, Event.all), days: -rng.below(4) - 2 },
-    until: Point { event: pick(edit rng, Event.all), days: rng.below(4) + 2 },
-  }
-
-  Terms {
-    buyer: "Nova",
-    rights: spanish_in(pick(edit rng, territories), :broadcast),
+  Draft {
+    rights: draw_scope(edit rng),
     start,
-    days: 5,
+    days: 4 + rng.below(3),
     premiere: Leeway { min_days: rng.below(2), max_days: 1 + rng.below(2) },
     finale: Leeway { min_days: rng.below(2), max_days: 1 + rng.below(2) },
-    holdbacks: List.filled(rng.below(3) / 2, holdback),
+    holdbacks: List.filled_by(pick(edit rng, [0, 0, 0, 1, 1, 2]), _ => draw_clause(edit rng)),
   }
 }
 
@@ -223,17 +305,22 @@ fn expect_agreement(schedule: Schedule, model: Model) {
       expect (Int(range.earliest), Int(range.latest)) == range_of(model, id, event)
     }
   }
+}
 
+fn expect_same_safe_days(schedule: Schedule, model: Model, asked: Scope) {
+  (outlets, reach) = (outlets_of(asked), reach_of(model))
+  if outlets.is_empty() { return }
+  rights = Rights.of(json.decode<NamedRights>(json.encode(asked)))
   for ignore_reservations in [false, true] {
-    (rights, span) = (spanish_in("ES", :broadcast), Period { first: 0, last: 40 })
+    span = Period { first: 0, last: 40 }
     safe = availability(schedule.windows, Question { rights, span, ignore_reservations }).safe
     taken = model.keys()
       .filter(id => is_sold(model, id) or not ignore_reservations)
-      .map(id => reach(model, id, true))
+      .flat_map(id => reach[id])
 
     for day in 0..=40 {
       is_safe = safe.any(period => period.first <= day <= period.last)
-      expect is_safe == not taken.any(cells => cells.has(("ES", day)))
+      expect is_safe == not taken.any(cells => outlets.any(outlet => cells.has((outlet, day))))
     }
   }
 }
@@ -241,7 +328,7 @@ fn expect_agreement(schedule: Schedule, model: Model) {
 // Returns whether a deal was ever disputed.
 fn compare(seed: u64) -> Bool {
   var rng = random.new(seed), schedule = Schedule.new(), model = Model(), has_disputed = false
-  for _ in 0..80 {
+  for _ in 0..120 {
     id = pick(edit rng, ids)
     step = draw_step(edit rng, model, id)
     if stepped(model, id, step) is some(next) {
@@ -252,6 +339,7 @@ fn compare(seed: u64) -> Bool {
     }
 
     expect_agreement(schedule, model)
+    expect_same_safe_days(schedule, model, draw_scope(edit rng))
     if model.any((_, contract) => contract.status is :disputed) { has_disputed = true }
   }
 
@@ -262,4 +350,26 @@ test "a schedule agrees with the model" (seed: u64) { _ = compare(seed) }
 
 test "the comparison gets as far as disputes" {
   expect List.filled_by(40, seed => compare(u64(seed))).count(it => it) >= 4
+}
+
+test "each holdback in a small world is accepted only if some airings would give it a day" {
+  spain = Scope { territories: ["ES"], languages: ["es"], media: [:broadcast] }
+  clause = Clause {
+    rights: spain,
+    from: Point { event: each(Event.all), days: each(-8..=8) },
+    until: Point { event: each(Event.all) },
+  }
+
+  terms = Draft {
+    rights: spain,
+    start: on(0),
+    days: 7,
+    premiere: Leeway { min_days: 1, max_days: 2 },
+    finale: Leeway { min_days: 1, max_days: 3 },
+    holdbacks: [clause],
+  }
+
+  var schedule = Schedule.new()
+  _ = apply(edit schedule, "a", :write(terms)) catch _ {}
+  expect schedule.windows.has("a") == is_valid(terms)
 }
