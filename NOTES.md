@@ -36,8 +36,11 @@
 - Terms are refused if the latest agreed finale is after the period, or if a holdback would always
   end before it begins. One that only turns out that way shows an `until` before its `from`, and
   holds nothing back.
-- An amendment is refused if it would bring two confirmed or disputed deals into a new conflict,
-  anywhere down the chain. It keeps the deal's status and its recorded airings.
+- An amendment is refused if it would make two confirmed or disputed deals overlap anywhere new, all
+  down the chain. Each overlap that's left has to lie inside a single one that the two had, so two
+  holdbacks that overlap a rival can't be joined. It keeps the deal's status and its airings.
+- A forced or withdrawn airing disputes each sold deal whose dates it widens, if that deal then
+  overlaps another anywhere new. That includes a rival which it already overlapped.
 - A canceled deal is deleted. A deal can't be canceled if it has aired, or if another follows it.
 - Airings are only recorded on confirmed or disputed deals, a premiere before its finale, and not
   before their date has begun somewhere in the world.

@@ -69,23 +69,3 @@ pub spec fn is_conflict_free(windows: Windows) -> Bool {
     }
   }
 }
-
-// Whether this deal is sold, and conflicts with another sold deal in `after` but not in `before`.
-pub fn gains_conflict(id: Str, before: Windows, after: Windows) -> Bool {
-  proved require after.has(id), after.all((key, _) => before.has(key))
-  claim result
-    == (after[id].deal.is_sold() and any other_id, other in after {
-      other_id != id
-        and other.deal.is_sold()
-        and conflict(after[id], other) is not none
-        and conflict(before[id], before[other_id]) is none
-    })
-
-  (was, now) = (before[id], after[id])
-  now.deal.is_sold() and after.any((other_id, other) => {
-    other.deal.is_sold()
-      and conflict(now, other) is not none
-      and other_id != id
-      and conflict(was, before[other_id]) is none
-  })
-}

@@ -43,6 +43,11 @@ pub fn Period.overlaps(self, other: Period) -> Bool {
   max(@first, other.first) <= min(@last, other.last)
 }
 
+// Whether this includes every day that `a` and `b` have in common, given that they overlap.
+pub fn Period.has_shared(self, a: Period, b: Period) -> Bool {
+  @first <= max(a.first, b.first) and min(a.last, b.last) <= @last
+}
+
 // The airings that a manager has recorded.
 pub data Aired { premiere: Day? = none, finale: Day? = none }
 

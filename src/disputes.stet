@@ -1,13 +1,15 @@
 // What becomes of confirmed deals when an airing moves them after all.
-import ./conflicts { blocks, gains_conflict, is_conflict_free }
+import ./conflicts { blocks, is_conflict_free }
 import ./deal { Deal, Status, Window, Windows }
 import ./narrowing
+import ./overlaps { gains_overlap }
 
-// Whether the deal's dates have widened into the way of another that's sold.
+// Whether the deal's dates have widened into the way, or further into the way, of another that's
+// sold.
 fn is_pushed(id: Str, before: Windows, after: Windows) -> Bool {
   proved require after.has(id), after.all((key, _) => before.has(key))
 
-  not after[id].dates.is_within(before[id].dates) and gains_conflict(id, before, after)
+  not after[id].dates.is_within(before[id].dates) and gains_overlap(id, before, after)
 }
 
 pub spec fn has_same_deals(before: Windows, after: Windows) -> Bool {

@@ -145,8 +145,18 @@ fn rivals(model: Model, id: Str) -> Set<Text> {
   )
 }
 
-fn has_new_rival(before: Model, now: Model, id: Str) -> Bool {
-  is_sold(now, id) and not rivals(before, id).has_all(rivals(now, id))
+// Where `id`'s period, and each of its holdbacks, meets the period of `other`.
+fn overlaps(reach: Reach, id: Str, other: Str) -> List<Cells> {
+  reach[id].map(part => part.intersection(reach[other][0]))
+}
+
+// Whether the deal is sold, and has an overlap with a rival that isn't inside one that they had.
+fn has_new_overlap(before: Model, now: Model, id: Str) -> Bool {
+  if not is_sold(now, id) { return false }
+  (was, reach) = (reach_of(before), reach_of(now))
+  rivals(now, id).any(other => [(id, other[..]), (other[..], id)].any(((a, b)) => {
+    not overlaps(reach, a, b).all(cells => overlaps(was, a, b).any(had => had.has_all(cells)))
+  }))
 }
 
 fn has_widened(before: Model, now: Model, id: Str) -> Bool {
@@ -203,7 +213,7 @@ fn stepped(before: Model, id: Str, step: Step) -> Model? {
     :force(airing, day) => {
       model[id] = try with_airing(contract, airing, day.map(each => Int(each)))
       for key in before.keys() {
-        if has_widened(before, model, key) and has_new_rival(before, model, key) {
+        if has_widened(before, model, key) and has_new_overlap(before, model, key) {
           model[key].status = :disputed
         }
       }
@@ -211,7 +221,7 @@ fn stepped(before: Model, id: Str, step: Step) -> Model? {
   }
 
   if not model.keys().all(key => is_anchored(model, key)) { return none }
-  if step is :write(_) and model.keys().any(key => has_new_rival(before, model, key)) {
+  if step is :write(_) and model.keys().any(key => has_new_overlap(before, model, key)) {
     return none
   }
 

@@ -71,6 +71,26 @@ pub fn Rights.overlaps(self, other: Rights) -> Bool {
     and @media.any(medium => other.media.has(medium))
 }
 
+// Whether these rights include all that `a` and `b` have in common, given that they overlap.
+pub fn Rights.has_shared(self, a: Rights, b: Rights) -> Bool {
+  claim every outlet: Outlet {
+    if result and a.covers(outlet) and b.covers(outlet) { @covers(outlet) }
+  }
+
+  claim if identical(self, a) or identical(self, b) { result }
+
+  has_shared_codes(@territories, a.territories, b.territories)
+    and has_shared_codes(@languages, a.languages, b.languages)
+    and a.media.all(medium => @media.has(medium) or not b.media.has(medium))
+}
+
+fn has_shared_codes(codes: BitSet, a: BitSet, b: BitSet) -> Bool {
+  if codes.has_all(a) or codes.has_all(b) { return true }  // This usually saves the copy.
+  var both = copy a
+  both.retain_all(b)
+  codes.has_all(both)
+}
+
 const letter_count = 26
 const code_count = letter_count * letter_count
 

@@ -1,11 +1,12 @@
 // One drama's deals, and every change that can be made to them.
 import server/store
 import ./chains { is_chained }
-import ./conflicts { gains_conflict, is_clear, is_conflict_free }
+import ./conflicts { is_clear, is_conflict_free }
 import ./dates { Day }
 import ./deal { Deal, Window, Windows }
 import ./disputes { with_disputes }
 import ./narrowing
+import ./overlaps { gains_overlap }
 import ./refusal { Refusal }
 import ./terms { Airing, Terms }
 
@@ -82,7 +83,7 @@ fn Schedule.deals(self) -> Map<Text, Deal> {
 }
 
 // Replaces a deal's terms, which moves the deals that follow it too. A deal that's been sold stays
-// sold, so this is refused if that would put any sold deal in another's way.
+// sold, so this is refused if that would put any sold deal in another's way, or further into it.
 pub fn Schedule.amend(edit self, id: Str, terms: Terms) {
   claim if succeeds { identical(@windows[id].deal.terms, terms) }
   claim if fails { identical(self, old self) }
@@ -99,7 +100,7 @@ pub fn Schedule.amend(edit self, id: Str, terms: Terms) {
   deals[id] = Deal { ..deal, terms, revision: deal.revision + 1 }
   windows = chains.place_all(deals)
   if deal.is_sold() and not is_trigger_sold(terms, windows) { fail Refusal.trigger_not_sold }
-  if windows.any((key, _) => gains_conflict(key, @windows, windows)) { fail Refusal.conflict }
+  if windows.any((key, _) => gains_overlap(key, @windows, windows)) { fail Refusal.conflict }
   @windows = windows
 }
 

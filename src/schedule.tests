@@ -1,5 +1,7 @@
 import ./deal { Status }
-import ./samples { after, broadcast, holding_back, on, streaming }
+import ./rights { NamedRights, Rights, Territory }
+import ./samples { after, broadcast, holding_back, on, spanish_in, streaming }
+import ./terms { Holdback, Point }
 
 fn Schedule.sell(edit self, id: Str, terms: Terms) {
   @reserve(id, terms, "ayla")
@@ -189,6 +191,57 @@ test "a dispute doesn't hold up other changes, and can't be spread by an amendme
   schedule.sell("e", broadcast("AR", on(1100)))
   expect schedule.amend("b", broadcast("AR", after("a", :finale, 0))) fails :conflict
   expect schedule.statuses() == [:confirmed, :disputed, :confirmed, :confirmed, :confirmed]
+}
+
+test "an amendment can't take more of a disputed deal's days, or give it more of its rival's" {
+  var schedule = after_late_finale()
+  (id, terms) = each(
+    ("d", broadcast("CL", on(1159))),
+    ("d", Terms { ..broadcast("CL", on(1061)), days: 365 }),
+    ("b", Terms { ..broadcast("CL", after("a", :finale, 0)), days: 101 }),
+    ("b", broadcast("CL", after("a", :finale, 1))),
+  )
+
+  expect schedule.amend(id, terms) fails :conflict
+}
+
+test "an amendment can't add a holdback over a disputed deal's days" {
+  var schedule = after_late_finale()
+  holdback = Holdback {
+    rights: spanish_in("CL", :broadcast),
+    from: Point { event: :start, days: -1 },
+    until: Point { event: :start },
+  }
+
+  terms = Terms { ..broadcast("CL", on(1160)), holdbacks: [holdback] }
+  expect schedule.amend("d", terms) fails :conflict
+}
+
+fn in_territories(territories: List<Territory>, terms: Terms) -> Terms {
+  rights = Rights.of(NamedRights { territories, languages: ["es"], media: [:broadcast] })
+  Terms { ..terms, rights }
+}
+
+test "a deal in dispute can gain what its rival doesn't have, but not what it has" {
+  var schedule = after_late_finale()
+  schedule.amend("b", in_territories(["CL", "PE"], broadcast("CL", after("a", :finale, 0))))
+  longer = Terms { ..broadcast("CL", on(1160)), days: 365 }
+  schedule.amend("d", in_territories(["CL", "BO"], longer))
+  expect schedule.amend("d", in_territories(["CL", "PE"], longer)) fails :conflict
+}
+
+test "a confirmed deal is disputed too if it's pushed further onto a disputed one" {
+  var schedule = sold([
+    broadcast("ES", on(1000)),
+    broadcast("MX", on(1000)),
+    broadcast("CL", after("a", :premiere, 0)),
+    broadcast("CL", after("b", :premiere, 110)),
+  ])
+
+  schedule.force_airing("a", :premiere, 1011)
+  expect schedule.statuses() == [:confirmed, :confirmed, :disputed, :confirmed]
+  schedule.force_airing("b", :premiere, 950)
+  expect schedule.statuses() == [:confirmed, :confirmed, :disputed, :disputed]
 }
 
 test "withdrawing an airing widens the chain again, and disputes what was sold on the strength of it" {

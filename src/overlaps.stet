@@ -1,0 +1,79 @@
+// Whether a change makes sold deals overlap more than they did. Two that are in dispute overlap
+// already, so it isn't enough to ask whether they conflict.
+import ./conflicts { blocks, conflict, may_forbid, may_show }
+import ./dates { Period }
+import ./deal { Window, Windows }
+import ./rights { Outlet, Rights }
+
+// Whether `window` might forbid that showing, and `other` might allow it.
+pub spec fn contests(window: Window, other: Window, outlet: Outlet, day: Int) -> Bool {
+  may_forbid(window, outlet, day) and may_show(other, outlet, day)
+}
+
+// Whether these rights and days overlap `other`'s period anywhere but where that used to overlap
+// `was`'s period, or one of its holdbacks.
+fn is_new_overlap(
+  rights: Rights,
+  days: Period,
+  other: Window,
+  was: Window,
+  other_was: Window,
+) -> Bool {
+  claim every outlet: Outlet, day: Int {
+    if not result and rights.covers(outlet) and days.has(day) and may_show(other, outlet, day) {
+      contests(was, other_was, outlet, day)
+    }
+  }
+
+  (their_rights, their_days) = (other.deal.terms.rights, other.dates.widest_period())
+  if not days.overlaps(their_days) or not rights.overlaps(their_rights) { return false }
+
+  was_shown = other_was.dates.widest_period().has_shared(days, their_days)
+    and other_was.deal.terms.rights.has_shared(rights, their_rights)
+
+  was_exclusive = was.dates.widest_period().has_shared(days, their_days)
+    and was.deal.terms.rights.has_shared(rights, their_rights)
+
+  was_forbidden = was_exclusive or was.deal.terms.holdbacks.any(holdback => {
+    was.dates.widest_holdback(holdback).has_shared(days, their_days)
+      and holdback.rights.has_shared(rights, their_rights)
+  })
+
+  not (was_shown and was_forbidden)
+}
+
+// Whether `window`'s period, or one of its holdbacks, has a new overlap with `other`'s period.
+pub fn blocks_more(window: Window, other: Window, was: Window, other_was: Window) -> Bool {
+  claim every outlet: Outlet, day: Int {
+    if not result and contests(window, other, outlet, day) { contests(was, other_was, outlet, day) }
+  }
+
+  claim if result { blocks(window, other) }
+
+  Window { deal, dates, .. } = window
+  is_new_overlap(deal.terms.rights, dates.widest_period(), other, was, other_was)
+    or deal.terms.holdbacks.any(holdback => {
+      is_new_overlap(holdback.rights, dates.widest_holdback(holdback), other, was, other_was)
+    })
+}
+
+// Whether this deal is sold, and has an overlap with another sold deal that it didn't have before.
+pub fn gains_overlap(id: Str, before: Windows, after: Windows) -> Bool {
+  proved require after.has(id), after.all((key, _) => before.has(key))
+  claim result
+    == (after[id].deal.is_sold() and any other_id, other in after {
+      other_id != id
+        and other.deal.is_sold()
+        and (blocks_more(after[id], other, before[id], before[other_id])
+          or blocks_more(other, after[id], before[other_id], before[id]))
+    })
+
+  (was, now) = (before[id], after[id])
+  now.deal.is_sold() and after.any((other_id, other) => {
+    other.deal.is_sold()
+      and conflict(now, other) is not none  // This rules most pairs out before any lookup.
+      and other_id != id
+      and (blocks_more(now, other, was, before[other_id])
+        or blocks_more(other, now, before[other_id], was))
+  })
+}
