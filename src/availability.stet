@@ -58,8 +58,16 @@ spec fn accounts_for(obstacles: [Obstacle], window: Window, rights: Rights) -> B
   }
 }
 
+// Whether the deal might forbid any of these rights on that day.
+pub spec fn takes_day(window: Window, rights: Rights, day: Int) -> Bool {
+  any outlet: Outlet { rights.covers(outlet) and may_forbid(window, outlet, day) }
+}
+
 fn obstacles_from(id: Str, window: Window, rights: Rights) -> List<Obstacle> {
   claim accounts_for(result, window, rights)
+  claim every day: Int {
+    if is_obstructed(day, result) { takes_day(window, rights, day) }
+  }
 
   Window { deal, dates, .. } = window
   var found = List<Obstacle>()
@@ -74,6 +82,10 @@ fn obstacles_from(id: Str, window: Window, rights: Rights) -> List<Obstacle> {
       }
     }
 
+    invariant every day: Int {
+      if is_obstructed(day, found) { takes_day(window, rights, day) }
+    }
+
     if holdback.rights.overlaps(rights) {
       found.push(Obstacle { deal: id, kind: :holdback, period: dates.widest_holdback(holdback) })
     }
@@ -86,13 +98,28 @@ pub fn Question.counts(self, window: Window) -> Bool {
   window.deal.is_sold() or not @ignore_reservations
 }
 
+pub spec fn is_taken(day: Int, windows: Windows, question: Question) -> Bool {
+  any _, window in windows {
+    (window.deal.status is not :reserved or not question.ignore_reservations)
+      and takes_day(window, question.rights, day)
+  }
+}
+
 fn all_obstacles(windows: Windows, question: Question) -> List<Obstacle> {
   claim every _, window in windows {
     if question.counts(window) { accounts_for(result, window, question.rights) }
   }
 
+  claim every day: Int {
+    if is_obstructed(day, result) { is_taken(day, windows, question) }
+  }
+
   var obstacles = List<Obstacle>()
   for id, window in windows {
+    invariant every day: Int {
+      if is_obstructed(day, obstacles) { is_taken(day, windows, question) }
+    }
+
     if question.counts(window) {
       obstacles.append(obstacles_from(id, window, question.rights))
     }
@@ -113,11 +140,14 @@ pub fn availability(windows: Windows, question: Question) -> Availability {
     }
   }
 
+  // No day is kept off the market without cause.
+  claim every day: Int {
+    is_among(day, result.safe) == (question.span.has(day) and not is_taken(day, windows, question))
+  }
+
   obstacles = all_obstacles(windows, question)
   taken = obstacles.map(each => each.period)
-  prove every day: Int {
-    if is_obstructed(day, obstacles) { is_among(day, taken) }
-  }
+  prove every day: Int { is_obstructed(day, obstacles) == is_among(day, taken) }
 
   Availability {
     safe: gaps(question.span, taken),

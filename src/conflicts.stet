@@ -37,6 +37,15 @@ pub fn blocks(window: Window, other: Window) -> Bool {
   exclusive_blocks(window, other) or holdback_blocks(window, other)
 }
 
+// Two deals are never called in conflict without a day and an outlet to show for it.
+pub proof fn blocks_have_cause(window: Window, other: Window) {
+  claim if blocks(window, other) {
+    any outlet: Outlet, day: Int {
+      may_forbid(window, outlet, day) and may_show(other, outlet, day)
+    }
+  }
+}
+
 pub type Conflict = exclusive | their_holdback | own_holdback
 
 // Returns the first reason why `own` and `theirs` can't both be confirmed.

@@ -2,7 +2,8 @@
 import ./conflicts { blocks, is_conflict_free }
 import ./deal { Deal, Status, Window, Windows }
 import ./narrowing
-import ./overlaps { gains_overlap }
+import ./overlaps { contests, gains_overlap }
+import ./rights { Outlet }
 
 // Whether the deal's dates have widened into the way, or further into the way, of another that's
 // sold.
@@ -20,6 +21,30 @@ pub spec fn has_same_deals(before: Windows, after: Windows) -> Bool {
   }
 }
 
+spec fn is_disputed_if_wider(now: Window, was: Window) -> Bool {
+  now.deal.status is :disputed or now.dates.is_within(was.dates)
+}
+
+// Whether, of any two sold deals that have come to contest a showing, each that widened is
+// disputed.
+pub spec fn disputes_every_push(before: Windows, after: Windows) -> Bool {
+  every a, old_first in before {
+    every b, old_second in before {
+      after.get(a) is some(first)
+        and after.get(b) is some(second)
+        and every outlet: Outlet, day: Int {
+          if a != b
+              and old_first.deal.is_sold()
+              and old_second.deal.is_sold()
+              and contests(first, second, outlet, day)
+              and not contests(old_first, old_second, outlet, day) {
+            is_disputed_if_wider(first, old_first) and is_disputed_if_wider(second, old_second)
+          }
+        }
+    }
+  }
+}
+
 // Returns `after`, with each deal disputed that was pushed since `before`.
 pub fn with_disputes(before: Windows, after: Windows) -> Windows {
   proved require has_same_deals(before, after)
@@ -27,6 +52,10 @@ pub fn with_disputes(before: Windows, after: Windows) -> Windows {
   claim every id, now in after {
     status = if is_pushed(id, before, after) { Status.disputed } else { now.deal.status }
     identical(result[id], Window { ..now, deal: Deal { ..now.deal, status } })
+  }
+
+  claim if before.all((id, _) => after.has(id)) { disputes_every_push(before, result) } by {
+    every_push_is_disputed(before, after, result)
   }
 
   claim if is_conflict_free(before) { is_conflict_free(result) } by {
@@ -70,4 +99,24 @@ proof fn others_stay_apart(
   }
 
   narrowing.conflicts_narrow(after[a], after[b], before[a], before[b])
+}
+
+proof fn every_push_is_disputed(before: Windows, after: Windows, marked: Windows) {
+  require has_same_deals(before, after), every id, _ in before { after.has(id) }
+  require every id, now in after {
+    marked.get(id) is some(window)
+      and identical(window.deal.terms, now.deal.terms)
+      and window.dates == now.dates
+      and (is_disputed_if_wider(window, before[id]) or not gains_overlap(id, before, after))
+  }
+
+  claim disputes_every_push(before, marked)
+
+  prove every a, _ in before {
+    every b, _ in before {
+      every outlet: Outlet, day: Int {
+        contests(marked[a], marked[b], outlet, day) == contests(after[a], after[b], outlet, day)
+      }
+    }
+  }
 }

@@ -1,6 +1,6 @@
 // Whether a change makes sold deals overlap more than they did. Two that are in dispute overlap
 // already, so it isn't enough to ask whether they conflict.
-import ./conflicts { blocks, conflict, may_forbid, may_show }
+import ./conflicts { blocks, conflict, is_conflict_free, may_forbid, may_show }
 import ./dates { Period }
 import ./deal { Window, Windows }
 import ./rights { Outlet, Rights }
@@ -49,6 +49,9 @@ pub fn blocks_more(window: Window, other: Window, was: Window, other_was: Window
   }
 
   claim if result { blocks(window, other) }
+  claim if blocks(window, other) and not blocks(was, other_was) { result } by {
+    conflicts.blocks_have_cause(window, other)
+  }
 
   Window { deal, dates, .. } = window
   is_new_overlap(deal.terms.rights, dates.widest_period(), other, was, other_was)
@@ -76,4 +79,32 @@ pub fn gains_overlap(id: Str, before: Windows, after: Windows) -> Bool {
       and (blocks_more(now, other, was, before[other_id])
         or blocks_more(other, now, before[other_id], was))
   })
+}
+
+// Whether sold deals only contest a showing in `after` if they were sold and contested it `before`.
+pub spec fn keeps_others_out(before: Windows, after: Windows) -> Bool {
+  every a, first in after {
+    every b, second in after {
+      every outlet: Outlet, day: Int {
+        if a != b
+            and first.deal.is_sold()
+            and second.deal.is_sold()
+            and contests(first, second, outlet, day) {
+          before.get(a) is some(old_first)
+            and before.get(b) is some(old_second)
+            and old_first.deal.is_sold()
+            and old_second.deal.is_sold()
+            and contests(old_first, old_second, outlet, day)
+        }
+      }
+    }
+  }
+}
+
+pub fn has_new_overlap(before: Windows, after: Windows) -> Bool {
+  proved require every id, now in after { before.get(id)?.deal.status == now.deal.status }
+  claim result or keeps_others_out(before, after)
+  claim if is_conflict_free(before) and not result { is_conflict_free(after) }
+
+  after.any((id, _) => gains_overlap(id, before, after))
 }

@@ -62,8 +62,11 @@ pub spec fn Rights.covers(self, outlet: Outlet) -> Bool {
 }
 
 pub fn Rights.overlaps(self, other: Rights) -> Bool {
-  claim every outlet: Outlet {
-    if @covers(outlet) and other.covers(outlet) { result }
+  claim result == any outlet: Outlet { @covers(outlet) and other.covers(outlet) }
+
+  prove every territory: Int, language: Int, medium: Medium {
+    @covers(Outlet { territory, language, medium })
+      == (@territories.has(territory) and @languages.has(language) and @media.has(medium))
   }
 
   @territories.has_any(other.territories)

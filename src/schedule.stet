@@ -4,9 +4,9 @@ import ./chains { is_chained }
 import ./conflicts { is_clear, is_conflict_free }
 import ./dates { Day }
 import ./deal { Deal, Window, Windows }
-import ./disputes { with_disputes }
+import ./disputes { disputes_every_push, with_disputes }
 import ./narrowing
-import ./overlaps { gains_overlap }
+import ./overlaps { has_new_overlap, keeps_others_out }
 import ./refusal { Refusal }
 import ./terms { Airing, Terms }
 
@@ -21,6 +21,9 @@ pub type Schedule { pub readonly windows: Windows }
   claim every _, window in @windows {
     if window.deal.is_sold() { is_trigger_sold(window.deal.terms, @windows) }
   }
+
+  // A sold deal keeps others out even while it's disputed. Only a fact can put one in its way.
+  claim every method except [force_airing] { keeps_others_out(old @windows, @windows) }
 
 pub Schedule is store.Row
 
@@ -100,7 +103,7 @@ pub fn Schedule.amend(edit self, id: Str, terms: Terms) {
   deals[id] = Deal { ..deal, terms, revision: deal.revision + 1 }
   windows = chains.place_all(deals)
   if deal.is_sold() and not is_trigger_sold(terms, windows) { fail Refusal.trigger_not_sold }
-  if windows.any((key, _) => gains_overlap(key, @windows, windows)) { fail Refusal.conflict }
+  if has_new_overlap(@windows, windows) { fail Refusal.conflict }
   @windows = windows
 }
 
@@ -162,6 +165,8 @@ pub fn Schedule.force_airing(edit self, id: Str, airing: Airing, day: Day?) {
       and now.deal.is_sold() == was.deal.is_sold()
       and (now.deal.status == was.deal.status or not now.dates.is_within(was.dates))
   }
+
+  claim disputes_every_push(old @windows, @windows)
 
   @windows = with_disputes(@windows, @with_airing(id, airing, day))
 }
