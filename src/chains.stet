@@ -47,6 +47,12 @@ pub fn place(deal: Deal, windows: Windows) -> Window? {
     identical(window.deal, deal) and follows_contract(window, windows)
   }
 
+  claim every window: Window {
+    if identical(window.deal, deal) and follows_contract(window, windows) {
+      succeeds and result is not none
+    }
+  }
+
   (start, depth) = match deal.terms.start {
     :on(date) => (Day.of(date.day_number()).map(day => Range.only(day)), 0)
     :after(trigger) => {

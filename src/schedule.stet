@@ -1,8 +1,8 @@
 // One drama's deals, and every change that can be made to them.
 import server/store
-import ./chains { is_chained }
+import ./chains { follows_contract, is_chained }
 import ./conflicts { is_clear, is_conflict_free }
-import ./dates { Day }
+import ./dates { Aired, Day }
 import ./deal { Deal, Window, Windows }
 import ./disputes { disputes_every_push, with_disputes }
 import ./narrowing
@@ -22,6 +22,15 @@ pub type Schedule { pub readonly windows: Windows }
     if window.deal.is_sold() { is_trigger_sold(window.deal.terms, @windows) }
   }
 
+  // Only a sold deal has airings, and its finale never comes without a premiere or before it.
+  claim every _, window in @windows {
+    match (window.deal.aired.premiere, window.deal.aired.finale) {
+      (none, none) => true
+      (none, some(_)) => false
+      (some(first), last) => window.deal.is_sold() and first <= (last else first)
+    }
+  }
+
   // A sold deal keeps others out even while it's disputed. Only a fact can put one in its way.
   claim every method except [force_airing] { keeps_others_out(old @windows, @windows) }
 
@@ -33,13 +42,29 @@ pub fn Schedule.window(self, id: Str) -> read Window {
   @windows.get(id) else fail Refusal.no_such_deal
 }
 
+spec fn new_deal(terms: Terms, agent: Text) -> Deal {
+  Deal {
+    terms,
+    agent,
+    status: :reserved,
+    revision: 1,
+    aired: Aired { premiere: none, finale: none },
+  }
+}
+
 // A reservation may overlap other deals. That's only settled when it's confirmed.
 pub fn Schedule.reserve(edit self, id: Str, terms: Terms, agent: Str) {
   require not @windows.has(id)
   claim if fails { identical(self, old self) }
   claim if succeeds {
-    @windows.get(id) is some(window) and identical(window.deal.terms, terms)
+    @windows.get(id) is some(window) and identical(window.deal, new_deal(terms, agent))
   }
+
+  // It's only refused if the drama is full, or if no dates in the calendar follow from the terms.
+  claim succeeds
+    == (old @windows.size < 1000 and any window: Window {
+      identical(window.deal, new_deal(terms, agent)) and follows_contract(window, old @windows)
+    })
 
   claim every other: Text {
     other == id or identical(@windows.get(other), old @windows.get(other))
@@ -64,7 +89,10 @@ pub fn Schedule.confirm(edit self, id: Str, revision: Int) {
       and window.deal.revision == revision
       and is_trigger_sold(window.deal.terms, old @windows)
       and is_clear(id, window, old @windows))
-  claim if succeeds { @windows[id].deal.status is :confirmed }
+  claim if succeeds and old @windows.get(id) is some(was) {
+    identical(@windows.get(id), Window { ..was, deal: Deal { ..was.deal, status: :confirmed } })
+  }
+
   claim if fails { identical(self, old self) }
   claim every other: Text {
     other == id or identical(@windows.get(other), old @windows.get(other))
@@ -88,7 +116,14 @@ fn Schedule.deals(self) -> Map<Text, Deal> {
 // Replaces a deal's terms, which moves the deals that follow it too. A deal that's been sold stays
 // sold, so this is refused if that would put any sold deal in another's way, or further into it.
 pub fn Schedule.amend(edit self, id: Str, terms: Terms) {
-  claim if succeeds { identical(@windows[id].deal.terms, terms) }
+  claim if succeeds {
+    old @windows.get(id) is some(was) and identical(@windows.get(id)?.deal, Deal {
+      ..was.deal,
+      terms,
+      revision: was.deal.revision + 1,
+    })
+  }
+
   claim if fails { identical(self, old self) }
   claim every other: Text {
     other == id or identical(@windows.get(other)?.deal, old @windows.get(other)?.deal)
@@ -108,6 +143,13 @@ pub fn Schedule.amend(edit self, id: Str, terms: Terms) {
 }
 
 pub fn Schedule.cancel(edit self, id: Str) {
+  claim succeeds
+    == (old @windows.get(id) is some(window)
+      and window.deal.aired == Aired { premiere: none, finale: none }
+      and every _, other in old @windows {
+        if other.deal.terms.start is :after(trigger) { trigger.deal != id }
+      })
+
   claim if succeeds { not @windows.has(id) }
   claim if fails { identical(self, old self) }
   claim every other: Text {
@@ -120,6 +162,25 @@ pub fn Schedule.cancel(edit self, id: Str) {
   }
 
   @windows.retain((other, _) => other != id)
+}
+
+// Whether this airing has that day, and nothing else about any deal has changed but its status.
+spec fn only_sets_airing(
+  before: Windows,
+  after: Windows,
+  id: Text,
+  airing: Airing,
+  day: Day?,
+) -> Bool {
+  before.has(id) and (every key, _ in after { before.has(key) }) and every key, was in before {
+    aired = Aired {
+      premiere: if key == id and airing is :premiere { day } else { was.deal.aired.premiere },
+      finale: if key == id and airing is :finale { day } else { was.deal.aired.finale },
+    }
+
+    after.get(key) is some(now)
+      and identical(now.deal, Deal { ..was.deal, aired, status: now.deal.status })
+  }
 }
 
 // Returns the windows as they'd be with this day for the airing.
@@ -136,7 +197,7 @@ fn Schedule.with_airing(self, id: Str, airing: Airing, day: Day?) -> Windows {
 
 // Records an airing that's within its agreed range.
 pub fn Schedule.record(edit self, id: Str, airing: Airing, day: Day) {
-  claim if succeeds { @windows[id].deal.aired.day_of(airing) == day }
+  claim if succeeds { only_sets_airing(old @windows, @windows, id, airing, day) }
   claim if fails { identical(self, old self) }
 
   // No date range widens, and no deal is lost or changes its terms or its status.
@@ -155,7 +216,7 @@ pub fn Schedule.record(edit self, id: Str, airing: Airing, day: Day) {
 // Sets an airing to any day, or to none, for a buyer who broke the contract or a record that was
 // wrong. This can widen ranges. It's a fact, so a conflict that it causes can't refuse it.
 pub fn Schedule.force_airing(edit self, id: Str, airing: Airing, day: Day?) {
-  claim if succeeds { @windows[id].deal.aired.day_of(airing) == day }
+  claim if succeeds { only_sets_airing(old @windows, @windows, id, airing, day) }
   claim if fails { identical(self, old self) }
 
   // No deal is lost or changes its terms, and one whose dates haven't widened keeps its status.
@@ -163,7 +224,8 @@ pub fn Schedule.force_airing(edit self, id: Str, airing: Airing, day: Day?) {
     @windows.get(key) is some(now)
       and identical(now.deal.terms, was.deal.terms)
       and now.deal.is_sold() == was.deal.is_sold()
-      and (now.deal.status == was.deal.status or not now.dates.is_within(was.dates))
+      and (now.deal.status == was.deal.status
+        or now.deal.status is :disputed and not now.dates.is_within(was.dates))
   }
 
   claim disputes_every_push(old @windows, @windows)
