@@ -1,4 +1,5 @@
 // Works out dates along chains of deals, each of which starts after an airing of the one before.
+import ./datable { is_datable }
 import ./dates { Dates, Day, Range }
 import ./deal { Deal, Window, Windows }
 import ./refusal { Refusal }
@@ -41,6 +42,24 @@ pub spec fn is_chained(windows: Windows) -> Bool {
   every _, window in windows { follows_contract(window, windows) }
 }
 
+pub spec fn is_waiting(deal: Deal, windows: Windows) -> Bool {
+  deal.terms.start is :after(trigger) and not windows.has(trigger.deal)
+}
+
+// Whether none of the deal's dates would be outside the calendar, as far as they're known yet.
+pub spec fn fits_calendar(deal: Deal, windows: Windows) -> Bool {
+  if is_waiting(deal, windows) { return true }
+  Deal { terms, aired, .. } = deal
+  start = match terms.start {
+    :on(date) => Int(date.day_number())
+    :after(trigger) => windows[trigger.deal].dates.of_airing(trigger.airing).latest + trigger.days
+  }
+
+  premiere = if aired.premiere is some(day) { Int(day) } else { start + terms.premiere.max_days }
+  finale = if aired.finale is some(day) { Int(day) } else { premiere + terms.finale.max_days }
+  start >= -25_567 and finale <= 2_567_654 and start + terms.days - 1 <= 2_567_654
+}
+
 // Returns none if the deal starts after one that isn't in `windows`.
 pub fn place(deal: Deal, windows: Windows) -> Window? {
   claim if succeeds and result is some(window) {
@@ -52,6 +71,9 @@ pub fn place(deal: Deal, windows: Windows) -> Window? {
       succeeds and result is not none
     }
   }
+
+  claim succeeds == fits_calendar(deal, windows)
+  claim if succeeds { (result is none) == is_waiting(deal, windows) }
 
   (start, depth) = match deal.terms.start {
     :on(date) => (Day.of(date.day_number()).map(day => Range.only(day)), 0)
@@ -71,6 +93,7 @@ pub fn place(deal: Deal, windows: Windows) -> Window? {
 // Dates every deal, and lists each after the one that it depends on. If `deals` is in that order
 // but for one of them, this takes two passes at most.
 pub fn place_all(deals: Map<Text, Deal>) -> Windows {
+  claim succeeds == is_datable(deals)
   claim if succeeds { is_chained(result) }
   claim if succeeds {
     every id: Text { identical(result.get(id)?.deal, deals.get(id)) }
@@ -84,19 +107,31 @@ pub fn place_all(deals: Map<Text, Deal>) -> Windows {
     }
 
     waiting = deals.keys().filter(id => not windows.has(id))
-    if waiting.is_empty() { return windows }
+    if waiting.is_empty() {
+      prove datable.is_plan_for(windows, deals)
+      return windows
+    }
 
     placed_before = windows.size
-    for id in waiting {
+    spec before = windows
+    for at, id in waiting {
       invariant is_chained(windows)
       invariant every key, window in windows {
         deals.get(key) is some(deal) and identical(window.deal, deal)
       }
 
+      invariant windows.size > placed_before or identical(windows, before)
+      invariant windows.size > placed_before
+        or every done in waiting[..at] { is_waiting(deals[done], before) }
+
+      proof datable.next_fits_calendar(deals, windows, id)
       if place(deals[id], windows) is some(window) { windows[id] = window }
     }
 
     // Each deal that's left is waiting for another that's left.
-    if windows.size == placed_before { fail Refusal.circle }
+    if windows.size == placed_before {
+      proof datable.stuck_means_circle(deals, windows, waiting[0])
+      fail Refusal.circle
+    }
   }
 }

@@ -4,7 +4,7 @@ import ./conflicts { blocks }
 import ./dates { Day, Range }
 import ./deal { Window, Windows }
 
-spec fn is_in_range(recorded: Day?, was_recorded: Day?, range: Range) -> Bool {
+pub spec fn is_in_range(recorded: Day?, was_recorded: Day?, range: Range) -> Bool {
   match recorded {
     some(day) => range.earliest <= day <= range.latest
     none => was_recorded is none

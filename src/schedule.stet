@@ -2,6 +2,7 @@
 import server/store
 import ./chains { follows_contract, is_chained }
 import ./conflicts { is_clear, is_conflict_free }
+import ./datable { is_plan_for }
 import ./dates { Aired, Day }
 import ./deal { Deal, Window, Windows }
 import ./disputes { disputes_every_push, with_disputes }
@@ -183,8 +184,45 @@ spec fn only_sets_airing(
   }
 }
 
+// Whether the deal is sold, and this would leave its finale with a premiere on or before its day.
+spec fn may_air(deal: Deal, airing: Airing, day: Day?) -> Bool {
+  premiere = if airing is :premiere { day } else { deal.aired.premiere }
+  finale = if airing is :finale { day } else { deal.aired.finale }
+  deal.status is not :reserved
+    and if finale is some(last) { premiere is some(first) and first <= last }
+}
+
+spec fn is_agreed(window: Window, airing: Airing, day: Day) -> Bool {
+  range = if airing is :premiere { window.dates.premiere } else { window.dates.finale }
+  range.earliest <= day <= range.latest
+}
+
 // Returns the windows as they'd be with this day for the airing.
 fn Schedule.with_airing(self, id: Str, airing: Airing, day: Day?) -> Windows {
+  claim if succeeds {
+    is_chained(result) and only_sets_airing(@windows, result, id, airing, day)
+  }
+
+  claim if succeeds { may_air(@windows[id].deal, airing, day) }
+  claim if succeeds {
+    every key, was in @windows { result[key].deal.status == was.deal.status }
+  }
+
+  claim if @windows.get(id) is some(window)
+      and may_air(window.deal, airing, day)
+      and day is some(known)
+      and is_agreed(window, airing, known) {
+    succeeds
+  }
+
+  claim every plan: Windows {
+    if is_chained(plan)
+        and only_sets_airing(@windows, plan, id, airing, day)
+        and may_air(@windows[id].deal, airing, day) {
+      succeeds
+    }
+  }
+
   deal = @window(id).deal
   if not deal.is_sold() { fail Refusal.not_sold }
   aired = deal.aired.with_day(airing, day)
@@ -192,11 +230,25 @@ fn Schedule.with_airing(self, id: Str, airing: Airing, day: Day?) -> Windows {
 
   var deals = @deals()
   deals[id] = Deal { ..deal, aired }
+  prove if day is some(known) and is_agreed(@windows[id], airing, known) {
+    is_plan_for(@windows, deals)
+  }
+
+  prove every plan: Windows {
+    if is_chained(plan) and only_sets_airing(@windows, plan, id, airing, day) {
+      is_plan_for(plan, deals)
+    }
+  }
+
   chains.place_all(deals)
 }
 
 // Records an airing that's within its agreed range.
 pub fn Schedule.record(edit self, id: Str, airing: Airing, day: Day) {
+  claim succeeds
+    == (old @windows.get(id) is some(window)
+      and may_air(window.deal, airing, day)
+      and is_agreed(window, airing, day))
   claim if succeeds { only_sets_airing(old @windows, @windows, id, airing, day) }
   claim if fails { identical(self, old self) }
 
@@ -216,6 +268,17 @@ pub fn Schedule.record(edit self, id: Str, airing: Airing, day: Day) {
 // Sets an airing to any day, or to none, for a buyer who broke the contract or a record that was
 // wrong. This can widen ranges. It's a fact, so a conflict that it causes can't refuse it.
 pub fn Schedule.force_airing(edit self, id: Str, airing: Airing, day: Day?) {
+  claim if succeeds { may_air(old @windows[id].deal, airing, day) }
+
+  // Otherwise it's only refused if the chain would run off the calendar.
+  claim every plan: Windows {
+    if is_chained(plan)
+        and only_sets_airing(old @windows, plan, id, airing, day)
+        and may_air(old @windows[id].deal, airing, day) {
+      succeeds
+    }
+  }
+
   claim if succeeds { only_sets_airing(old @windows, @windows, id, airing, day) }
   claim if fails { identical(self, old self) }
 
