@@ -3,6 +3,7 @@
 import ./conflicts { blocks, conflict, is_conflict_free, may_forbid, may_show }
 import ./dates { Period }
 import ./deal { Window, Windows }
+import ./narrowing { is_narrower }
 import ./rights { Outlet, Rights }
 
 // Whether `window` might forbid that showing, and `other` might allow it.
@@ -42,6 +43,13 @@ fn is_new_overlap(
   not (was_shown and was_forbidden)
 }
 
+// Whether the deal has the same rights and holdbacks, and none of its date ranges has widened.
+spec fn is_no_wider(now: Window, was: Window) -> Bool {
+  identical(now.deal.terms.rights, was.deal.terms.rights)
+    and identical(now.deal.terms.holdbacks, was.deal.terms.holdbacks)
+    and now.dates.is_within(was.dates)
+}
+
 // Whether `window`'s period, or one of its holdbacks, has a new overlap with `other`'s period.
 pub fn blocks_more(window: Window, other: Window, was: Window, other_was: Window) -> Bool {
   claim every outlet: Outlet, day: Int {
@@ -49,6 +57,7 @@ pub fn blocks_more(window: Window, other: Window, was: Window, other_was: Window
   }
 
   claim if result { blocks(window, other) }
+  claim if is_no_wider(window, was) and is_no_wider(other, other_was) { not result }
   claim if blocks(window, other) and not blocks(was, other_was) { result } by {
     conflicts.blocks_have_cause(window, other)
   }
@@ -101,8 +110,41 @@ pub spec fn keeps_others_out(before: Windows, after: Windows) -> Bool {
   }
 }
 
+// Whether any two sold deals that conflict in `after` are no wider than they were.
+pub spec fn is_harmless(before: Windows, after: Windows) -> Bool {
+  every a, first in after {
+    every b, second in after {
+      if a != b and first.deal.is_sold() and second.deal.is_sold() and blocks(first, second) {
+        before.get(a) is some(old_first)
+          and before.get(b) is some(old_second)
+          and is_no_wider(first, old_first)
+          and is_no_wider(second, old_second)
+      }
+    }
+  }
+}
+
+pub proof fn narrower_is_harmless(before: Windows, plan: Windows, after: Windows) {
+  require every id, now in after {
+    plan.get(id) is some(planned)
+      and is_narrower(now, planned)
+      and now.deal.status == planned.deal.status
+  }
+
+  claim if is_harmless(before, plan) { is_harmless(before, after) }
+
+  prove every a, first in after {
+    every b, second in after {
+      if blocks(first, second) { blocks(plan[a], plan[b]) }
+    }
+  } by {
+    narrowing.conflicts_narrow(first, second, plan[a], plan[b])
+  }
+}
+
 pub fn has_new_overlap(before: Windows, after: Windows) -> Bool {
   proved require every id, now in after { before.get(id)?.deal.status == now.deal.status }
+  claim if is_harmless(before, after) { not result }
   claim result or keeps_others_out(before, after)
   claim if is_conflict_free(before) and not result { is_conflict_free(after) }
 

@@ -7,7 +7,7 @@ import ./dates { Aired, Day }
 import ./deal { Deal, Window, Windows }
 import ./disputes { disputes_every_push, with_disputes }
 import ./narrowing
-import ./overlaps { has_new_overlap, keeps_others_out }
+import ./overlaps { has_new_overlap, is_harmless, keeps_others_out }
 import ./refusal { Refusal }
 import ./terms { Airing, Terms }
 
@@ -114,6 +114,19 @@ fn Schedule.deals(self) -> Map<Text, Deal> {
   deals
 }
 
+// Whether `plan` has the same deals with dates that follow from them, but one has these terms.
+spec fn is_amended(before: Windows, plan: Windows, id: Text, terms: Terms) -> Bool {
+  is_chained(plan)
+    and before.has(id)
+    and (every key, _ in plan { before.has(key) })
+    and every key, was in before {
+      plan.get(key) is some(now)
+        and identical(now.deal.terms, if key == id { terms } else { was.deal.terms })
+        and now.deal.status == was.deal.status
+        and now.deal.aired == was.deal.aired
+    }
+}
+
 // Replaces a deal's terms, which moves the deals that follow it too. A deal that's been sold stays
 // sold, so this is refused if that would put any sold deal in another's way, or further into it.
 pub fn Schedule.amend(edit self, id: Str, terms: Terms) {
@@ -130,6 +143,16 @@ pub fn Schedule.amend(edit self, id: Str, terms: Terms) {
     other == id or identical(@windows.get(other)?.deal, old @windows.get(other)?.deal)
   }
 
+  // It's accepted if the new terms can be dated, leave no sold deal behind a reservation, and
+  // bring no sold deals into conflict or widen any that are.
+  claim every plan: Windows {
+    if is_amended(old @windows, plan, id, terms)
+        and (plan[id].deal.status is :reserved or is_trigger_sold(terms, old @windows))
+        and is_harmless(old @windows, plan) {
+      succeeds
+    }
+  }
+
   deal = @window(id).deal
   if terms.start is :after(trigger) and not @windows.has(trigger.deal) {
     fail Refusal.no_such_trigger
@@ -137,7 +160,23 @@ pub fn Schedule.amend(edit self, id: Str, terms: Terms) {
 
   var deals = @deals()
   deals[id] = Deal { ..deal, terms, revision: deal.revision + 1 }
+  prove every plan: Windows {
+    if is_amended(@windows, plan, id, terms) { is_plan_for(plan, deals) }
+  }
+
   windows = chains.place_all(deals)
+  prove every plan: Windows {
+    if is_amended(@windows, plan, id, terms) and is_harmless(@windows, plan) {
+      is_harmless(@windows, windows)
+    }
+  } by {
+    prove every key, now in windows { now.dates.is_within(plan[key].dates) } by {
+      datable.stays_within_plan(deals, plan, windows, key)
+    }
+
+    overlaps.narrower_is_harmless(@windows, plan, windows)
+  }
+
   if deal.is_sold() and not is_trigger_sold(terms, windows) { fail Refusal.trigger_not_sold }
   if has_new_overlap(@windows, windows) { fail Refusal.conflict }
   @windows = windows
@@ -291,7 +330,21 @@ pub fn Schedule.force_airing(edit self, id: Str, airing: Airing, day: Day?) {
         or now.deal.status is :disputed and not now.dates.is_within(was.dates))
   }
 
+  // A day within its range widens nothing, even if it's forced.
+  claim if day is some(known)
+      and old @windows.get(id) is some(window)
+      and is_agreed(window, airing, known) {
+    every key, was in old @windows { @windows[key].dates.is_within(was.dates) }
+  }
+
   claim disputes_every_push(old @windows, @windows)
 
-  @windows = with_disputes(@windows, @with_airing(id, airing, day))
+  windows = @with_airing(id, airing, day)
+  prove if day is some(known) and is_agreed(@windows[id], airing, known) {
+    every key, was in @windows { windows[key].dates.is_within(was.dates) }
+  } by {
+    narrowing.everything_narrows(@windows, windows)
+  }
+
+  @windows = with_disputes(@windows, windows)
 }
