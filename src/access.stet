@@ -11,15 +11,30 @@ pub fn may_change(user_id: Str, role: Int, deal: Deal) -> Bool {
   role >= manager_role or deal.agent == user_id and not deal.is_sold()
 }
 
+spec fn is_sold(deal: Deal?) -> Bool { deal is some(found) and found.status is not :reserved }
+
 // Whether a change touched only this agent's reservations. Other reservations' dates may have moved
 // with them, but a sold deal's may not.
 pub fn is_agents_own_change(agent: Str, before: Windows, after: Windows) -> Bool {
+  // An agent never confirms a deal, records an airing, or changes, moves or cancels a sold deal.
+  claim if result {
+    every id: Text {
+      if is_sold(before.get(id)?.deal) or is_sold(after.get(id)?.deal) {
+        before.get(id)?.deal == after.get(id)?.deal
+          and before.get(id)?.dates == after.get(id)?.dates
+      }
+    }
+  }
+
   are_others_kept(agent, before, after) and are_others_kept(agent, after, before)
 }
 
 fn are_others_kept(agent: Str, from: Windows, to: Windows) -> Bool {
   from.all((id, window) => {
-    if window.deal.is_sold() { return to.get(id) == window }
+    if window.deal.is_sold() {
+      return to.get(id) is some(kept) and kept.deal == window.deal and kept.dates == window.dates
+    }
+
     window.deal.agent == agent or to.get(id)?.deal == window.deal
   })
 }

@@ -18,6 +18,13 @@ import ./report
 import ./state { database }
 
 fn add_routes(edit router: http.Router<Text>) {
+  // Nobody outside the staff can do anything but log in, and ask whether the server is up.
+  claim before http.Router.adds(_, route, _) {
+    route.entry is :credential | :staff
+      or route.text == "POST /login"
+      or route.text == "GET /healthz"
+  }
+
   accounts.add_routes(edit router)
   dramas.add_routes(edit router)
   deals.add_routes(edit router)

@@ -143,6 +143,13 @@ pub fn Schedule.amend(edit self, id: Str, terms: Terms) {
     other == id or identical(@windows.get(other)?.deal, old @windows.get(other)?.deal)
   }
 
+  // Amending a reservation never moves a sold deal.
+  claim if old @windows.get(id)?.deal.status == :reserved {
+    every key, was in old @windows {
+      if was.deal.is_sold() { @windows[key].dates == was.dates }
+    }
+  }
+
   // It's accepted if the new terms can be dated, leave no sold deal behind a reservation, and
   // bring no sold deals into conflict or widen any that are.
   claim every plan: Windows {
@@ -179,7 +186,28 @@ pub fn Schedule.amend(edit self, id: Str, terms: Terms) {
 
   if deal.is_sold() and not is_trigger_sold(terms, windows) { fail Refusal.trigger_not_sold }
   if has_new_overlap(@windows, windows) { fail Refusal.conflict }
+  prove every key, was in @windows {
+    if not deal.is_sold() and was.deal.is_sold() { windows[key].dates == was.dates }
+  } by {
+    sold_dates_stay(self, windows, key)
+  }
+
   @windows = windows
+}
+
+// A sold deal only follows other sold deals, so nothing else can move it.
+proof fn sold_dates_stay(schedule: Schedule, after: Windows, id: Text) {
+  require is_chained(after), schedule.windows.get(id) is some(window) and window.deal.is_sold()
+  require every key, was in schedule.windows {
+    if was.deal.is_sold() { identical(after.get(key)?.deal, was.deal) }
+  }
+
+  decreases schedule.windows[id].depth
+  claim after[id].dates == schedule.windows[id].dates
+
+  if schedule.windows[id].deal.terms.start is :after(trigger) {
+    sold_dates_stay(schedule, after, trigger.deal)
+  }
 }
 
 pub fn Schedule.cancel(edit self, id: Str) {

@@ -41,7 +41,8 @@ pub State is saved_state.Stored {
 
     by_manager = tx.role >= manager_role
       or dramas.all_changes(before.dramas, (_, was, now) => was?.title == now?.title)
-    tx.guard_rule("only a manager changes the catalog", by_manager)
+    kept_by_manager = tx.keeps_rule("only a manager changes the catalog", by_manager)
+    proved require kept_by_manager
 
     only_own = tx.role >= manager_role or dramas.all_changes(before.dramas, (_, was, now) => {
       was is some(earlier)
@@ -49,6 +50,7 @@ pub State is saved_state.Stored {
         and is_agents_own_change(tx.user_id, earlier.schedule.windows, later.schedule.windows)
     })
 
-    tx.guard_rule("an agent changes only their own reservations", only_own)
+    kept_only_own = tx.keeps_rule("an agent changes only their own reservations", only_own)
+    proved require kept_only_own
   }
 }

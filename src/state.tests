@@ -42,3 +42,8 @@ test "an agent can't confirm a deal, or reserve in another's name" {
     schedule.confirm("own", 2)
   })
 }
+
+test "an agent can't record an airing, even on a deal that they reserved" {
+  expect not is_allowed_in_schedule(schedule => schedule.record("sold", :premiere, 0))
+  expect not is_allowed_in_schedule(schedule => schedule.force_airing("sold", :premiere, 50))
+}
