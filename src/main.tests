@@ -121,6 +121,7 @@ test "a reservation shows its earliest and latest dates, and survives a crash" {
     expect range_at(shown, "premiere") == "2027-02-20 to 2027-04-11"
     expect range_at(shown, "finale") == "2027-03-12 to 2027-05-31"
     expect range_at(shown, "end") == "2027-05-30 to 2027-07-09"
+    expect shown.json_at("terms") == body_of(broadcast("CL", after(spain, :finale, 30)))
     expect shown.text_at("widest_period.from") == "2027-02-20"
     expect shown.text_at("widest_period.until") == "2027-07-09"
     expect office.baran.get(office.deals).json_at("deals.1.dates") == shown.json_at("dates")

@@ -52,3 +52,16 @@ pub fn NamedTerms.to_terms(self) -> Terms {
 
   Terms { buyer, rights: Rights.of(rights), start, days, premiere, finale, holdbacks }
 }
+
+// Terms in a reply. They're only named as they're written, since the names for a drama at its
+// limits are two million texts.
+pub data ShownTerms { terms: Terms }
+
+pub ShownTerms is StandIn {
+  fn stand_in(self) -> NamedTerms { NamedTerms.of(@terms) }
+
+  fn from_stand_in(take named: NamedTerms) -> ShownTerms? {
+    terms = named.to_terms() catch _ { return none }
+    ShownTerms { terms }
+  }
+}

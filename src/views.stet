@@ -4,7 +4,7 @@ import time { Date }
 import ./conflicts { conflict, Conflict }
 import ./dates { Day, Period, Range }
 import ./deal { Status, Window }
-import ./named_terms { NamedTerms }
+import ./named_terms { ShownTerms }
 import ./schedule { Schedule }
 import ./terms { Leeway }
 
@@ -17,7 +17,7 @@ pub data DealView is Json {
   status: Status,
   revision: Int,
   agent: Text,
-  terms: NamedTerms,
+  terms: ShownTerms,
   dates: DealDates,
   widest_period: DatePeriod,
   widest_holdbacks: List<DatePeriod>,     // in the order of `terms.holdbacks`
@@ -54,7 +54,7 @@ pub fn deal_view(id: Str, window: Window) -> DealView {
     status: deal.status,
     revision: deal.revision,
     agent: deal.agent,
-    terms: NamedTerms.of(deal.terms),
+    terms: ShownTerms { terms: deal.terms },
     dates: DealDates {
       start: range_view(dates.start),
       premiere: airing_view(dates.premiere, deal.aired.premiere, dates.start, deal.terms.premiere),
