@@ -5,6 +5,9 @@ Run it in an empty folder, with the built server's path in PROGRAM and a free po
 
 The 1,000 deals form one chain and all cover the same days. Each has five holdbacks that list nearly
 every territory, and that miss the other deals only by their medium, which is compared last.
+
+A second drama has chains of 500 and 450 deals, and a forced airing puts the first in dispute with
+all of the second. An amendment then has to compare each of those overlaps with the old ones.
 """
 import http.client
 import itertools
@@ -16,6 +19,7 @@ import time
 
 DEALS = 1000
 HOLDBACKS = 5
+MEDIA = ["broadcast", "pay_tv", "streaming", "home_video", "in_flight"]
 LOGIN = {"name": "meral", "password": "a long password"}
 slowest = {}
 token = ""
@@ -76,6 +80,48 @@ def terms(number, begins, territories, languages):
     }
 
 
+def sell_chain(drama, date, all_rights):
+    deals, begins = [], {"on": date}
+    for rights in all_rights:
+        holdback = {"rights": rights, "from": {"event": "start"}, "until": {"event": "end"}}
+        sent = {
+            "buyer": "b",
+            "rights": rights,
+            "start": begins,
+            "days": 100,
+            "premiere": {"min_days": 0, "max_days": 0},
+            "finale": {"min_days": 0, "max_days": 0},
+            "holdbacks": [holdback] * HOLDBACKS,
+        }
+        deal = call("reserve", "POST", drama + "/deals", sent)["id"]
+        deals.append((f"{drama}/deals/{deal}", sent))
+        call("confirm", "POST", deals[-1][0] + "/confirm", {"revision": 1})
+        begins = {"after": {"deal": deal, "airing": "premiere", "days": 0}}
+    return deals
+
+
+def time_a_dispute(territories, languages):
+    drama = "/dramas/" + call("add a drama", "POST", "/dramas", {"title": "Anne"})["id"]
+    # The deals of each chain share no rights, but each shares some with every deal of the other.
+    early = sell_chain(drama, "2020-01-01", [
+        {"territories": territories[i::25], "languages": languages[j::20], "media": MEDIA}
+        for i in range(25) for j in range(20)
+    ])
+    sell_chain(drama, "2021-01-01", [
+        {
+            "territories": territories[25 * i:25 * (i + 1)],
+            "languages": languages[20 * j:20 * (j + 1)],
+            "media": [medium],
+        }
+        for i in range(10) for j in range(9) for medium in MEDIA
+    ])
+    path, sent = early[0]
+    late = {"date": "2020-12-01", "force": True}
+    changed = call("force a dispute", "PUT", path + "/airings/premiere", late)["changed"]
+    assert [deal["status"] for deal in changed[1:]] == ["disputed"] * (len(early) - 1)
+    call("amend in a dispute", "PUT", path, sent | {"buyer": "c"})
+
+
 server = start()
 try:
     token = call("log in", "POST", "/login", LOGIN)["token"]
@@ -111,6 +157,7 @@ try:
     server = start()
     listed = call("list", "GET", drama + "/deals")["deals"]
     assert [deal["status"] for deal in listed] == ["confirmed"] * len(paths)
+    time_a_dispute(territories, languages)
 finally:
     server.kill()
     for label, seconds in slowest.items():
