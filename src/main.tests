@@ -370,6 +370,43 @@ test "whatever fails, what was acknowledged is kept and a retry doesn't reserve 
   })
 }
 
+test "whatever fails, an amendment, a cancellation and a dispute are kept once acknowledged" {
+  with_office(office => {
+    spain = office.sell(broadcast("ES", on(new_year)))
+    chile = office.sell(broadcast("CL", after(spain, :premiere, 0)))
+    _ = office.sell(broadcast("CL", on(new_year + 110)))
+    mexico = office.reserve(broadcast("MX", on(new_year)))
+    peru = office.reserve(broadcast("PE", on(new_year)))
+    late = `{"date":"2027-01-12","force":true}`
+    replies = simulate(() => tasks.map_index(3, i => match i {
+      0 => office.meral.put("{office.deals}/{spain}/airings/premiere", late)
+      1 => office.ayla.put("{office.deals}/{mexico}", body_of(broadcast("MX", on(new_year + 1))))
+      else => office.ayla.delete("{office.deals}/{peru}")
+    }))
+
+    // An airing and the dispute that it causes are saved together, or not at all.
+    has_aired = office.show(spain).json_at("dates.premiere.aired") == "true"
+    expect office.show(chile).text_at("status") == if has_aired { "disputed" } else { "confirmed" }
+    if replies[0].end is :status(200) { expect has_aired }
+    if replies[1].end is :status(200) { expect office.show(mexico).int_at("revision") == 2 }
+    if replies[2].end is :status(204) { expect office.show(peru).status() == 404 }
+  })
+}
+
+test "an agent's amendment never lands on a deal that's confirmed at the same time" {
+  with_office(office => {
+    id = office.reserve(broadcast("ES", on(new_year)))
+    statuses = simulate(only: [], () => tasks.map_index(2, i => match i {
+      0 => office.confirm(id).status()
+      else => office.ayla.put("{office.deals}/{id}", body_of(broadcast("CL", on(0)))).status()
+    }))
+
+    shown = office.show(id)
+    ending = "{statuses[0]} {statuses[1]} {shown.text_at("status")} {shown.int_at("revision")}"
+    expect ending is "200 403 confirmed 1" | "409 200 reserved 2"
+  })
+}
+
 // Sends one request that works to each route, for the next two tests to vary.
 fn set_up_staff(name: Str) -> Customer {
   meral = log_in("meral")
