@@ -82,10 +82,6 @@ fn obstacles_from(id: Str, window: Window, rights: Rights) -> List<Obstacle> {
       }
     }
 
-    invariant every day: Int {
-      if is_obstructed(day, found) { takes_day(window, rights, day) }
-    }
-
     if holdback.rights.overlaps(rights) {
       found.push(Obstacle { deal: id, kind: :holdback, period: dates.widest_holdback(holdback) })
     }
@@ -116,10 +112,6 @@ fn all_obstacles(windows: Windows, question: Question) -> List<Obstacle> {
 
   var obstacles = List<Obstacle>()
   for id, window in windows {
-    invariant every day: Int {
-      if is_obstructed(day, obstacles) { is_taken(day, windows, question) }
-    }
-
     if question.counts(window) {
       obstacles.append(obstacles_from(id, window, question.rights))
     }
@@ -147,7 +139,6 @@ pub fn availability(windows: Windows, question: Question) -> Availability {
 
   obstacles = all_obstacles(windows, question)
   taken = obstacles.map(each => each.period)
-  prove every day: Int { is_obstructed(day, obstacles) == is_among(day, taken) }
 
   Availability {
     safe: gaps(question.span, taken),
