@@ -7,7 +7,8 @@
   stays reserved until airings have narrowed them apart.
 - **What should an airing outside its agreed range do?** The spec only covers those inside. It's
   refused unless the manager sends `force`. Then the chain moves, and a confirmed deal that's pushed
-  into another's way becomes `disputed`.
+  into another's way becomes `disputed`. The one that didn't move stays confirmed, though they
+  overlap.
 - **Does "nobody else" let a holdback's own buyer take a second deal?** We assume not. A buyer is
   only a name here, so two deals conflict even if they have the same one.
 - **Do contracts count in months?** Every length and delay is in days.
@@ -16,7 +17,8 @@
 ## Rules that must always hold
 1. Nothing is sold twice. A deal is confirmed only if its widest possible period avoids every
    conflicting exclusive and holdback, so two confirmed deals never claim the same day, territory,
-   language and medium.
+   language and medium. A disputed deal still keeps others out: only a forced or withdrawn airing
+   can add to an overlap between sold deals.
 2. A deal's dates follow from its contract and from the deals before it. However the buyers use
    their agreed ranges, the real dates fall between the earliest and the latest that we were shown.
 3. Recording an airing within its agreed range never widens any date range, and never costs anyone
@@ -35,10 +37,12 @@
 - Two holdbacks never conflict, and a deal's holdback doesn't bind that deal.
 - Terms are refused if the latest agreed finale is after the period, or if a holdback would always
   end before it begins. One that only turns out that way shows an `until` before its `from`, and
-  holds nothing back.
+  holds nothing back. A backward holdback that an earlier release accepted stays, and keeps others
+  out of its widest period, until the deal is amended.
 - An amendment is refused if it would make two confirmed or disputed deals overlap anywhere new, all
   down the chain. Each overlap that's left has to lie inside a single one that the two had, so two
-  holdbacks that overlap a rival can't be joined. It keeps the deal's status and its airings.
+  holdbacks that overlap a rival can't be joined. It keeps the deal's status, and its recorded
+  airings even if that puts them in breach.
 - A forced or withdrawn airing disputes each sold deal whose dates it widens, if that deal then
   overlaps another anywhere new. That includes a rival which it already overlapped.
 - A canceled deal is deleted. A deal can't be canceled if it has aired, or if another follows it.

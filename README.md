@@ -103,7 +103,7 @@ These are under `/dramas/:drama`:
 - **A refusal** is `{"error": code, "message": …}`, and src/refusal.stet lists the schedule's codes.
   To retry a write safely, send an `idempotency-key` header.
 - **Limits:** 1,000 deals for a drama, 5 holdbacks for a deal, 100 years for a length or a delay,
-  and dates from 1900 to 8999. At those sizes the slowest change took half a second
+  and dates from 1900 to 8999. At those sizes the slowest change took about 0.6 s
   (slow/largest.py), and other writes wait for it.
 
 ## What's proved, and what's tested
@@ -111,18 +111,45 @@ These are under `/dramas/:drama`:
 Proved, for every schedule that the server can hold:
 - No two confirmed deals' widest periods and holdbacks conflict. For any dates that the contracts
   and the recorded airings allow, neither is ever licensed on a day that the other has or holds back.
+- A disputed deal still keeps others out. Only a forced or withdrawn airing can make two sold deals
+  overlap on a day, territory, language and medium where they didn't, and each of the two whose dates
+  it widened is then disputed.
 - Each deal's ranges follow from its terms and its chain, and contain any such dates.
-- Recording an airing without `force` never widens a range, and never changes a deal's status.
+- An airing within its range never widens a range, and never changes a deal's status.
 - No deals depend on each other in a circle, or on one that's gone.
 - For any such dates, a day that's found to be safe isn't licensed or held back by any deal, apart
-  from reservations if those were ignored.
-- A refused change leaves the schedule as it was.
+  from reservations if those were ignored. Every day that was asked about is found safe unless it's
+  in such a deal's widest period or holdback.
+- A new deal is reserved and has no airings. Confirming changes only a status, amending only one
+  deal's terms and revision, and recording only that airing, apart from the dates and disputes that
+  follow. A refused change leaves the schedule as it was.
 
-Checked on every write: an agent changes only their own reservations, and can't move a sold deal.
+Proved, so that a service which refused everything wouldn't pass:
+- A reservation is accepted unless the drama is full, its trigger is missing or its dates leave the
+  calendar. A deal is canceled unless it has aired or another follows it.
+- A deal is confirmed if its revision is current, its trigger is sold, and its widest period and
+  holdbacks conflict with no sold deal's.
+- An airing within its range is accepted if its deal is sold and the finale follows the premiere. So
+  is a forced one, unless the chain would leave the calendar.
+- An amendment is accepted if the chain can be dated, no sold deal would follow a reservation, and
+  any sold deals that then conflict have their old rights and holdbacks, and dates no wider.
+- A holdback is refused as backward exactly when no airings in the agreed ranges would give it a day.
+
+Proved for every route, including any that's added later:
+- Only a manager changes the catalog, confirms a deal, records an airing, or changes, moves or
+  cancels a sold deal. An agent changes only their own reservations. Each write checks this too.
+- Every route but `POST /login` and `GET /healthz` needs a sign-in.
+
+Where the proofs stop: they take the word of Stet's libraries for the store and for who is signed
+in, and say nothing of a request that panics or runs out of time, which saves nothing. The first two
+lists are about a schedule and its terms, and not about the HTTP requests that lead to them.
 
 Only tested:
-- That nothing is refused, disputed or called unsafe without cause. That's compared with a model
-  that tries every outcome (src/model.tests).
-- Reading requests and writing replies, including territory and language codes, and the `conflicts`,
-  `in_breach` and `overdue` fields.
-- Signing in, who may use each route, simultaneous requests, and surviving crashes and disk faults.
+- That ranges and widest holdbacks have no day that the contracts rule out, that no deal is disputed
+  without a new overlap, and which other amendments a dispute allows. Those are compared with a model
+  that lists every outcome of five short deals, valid or not (src/model.tests).
+- Reading requests and writing replies. That includes turning territory and language codes into
+  rights, which refusal is given, whether an airing is forced or is still in the future, and the
+  `obstacles`, `conflicts`, `in_breach` and `overdue` fields.
+- Signing in, who may add or disable staff, simultaneous requests, and surviving crashes and disk
+  faults.
