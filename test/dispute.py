@@ -1,0 +1,125 @@
+#!/usr/bin/env python3
+"""Changes a drama in which hundreds of deals are in dispute, in the way that takes most work.
+
+Half of the deals follow one buyer's premiere, and half its finale. Each holds back the other half's
+rights, in one holdback for each medium, and withdrawing the finale makes the halves overlap. No set
+of codes is inside another, so they can't be compared by any shortcut.
+
+DEALS=998 fills the drama, which takes a few minutes.
+"""
+import http.client
+import itertools
+import json
+import os
+import string
+import subprocess
+import time
+
+DEALS = int(os.environ.get("DEALS", 600))
+MEDIA = ["broadcast", "pay_tv", "streaming", "home_video", "in_flight"]
+MANAGER = {"name": "meral", "password": "a long password"}
+AGENT = {"name": "ayla", "password": "another long password"}
+
+
+def send(token, method, path, body=None):
+    connection = http.client.HTTPConnection("127.0.0.1", int(os.environ["PORT"]), timeout=60)
+    headers = {"content-type": "application/json"}
+    if token:
+        headers["authorization"] = f"Bearer {token}"
+    connection.request(method, path, body and json.dumps(body), headers)
+    response = connection.getresponse()
+    return response.status, response.read()
+
+
+def call(token, method, path, body=None):
+    status, reply = send(token, method, path, body)
+    assert status < 300, (method, path, status, reply)
+    return json.loads(reply)
+
+
+def timed(label, *request):
+    began = time.monotonic()
+    call(*request)
+    seconds = time.monotonic() - began
+    print(f"{label}: {seconds:.3f} s")
+    return seconds
+
+
+def accepted_codes(letters, query):
+    path = f"{drama}/availability?medium=streaming&{query}="
+    codes = map("".join, itertools.product(letters, repeat=2))
+    return [code for code in codes if send(manager, "GET", path + code)[0] == 200]
+
+
+def rights(territories, languages, media=MEDIA):
+    return {"territories": territories, "languages": languages, "media": media}
+
+
+def terms(covered, start, days=100, finale=(0, 0), holdbacks=()):
+    return {
+        "buyer": "Nova",
+        "rights": covered,
+        "start": start,
+        "days": days,
+        "premiere": {"min_days": 0, "max_days": 0},
+        "finale": {"min_days": finale[0], "max_days": finale[1]},
+        "holdbacks": [
+            {"rights": held, "from": {"event": "start"}, "until": {"event": "end"}}
+            for held in holdbacks
+        ],
+    }
+
+
+def sell(sent):
+    deal = call(manager, "POST", f"{drama}/deals", sent)["id"]
+    call(manager, "POST", f"{drama}/deals/{deal}/confirm", {"revision": 1})
+    return deal
+
+
+# Each deal has two territories of `own` and two languages, and one of each is held back.
+def sell_half(start, own, theirs):
+    holdbacks = [
+        rights(theirs[::2] + [territories[i]], languages[-40::2] + [languages[i]], [medium])
+        for i, medium in enumerate(MEDIA)
+    ]
+    for number in range(DEALS // 2):
+        t, l = 2 * (number // 20), 2 * (number % 20)
+        sell(terms(rights(own[t:t + 2], languages[-40:][l:l + 2]), start, holdbacks=holdbacks))
+
+
+def amend_reservation(label):
+    return min(timed(label, agent, "PUT", reservation, reserved) for _ in range(5))
+
+
+settings = {"MANAGER_NAME": MANAGER["name"], "MANAGER_PASSWORD": MANAGER["password"]}
+server = subprocess.Popen(
+    [os.environ["PROGRAM"]], env=os.environ | settings, stdout=subprocess.PIPE
+)
+try:
+    assert server.stdout.readline(), "the server didn't start"
+    manager = call("", "POST", "/login", MANAGER)["token"]
+    call(manager, "POST", "/staff", AGENT | {"job": "agent"})
+    agent = call("", "POST", "/login", AGENT)["token"]
+    drama = "/dramas/" + call(manager, "POST", "/dramas", {"title": "Ezel"})["id"]
+    territories = accepted_codes(string.ascii_uppercase, "language=all&territory")
+    languages = accepted_codes(string.ascii_lowercase, "territory=all&language")
+
+    spain = rights(["ES"], ["es"])
+    first = sell(terms(spain, {"on": "2020-01-01"}, days=400, finale=(50, 300)))
+    path = f"{drama}/deals/{first}"
+    call(manager, "PUT", f"{path}/airings/premiere", {"date": "2020-01-01"})
+    call(manager, "PUT", f"{path}/airings/finale", {"date": "2020-10-01"})
+    east, west = territories[-100:-50], territories[-50:]
+    sell_half({"after": {"deal": first, "airing": "premiere", "days": 0}}, east, west)
+    sell_half({"after": {"deal": first, "airing": "finale", "days": 0}}, west, east)
+    reserved = terms(spain, {"on": "2050-01-01"})
+    reservation = f"{drama}/deals/" + call(agent, "POST", f"{drama}/deals", reserved)["id"]
+    usual = amend_reservation("amend a reservation")
+
+    changed = call(manager, "DELETE", f"{path}/airings/finale")["changed"]
+    assert [deal["status"] for deal in changed].count("disputed") == DEALS // 2
+
+    # An amendment that has nothing to do with the dispute doesn't pay for it.
+    assert amend_reservation("amend it during the dispute") < 5 * usual
+finally:
+    server.kill()
