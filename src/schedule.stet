@@ -150,6 +150,11 @@ pub fn Schedule.amend(edit self, id: Str, terms: Terms) {
     }
   }
 
+  // Nor does it compare any deals, so an agent can't hold up other writes with that work.
+  claim if old @windows.get(id)?.deal.status == :reserved {
+    conflicts.conflict never called and overlaps.blocks_more never called
+  }
+
   // It's accepted if the new terms can be dated, leave no sold deal behind a reservation, and
   // bring no sold deals into conflict or widen any that are.
   claim every plan: Windows {
@@ -185,14 +190,26 @@ pub fn Schedule.amend(edit self, id: Str, terms: Terms) {
   }
 
   if deal.is_sold() and not is_trigger_sold(terms, windows) { fail Refusal.trigger_not_sold }
-  if has_new_overlap(@windows, windows) { fail Refusal.conflict }
+  proof triggers_stay_sold(self, windows, id)
   prove every key, was in @windows {
     if not deal.is_sold() and was.deal.is_sold() { windows[key].dates == was.dates }
   } by {
     sold_dates_stay(self, windows, key)
   }
 
+  if has_new_overlap(@windows, windows) { fail Refusal.conflict }
   @windows = windows
+}
+
+proof fn triggers_stay_sold(schedule: Schedule, after: Windows, id: Text) {
+  require every key: Text { after.get(key)?.deal.status == schedule.windows.get(key)?.deal.status }
+  require every key, now in after {
+    key == id or identical(now.deal.terms, schedule.windows[key].deal.terms)
+  }
+
+  claim every key, now in after {
+    if key != id and now.deal.is_sold() { is_trigger_sold(now.deal.terms, after) }
+  }
 }
 
 // A sold deal only follows other sold deals, so nothing else can move it.
