@@ -142,11 +142,30 @@ pub proof fn narrower_is_harmless(before: Windows, plan: Windows, after: Windows
   }
 }
 
-pub fn has_new_overlap(before: Windows, after: Windows) -> Bool {
+// Whether amending this deal has given any two sold deals an overlap that they didn't have.
+pub fn has_new_overlap(amended: Str, before: Windows, after: Windows) -> Bool {
   proved require every id, now in after { before.get(id)?.deal.status == now.deal.status }
+  proved require every id, now in after {
+    id == amended or identical(before.get(id)?.deal.terms, now.deal.terms)
+  }
+
   claim if is_harmless(before, after) { not result }
   claim result or keeps_others_out(before, after)
   claim if is_conflict_free(before) and not result { is_conflict_free(after) }
 
-  after.any((id, _) => gains_overlap(id, before, after))
+  // Of two deals with a new overlap, one has new terms or wider dates.
+  is_found = after.any((id, now) => {
+    (id == amended or not now.dates.is_within(before[id].dates))
+      and gains_overlap(id, before, after)
+  })
+
+  prove is_found or every a, first in after {
+    every b, second in after {
+      if a != b and first.deal.is_sold() and second.deal.is_sold() {
+        not blocks_more(first, second, before[a], before[b])
+      }
+    }
+  }
+
+  is_found
 }

@@ -197,12 +197,15 @@ pub fn Schedule.amend(edit self, id: Str, terms: Terms) {
     sold_dates_stay(self, windows, key)
   }
 
-  if has_new_overlap(@windows, windows) { fail Refusal.conflict }
+  if has_new_overlap(id, @windows, windows) { fail Refusal.conflict }
   @windows = windows
 }
 
 proof fn triggers_stay_sold(schedule: Schedule, after: Windows, id: Text) {
-  require every key: Text { after.get(key)?.deal.status == schedule.windows.get(key)?.deal.status }
+  require every key: Text {
+    after.get(key)?.deal.status == schedule.windows.get(key)?.deal.status
+  }
+
   require every key, now in after {
     key == id or identical(now.deal.terms, schedule.windows[key].deal.terms)
   }
