@@ -5,7 +5,7 @@ Half of the deals follow one buyer's premiere, and half its finale. Each holds b
 rights, in one holdback for each medium, and withdrawing the finale makes the halves overlap. No set
 of codes is inside another, so they can't be compared by any shortcut.
 
-DEALS=998 fills the drama, which takes a few minutes.
+slow/largest_dispute.sh runs this on a full drama.
 """
 import http.client
 import itertools
@@ -121,5 +121,15 @@ try:
 
     # An amendment that has nothing to do with the dispute doesn't pay for it.
     assert amend_reservation("amend it during the dispute") < 5 * usual
+
+    # These move hundreds of deals and add no overlap, so every pair has to be compared. They're
+    # valid, so they have to be accepted however long that takes.
+    call(manager, "DELETE", f"{path}/airings/premiere")
+    wider = terms(spain, {"on": "2019-12-31"}, days=400, finale=(52, 302))
+    timed("move both halves", manager, "PUT", path, wider)
+    call(manager, "PUT", f"{path}/airings/premiere", {"date": "2019-12-31"})
+    call(manager, "PUT", f"{path}/airings/finale", {"date": "2020-02-21"})
+    early = {"date": "2019-12-30", "force": True}
+    timed("force one half back", manager, "PUT", f"{path}/airings/premiere", early)
 finally:
     server.kill()
