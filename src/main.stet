@@ -27,10 +27,15 @@ fn add_routes(edit router: http.Router<Text>) {
 
   accounts.add_routes(edit router)
   dramas.add_routes(edit router)
-  deals.add_routes(edit router)
-  airings.add_routes(edit router)
   report.add_routes(edit router)
   router.health("/healthz", () => true)
+
+  // A change to a full drama can take seconds, and the store stops one after a second unless its
+  // route has a time limit of its own.
+  router.with(http.Options { time_limit: 30s }, group => {
+    deals.add_routes(edit group)
+    airings.add_routes(edit group)
+  })
 }
 
 fn sign_in(request: http.SignInRequest) -> auth.SignIn<Text> {

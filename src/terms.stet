@@ -5,8 +5,8 @@ import ./rights { Rights }
 
 const century = 36_525
 
-// A change may compare every holdback of a drama with every deal, and the store gives it about a
-// second. slow/largest.py times that.
+// A change may compare every holdback of a drama with every deal, while other writes wait. The
+// scripts in slow/ time that.
 pub const max_holdbacks = 5
 
 pub type Days = Int where 0 <= it <= century
