@@ -137,7 +137,8 @@ Proved, so that a service which refused everything wouldn't pass:
 
 Proved for every route, including any that's added later:
 - Only a manager changes the catalog, confirms a deal, records an airing, or changes, moves or
-  cancels a sold deal. An agent changes only their own reservations. Each write checks this too.
+  cancels a sold deal. An agent changes only their own reservations, though a colleague's that
+  follows one moves with it. Each write checks this too.
 - Every route but `POST /login` and `GET /healthz` needs a sign-in.
 
 Where the proofs stop: they take the word of Stet's libraries for the store and for who is signed

@@ -13,6 +13,10 @@ pub fn may_change(user_id: Str, role: Int, deal: Deal) -> Bool {
 
 spec fn is_sold(deal: Deal?) -> Bool { deal is some(found) and found.status is not :reserved }
 
+spec fn is_anothers(deal: Deal?, agent: Str) -> Bool {
+  deal is some(found) and found.agent != agent
+}
+
 // Whether a change touched only this agent's reservations. Other reservations' dates may have moved
 // with them, but a sold deal's may not.
 pub fn is_agents_own_change(agent: Str, before: Windows, after: Windows) -> Bool {
@@ -22,6 +26,15 @@ pub fn is_agents_own_change(agent: Str, before: Windows, after: Windows) -> Bool
       if is_sold(before.get(id)?.deal) or is_sold(after.get(id)?.deal) {
         before.get(id)?.deal == after.get(id)?.deal
           and before.get(id)?.dates == after.get(id)?.dates
+      }
+    }
+  }
+
+  // Nor do they amend, cancel or take over a colleague's reservation, or make one in their name.
+  claim if result {
+    every id: Text {
+      if is_anothers(before.get(id)?.deal, agent) or is_anothers(after.get(id)?.deal, agent) {
+        before.get(id)?.deal == after.get(id)?.deal
       }
     }
   }
