@@ -113,7 +113,7 @@ Proved, for every schedule that the server can hold:
   and the recorded airings allow, neither is ever licensed on a day that the other has or holds back.
 - A disputed deal still keeps others out. Only a forced or withdrawn airing can make two sold deals
   overlap on a day, territory, language and medium where they didn't, and each of the two whose dates
-  it widened is then disputed.
+  it widened is then disputed. An airing never disputes a deal that conflicts with no sold deal.
 - Each deal's ranges follow from its terms and its chain, and contain any such dates.
 - An airing within its range never widens a range, and never changes a deal's status.
 - No deals depend on each other in a circle, or on one that's gone.
@@ -146,8 +146,8 @@ in, and say nothing of a request that panics or runs out of time, which saves no
 lists are about a schedule and its terms, and not about the HTTP requests that lead to them.
 
 Only tested:
-- That ranges and widest holdbacks have no day that the contracts rule out, that no deal is disputed
-  without a new overlap, and which other amendments a dispute allows. Those are compared with a model
+- That ranges and widest holdbacks have no day that the contracts rule out, that a deal which overlapped
+  already isn't disputed for less than NOTES.md says, and which other amendments a dispute allows. Those are compared with a model
   that lists every outcome of five short deals, valid or not (src/model.tests).
 - Reading requests and writing replies. That includes turning territory and language codes into
   rights, which refusal is given, whether an airing is forced or is still in the future, and the

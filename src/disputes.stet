@@ -45,6 +45,15 @@ pub spec fn disputes_every_push(before: Windows, after: Windows) -> Bool {
   }
 }
 
+// Whether each deal whose status has changed is in conflict with another that's sold.
+pub spec fn disputes_have_cause(before: Windows, after: Windows) -> Bool {
+  every id, now in after {
+    before.get(id)?.deal.status == now.deal.status or any other_id, other in after {
+      other_id != id and other.deal.is_sold() and (blocks(now, other) or blocks(other, now))
+    }
+  }
+}
+
 // Returns `after`, with each deal disputed that was pushed since `before`.
 pub fn with_disputes(before: Windows, after: Windows) -> Windows {
   proved require has_same_deals(before, after)
@@ -67,9 +76,21 @@ pub fn with_disputes(before: Windows, after: Windows) -> Windows {
           or not blocks(first, second)
       }
     } by {
+      prove identical(first.deal.terms, after[a].deal.terms) and first.dates == after[a].dates
+      prove identical(second.deal.terms, after[b].deal.terms) and second.dates == after[b].dates
+      prove if first.deal.status is :confirmed {
+        after[a].deal.status is :confirmed and not is_pushed(a, before, after)
+      }
+
+      prove if second.deal.status is :confirmed {
+        after[b].deal.status is :confirmed and not is_pushed(b, before, after)
+      }
+
       others_stay_apart(before, after, a, b, first, second)
     }
   }
+
+  claim disputes_have_cause(before, result)
 
   var windows = copy after
   for id, edit window in windows {

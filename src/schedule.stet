@@ -5,7 +5,7 @@ import ./conflicts { is_clear, is_conflict_free }
 import ./datable { is_plan_for }
 import ./dates { Aired, Day }
 import ./deal { Deal, Window, Windows }
-import ./disputes { disputes_every_push, with_disputes }
+import ./disputes { disputes_every_push, disputes_have_cause, with_disputes }
 import ./narrowing
 import ./overlaps { has_new_overlap, is_harmless, keeps_others_out }
 import ./refusal { Refusal }
@@ -386,6 +386,7 @@ pub fn Schedule.force_airing(edit self, id: Str, airing: Airing, day: Day?) {
   }
 
   claim disputes_every_push(old @windows, @windows)
+  claim disputes_have_cause(old @windows, @windows)
 
   windows = @with_airing(id, airing, day)
   prove if day is some(known) and is_agreed(@windows[id], airing, known) {
