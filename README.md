@@ -114,7 +114,9 @@ Proved, for every schedule that the server can hold:
 - A disputed deal still keeps others out. Only a forced or withdrawn airing can make two sold deals
   overlap on a day, territory, language and medium where they didn't, and each of the two whose dates
   it widened is then disputed. An airing never disputes a deal that conflicts with no sold deal.
-- Each deal's ranges follow from its terms and its chain, and contain any such dates.
+- Each deal's ranges follow from its terms and its chain, and contain any such dates. The
+  contracts allow every earliest and latest date, and the widest periods and holdbacks run between
+  those.
 - An airing within its range never widens a range, and never changes a deal's status.
 - No deals depend on each other in a circle, or on one that's gone.
 - For any such dates, a day that's found to be safe isn't licensed or held back by any deal, apart
@@ -146,7 +148,7 @@ in, and say nothing of a request that panics or runs out of time, which saves no
 lists are about a schedule and its terms, and not about the HTTP requests that lead to them.
 
 Only tested:
-- That ranges and widest holdbacks have no day that the contracts rule out, that a deal which overlapped
+- That the contracts also allow each day between the earliest and the latest, that a deal which overlapped
   already isn't disputed for less than NOTES.md says, and which other amendments a dispute allows. Those are compared with a model
   that lists every outcome of five short deals, valid or not (src/model.tests).
 - Reading requests and writing replies. That includes turning territory and language codes into

@@ -3,7 +3,7 @@
 import ./availability { availability, is_among, Question }
 import ./chains { is_chained }
 import ./conflicts { blocks, may_forbid, may_show }
-import ./dates { Day }
+import ./dates { Dates, Day }
 import ./deal { Deal, Windows }
 import ./rights { Outlet }
 import ./schedule { Schedule }
@@ -85,6 +85,43 @@ pub proof fn real_dates_are_in_range(windows: Windows, outcome: Outcome, id: Tex
 
   if windows[id].deal.terms.start is :after(trigger) {
     real_dates_are_in_range(windows, outcome, trigger.deal)
+  }
+}
+
+spec fn is_earliest(actual: Actual, dates: Dates) -> Bool {
+  actual.start == dates.start.earliest
+    and actual.premiere == dates.premiere.earliest
+    and actual.finale == dates.finale.earliest
+}
+
+spec fn is_latest(actual: Actual, dates: Dates) -> Bool {
+  actual.start == dates.start.latest
+    and actual.premiere == dates.premiere.latest
+    and actual.finale == dates.finale.latest
+}
+
+// No range is wider than it has to be. The buyers may all take their earliest dates, or all their
+// latest, and each widest period and holdback begins as in the one case and ends as in the other.
+pub proof fn extremes_can_happen(schedule: Schedule, early: Outcome, late: Outcome) {
+  require every id, window in schedule.windows {
+    early.has(id)
+      and is_earliest(early[id], window.dates)
+      and late.has(id)
+      and is_latest(late[id], window.dates)
+  }
+
+  claim is_possible(early, schedule.windows) and is_possible(late, schedule.windows)
+  claim every id, window in schedule.windows {
+    window.dates.widest_period().first == early[id].start
+      and window.dates.widest_period().last == late[id].start + window.deal.terms.days - 1
+  }
+
+  claim every id, window in schedule.windows {
+    every holdback in window.deal.terms.holdbacks {
+      widest = window.dates.widest_holdback(holdback)
+      widest.first == day_of(holdback.from, window.deal, early[id])
+        and widest.last == day_of(holdback.until, window.deal, late[id])
+    }
   }
 }
 
