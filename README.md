@@ -122,6 +122,8 @@ Proved, for every schedule that the server can hold:
 - For any such dates, a day that's found to be safe isn't licensed or held back by any deal, apart
   from reservations if those were ignored. Every day that was asked about is found safe unless it's
   in such a deal's widest period or holdback.
+- Once a request's terms have been read, the schedule gets all of them. Two sets of rights overlap
+  exactly when they name a territory, a language and a medium in common, counting `all` as any.
 - A new deal is reserved and has no airings. Confirming changes only a status, amending only one
   deal's terms and revision, and recording only that airing, apart from the dates and disputes that
   follow. A refused change leaves the schedule as it was.
@@ -151,8 +153,8 @@ Only tested:
 - That the contracts also allow each day between the earliest and the latest, that a deal which overlapped
   already isn't disputed for less than NOTES.md says, and which other amendments a dispute allows. Those are compared with a model
   that lists every outcome of five short deals, valid or not (src/model.tests).
-- Reading requests and writing replies. That includes turning territory and language codes into
-  rights, which refusal is given, whether an airing is forced or is still in the future, and the
+- Reading requests and writing replies. That includes which territory and language codes are
+  accepted, which refusal is given, whether an airing is forced or is still in the future, and the
   `obstacles`, `conflicts`, `in_breach` and `overdue` fields.
 - Signing in, who may add or disable staff, simultaneous requests, and surviving crashes and disk
   faults.

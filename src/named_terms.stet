@@ -39,6 +39,22 @@ pub fn NamedTerms.to_terms(self) -> Terms {
     can_last_a_day(each.from, each.until, @days, @premiere, @finale)
   }
 
+  // The schedule gets all that was sent, since it can't protect a holdback that it never saw.
+  claim if succeeds {
+    result.buyer == @buyer
+      and result.rights.are_named(@rights)
+      and result.start == @start
+      and result.days == @days
+      and result.premiere == @premiere
+      and result.finale == @finale
+      and result.holdbacks.size == @holdbacks.size
+      and every at, sent in @holdbacks {
+        result.holdbacks[at].rights.are_named(sent.rights)
+          and result.holdbacks[at].from == sent.from
+          and result.holdbacks[at].until == sent.until
+      }
+  }
+
   NamedTerms { buyer, rights, start, days, premiere, finale, .. } = self
   if not @holdbacks.all(each => can_last_a_day(each.from, each.until, days, premiere, finale)) {
     fail error.bad_request("a holdback can't end before it begins")

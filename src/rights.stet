@@ -33,6 +33,8 @@ pub NamedRights is Json
 pub type Rights { territories: BitSet, languages: BitSet, media: List<Medium> }
 
 pub fn Rights.of(named: NamedRights) -> Rights {
+  claim result.are_named(named)
+
   NamedRights { territories, languages, media } = named
   Rights {
     territories: numbers_of(territories, 'A'),
@@ -99,6 +101,8 @@ const code_count = letter_count * letter_count
 
 // Numbers the two-letter codes in order. `a` is the alphabet's first letter, in the codes' case.
 fn number_of(code: Str, a: u8) -> Size? {
+  claim if result is some(number) { number < code_count }
+
   [first, second] = code.bytes else return none
   (high, low) = (Int(first) - Int(a), Int(second) - Int(a))
   if 0 <= high < letter_count and 0 <= low < letter_count {
@@ -113,6 +117,8 @@ fn is_listed(listed: [Bool], a: u8, code: Str) -> Bool {
 }
 
 fn numbers_of(codes: [Text], a: u8) -> BitSet {
+  claim stands_for(result, codes, a)
+
   var numbers = BitSet.new()
   if codes.has(everywhere) {
     _ = numbers.add_range(0, code_count)  // This includes any code that's assigned in future.
@@ -130,6 +136,62 @@ fn codes_of(numbers: BitSet, a: u8) -> List<Text> {
   numbers.list().map(number => {
     "{Char(a + u8(number / letter_count))}{Char(a + u8(number % letter_count))}"
   })
+}
+
+// Whether these are just the rights that were named.
+pub spec fn Rights.are_named(self, named: NamedRights) -> Bool {
+  stands_for(@territories, named.territories, 'A')
+    and stands_for(@languages, named.languages, 'a')
+    and every medium: Medium { @media.has(medium) == named.media.has(medium) }
+}
+
+spec fn stands_for(numbers: BitSet, codes: [Text], a: u8) -> Bool {
+  every n: Int {
+    numbers.has(n)
+      == if codes.has(everywhere) {
+        0 <= n < code_count
+      } else {
+        any code in codes { number_of(code, a) is some(number) and number == n }
+      }
+  }
+}
+
+spec fn share_a_code(a: [Text], b: [Text]) -> Bool {
+  a.has("all") or b.has("all") or any code in a { b.has(code) }
+}
+
+// Rights overlap exactly when the names that people wrote for them do.
+pub proof fn rights_overlap_by_name(a: NamedRights, own: Rights, b: NamedRights, theirs: Rights) {
+  require own.are_named(a), theirs.are_named(b)
+  claim own.overlaps(theirs)
+    == (share_a_code(a.territories, b.territories)
+      and share_a_code(a.languages, b.languages)
+      and any medium in a.media { b.media.has(medium) })
+
+  numbers_meet(a.territories, own.territories, b.territories, theirs.territories, 'A')
+  numbers_meet(a.languages, own.languages, b.languages, theirs.languages, 'a')
+}
+
+proof fn numbers_meet(xs: List<Text>, own: BitSet, ys: List<Text>, theirs: BitSet, a: u8) {
+  require not xs.is_empty(), not ys.is_empty(), stands_for(own, xs, a), stands_for(theirs, ys, a)
+  require every code in xs { code == everywhere or number_of(code, a) is not none }
+  require every code in ys { code == everywhere or number_of(code, a) is not none }
+  claim own.has_any(theirs) == share_a_code(xs, ys)
+
+  prove every x in xs { own.has(number_of(x, a) else 0) }
+  prove every y in ys { theirs.has(number_of(y, a) else 0) }
+  prove own.has(number_of(xs[0], a) else 0) and theirs.has(number_of(ys[0], a) else 0)
+  prove every x in xs {
+    every y in ys {
+      if number_of(x, a) is some(number) and number_of(y, a) == number { x == y }
+    }
+  } by {
+    codes_have_own_numbers(x, y, a)
+  }
+}
+
+proof fn codes_have_own_numbers(x: Text, y: Text, a: u8) {
+  claim if number_of(x, a) is some(number) and number_of(y, a) == number { x == y }
 }
 
 fn listing(codes: Str, a: u8) -> List<Bool> {
