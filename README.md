@@ -101,10 +101,12 @@ These are under `/dramas/:drama`:
   obstacles unless `ignore_reservations=true`. It assumes that buyers keep to their ranges, so chase
   an `overdue` airing before relying on it.
 - **A refusal** is `{"error": code, "message": …}`, and src/refusal.stet lists the schedule's codes.
-  To retry a write safely, send an `idempotency-key` header.
+  To retry a write safely, send an `idempotency-key` header. If the first reply was over 1 MiB, the
+  retry gets 409 `already_done` in its place.
 - **Limits:** 1,000 deals for a drama, 5 holdbacks for a deal, 100 years for a length or a delay,
-  and dates from 1900 to 8999. At those sizes the slowest change took about 0.6 s
-  (slow/largest.py), and other writes wait for it.
+  and dates from 1900 to 8999. At those sizes a change takes up to about 1 s (slow/largest.py), or
+  3 s in the largest dispute (slow/largest_dispute.sh). Other writes wait for it, and it's stopped
+  after 30 s.
 
 ## What's proved, and what's tested
 
@@ -117,12 +119,13 @@ Proved, for every schedule that the server can hold:
 - Each deal's ranges follow from its terms and its chain, and contain any such dates. The
   contracts allow every earliest and latest date, and the widest periods and holdbacks run between
   those.
-- An airing within its range never widens a range, and never changes a deal's status.
+- An airing within the range that's shown for it never widens a range, and never changes a deal's
+  status. A recorded airing's range is just its own day, so this leaves out corrections.
 - No deals depend on each other in a circle, or on one that's gone.
 - For any such dates, a day that's found to be safe isn't licensed or held back by any deal, apart
   from reservations if those were ignored. Every day that was asked about is found safe unless it's
   in such a deal's widest period or holdback.
-- Once a request's terms have been read, the schedule gets all of them. Two sets of rights overlap
+- Turning a request's terms into a deal's loses and changes none of them. Two sets of rights overlap
   exactly when they name a territory, a language and a medium in common, counting `all` as any.
 - A new deal is reserved and has no airings. Confirming changes only a status, amending only one
   deal's terms and revision, and recording only that airing, apart from the dates and disputes that
@@ -150,11 +153,11 @@ in, and say nothing of a request that panics or runs out of time, which saves no
 lists are about a schedule and its terms, and not about the HTTP requests that lead to them.
 
 Only tested:
-- That the contracts also allow each day between the earliest and the latest, that a deal which overlapped
-  already isn't disputed for less than NOTES.md says, and which other amendments a dispute allows. Those are compared with a model
-  that lists every outcome of five short deals, valid or not (src/model.tests).
+- That the contracts also allow each day between the earliest and the latest, just when an airing
+  disputes a deal that overlapped already, and which other amendments a dispute allows. Those are
+  compared with a model that lists every outcome of five short deals, valid or not (src/model.tests).
 - Reading requests and writing replies. That includes which territory and language codes are
   accepted, which refusal is given, whether an airing is forced or is still in the future, and the
   `obstacles`, `conflicts`, `in_breach` and `overdue` fields.
-- Signing in, who may add or disable staff, simultaneous requests, and surviving crashes and disk
-  faults.
+- Signing in, who may add or disable staff, simultaneous requests, surviving crashes and disk
+  faults, and finishing in time.

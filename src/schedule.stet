@@ -16,7 +16,7 @@ pub const max_deals = 1000
 // A schedule is saved as one row, so that these claims cover all that's saved.
 pub type Schedule { pub readonly windows: Windows }
   claim is_chained(@windows)
-  // allow(slow-guard): it's only tested as a saved row is read, and that has `max_deals` at most.
+  // allow(slow-guard): it's tested as a row is saved or loaded, and that has `max_deals` at most.
   claim is_conflict_free(@windows)
   // Otherwise an agent could move a sold deal, by amending the reservation that it follows.
   claim every _, window in @windows {
@@ -150,7 +150,7 @@ pub fn Schedule.amend(edit self, id: Str, terms: Terms) {
     }
   }
 
-  // Nor does it compare any deals, so an agent can't hold up other writes with that work.
+  // Nor does it compare any deals, which in a dispute can hold up other writes for seconds.
   claim if old @windows.get(id)?.deal.status == :reserved {
     conflicts.conflict never called and overlaps.blocks_more never called
   }
