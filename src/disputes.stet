@@ -1,4 +1,5 @@
 // What becomes of confirmed deals when an airing moves them after all.
+import ./chains { is_chained }
 import ./conflicts { blocks, is_conflict_free }
 import ./deal { Deal, Status, Window, Windows }
 import ./narrowing
@@ -91,6 +92,7 @@ pub fn with_disputes(before: Windows, after: Windows) -> Windows {
   }
 
   claim disputes_have_cause(before, result)
+  claim if is_chained(after) { is_chained(result) } by { status_moves_no_date(after, result) }
 
   var windows = copy after
   for id, edit window in windows {
@@ -98,6 +100,18 @@ pub fn with_disputes(before: Windows, after: Windows) -> Windows {
   }
 
   windows
+}
+
+proof fn status_moves_no_date(windows: Windows, marked: Windows) {
+  require every id: Text { marked.has(id) == windows.has(id) }
+  require every id, window in windows {
+    identical(marked[id], Window {
+      ..window,
+      deal: Deal { ..window.deal, status: marked[id].deal.status },
+    })
+  }
+
+  claim if is_chained(windows) { is_chained(marked) }
 }
 
 // Two deals that didn't conflict still don't, unless one of them was pushed.
