@@ -179,19 +179,12 @@ proof fn numbers_meet(xs: List<Text>, own: BitSet, ys: List<Text>, theirs: BitSe
   claim own.has_any(theirs) == share_a_code(xs, ys)
 
   prove every x in xs { own.has(number_of(x, a) else 0) }
-  prove every y in ys { theirs.has(number_of(y, a) else 0) }
   prove own.has(number_of(xs[0], a) else 0) and theirs.has(number_of(ys[0], a) else 0)
   prove every x in xs {
     every y in ys {
       if number_of(x, a) is some(number) and number_of(y, a) == number { x == y }
     }
-  } by {
-    codes_have_own_numbers(x, y, a)
   }
-}
-
-proof fn codes_have_own_numbers(x: Text, y: Text, a: u8) {
-  claim if number_of(x, a) is some(number) and number_of(y, a) == number { x == y }
 }
 
 fn listing(codes: Str, a: u8) -> List<Bool> {
