@@ -91,7 +91,7 @@ pub fn with_disputes(before: Windows, after: Windows) -> Windows {
     }
   }
 
-  claim disputes_have_cause(before, result)
+  claim disputes_have_cause(before, result) by { every_dispute_has_cause(before, after, result) }
   claim if is_chained(after) { is_chained(result) } by { status_moves_no_date(after, result) }
 
   var windows = copy after
@@ -153,5 +153,22 @@ proof fn every_push_is_disputed(before: Windows, after: Windows, marked: Windows
         contests(marked[a], marked[b], outlet, day) == contests(after[a], after[b], outlet, day)
       }
     }
+  }
+}
+
+proof fn every_dispute_has_cause(before: Windows, after: Windows, marked: Windows) {
+  require has_same_deals(before, after), every id: Text { marked.has(id) == after.has(id) }
+  require every id, now in after {
+    identical(marked[id].deal.terms, now.deal.terms)
+      and marked[id].dates == now.dates
+      and (marked[id].deal.status == now.deal.status
+        or marked[id].deal.status is :disputed and gains_overlap(id, before, after))
+  }
+
+  claim disputes_have_cause(before, marked)
+
+  // The prover needs this to be quick.
+  prove every a, first in after {
+    every b, second in after { blocks(marked[a], marked[b]) == blocks(first, second) }
   }
 }
