@@ -5,9 +5,9 @@ import tasks
 import server/access_test { Customer }
 import server/request_search
 import server/scenarios { Reply, TestClient, anonymous, as_user, kill, start, wait }
-import ./rights { NamedRights, Rights }
-import ./samples { after, body_of, broadcast, holding_back, on, streaming }
-import ./terms { Event, Holdback, Point, Terms }
+import ./rights { NamedRights, Rights, Territory }
+import ./samples { after, amendment, body_of, broadcast, holding_back, on, streaming }
+import ./terms { Event, Holdback, Leeway, Point, Terms }
 
 with scenarios
 
@@ -337,6 +337,86 @@ test "an airing that's recorded as a rival is confirmed never leaves both confir
 
     statuses = "{office.show(chile).text_at("status")} {office.show(rival).text_at("status")}"
     expect statuses is "confirmed reserved" | "disputed confirmed"
+  })
+}
+
+const first_of_march = 20_513  // 2026-03-01
+
+// Nova's deal from README.md. It holds back streaming in these territories, until 2026-12-06 at the
+// latest.
+fn nova_broadcast(held_back: [Territory] = ["ES"]) -> Terms {
+  holdbacks = held_back.map(territory => Holdback {
+    rights: Rights.of(NamedRights {
+      territories: [territory],
+      languages: ["all"],
+      media: [:streaming],
+    }),
+    from: Point { event: :start },
+    until: Point { event: :finale, days: 90 },
+  })
+
+  Terms {
+    ..broadcast("ES", on(first_of_march)),
+    days: 365,
+    premiere: Leeway { min_days: 0, max_days: 30 },
+    finale: Leeway { min_days: 100, max_days: 160 },
+    holdbacks,
+  }
+}
+
+fn Office.amend(self, id: Str, revision: Int, terms: Terms) -> Reply {
+  @meral.put("{@deals}/{id}", amendment(revision, terms))
+}
+
+fn Office.first_safe_to_stream(self, territory: Str) -> Text {
+  @availability("territory={territory}&language=es&medium=streaming&from=2026-03-01")
+    .text_at("safe.0.from")
+}
+
+fn standing(reply: Reply) -> Text { "{reply.text_at("status")} {reply.int_at("revision")}" }
+
+test "an amendment that names no revision can't drop a holdback" {
+  with_office(office => {
+    id = office.sell(nova_broadcast(["ES", "CL"]))
+    longer = body_of(Terms { ..nova_broadcast(), days: 400 })
+    reply = office.meral.put("{office.deals}/{id}", longer)
+    expect office.first_safe_to_stream("CL") == "2026-12-07"
+    expect reply.status() == 400 and reply.text_at("field") == "revision"
+  })
+}
+
+test "an amendment to terms that a colleague has since replaced is refused" {
+  with_office(office => {
+    (id, with_chile) = (office.sell(nova_broadcast()), nova_broadcast(["ES", "CL"]))
+    expect standing(office.amend(id, 1, with_chile)) == "confirmed 2"
+    for revision in [1, 3] {
+      reply = office.amend(id, revision, Terms { ..nova_broadcast(), days: 400 })
+      expect office.show(id).json_at("terms") == body_of(with_chile)
+      expect office.first_safe_to_stream("CL") == "2026-12-07"
+      expect refusal(reply) == "409 stale_revision"
+    }
+
+    expect standing(office.amend(id, 2, Terms { ..with_chile, days: 400 })) == "confirmed 3"
+  })
+}
+
+test "of ten amendments to one revision that are sent at once, exactly one is kept" {
+  with_office(office => {
+    id = office.sell(nova_broadcast())
+    sent = List.filled_by(10, i => Terms { ..nova_broadcast(), days: 400 + i })
+    replies = simulate(only: [], () => tasks.map_index(10, i => office.amend(id, 1, sent[i])))
+    expect replies.count(reply => reply.status() == 200) == 1
+    for i, reply in replies {
+      if reply.status() == 200 {
+        expect office.show(id).json_at("terms") == body_of(sent[i])
+      } else {
+        expect refusal(reply) == "409 stale_revision"
+      }
+    }
+
+    expect standing(office.show(id)) == "confirmed 2"
+    expect refusal(office.ayla.put("{office.deals}/{id}", amendment(1, nova_broadcast())))
+      == "403 not_allowed"
   })
 }
 

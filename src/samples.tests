@@ -44,3 +44,8 @@ pub fn streaming(territory: Territory, start: Start) -> Terms {
 
 // The body that a client would send for these terms.
 pub fn body_of(terms: Terms) -> Text { json.encode(NamedTerms.of(terms)) }
+
+// The same, for an amendment that replaces this revision.
+pub fn amendment(revision: Int, terms: Terms) -> Text {
+  `{"revision":` + "{revision}," + body_of(terms)[1..]
+}
