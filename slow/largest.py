@@ -119,7 +119,7 @@ def time_a_dispute(territories, languages):
     late = {"date": "2020-12-01", "force": True}
     changed = call("force a dispute", "PUT", path + "/airings/premiere", late)["changed"]
     assert [deal["status"] for deal in changed[1:]] == ["disputed"] * (len(early) - 1)
-    call("amend in a dispute", "PUT", path, sent | {"buyer": "c"})
+    call("amend in a dispute", "PUT", path, sent | {"buyer": "c", "revision": 1})
 
 
 server = start()
@@ -139,7 +139,8 @@ try:
         begins = {"after": {"deal": deal, "airing": "premiere", "days": 0}}
     assert send("POST", drama + "/deals", sent)[0] == 409
 
-    call("amend", "PUT", paths[0], terms(0, {"on": "2020-02-01"}, territories, languages))
+    later = terms(0, {"on": "2020-02-01"}, territories, languages)
+    call("amend", "PUT", paths[0], later | {"revision": 1})
     premiere = paths[0] + "/airings/premiere"
     for label, method, body in [
         ("record", "PUT", {"date": "2020-02-01"}),

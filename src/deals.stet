@@ -1,10 +1,12 @@
 // The routes for a drama's deals.
+import format
 import json { Json }
 import server/http { Created, Reply, Request, Response, SignedIn, Staff }
 import server/verbs { Verbs }
 import ./access { may_change }
 import ./named_terms { NamedTerms }
 import ./refusal { Refusal }
+import ./schedule { Schedule }
 import ./state { database }
 import ./views { deal_view, DealView, full_view }
 
@@ -38,17 +40,24 @@ fn reserve(caller: SignedIn<Text>, request: Request, drama: Str, sent: NamedTerm
   }))
 }
 
+data Amendment is Json { revision: Int, terms: format.Flat<NamedTerms> }
+
 fn amend(
   caller: SignedIn<Text>,
   request: Request,
   drama: Str,
   id: Str,
-  sent: NamedTerms,
+  sent: Amendment,
 ) -> Response {
-  terms = sent.to_terms()
+  // The revision is the client's. One that was looked up here would always be current.
+  claim before Schedule.amend(_, amended, revision, _) {
+    amended == id and revision == sent.revision
+  }
+
+  terms = sent.terms.value.to_terms()
   database.write(request, caller, (state, tx) => state.edit_schedule(drama, schedule => {
     if not may_change(tx.user_id, tx.role, schedule.window(id).deal) { fail Refusal.not_allowed }
-    schedule.amend(id, terms)
+    schedule.amend(id, sent.revision, terms)
     http.json_of(200, full_view(schedule, id))
   }))
 }

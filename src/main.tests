@@ -179,15 +179,16 @@ test "when rival deals are confirmed at the same time, exactly one wins" {
 test "an agent amends or cancels a deal only while it's their own reservation" {
   with_office(office => {
     id = office.reserve(broadcast("ES", on(new_year)))
-    (path, later) = ("{office.deals}/{id}", body_of(broadcast("ES", on(new_year + 31))))
-    expect refusal(office.baran.put(path, later)) == "403 not_allowed"
+    (path, later) = ("{office.deals}/{id}", broadcast("ES", on(new_year + 31)))
+    expect refusal(office.baran.put(path, amendment(1, later))) == "403 not_allowed"
     expect refusal(office.baran.delete(path)) == "403 not_allowed"
-    expect office.ayla.put(path, later).text_at("dates.start.earliest") == "2027-02-01"
+    expect office.ayla.put(path, amendment(1, later)).text_at("dates.start.earliest")
+      == "2027-02-01"
 
     // The manager last saw the terms before that.
     expect refusal(office.confirm(id)) == "409 stale_revision"
     expect office.meral.post("{path}/confirm", `{"revision":2}`).status() == 200
-    expect refusal(office.ayla.put(path, later)) == "403 not_allowed"
+    expect refusal(office.ayla.put(path, amendment(2, later))) == "403 not_allowed"
     expect refusal(office.ayla.delete(path)) == "403 not_allowed"
     expect office.meral.delete(path).status() == 204
     expect office.show(id).status() == 404
@@ -199,7 +200,7 @@ test "when two amendments would close a circle together, one is refused" {
     ids = List.filled_by(2, _ => office.reserve(broadcast("ES", on(new_year))))
     statuses = simulate(only: [], () => tasks.map_index(2, i => {
       terms = broadcast("ES", after(ids[1 - i], :finale, 0))
-      office.ayla.put("{office.deals}/{ids[i]}", body_of(terms)).status()
+      office.ayla.put("{office.deals}/{ids[i]}", amendment(1, terms)).status()
     }))
 
     expect statuses.sorted() == [200, 409]
@@ -460,7 +461,10 @@ test "whatever fails, an amendment, a cancellation and a dispute are kept once a
     late = `{"date":"2027-01-12","force":true}`
     replies = simulate(() => tasks.map_index(3, i => match i {
       0 => office.meral.put("{office.deals}/{spain}/airings/premiere", late)
-      1 => office.ayla.put("{office.deals}/{mexico}", body_of(broadcast("MX", on(new_year + 1))))
+      1 => office.ayla.put(
+        "{office.deals}/{mexico}",
+        amendment(1, broadcast("MX", on(new_year + 1))),
+      )
       else => office.ayla.delete("{office.deals}/{peru}")
     }))
 
@@ -478,7 +482,7 @@ test "an agent's amendment never lands on a deal that's confirmed at the same ti
     id = office.reserve(broadcast("ES", on(new_year)))
     statuses = simulate(only: [], () => tasks.map_index(2, i => match i {
       0 => office.confirm(id).status()
-      else => office.ayla.put("{office.deals}/{id}", body_of(broadcast("CL", on(0)))).status()
+      else => office.ayla.put("{office.deals}/{id}", amendment(1, broadcast("CL", on(0)))).status()
     }))
 
     shown = office.show(id)
@@ -511,8 +515,8 @@ fn set_up_staff(name: Str) -> Customer {
 
   chile = Terms { ..broadcast("CL", after(spain, :finale, 0)), rights: andes, holdbacks }
   (kept, dropped) = (office.reserve(chile), office.reserve(chile))
-  for terms in [Terms { ..chile, start: on(new_year) }, chile] {
-    expect agent.put("{office.deals}/{kept}", body_of(terms)).status() == 200
+  for i, terms in [Terms { ..chile, start: on(new_year) }, chile] {
+    expect agent.put("{office.deals}/{kept}", amendment(i + 1, terms)).status() == 200
   }
 
   expect agent.delete("{office.deals}/{dropped}").status() == 204
@@ -557,9 +561,13 @@ test "a bad code is refused with the name of its field" {
 test "a holdback from 30 days after the finale until the finale is refused" {
   with_office(office => {
     terms = holding_back(broadcast("ES", on(new_year)), "ES", 0)
-    backward = body_of(terms).replace(`"event":"start","days":0`, `"event":"finale","days":30`)
     path = "{office.deals}/{office.reserve(terms)}"
-    for reply in [office.ayla.post(office.deals, backward), office.ayla.put(path, backward)] {
+    var backward = copy terms
+    backward.holdbacks[0].from = Point { event: :finale, days: 30 }
+    for reply in [
+      office.ayla.post(office.deals, body_of(backward)),
+      office.ayla.put(path, amendment(1, backward)),
+    ] {
       expect reply.status() == 400 and reply.contains("a holdback can't end before it begins")
     }
   })

@@ -10,7 +10,7 @@ import ./named_terms { NamedTerms }
 import ./rights { Medium, NamedRights, Rights }
 import ./samples { after, on }
 import ./schedule { Schedule }
-import ./terms { Airing, Event, Leeway, Point, Start }
+import ./terms { Airing, Event, Leeway, Point, Start, Terms }
 
 const ids: List<Text> = ["a", "b", "c", "d", "e"]
 
@@ -175,7 +175,13 @@ fn is_anchored(model: Model, id: Str, steps_left: Int = 5) -> Bool {
     and is_anchored(model, trigger.deal, steps_left - 1)
 }
 
-type Step = write(Draft) | cancel | confirm | record(Airing, Day) | force(Airing, Day?)
+type Step =
+  | reserve(Draft)
+  | amend(revision: Int, terms: Draft)
+  | cancel
+  | confirm
+  | record(Airing, Day)
+  | force(Airing, Day?)
 
 fn with_airing(contract: Contract, airing: Airing, day: Int?) -> Contract? {
   changed = match airing {
@@ -189,16 +195,19 @@ fn with_airing(contract: Contract, airing: Airing, day: Int?) -> Contract? {
 
 // Returns none if the step should be refused.
 fn stepped(before: Model, id: Str, step: Step) -> Model? {
-  if step is :write(terms) and not is_valid(terms) { return none }
   var model = copy before
-  if step is :write(terms) and not model.has(id) {
+  if step is :reserve(terms) and is_valid(terms) {
     model[id] = Contract { terms, status: :reserved, revision: 1, premiere: none, finale: none }
     return if is_anchored(model, id) { model } else { none }
   }
 
   contract = try before.get(id)
   match step {
-    :write(terms) => model[id] = Contract { ..contract, terms, revision: contract.revision + 1 }
+    :reserve(_) => return none
+    :amend(revision, terms) => {
+      if revision != contract.revision or not is_valid(terms) { return none }
+      model[id] = Contract { ..contract, terms, revision: revision + 1 }
+    }
     :cancel => if contract.premiere is none { _ = model.swap_remove(id) } else { return none }
     :confirm => if rivals(model, id).is_empty() {
       model[id].status = :confirmed
@@ -221,23 +230,19 @@ fn stepped(before: Model, id: Str, step: Step) -> Model? {
   }
 
   if not model.keys().all(key => is_anchored(model, key)) { return none }
-  if step is :write(_) and model.keys().any(key => has_new_overlap(before, model, key)) {
+  if step is :amend(_, _) and model.keys().any(key => has_new_overlap(before, model, key)) {
     return none
   }
 
   model
 }
 
+fn as_sent(draft: Draft) -> Terms { json.decode<NamedTerms>(json.encode(draft)).to_terms() }
+
 fn apply(edit schedule: Schedule, id: Str, step: Step) {
   match step {
-    :write(draft) => {
-      terms = json.decode<NamedTerms>(json.encode(draft)).to_terms()
-      if schedule.windows.has(id) {
-        schedule.amend(id, terms)
-      } else {
-        schedule.reserve(id, terms, "ayla")
-      }
-    }
+    :reserve(draft) => schedule.reserve(id, as_sent(draft), "ayla")
+    :amend(revision, draft) => schedule.amend(id, revision, as_sent(draft))
     :cancel => schedule.cancel(id)
     :confirm => schedule.confirm(id, schedule.window(id).deal.revision)
     :record(airing, day) => schedule.record(id, airing, day)
@@ -292,16 +297,18 @@ fn draw_terms(edit rng: random.Rng) -> Draft {
 
 // Airings are drawn in and around their ranges.
 fn draw_step(edit rng: random.Rng, model: Model, id: Str) -> Step {
-  if not model.has(id) and rng.below(8) > 0 { return :write(draw_terms(edit rng)) }
+  if not model.has(id) and rng.below(8) > 0 { return :reserve(draw_terms(edit rng)) }
   (airing, event) = pick(edit rng, [(Airing.premiere, Event.premiere), (:finale, :finale)])
   earliest = if model.has(id) { range_of(model, id, event).0 } else { 0 }
-  match rng.below(12) {
-    0 | 1 => :write(draw_terms(edit rng))
+  revision = model.get(id)?.revision else 1
+  match rng.below(13) {
+    0 | 1 => :amend(revision, draw_terms(edit rng))
     2 => :cancel
     3..=5 => :confirm
     6..=8 => :record(airing, earliest - 1 + rng.below(5))
     9 | 10 => :force(airing, earliest - 8 + rng.below(20))
-    else => :force(airing, none)
+    11 => :force(airing, none)
+    else => :amend(revision + pick(edit rng, [-2, -1, 1]), draw_terms(edit rng))
   }
 }
 
@@ -380,6 +387,6 @@ test "each holdback in a small world is accepted only if some airings would give
   }
 
   var schedule = Schedule.new()
-  _ = apply(edit schedule, "a", :write(terms)) catch _ {}
+  _ = apply(edit schedule, "a", :reserve(terms)) catch _ {}
   expect schedule.windows.has("a") == is_valid(terms)
 }

@@ -35,6 +35,16 @@ pub type Schedule { pub readonly windows: Windows }
   // A sold deal keeps others out even while it's disputed. Only a fact can put one in its way.
   claim every method except [force_airing] { keeps_others_out(old @windows, @windows) }
 
+  // A revision names one version of a deal's terms, so whoever has read it knows what they replace.
+  claim every method {
+    every id, was in old @windows {
+      if @windows.get(id) is some(now) {
+        now.deal.revision > was.deal.revision
+          or now.deal.revision == was.deal.revision and identical(now.deal.terms, was.deal.terms)
+      }
+    }
+  }
+
 pub Schedule is store.Row
 
 pub fn Schedule.new() -> Schedule { Schedule { windows: Map() } }
@@ -129,7 +139,12 @@ spec fn is_amended(before: Windows, plan: Windows, id: Text, terms: Terms) -> Bo
 
 // Replaces a deal's terms, which moves the deals that follow it too. A deal that's been sold stays
 // sold, so this is refused if that would put any sold deal in another's way, or further into it.
-pub fn Schedule.amend(edit self, id: Str, terms: Terms) {
+pub fn Schedule.amend(edit self, id: Str, revision: Int, terms: Terms) {
+  // It never replaces terms that its sender hasn't read, whatever else is wrong with it.
+  claim if old @windows.get(id) is some(was) and was.deal.revision != revision {
+    fails Refusal.stale_revision
+  }
+
   claim if succeeds {
     old @windows.get(id) is some(was) and identical(@windows.get(id)?.deal, Deal {
       ..was.deal,
@@ -155,10 +170,11 @@ pub fn Schedule.amend(edit self, id: Str, terms: Terms) {
     conflicts.conflict never called and overlaps.blocks_more never called
   }
 
-  // It's accepted if the new terms can be dated, leave no sold deal behind a reservation, and
-  // bring no sold deals into conflict or widen any that are.
+  // It's accepted if its revision is current, and the new terms can be dated, leave no sold deal
+  // behind a reservation, and bring no sold deals into conflict or widen any that are.
   claim every plan: Windows {
     if is_amended(old @windows, plan, id, terms)
+        and old @windows[id].deal.revision == revision
         and (plan[id].deal.status is :reserved or is_trigger_sold(terms, old @windows))
         and is_harmless(old @windows, plan) {
       succeeds

@@ -80,7 +80,7 @@ fn Schedule.start_of(self, id: Str) -> (Int, Int) {
 test "an amendment moves the whole chain" {
   var schedule = chain_of_three()
   expect schedule.start_of("c") == (1040, 1120)
-  schedule.amend("a", broadcast("ES", on(2000)))
+  schedule.amend("a", 1, broadcast("ES", on(2000)))
   expect schedule.start_of("c") == (2040, 2120)
   expect schedule.window("c").deal.status is :confirmed
 }
@@ -88,7 +88,7 @@ test "an amendment moves the whole chain" {
 test "a deal can be moved behind one that was reserved later" {
   var schedule = chain_of_three()
   schedule.sell("d", broadcast("AR", on(3000)))
-  schedule.amend("b", broadcast("CL", after("d", :premiere, 5)))
+  schedule.amend("b", 1, broadcast("CL", after("d", :premiere, 5)))
   expect schedule.start_of("c") == (3025, 3075)
 }
 
@@ -96,22 +96,23 @@ test "an amendment that would close a circle, or depend on nothing, is refused" 
   var schedule = chain_of_three()
   expect schedule.amend(
     "a",
+    1,
     broadcast("ES", after(each("a", "b", "c"), :premiere, 0)),
   ) fails :circle
-  expect schedule.amend("a", broadcast("ES", after("z", :premiere, 0))) fails :no_such_trigger
+  expect schedule.amend("a", 1, broadcast("ES", after("z", :premiere, 0))) fails :no_such_trigger
 }
 
 test "an amendment can't push a confirmed deal further down the chain onto another" {
   var schedule = chain_of_three()
   schedule.sell("d", broadcast("MX", on(1221)))  // The last day that "c" can have is 1219.
-  schedule.amend("a", broadcast("ES", on(1001)))
-  expect schedule.amend("a", broadcast("ES", on(1002))) fails :conflict
+  schedule.amend("a", 1, broadcast("ES", on(1001)))
+  expect schedule.amend("a", 2, broadcast("ES", on(1002))) fails :conflict
 }
 
 test "a confirmed deal can't be made to follow a reservation" {
   var schedule = chain_of_three()
   schedule.reserve("d", broadcast("AR", on(3000)), "ayla")
-  expect schedule.amend("b", broadcast("CL", after("d", :finale, 0))) fails :trigger_not_sold
+  expect schedule.amend("b", 1, broadcast("CL", after("d", :finale, 0))) fails :trigger_not_sold
 }
 
 test "a chain is canceled from its end, which frees its days" {
@@ -180,16 +181,16 @@ test "a disputed deal still keeps others out, and is confirmed again once it's c
   var schedule = after_late_finale()
   expect schedule.sell("e", broadcast("CL", on(1000))) fails :conflict
   expect schedule.confirm("b", 1) fails :conflict
-  schedule.amend("b", Terms { ..broadcast("CL", after("a", :finale, 0)), days: 99 })
+  schedule.amend("b", 1, Terms { ..broadcast("CL", after("a", :finale, 0)), days: 99 })
   schedule.confirm("b", 2)
 }
 
 test "a dispute doesn't hold up other changes, and can't be spread by an amendment" {
   var schedule = after_late_finale()
   schedule.record("d", :premiere, 1160)
-  schedule.amend("d", Terms { ..broadcast("CL", on(1160)), buyer: "Mega" })
+  schedule.amend("d", 1, Terms { ..broadcast("CL", on(1160)), buyer: "Mega" })
   schedule.sell("e", broadcast("AR", on(1100)))
-  expect schedule.amend("b", broadcast("AR", after("a", :finale, 0))) fails :conflict
+  expect schedule.amend("b", 1, broadcast("AR", after("a", :finale, 0))) fails :conflict
   expect schedule.statuses() == [:confirmed, :disputed, :confirmed, :confirmed, :confirmed]
 }
 
@@ -202,7 +203,7 @@ test "an amendment can't take more of a disputed deal's days, or give it more of
     ("b", broadcast("CL", after("a", :finale, 1))),
   )
 
-  expect schedule.amend(id, terms) fails :conflict
+  expect schedule.amend(id, 1, terms) fails :conflict
 }
 
 test "an amendment can't add a holdback over a disputed deal's days" {
@@ -214,7 +215,7 @@ test "an amendment can't add a holdback over a disputed deal's days" {
   }
 
   terms = Terms { ..broadcast("CL", on(1160)), holdbacks: [holdback] }
-  expect schedule.amend("d", terms) fails :conflict
+  expect schedule.amend("d", 1, terms) fails :conflict
 }
 
 fn in_territories(territories: List<Territory>, terms: Terms) -> Terms {
@@ -224,10 +225,10 @@ fn in_territories(territories: List<Territory>, terms: Terms) -> Terms {
 
 test "a deal in dispute can gain what its rival doesn't have, but not what it has" {
   var schedule = after_late_finale()
-  schedule.amend("b", in_territories(["CL", "PE"], broadcast("CL", after("a", :finale, 0))))
+  schedule.amend("b", 1, in_territories(["CL", "PE"], broadcast("CL", after("a", :finale, 0))))
   longer = Terms { ..broadcast("CL", on(1160)), days: 365 }
-  schedule.amend("d", in_territories(["CL", "BO"], longer))
-  expect schedule.amend("d", in_territories(["CL", "PE"], longer)) fails :conflict
+  schedule.amend("d", 1, in_territories(["CL", "BO"], longer))
+  expect schedule.amend("d", 2, in_territories(["CL", "PE"], longer)) fails :conflict
 }
 
 test "a confirmed deal is disputed too if it's pushed further onto a disputed one" {

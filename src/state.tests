@@ -29,7 +29,7 @@ test "an agent can't change the catalog" {
 
 test "an agent changes only their own reservations" {
   (id, chile) = (each("own", "other", "sold"), broadcast("CL", on(0)))
-  expect is_allowed_in_schedule(schedule => schedule.amend(id, chile)) == (id == "own")
+  expect is_allowed_in_schedule(schedule => schedule.amend(id, 1, chile)) == (id == "own")
   expect is_allowed_in_schedule(schedule => schedule.cancel(id)) == (id == "own")
 }
 
@@ -38,7 +38,7 @@ test "an agent can't confirm a deal, or reserve in another's name" {
   expect is_allowed_in_schedule(schedule => schedule.reserve("new", chile, "ayla"))
   expect not is_allowed_in_schedule(schedule => schedule.reserve("new", chile, "baran"))
   expect not is_allowed_in_schedule(schedule => {
-    schedule.amend("own", chile)
+    schedule.amend("own", 1, chile)
     schedule.confirm("own", 2)
   })
 }

@@ -88,7 +88,10 @@ def sell_half(start, own, theirs):
 
 
 def amend_reservation(label):
-    return min(timed(label, agent, "PUT", reservation, reserved) for _ in range(5))
+    return min(
+        timed(label, agent, "PUT", reservation, reserved | {"revision": revision})
+        for revision in itertools.islice(revisions, 5)
+    )
 
 
 settings = {"MANAGER_NAME": MANAGER["name"], "MANAGER_PASSWORD": MANAGER["password"]}
@@ -114,6 +117,7 @@ try:
     sell_half({"after": {"deal": first, "airing": "finale", "days": 0}}, west, east)
     reserved = terms(spain, {"on": "2050-01-01"})
     reservation = f"{drama}/deals/" + call(agent, "POST", f"{drama}/deals", reserved)["id"]
+    revisions = itertools.count(1)
     usual = amend_reservation("amend a reservation")
 
     changed = call(manager, "DELETE", f"{path}/airings/finale")["changed"]
@@ -126,7 +130,7 @@ try:
     # valid, so they have to be accepted however long that takes.
     call(manager, "DELETE", f"{path}/airings/premiere")
     wider = terms(spain, {"on": "2019-12-31"}, days=400, finale=(52, 302))
-    timed("move both halves", manager, "PUT", path, wider)
+    timed("move both halves", manager, "PUT", path, wider | {"revision": 1})
     call(manager, "PUT", f"{path}/airings/premiere", {"date": "2019-12-31"})
     call(manager, "PUT", f"{path}/airings/finale", {"date": "2020-02-21"})
     early = {"date": "2019-12-30", "force": True}
