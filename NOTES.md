@@ -1,8 +1,8 @@
 # Notes
 
 ## Open questions about the spec
-- **Should an amendment name the revision that it replaces, as confirming does?** It doesn't, so the
-  last one wins, and a manager's edit to a reservation applies even if it's since been confirmed.
+- **Should canceling name a revision, as amending and confirming do?** It doesn't, so a manager can
+  cancel a deal that a colleague has amended or confirmed since they read it.
 - **Does "nobody else" let a holdback's own buyer take a second deal?** We assume not. A buyer is
   only a name here, so two deals conflict even if they have the same one.
 
@@ -21,6 +21,7 @@
 6. Only a manager confirms a deal, changes a confirmed one or records an airing, and nobody outside
    the staff sees anything.
 7. A change that was acknowledged survives a crash, and one that was refused changes nothing.
+8. An amendment never replaces any revision but the one that it names, however many arrive at once.
 
 ## Other rules
 - Every length and delay is in days, and every deal is exclusive.
@@ -38,6 +39,10 @@
 - Data that an earlier release saved still opens, and isn't repaired. A backward holdback that it
   accepted stays, and keeps others out of its widest period, until the deal is amended. Its deal can
   still be confirmed.
+- Only an accepted amendment raises a deal's revision. So a manager's edit to a reservation applies
+  even if the deal has since been confirmed, and is then judged as a sold deal's.
+- An amendment gets `not_allowed` before `stale_revision`, and that before any other refusal of the
+  schedule's, such as `circle`, `trigger_not_sold` or `conflict`.
 - An amendment is refused if it would make two confirmed or disputed deals overlap anywhere new, all
   down the chain. It keeps the deal's status, and its recorded airings even if that puts them in
   breach.

@@ -83,7 +83,7 @@ These are under `/dramas/:drama`:
 | `GET /deals` | staff | Lists the deals with their date ranges, each after the one that it follows |
 | `GET /deals/:id` | staff | Shows one, with its `conflicts` |
 | `POST /deals` | staff | Reserves a deal |
-| `PUT /deals/:id`, `DELETE /deals/:id` | managers, or its agent while it's reserved | Replaces its terms, or cancels it |
+| `PUT /deals/:id`, `DELETE /deals/:id` | managers, or its agent while it's reserved | Replaces its terms, given their `revision`, or cancels it |
 | `POST /deals/:id/confirm` | managers | Confirms it, given the `revision` that the manager has read |
 | `PUT /deals/:id/airings/:airing` | managers | Records the `date` of the `premiere` or the `finale`, and returns the deals that `changed` |
 | `DELETE /deals/:id/airings/:airing` | managers | Withdraws a record that was a mistake |
@@ -93,6 +93,9 @@ These are under `/dramas/:drama`:
   `broadcast`, `pay_tv`, `streaming`, `home_video` and `in_flight`.
 - **Periods** include their first and last days. A holdback's ends are counted in `days` from the
   deal's `start`, `premiere`, `finale` or `end`, and a negative number is before it.
+- **An amendment** sends all of the terms, and beside them the `revision` that it replaces. If that
+  isn't the current one, it gets 409 `stale_revision`, so read the deal again. A new reservation
+  takes none.
 - **A date outside the agreed range** takes `"force": true`, and is shown as `in_breach`. If that,
   or a withdrawal, pushes a confirmed deal into another's way, it becomes `disputed`. It still keeps
   others out, and a manager has to settle it by amending or canceling one, and confirming again.
@@ -130,6 +133,8 @@ Proved, for every schedule that the server can hold:
 - A new deal is reserved and has no airings. Confirming changes only a status, amending only one
   deal's terms and revision, and recording only that airing, apart from the dates and disputes that
   follow. A refused change leaves the schedule as it was.
+- An amendment is refused unless it names the deal's current revision, and a deal's terms never
+  change without its revision rising.
 
 Proved, so that a service which refused everything wouldn't pass:
 - A reservation is accepted unless the drama is full, its trigger is missing or its dates leave the
@@ -138,8 +143,9 @@ Proved, so that a service which refused everything wouldn't pass:
   holdbacks conflict with no sold deal's.
 - An airing within its range is accepted if its deal is sold and the finale follows the premiere. So
   is a forced one, unless the chain would leave the calendar.
-- An amendment is accepted if the chain can be dated, no sold deal would follow a reservation, and
-  any sold deals that then conflict have their old rights and holdbacks, and dates no wider.
+- An amendment is accepted if its revision is current, the chain can be dated, no sold deal would
+  follow a reservation, and any sold deals that then conflict have their old rights and holdbacks,
+  and dates no wider.
 - A holdback is refused as backward exactly when no airings in the agreed ranges would give it a day.
 
 Proved for every route, including any that's added later:

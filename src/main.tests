@@ -187,6 +187,7 @@ test "an agent amends or cancels a deal only while it's their own reservation" {
 
     // The manager last saw the terms before that.
     expect refusal(office.confirm(id)) == "409 stale_revision"
+    expect refusal(office.amend(id, 1, later)) == "409 stale_revision"
     expect office.meral.post("{path}/confirm", `{"revision":2}`).status() == 200
     expect refusal(office.ayla.put(path, amendment(2, later))) == "403 not_allowed"
     expect refusal(office.ayla.delete(path)) == "403 not_allowed"
@@ -555,6 +556,18 @@ test "a bad code is refused with the name of its field" {
     reply = office.ayla.post(office.deals, sent.replace("ES", "UK"))
     expect reply.status() == 400 and reply.text_at("field") == "rights.territories[0]"
     expect office.ayla.post(office.deals, sent.replace(`"ES"`, "")).text_at("field") == "rights"
+  })
+}
+
+test "a reservation takes no revision, and an amendment takes no other name beside its terms" {
+  with_office(office => {
+    sent = amendment(1, nova_broadcast())
+    reserved = office.ayla.post(office.deals, sent)
+    expect refusal(reserved) == "400 unknown_name" and reserved.text_at("field") == "revision"
+
+    path = "{office.deals}/{office.reserve(nova_broadcast())}"
+    amended = office.ayla.put(path, sent.replace("holdbacks", "holdback"))
+    expect refusal(amended) == "400 unknown_name" and amended.text_at("field") == "holdback"
   })
 }
 

@@ -182,6 +182,7 @@ pub fn Schedule.amend(edit self, id: Str, revision: Int, terms: Terms) {
   }
 
   deal = @window(id).deal
+  if deal.revision != revision { fail Refusal.stale_revision }
   if terms.start is :after(trigger) and not @windows.has(trigger.deal) {
     fail Refusal.no_such_trigger
   }

@@ -115,6 +115,20 @@ test "a confirmed deal can't be made to follow a reservation" {
   expect schedule.amend("b", 1, broadcast("CL", after("d", :finale, 0))) fails :trigger_not_sold
 }
 
+test "a stale amendment is refused as that, whatever else is wrong with it" {
+  var schedule = chain_of_three()
+  schedule.reserve("d", broadcast("AR", on(3000)), "ayla")
+  (terms, reason) = each(
+    (broadcast("CL", after("c", :finale, 0)), Refusal.circle),
+    (broadcast("CL", after("d", :finale, 0)), Refusal.trigger_not_sold),
+    (broadcast("CL", after("z", :finale, 0)), Refusal.no_such_trigger),
+    (broadcast("ES", on(1000)), Refusal.conflict),
+  )
+
+  expect schedule.amend("b", each(0, 2), terms) fails :stale_revision
+  expect schedule.amend("b", 1, terms) fails reason
+}
+
 test "a chain is canceled from its end, which frees its days" {
   var schedule = chain_of_three()
   expect schedule.cancel("b") fails :has_dependents
