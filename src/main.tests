@@ -2,12 +2,13 @@
 // 2027-03-01.
 import json
 import tasks
+import time
 import server/access_test { Customer }
 import server/request_search
 import server/scenarios { Reply, TestClient, anonymous, as_user, kill, start, wait }
 import ./rights { NamedRights, Rights, Territory }
-import ./samples { after, amendment, body_of, broadcast, holding_back, on, streaming }
-import ./terms { Event, Holdback, Leeway, Point, Terms }
+import ./samples { after, amendment, body_of, broadcast, holding_back, on, spanish_in, streaming }
+import ./terms { Event, Holdback, Leeway, Name, Point, Terms }
 
 with scenarios
 
@@ -419,6 +420,93 @@ test "of ten amendments to one revision that are sent at once, exactly one is ke
     expect standing(office.show(id)) == "confirmed 2"
     expect refusal(office.ayla.put("{office.deals}/{id}", amendment(1, nova_broadcast())))
       == "403 not_allowed"
+  })
+}
+
+const after_the_holdback = 20_794  // 2026-12-07
+
+// Streaming in Spain, which `nova_broadcast` holds back.
+fn catch_up(buyer: Name, first_day: time.DayNumber = first_of_march) -> Terms {
+  Terms {
+    ..nova_broadcast([]),
+    buyer,
+    rights: spanish_in("ES", :streaming),
+    start: on(first_day),
+    days: 200,
+  }
+}
+
+test "a holdback binds every buyer but its own, and still counts in the report" {
+  with_office(office => {
+    nova = office.sell(nova_broadcast())
+    for buyer in ["Vix", "nova", "Nova "] {
+      rival = office.reserve(catch_up(Name(buyer)))
+      expect refusal(office.confirm(rival)) == "409 conflict"
+      expect office.show(rival).json_at("conflicts")
+        == `[{"deal":"` + nova + `","buyer":"Nova","status":"confirmed","reason":"their_holdback"}]`
+      expect office.ayla.delete("{office.deals}/{rival}").status() == 204
+    }
+
+    own = office.reserve(catch_up("Nova"))
+    for id in [own, nova] { expect office.show(id).json_at("conflicts") == "[]" }
+    expect office.confirm(own).status() == 200
+    expect office.first_safe_to_stream("ES") == "2026-12-07"
+  })
+}
+
+test "a buyer can't have the same exclusive period twice" {
+  with_office(office => {
+    _ = office.sell(nova_broadcast())
+    again = office.reserve(nova_broadcast())
+    expect refusal(office.confirm(again)) == "409 conflict"
+    expect office.show(again).text_at("conflicts.0.reason") == "exclusive"
+  })
+}
+
+test "a sold deal can't pass to another buyer while a holdback would then bind it, or its rival" {
+  with_office(office => {
+    (nova, own) = (office.sell(nova_broadcast()), office.sell(catch_up("Nova")))
+    expect refusal(office.amend(own, 1, catch_up("Vix"))) == "409 conflict"
+    expect refusal(office.amend(nova, 1, Terms { ..nova_broadcast(), buyer: "Vix" }))
+      == "409 conflict"
+
+    for is_restarted in [false, true] {
+      if is_restarted {
+        kill()
+        start([])
+      }
+
+      for shown in [office.show(nova), office.show(own)] {
+        expect standing(shown) == "confirmed 1" and shown.text_at("terms.buyer") == "Nova"
+      }
+    }
+
+    expect standing(office.amend(own, 1, catch_up("Vix", after_the_holdback))) == "confirmed 2"
+  })
+}
+
+// This pushes the holdback of `nova_broadcast` a month further.
+fn Office.force_late_premiere(self, id: Str) {
+  reply = @meral.put("{@deals}/{id}/airings/premiere", `{"date":"2026-05-01","force":true}`)
+  expect reply.text_at("changed.0.widest_holdbacks.0.until") == "2027-01-06"
+}
+
+test "an airing that pushes a holdback onto its own buyer's deal disputes nothing" {
+  with_office(office => {
+    (nova, own) = (office.sell(nova_broadcast()), office.sell(catch_up("Nova", after_the_holdback)))
+    office.force_late_premiere(nova)
+    for id in [nova, own] { expect standing(office.show(id)) == "confirmed 1" }
+  })
+}
+
+test "a dispute stays when its deals come to have one buyer, until a manager confirms it again" {
+  with_office(office => {
+    (nova, vix) = (office.sell(nova_broadcast()), office.sell(catch_up("Vix", after_the_holdback)))
+    office.force_late_premiere(nova)
+    expect standing(office.show(nova)) == "disputed 1"
+    expect standing(office.amend(vix, 1, catch_up("Nova", after_the_holdback))) == "confirmed 2"
+    expect standing(office.show(nova)) == "disputed 1"
+    expect standing(office.confirm(nova)) == "confirmed 1"
   })
 }
 
