@@ -16,6 +16,16 @@ pub spec fn may_forbid(window: Window, outlet: Outlet, day: Int) -> Bool {
   }
 }
 
+// Whether `window` might forbid that showing, and `other` might allow it. A buyer's own holdback
+// doesn't bind it, but its own exclusive period does.
+pub spec fn contests(window: Window, other: Window, outlet: Outlet, day: Int) -> Bool {
+  may_show(other, outlet, day) and if window.deal.terms.buyer == other.deal.terms.buyer {
+    may_show(window, outlet, day)
+  } else {
+    may_forbid(window, outlet, day)
+  }
+}
+
 fn exclusive_blocks(window: Window, other: Window) -> Bool {
   window.dates.widest_period().overlaps(other.dates.widest_period())
     and window.deal.terms.rights.overlaps(other.deal.terms.rights)
@@ -31,7 +41,7 @@ fn holdback_blocks(window: Window, other: Window) -> Bool {
 // Whether `window` might forbid a showing that `other` might allow.
 pub fn blocks(window: Window, other: Window) -> Bool {
   claim every outlet: Outlet, day: Int {
-    if may_forbid(window, outlet, day) and may_show(other, outlet, day) { result }
+    if contests(window, other, outlet, day) { result }
   }
 
   exclusive_blocks(window, other) or holdback_blocks(window, other)
@@ -40,9 +50,7 @@ pub fn blocks(window: Window, other: Window) -> Bool {
 // Two deals are never called in conflict without a day and an outlet to show for it.
 pub proof fn blocks_have_cause(window: Window, other: Window) {
   claim if blocks(window, other) {
-    any outlet: Outlet, day: Int {
-      may_forbid(window, outlet, day) and may_show(other, outlet, day)
-    }
+    any outlet: Outlet, day: Int { contests(window, other, outlet, day) }
   }
 }
 

@@ -1,9 +1,9 @@
 // What becomes of confirmed deals when an airing moves them after all.
 import ./chains { is_chained }
-import ./conflicts { blocks, is_conflict_free }
+import ./conflicts { blocks, contests, is_conflict_free }
 import ./deal { Deal, Status, Window, Windows }
 import ./narrowing
-import ./overlaps { contests, gains_overlap }
+import ./overlaps { gains_overlap }
 import ./rights { Outlet }
 
 // Whether the deal's dates have widened into the way, or further into the way, of another that's

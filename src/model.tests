@@ -13,13 +13,14 @@ import ./schedule { Schedule }
 import ./terms { Airing, Event, Leeway, Point, Start, Terms }
 
 const ids: List<Text> = ["a", "b", "c", "d", "e"]
+const buyers: List<Text> = ["Nova", "Nova", "Nova", "nova", "Nova "]
 
 // Terms that nothing has checked yet.
 data Scope is Json { territories: List<Text>, languages: List<Text>, media: List<Medium> }
 data Clause { rights: Scope, from: Point, until: Point }
 
 data Draft is Json {
-  buyer: Text = "Nova",
+  buyer: Text,
   rights: Scope,
   start: Start,
   days: Int,
@@ -132,22 +133,20 @@ fn reach_of(model: Model) -> Reach {
 
 fn is_sold(model: Model, id: Str) -> Bool { model[id].status is not :reserved }
 
-// The sold deals that this one conflicts with.
-fn rivals(model: Model, id: Str) -> Set<Text> {
-  reach = reach_of(model)
-  Set.of(
-    model.keys().filter(
-      other => other != id
-        and is_sold(model, other)
-        and (reach[id].any(part => part.has_any(reach[other][0]))
-          or reach[other].any(part => part.has_any(reach[id][0])))
-    )
-  )
+// Where `id`'s period meets the period of `other`, and where each of its holdbacks does, if `other`
+// is another buyer's.
+fn overlaps(model: Model, reach: Reach, id: Str, other: Str) -> List<Cells> {
+  binding = if model[id].terms.buyer == model[other].terms.buyer { 1 } else { reach[id].size }
+  reach[id][..binding].map(part => part.intersection(reach[other][0]))
 }
 
-// Where `id`'s period, and each of its holdbacks, meets the period of `other`.
-fn overlaps(reach: Reach, id: Str, other: Str) -> List<Cells> {
-  reach[id].map(part => part.intersection(reach[other][0]))
+// The sold deals that this one conflicts with.
+fn rivals(model: Model, id: Str) -> List<Text> {
+  reach = reach_of(model)
+  model.keys().filter(other => {
+    both_ways = overlaps(model, reach, id, other) + overlaps(model, reach, other, id)
+    other != id and is_sold(model, other) and both_ways.any(cells => not cells.is_empty())
+  })
 }
 
 // Whether the deal is sold, and has an overlap with a rival that isn't inside one that they had.
@@ -155,7 +154,8 @@ fn has_new_overlap(before: Model, now: Model, id: Str) -> Bool {
   if not is_sold(now, id) { return false }
   (was, reach) = (reach_of(before), reach_of(now))
   rivals(now, id).any(other => [(id, other[..]), (other[..], id)].any(((a, b)) => {
-    not overlaps(reach, a, b).all(cells => overlaps(was, a, b).any(had => had.has_all(cells)))
+    had = overlaps(before, was, a, b)
+    not overlaps(now, reach, a, b).all(cells => had.any(each => each.has_all(cells)))
   }))
 }
 
@@ -286,6 +286,7 @@ fn draw_terms(edit rng: random.Rng) -> Draft {
   }
 
   Draft {
+    buyer: pick(edit rng, buyers),
     rights: draw_scope(edit rng),
     start,
     days: 4 + rng.below(3),
@@ -301,13 +302,15 @@ fn draw_step(edit rng: random.Rng, model: Model, id: Str) -> Step {
   (airing, event) = pick(edit rng, [(Airing.premiere, Event.premiere), (:finale, :finale)])
   earliest = if model.has(id) { range_of(model, id, event).0 } else { 0 }
   revision = model.get(id)?.revision else 1
-  match rng.below(13) {
+  match rng.below(14) {
     0 | 1 => :amend(revision, draw_terms(edit rng))
     2 => :cancel
     3..=5 => :confirm
     6..=8 => :record(airing, earliest - 1 + rng.below(5))
     9 | 10 => :force(airing, earliest - 8 + rng.below(20))
     11 => :force(airing, none)
+    12 if model.has(id) =>
+      :amend(revision, Draft { ..model[id].terms, buyer: pick(edit rng, buyers) })
     else => :amend(revision + pick(edit rng, [-2, -1, 1]), draw_terms(edit rng))
   }
 }
@@ -342,20 +345,24 @@ fn expect_same_safe_days(schedule: Schedule, model: Model, asked: Scope) {
   }
 }
 
+fn step_both(edit schedule: Schedule, edit model: Model, id: Str, step: Step) {
+  if stepped(model, id, step) is some(next) {
+    apply(edit schedule, id, step)
+    model = next
+  } else {
+    expect apply(edit schedule, id, step) fails _
+  }
+
+  expect_agreement(schedule, model)
+}
+
 // Returns whether a deal was ever disputed.
 fn compare(seed: u64) -> Bool {
   var rng = random.new(seed), schedule = Schedule.new(), model = Model(), has_disputed = false
   for _ in 0..120 {
     id = pick(edit rng, ids)
     step = draw_step(edit rng, model, id)
-    if stepped(model, id, step) is some(next) {
-      apply(edit schedule, id, step)
-      model = next
-    } else {
-      expect apply(edit schedule, id, step) fails _
-    }
-
-    expect_agreement(schedule, model)
+    step_both(edit schedule, edit model, id, step)
     expect_same_safe_days(schedule, model, draw_scope(edit rng))
     if model.any((_, contract) => contract.status is :disputed) { has_disputed = true }
   }
@@ -378,6 +385,7 @@ test "each holdback in a small world is accepted only if some airings would give
   }
 
   terms = Draft {
+    buyer: "Nova",
     rights: spain,
     start: on(0),
     days: 7,
@@ -389,4 +397,52 @@ test "each holdback in a small world is accepted only if some airings would give
   var schedule = Schedule.new()
   _ = apply(edit schedule, "a", :reserve(terms)) catch _ {}
   expect schedule.windows.has("a") == is_valid(terms)
+}
+
+// Two deals seldom meet in just these ways at random. "b" starts on each day around "a", which
+// holds back both media, and a withdrawn finale may then put them in dispute.
+test "each change of buyer in a small world is judged as the model judges it" {
+  spain = Scope { territories: ["ES"], languages: ["es"], media: [:broadcast] }
+  held = Scope { ..spain, media: [:broadcast, :streaming] }
+  plain = Draft {
+    buyer: "Nova",
+    rights: spain,
+    start: on(10),
+    days: 4,
+    premiere: Leeway { min_days: 0, max_days: 0 },
+    finale: Leeway { min_days: 0, max_days: 3 },
+    holdbacks: [],
+  }
+
+  clause = Clause {
+    rights: held,
+    from: Point { event: :start },
+    until: Point { event: :end, days: each(0, 2) },
+  }
+
+  first = Draft { ..plain, start: after("c", :finale, 0), holdbacks: [clause] }
+  second = Draft {
+    ..plain,
+    buyer: each("Nova", "Vix"),
+    rights: Scope { ..spain, media: [each(Medium.broadcast, Medium.streaming)] },
+    start: on(each(12..=20)),
+  }
+
+  (id, renamed) = each(("a", first), ("b", second))
+  steps: List<(Text, Step)> = [
+    ("c", :reserve(Draft { ..plain, rights: Scope { ..spain, territories: ["CL"] } })),
+    ("c", :confirm),
+    ("c", :record(:premiere, 10)),
+    ("c", :record(:finale, 10)),
+    ("a", :reserve(first)),
+    ("a", :confirm),
+    ("b", :reserve(second)),
+    ("b", :confirm),
+    ("c", :force(:finale, each(some(10), none))),
+    (id, :amend(1, Draft { ..renamed, buyer: each("Nova", "Vix", "Mega") })),
+    ("a", :confirm),
+  ]
+
+  var schedule = Schedule.new(), model = Model()
+  for (key, step) in steps { step_both(edit schedule, edit model, key, step) }
 }

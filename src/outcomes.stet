@@ -144,7 +144,8 @@ proof fn real_days_are_covered(
   real_dates_are_in_range(windows, outcome, id)
 }
 
-// No buyer with a confirmed deal ever finds that another has the same day, or has held it back.
+// No buyer with a confirmed deal ever finds that another deal has the same day, or that another
+// buyer has held it back.
 pub proof fn nothing_is_sold_twice(
   schedule: Schedule,
   outcome: Outcome,
@@ -158,7 +159,9 @@ pub proof fn nothing_is_sold_twice(
   require schedule.windows.get(b)?.deal.status == :confirmed
   require is_licensed(schedule.windows[b].deal, outcome[b], outlet, day)
   claim not is_licensed(schedule.windows[a].deal, outcome[a], outlet, day)
-  claim not is_held_back(schedule.windows[a].deal, outcome[a], outlet, day)
+  claim if is_held_back(schedule.windows[a].deal, outcome[a], outlet, day) {
+    schedule.windows[a].deal.terms.buyer == schedule.windows[b].deal.terms.buyer
+  }
 
   real_days_are_covered(schedule.windows, outcome, a, outlet, day)
   real_days_are_covered(schedule.windows, outcome, b, outlet, day)

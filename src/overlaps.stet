@@ -1,15 +1,10 @@
 // Whether a change makes sold deals overlap more than they did. Two that are in dispute overlap
 // already, so it isn't enough to ask whether they conflict.
-import ./conflicts { blocks, conflict, is_conflict_free, may_forbid, may_show }
+import ./conflicts { blocks, conflict, contests, is_conflict_free, may_show }
 import ./dates { Period }
 import ./deal { Window, Windows }
 import ./narrowing { is_narrower }
 import ./rights { Outlet, Rights }
-
-// Whether `window` might forbid that showing, and `other` might allow it.
-pub spec fn contests(window: Window, other: Window, outlet: Outlet, day: Int) -> Bool {
-  may_forbid(window, outlet, day) and may_show(other, outlet, day)
-}
 
 // Whether these rights and days overlap `other`'s period anywhere but where that used to overlap
 // `was`'s period, or one of its holdbacks.
@@ -50,6 +45,15 @@ spec fn is_no_wider(now: Window, was: Window) -> Bool {
     and now.dates.is_within(was.dates)
 }
 
+// Whether neither deal is any wider, and they still have one buyer if they did before.
+spec fn are_no_wider(window: Window, other: Window, was: Window, other_was: Window) -> Bool {
+  is_no_wider(window, was)
+    and is_no_wider(other, other_was)
+    and if was.deal.terms.buyer == other_was.deal.terms.buyer {
+      window.deal.terms.buyer == other.deal.terms.buyer
+    }
+}
+
 // Whether `window`'s period, or one of its holdbacks, has a new overlap with `other`'s period.
 pub fn blocks_more(window: Window, other: Window, was: Window, other_was: Window) -> Bool {
   claim every outlet: Outlet, day: Int {
@@ -57,7 +61,7 @@ pub fn blocks_more(window: Window, other: Window, was: Window, other_was: Window
   }
 
   claim if result { blocks(window, other) }
-  claim if is_no_wider(window, was) and is_no_wider(other, other_was) { not result }
+  claim if are_no_wider(window, other, was, other_was) { not result }
   claim if blocks(window, other) and not blocks(was, other_was) { result } by {
     conflicts.blocks_have_cause(window, other)
   }
@@ -117,8 +121,7 @@ pub spec fn is_harmless(before: Windows, after: Windows) -> Bool {
       if a != b and first.deal.is_sold() and second.deal.is_sold() and blocks(first, second) {
         before.get(a) is some(old_first)
           and before.get(b) is some(old_second)
-          and is_no_wider(first, old_first)
-          and is_no_wider(second, old_second)
+          and are_no_wider(first, second, old_first, old_second)
       }
     }
   }
