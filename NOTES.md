@@ -3,14 +3,13 @@
 ## Open questions about the spec
 - **Should canceling name a revision, as amending and confirming do?** It doesn't, so a manager can
   cancel a deal that a colleague has amended or confirmed since they read it.
-- **Does "nobody else" let a holdback's own buyer take a second deal?** We assume not. A buyer is
-  only a name here, so two deals conflict even if they have the same one.
 
 ## Rules that must always hold
 1. Nothing is sold twice. A deal is confirmed only if its widest possible period avoids every
-   conflicting exclusive and holdback, so two confirmed deals never claim the same day, territory,
-   language and medium. A disputed deal still keeps others out: only a forced or withdrawn airing
-   can add to an overlap between sold deals.
+   conflicting exclusive and holdback. So two confirmed deals never license the same rights on the
+   same day, and neither licenses what the other holds back unless they have the same buyer, however
+   they're amended. A disputed deal still keeps others out: only a forced or withdrawn airing can
+   add to an overlap between sold deals.
 2. A deal's dates follow from its contract and from the deals before it. However the buyers use
    their agreed ranges, the real dates fall between the earliest and the latest that we were shown.
 3. Recording an airing for the first time, within its agreed range, never widens any date range, and
@@ -32,7 +31,7 @@
   confirmed wins.
 - Reservations have no limit for each agent, so one agent can use up a drama's 1,000 deals. Until
   it's canceled, one also keeps the deal that it follows from pushing the chain past 8999.
-- Two holdbacks never conflict, and a deal's holdback doesn't bind that deal.
+- Two holdbacks never conflict.
 - Terms are refused if the latest agreed finale is after the period, or if a holdback would always
   end before it begins. One that only turns out that way shows an `until` before its `from`, and
   holds nothing back.
@@ -46,6 +45,8 @@
 - An amendment is refused if it would make two confirmed or disputed deals overlap anywhere new, all
   down the chain. It keeps the deal's status, and its recorded airings even if that puts them in
   breach.
+- An amendment that changes a sold deal's buyer is judged like any other. It gets `conflict` if a
+  holdback would then bind a sold deal on days when the two didn't already contest those rights.
 - In a dispute, each overlap that an amendment leaves has to lie inside a single one that the two
   deals had. That refuses a few harmless ones, such as joining two holdbacks that overlap a rival, or
   shortening a period so that its holdback takes days that the period had.
@@ -61,7 +62,8 @@
   of the agreed range, which shifts the chain and can dispute a deal.
 - A late airing never lengthens its own deal's period, even if the finale then falls after it. Those
   days are reported as safe, and a rival that has them stays confirmed. More days take an amendment.
-- A dispute doesn't clear by itself, even if the airing is withdrawn. A manager confirms it again.
+- A dispute doesn't clear by itself, even if the airing is withdrawn or the two deals come to have
+  the same buyer. A manager confirms it again.
 - Time passing never narrows a range, since an airing may have happened without being recorded.
   "Today" in the report is the date in UTC.
 - The report ignores a parameter that it doesn't know, so `territory=CL&territories=ES` only asks

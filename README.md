@@ -25,8 +25,8 @@ DRAMA=/dramas/$(api /dramas --json '{"title": "Kara Sevda"}' | field id)
 ```
 
 Nova buys a year of Spanish broadcast. It will premiere within 30 days of the start, and air the
-finale 100 to 160 days after the premiere. Nobody may stream the drama in Spain until 90 days after
-that. Mega's year in Chile starts 30 days after Nova's finale.
+finale 100 to 160 days after the premiere. Nobody else may stream the drama in Spain until 90 days
+after that. Mega's year in Chile starts 30 days after Nova's finale.
 
 ```sh
 NOVA=$(api $DRAMA/deals --json '{
@@ -93,6 +93,9 @@ These are under `/dramas/:drama`:
   `broadcast`, `pay_tv`, `streaming`, `home_video` and `in_flight`.
 - **Periods** include their first and last days. A holdback's ends are counted in `days` from the
   deal's `start`, `premiere`, `finale` or `end`, and a negative number is before it.
+- **A holdback** binds only other buyers' deals. Two deals have the same buyer when their `buyer`
+  texts are exactly equal, capitals and spaces included. Two exclusive periods conflict whoever bought
+  them, and the report names no buyer, so every holdback counts there.
 - **An amendment** sends all of the terms, and beside them the `revision` that it replaces. If that
   isn't the current one, it gets 409 `stale_revision`, so read the deal again. A new reservation
   takes none.
@@ -114,11 +117,13 @@ These are under `/dramas/:drama`:
 ## What's proved, and what's tested
 
 Proved, for every schedule that the server can hold:
-- No two confirmed deals' widest periods and holdbacks conflict. For any dates that the contracts
-  and the recorded airings allow, neither is ever licensed on a day that the other has or holds back.
+- No two confirmed deals conflict. That means that their widest periods don't overlap, and unless
+  they have the same buyer, neither's overlaps a widest holdback of the other. So for any dates that
+  the contracts and the recorded airings allow, neither is ever licensed on a day that the other has,
+  or that another buyer holds back.
 - A disputed deal still keeps others out. Only a forced or withdrawn airing can make two sold deals
-  overlap on a day, territory, language and medium where they didn't, and each of the two whose dates
-  it widened is then disputed. An airing never disputes a deal that conflicts with no sold deal.
+  conflict on a day, territory, language and medium where they didn't, and each of the two whose
+  dates it widened is then disputed. An airing never disputes a deal that conflicts with no sold deal.
 - Each deal's ranges follow from its terms and its chain, and contain any such dates. The
   contracts allow every earliest and latest date, and the widest periods and holdbacks run between
   those.
@@ -140,12 +145,12 @@ Proved, so that a service which refused everything wouldn't pass:
 - A reservation is accepted unless the drama is full, its trigger is missing or its dates leave the
   calendar. A deal is canceled unless it has aired or another follows it.
 - A deal is confirmed if its revision is current, its trigger is sold, and its widest period and
-  holdbacks conflict with no sold deal's.
+  holdbacks conflict with no sold deal's. A buyer's own holdback never keeps it out.
 - An airing within its range is accepted if its deal is sold and the finale follows the premiere. So
   is a forced one, unless the chain would leave the calendar.
 - An amendment is accepted if its revision is current, the chain can be dated, no sold deal would
   follow a reservation, and any sold deals that then conflict have their old rights and holdbacks,
-  and dates no wider.
+  dates no wider, and one buyer if they had one before.
 - A holdback is refused as backward exactly when no airings in the agreed ranges would give it a day.
 
 Proved for every route, including any that's added later:
@@ -160,8 +165,9 @@ lists are about a schedule and its terms, and not about the HTTP requests that l
 
 Only tested:
 - That the contracts also allow each day between the earliest and the latest, just when an airing
-  disputes a deal that overlapped already, and which other amendments a dispute allows. Those are
-  compared with a model that lists every outcome of five short deals, valid or not (src/model.tests).
+  disputes a deal that overlapped already, and which other amendments a dispute allows, such as a
+  change of buyer. Those are compared with a model that lists every outcome of five short deals,
+  valid or not (src/model.tests).
 - Reading requests and writing replies. That includes which territory and language codes are
   accepted, which refusal is given, whether an airing is forced or is still in the future, and the
   `obstacles`, `conflicts`, `in_breach` and `overdue` fields.

@@ -66,7 +66,7 @@ def terms(number, begins, territories, languages):
         "until": {"event": "end"},
     }
     return {
-        "buyer": "b" * 400,
+        "buyer": str(number).rjust(400, "b"),
         "rights": {
             "territories": [territories[number % len(territories)]],
             "languages": [languages[-1 - number // len(territories)]],
@@ -85,7 +85,7 @@ def sell_chain(drama, date, all_rights):
     for rights in all_rights:
         holdback = {"rights": rights, "from": {"event": "start"}, "until": {"event": "end"}}
         sent = {
-            "buyer": "b",
+            "buyer": date.rjust(400, "b"),
             "rights": rights,
             "start": begins,
             "days": 100,

@@ -1,5 +1,5 @@
-// When two deals are in each other's way. Holdbacks only keep others from showing the drama, so two
-// of them never conflict.
+// When two deals are in each other's way. Holdbacks only keep other buyers from showing the drama,
+// so two of them never conflict.
 import ./deal { Window, Windows }
 import ./rights { Outlet }
 
@@ -19,11 +19,12 @@ pub spec fn may_forbid(window: Window, outlet: Outlet, day: Int) -> Bool {
 // Whether `window` might forbid that showing, and `other` might allow it. A buyer's own holdback
 // doesn't bind it, but its own exclusive period does.
 pub spec fn contests(window: Window, other: Window, outlet: Outlet, day: Int) -> Bool {
-  may_show(other, outlet, day) and if window.deal.terms.buyer == other.deal.terms.buyer {
-    may_show(window, outlet, day)
-  } else {
-    may_forbid(window, outlet, day)
-  }
+  may_show(other, outlet, day)
+    and if window.deal.terms.buyer == other.deal.terms.buyer {
+      may_show(window, outlet, day)
+    } else {
+      may_forbid(window, outlet, day)
+    }
 }
 
 fn exclusive_blocks(window: Window, other: Window) -> Bool {
@@ -31,11 +32,16 @@ fn exclusive_blocks(window: Window, other: Window) -> Bool {
     and window.deal.terms.rights.overlaps(other.deal.terms.rights)
 }
 
+// Whether the holdbacks of each apply to the other. Buyers are the same only if their texts are.
+pub fn are_different_buyers(window: Window, other: Window) -> Bool {
+  window.deal.terms.buyer != other.deal.terms.buyer
+}
+
 fn holdback_blocks(window: Window, other: Window) -> Bool {
   window.deal.terms.holdbacks.any(holdback => {
     window.dates.widest_holdback(holdback).overlaps(other.dates.widest_period())
       and holdback.rights.overlaps(other.deal.terms.rights)
-  })
+  }) and are_different_buyers(window, other)
 }
 
 // Whether `window` might forbid a showing that `other` might allow.

@@ -1,13 +1,13 @@
 // Whether a change makes sold deals overlap more than they did. Two that are in dispute overlap
 // already, so it isn't enough to ask whether they conflict.
-import ./conflicts { blocks, conflict, contests, is_conflict_free, may_show }
+import ./conflicts { are_different_buyers, blocks, conflict, contests, is_conflict_free, may_show }
 import ./dates { Period }
 import ./deal { Window, Windows }
 import ./narrowing { is_narrower }
 import ./rights { Outlet, Rights }
 
 // Whether these rights and days overlap `other`'s period anywhere but where that used to overlap
-// `was`'s period, or one of its holdbacks.
+// `was`'s period, or a holdback of `was` that bound it.
 fn is_new_overlap(
   rights: Rights,
   days: Period,
@@ -30,10 +30,11 @@ fn is_new_overlap(
   was_exclusive = was.dates.widest_period().has_shared(days, their_days)
     and was.deal.terms.rights.has_shared(rights, their_rights)
 
-  was_forbidden = was_exclusive or was.deal.terms.holdbacks.any(holdback => {
-    was.dates.widest_holdback(holdback).has_shared(days, their_days)
-      and holdback.rights.has_shared(rights, their_rights)
-  })
+  was_forbidden = was_exclusive
+    or are_different_buyers(was, other_was) and was.deal.terms.holdbacks.any(holdback => {
+      was.dates.widest_holdback(holdback).has_shared(days, their_days)
+        and holdback.rights.has_shared(rights, their_rights)
+    })
 
   not (was_shown and was_forbidden)
 }
@@ -54,7 +55,7 @@ spec fn are_no_wider(window: Window, other: Window, was: Window, other_was: Wind
     }
 }
 
-// Whether `window`'s period, or one of its holdbacks, has a new overlap with `other`'s period.
+// Whether `window`'s period, or a holdback that binds `other`, newly overlaps `other`'s period.
 pub fn blocks_more(window: Window, other: Window, was: Window, other_was: Window) -> Bool {
   claim every outlet: Outlet, day: Int {
     if not result and contests(window, other, outlet, day) { contests(was, other_was, outlet, day) }
@@ -68,7 +69,7 @@ pub fn blocks_more(window: Window, other: Window, was: Window, other_was: Window
 
   Window { deal, dates, .. } = window
   is_new_overlap(deal.terms.rights, dates.widest_period(), other, was, other_was)
-    or deal.terms.holdbacks.any(holdback => {
+    or are_different_buyers(window, other) and deal.terms.holdbacks.any(holdback => {
       is_new_overlap(holdback.rights, dates.widest_holdback(holdback), other, was, other_was)
     })
 }
@@ -114,7 +115,8 @@ pub spec fn keeps_others_out(before: Windows, after: Windows) -> Bool {
   }
 }
 
-// Whether any two sold deals that conflict in `after` are no wider than they were.
+// Whether any two sold deals that conflict in `after` are no wider than they were, and haven't gone
+// from one buyer to two.
 pub spec fn is_harmless(before: Windows, after: Windows) -> Bool {
   every a, first in after {
     every b, second in after {

@@ -171,7 +171,7 @@ pub fn Schedule.amend(edit self, id: Str, revision: Int, terms: Terms) {
   }
 
   // It's accepted if its revision is current, and the new terms can be dated, leave no sold deal
-  // behind a reservation, and bring no sold deals into conflict or widen any that are.
+  // behind a reservation, and leave no sold deals in conflict but those that `is_harmless` allows.
   claim every plan: Windows {
     if is_amended(old @windows, plan, id, terms)
         and old @windows[id].deal.revision == revision

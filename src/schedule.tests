@@ -38,7 +38,7 @@ test "a holdback keeps others out, whichever deal is confirmed first" {
 
 test "holdbacks may overlap each other, and their own deal's period" {
   spain = holding_back(broadcast("ES", on(1000)), "MX", 90)
-  _ = sold([spain, holding_back(broadcast("CL", on(1000)), "MX", 90)])
+  _ = sold([spain, Terms { ..holding_back(broadcast("CL", on(1000)), "MX", 90), buyer: "Mega" }])
   _ = sold([holding_back(streaming("ES", on(1000)), "ES", 90)])
 }
 
@@ -220,7 +220,7 @@ test "an amendment can't take more of a disputed deal's days, or give it more of
   expect schedule.amend(id, 1, terms) fails :conflict
 }
 
-test "an amendment can't add a holdback over a disputed deal's days" {
+test "an amendment can only add a holdback over a disputed deal's days if it's that buyer's own" {
   var schedule = after_late_finale()
   holdback = Holdback {
     rights: spanish_in("CL", :broadcast),
@@ -229,7 +229,23 @@ test "an amendment can't add a holdback over a disputed deal's days" {
   }
 
   terms = Terms { ..broadcast("CL", on(1160)), holdbacks: [holdback] }
-  expect schedule.amend("d", 1, terms) fails :conflict
+  expect schedule.amend("d", 1, Terms { ..terms, buyer: "Mega" }) fails :conflict
+  schedule.amend("d", 1, terms)
+}
+
+test "a deal in dispute can change its buyer only if its holdback then binds no more days" {
+  var schedule = after_late_finale()
+  holdback = Holdback {
+    rights: spanish_in("CL", :broadcast),
+    from: Point { event: :start, days: each(0, -1) },
+    until: Point { event: :end },
+  }
+
+  terms = Terms { ..broadcast("CL", on(1160)), holdbacks: [holdback] }
+  schedule.amend("d", 1, terms)
+  _ = schedule.amend("d", 2, Terms { ..terms, buyer: "Mega" }) catch :conflict {}
+  expect schedule.window("d").deal.terms.buyer
+    == if holdback.from.days == 0 { "Mega" } else { "Nova" }
 }
 
 fn in_territories(territories: List<Territory>, terms: Terms) -> Terms {

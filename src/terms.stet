@@ -32,7 +32,7 @@ pub type Event = start | premiere | finale | end
 // A day that's counted from one of the deal's own events. A negative `days` is before the event.
 pub data Point { event: Event, days: Offset = 0 }
 
-// No other deal may use these rights on these days, including the first and the last.
+// No other buyer may use these rights on these days, including the first and the last.
 pub data Holdback { rights: Rights, from: Point, until: Point }
 
 pub type Holdbacks = List<Holdback> where it.size <= max_holdbacks

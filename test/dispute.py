@@ -2,8 +2,9 @@
 """Changes a drama in which hundreds of deals are in dispute, in the way that takes most work.
 
 Half of the deals follow one buyer's premiere, and half its finale. Each holds back the other half's
-rights, in one holdback for each medium, and withdrawing the finale makes the halves overlap. No set
-of codes is inside another, so they can't be compared by any shortcut.
+rights, in one holdback for each medium, and withdrawing the finale makes the halves overlap. The
+halves have different buyers, so those holdbacks bind. No set of codes is inside another, so they
+can't be compared by any shortcut.
 
 slow/largest_dispute.sh runs this on a full drama.
 """
@@ -55,9 +56,9 @@ def rights(territories, languages, media=MEDIA):
     return {"territories": territories, "languages": languages, "media": media}
 
 
-def terms(covered, start, days=100, finale=(0, 0), holdbacks=()):
+def terms(covered, start, days=100, finale=(0, 0), holdbacks=(), buyer="Nova"):
     return {
-        "buyer": "Nova",
+        "buyer": buyer,
         "rights": covered,
         "start": start,
         "days": days,
@@ -78,13 +79,15 @@ def sell(sent):
 
 # Each deal has two territories of `own` and two languages, and one of each is held back.
 def sell_half(start, own, theirs):
+    buyer = own[0].rjust(400, "b")  # as long as a name can be, and different only at its end
     holdbacks = [
         rights(theirs[::2] + [territories[i]], languages[-40::2] + [languages[i]], [medium])
         for i, medium in enumerate(MEDIA)
     ]
     for number in range(DEALS // 2):
         t, l = 2 * (number // 20), 2 * (number % 20)
-        sell(terms(rights(own[t:t + 2], languages[-40:][l:l + 2]), start, holdbacks=holdbacks))
+        covered = rights(own[t:t + 2], languages[-40:][l:l + 2])
+        sell(terms(covered, start, holdbacks=holdbacks, buyer=buyer))
 
 
 def amend_reservation(label):
