@@ -510,6 +510,22 @@ test "a dispute stays when its deals come to have one buyer, until a manager con
   })
 }
 
+const spanish_broadcast = "language=es&medium=broadcast&from=2026-03-01&until=2027-12-31"
+
+test "a report with a misspelled territory is refused, and not answered for the others" {
+  with_office(office => {
+    _ = office.sell(nova_broadcast())
+    misspelled = office.availability("territory=CL&teritory=ES&{spanish_broadcast}")
+    expect refusal(misspelled) == "400 unknown_name" and misspelled.text_at("field") == "teritory"
+
+    asked = "territory=CL&territory=ES&{spanish_broadcast}"
+    report = office.availability(asked)
+    expect report.json_at("safe") == `[{"from":"2027-03-01","until":"2027-12-31"}]`
+    expect refusal(office.availability("{asked}&ignore_reservation=true")) == "400 unknown_name"
+    expect office.availability("{asked}&ignore_reservations=true").body == report.body
+  })
+}
+
 // This runs many times, each with a different fault inside `simulate`: a crash, a power loss, a
 // full disk or a failed sync.
 test "whatever fails, what was acknowledged is kept and a retry doesn't reserve twice" {
