@@ -526,6 +526,71 @@ test "a report with a misspelled territory is refused, and not answered for the 
   })
 }
 
+// All that README.md says the report takes. Each of these changes the answer to `chilean_streaming`
+// once Spain, Catalan and broadcast are each taken for a while.
+const report_parameters: List<(Text, Text)> = [
+  ("territory", "ES"),
+  ("language", "ca"),
+  ("medium", "broadcast"),
+  ("from", "2028-01-01"),
+  ("until", "2030-01-01"),
+  ("ignore_reservations", "true"),
+]
+
+const chilean_streaming = "territory=CL&language=es&medium=streaming"
+
+// The name with each letter left out, doubled or in capitals, and as a plural or a list.
+fn misspellings(name: Str) -> List<Text> {
+  var found: List<Text> = ["{name}s", "{name}[]", "{name} "]
+  for at in 0..name.size {
+    (head, letter, tail) = (name[..at], name[at..at + 1], name[at + 1..])
+    for typed in ["", letter.repeat(2), letter.upper_ascii()] { found.push("{head}{typed}{tail}") }
+  }
+
+  found.filter(each => each != name)
+}
+
+test "each parameter of a report either changes its answer or has it refused" {
+  with_office(office => {
+    catalan = Rights.of(NamedRights { territories: ["CL"], languages: ["ca"], media: [:streaming] })
+    _ = office.sell(streaming("ES", on(new_year + 100)))
+    _ = office.sell(Terms { ..streaming("CL", on(new_year + 200)), rights: catalan })
+    _ = office.sell(broadcast("CL", on(new_year + 300)))
+    _ = office.reserve(streaming("CL", on(new_year + 400)))
+    unasked = office.availability(chilean_streaming).json_at("safe")
+    for (name, value) in report_parameters {
+      escaped = name.bytes.map(byte => "%{Int(byte).hex(2)}").join("")
+      for spelled in [name, escaped] {
+        expect office.availability("{chilean_streaming}&{spelled}={value}").json_at("safe")
+          != unasked
+      }
+
+      for wrong in misspellings(name) {
+        reply = office.availability("{wrong.percent_encode()}={value}&{chilean_streaming}")
+        expect refusal(reply) == "400 unknown_name" and reply.text_at("field") == wrong
+      }
+    }
+  })
+}
+
+type QueryText = List<u8> where it.size <= 40
+
+test "a report is refused for any name that it doesn't know, whatever else it's asked" (
+  name: QueryText,
+  value: QueryText?,
+) {
+  if report_parameters.any(((known, _)) => known.bytes == name) { return }
+  parameter = name.percent_encode() + (value.map(each => "={each.percent_encode()}") else "")
+  if parameter.is_empty() { return }
+  with_office(office => {
+    for rest in [chilean_streaming, "territory=UK", ""] {
+      for query in ["{parameter}&{rest}", "{rest}&{parameter}"] {
+        expect refusal(office.availability(query)) == "400 unknown_name"
+      }
+    }
+  })
+}
+
 // This runs many times, each with a different fault inside `simulate`: a crash, a power loss, a
 // full disk or a failed sync.
 test "whatever fails, what was acknowledged is kept and a retry doesn't reserve twice" {
