@@ -3,6 +3,8 @@
 ## Open questions about the spec
 - **Should canceling name a revision, as amending and confirming do?** It doesn't, so a manager can
   cancel a deal that a colleague has amended or confirmed since they read it.
+- **Should the other routes refuse a query parameter that they don't know?** Only the report does.
+  `GET /dramas?limt=1` gives a page of the usual size.
 
 ## Rules that must always hold
 1. Nothing is sold twice. A deal is confirmed only if its widest possible period avoids every
@@ -21,6 +23,7 @@
    the staff sees anything.
 7. A change that was acknowledged survives a crash, and one that was refused changes nothing.
 8. An amendment never replaces any revision but the one that it names, however many arrive at once.
+9. A report answers for everything that was asked, or is refused.
 
 ## Other rules
 - Every length and delay is in days, and every deal is exclusive.
@@ -66,8 +69,8 @@
   the same buyer. A manager confirms it again.
 - Time passing never narrows a range, since an airing may have happened without being recorded.
   "Today" in the report is the date in UTC.
-- The report ignores a parameter that it doesn't know, so `territory=CL&territories=ES` only asks
-  about Chile.
+- The report refuses an unknown parameter before it looks at any value. An empty `from` or `until`
+  counts as left out.
 - A manager chooses a colleague's first password, and can sign in as them until they change it.
   Nobody can reset a password, enable an account again or disable the head manager.
 - Only the head manager can disable a manager. The accounts that a disabled manager made still work,

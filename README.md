@@ -105,7 +105,8 @@ These are under `/dramas/:drama`:
 - **The report** takes one or more each of `territory`, `language` and `medium`, and a day is safe
   if all of them are free. `from` and `until` default to the next ten years. Reservations count as
   obstacles unless `ignore_reservations=true`. It assumes that buyers keep to their ranges, so chase
-  an `overdue` airing before relying on it.
+  an `overdue` airing before relying on it. Any other parameter gets 400 `unknown_name`, with its
+  name in `field`.
 - **A refusal** is `{"error": code, "message": …}`, and src/refusal.stet lists the schedule's codes.
   To retry a write safely, send an `idempotency-key` header. If the first reply was over 1 MiB, the
   retry gets 409 `already_done` in its place.
@@ -169,7 +170,7 @@ Only tested:
   change of buyer. Those are compared with a model that lists every outcome of five short deals,
   valid or not (src/model.tests).
 - Reading requests and writing replies. That includes which territory and language codes are
-  accepted, which refusal is given, whether an airing is forced or is still in the future, and the
-  `obstacles`, `conflicts`, `in_breach` and `overdue` fields.
+  accepted, that the report skips no parameter, which refusal is given, whether an airing is forced
+  or is still in the future, and the `obstacles`, `conflicts`, `in_breach` and `overdue` fields.
 - Signing in, who may add or disable staff, simultaneous requests, surviving crashes and disk
   faults, and finishing in time.

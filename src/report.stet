@@ -1,7 +1,9 @@
 // The route that reports what's safe to sell.
 import error
+import format
 import json { Json }
 import time { Date }
+import url
 import server/http { Request, SignedIn }
 import server/verbs { Verbs }
 import ./availability { availability, Kind, Obstacle, Question }
@@ -25,6 +27,19 @@ data Asked is http.Query {
   from: Date?,
   until: Date?,
   ignore_reservations: Bool = false,
+}
+
+const known_names: List<Str> = format.names_of<Asked, http.InQuery>()
+
+// The library skips a query's unknown names, so the days of a misspelled territory would look safe.
+fn check_names(request: Request) {
+  (_, query) = request.target().cut('?')
+  for parameter in url.parse_query(query else "") {
+    if not known_names.has(parameter.name) {
+      unknown = error.bad_request("isn't a known field", code: "unknown_name")
+      fail error.with_field(unknown, parameter.name)
+    }
+  }
 }
 
 fn Asked.question(self, today: Date) -> Question {
@@ -71,9 +86,10 @@ data Report is Json {
   overdue: List<Overdue>,
 }
 
-fn report(_: SignedIn<Text>, request: Request, drama: Str, asked: Asked) -> Report {
+fn report(_: SignedIn<Text>, request: Request, drama: Str, asked: http.Later<Asked>) -> Report {
+  check_names(request)
   today = time.date(Clock.now())
-  question = asked.question(today)
+  question = asked.read().question(today)
   database.read(request, state => state.read_schedule(drama, schedule => {
     found = availability(schedule.windows, question)
     Report {
