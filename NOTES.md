@@ -33,7 +33,7 @@
 - A reservation never expires, and doesn't keep a rival from being confirmed. The first to be
   confirmed wins.
 - Reservations have no limit for each agent, so one agent can use up a drama's 1,000 deals. Until
-  it's canceled, one also keeps the deal that it follows from pushing the chain past 8999.
+  it's canceled, a reservation also blocks any change that would push its dates past 8999.
 - Two holdbacks never conflict.
 - Terms are refused if the latest agreed finale is after the period, or if a holdback would always
   end before it begins. One that only turns out that way shows an `until` before its `from`, and

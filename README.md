@@ -94,8 +94,8 @@ These are under `/dramas/:drama`:
 - **Periods** include their first and last days. A holdback's ends are counted in `days` from the
   deal's `start`, `premiere`, `finale` or `end`, and a negative number is before it.
 - **A holdback** binds only other buyers' deals. Two deals have the same buyer when their `buyer`
-  texts are exactly equal, capitals and spaces included. Two exclusive periods conflict whoever bought
-  them, and the report names no buyer, so every holdback counts there.
+  texts are exactly equal, capitals and spaces included. Two exclusive periods conflict whoever
+  bought them, and the report names no buyer, so every holdback counts there.
 - **An amendment** sends all of the terms, and beside them the `revision` that it replaces. If that
   isn't the current one, it gets 409 `stale_revision`, so read the deal again. A new reservation
   takes none.
@@ -118,13 +118,13 @@ These are under `/dramas/:drama`:
 ## What's proved, and what's tested
 
 Proved, for every schedule that the server can hold:
-- No two confirmed deals conflict. That means that their widest periods don't overlap, and unless
-  they have the same buyer, neither's overlaps a widest holdback of the other. So for any dates that
-  the contracts and the recorded airings allow, neither is ever licensed on a day that the other has,
-  or that another buyer holds back.
+- No two confirmed deals' widest periods and holdbacks conflict. For any dates that the contracts
+  and the recorded airings allow, they never license the same rights on the same day, and neither
+  licenses what the other holds back unless they have the same buyer.
 - A disputed deal still keeps others out. Only a forced or withdrawn airing can make two sold deals
   conflict on a day, territory, language and medium where they didn't, and each of the two whose
-  dates it widened is then disputed. An airing never disputes a deal that conflicts with no sold deal.
+  dates it widened is then disputed. An airing never disputes a deal that conflicts with no sold
+  deal.
 - Each deal's ranges follow from its terms and its chain, and contain any such dates. The
   contracts allow every earliest and latest date, and the widest periods and holdbacks run between
   those.
