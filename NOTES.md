@@ -1,37 +1,47 @@
 # Notes
 
 ## Open questions about the spec
-- **Should canceling name a revision, as amending and confirming do?** It doesn't, so a manager can
-  cancel a deal that a colleague has amended or confirmed since they read it.
-- **Should the other routes refuse a query parameter that they don't know?** Only the report does.
-  `GET /dramas?limt=1` gives a page of the usual size.
+- **In a dispute, may an amendment end the waiting on days that the two deals contest anyway?** It
+  may. The overlap is judged like any new one, so it's accepted if it lies inside one that they had
+  and that wasn't waited out. Outside a dispute, it always gets `conflict`.
+- **Should the report leave out an `after` that would take a deal past 8999?** It doesn't. An allowed
+  delay is read as one from 0 to 100 years, and reserving the deal then gets `outside_calendar`.
 
 ## Rules that must always hold
-1. Nothing is sold twice. A deal is confirmed only if its widest possible period avoids every
-   conflicting exclusive and holdback. So two confirmed deals never license the same rights on the
-   same day, and neither licenses what the other holds back unless they have the same buyer, however
-   they're amended. A disputed deal still keeps others out: only a forced or withdrawn airing can
-   add to an overlap between sold deals.
+1. Nothing is sold twice. For any dates that the contracts and recorded airings allow, two deals that
+   are each confirmed or secured never license the same rights on the same day, and neither licenses
+   what the other holds back unless they have the same buyer, however they're amended. A disputed
+   deal still keeps others out: only a forced or withdrawn airing can add to an overlap between sold
+   deals, apart from one that's waited out.
 2. A deal's dates follow from its contract and from the deals before it. However the buyers use
    their agreed ranges, the real dates fall between the earliest and the latest that we were shown.
-3. Recording an airing for the first time, within its agreed range, never widens any date range, and
-   never costs anyone a confirmed deal.
+3. Recording an airing for the first time, within its agreed range, never widens any date range,
+   disputes a deal, or turns a confirmed one into a secured one.
 4. Deals never depend on each other in a circle, or on a deal that's gone.
 5. What's reported as safe to sell is safe: while buyers keep to their agreed ranges, no deal or
    holdback can reach those days.
-6. Only a manager confirms a deal, changes a confirmed one or records an airing, and nobody outside
-   the staff sees anything.
+6. Only a manager confirms or secures a deal, changes a sold one or records an airing, and nobody
+   outside the staff sees anything.
 7. A change that was acknowledged survives a crash, and one that was refused changes nothing.
 8. An amendment never replaces any revision but the one that it names, however many arrive at once.
 9. A report answers for everything that was asked, or is refused.
+10. A confirmed deal's widest period avoids every conflicting exclusive and holdback of every
+    confirmed or secured deal.
+11. A sold deal that isn't disputed is secured exactly when its widest period overlaps a holdback
+    that binds it and that it waits out. Otherwise it's confirmed.
 
 ## Other rules
 - Every length and delay is in days, and every deal is exclusive.
-- A deal follows at most one other, which has to be for the same drama and is confirmed first.
-- Confirming goes by widest periods, even against the deal that's followed. So streaming that starts
-  the day after a broadcaster's holdback ends stays reserved until airings have narrowed them apart.
-- A reservation never expires, and doesn't keep a rival from being confirmed. The first to be
-  confirmed wins.
+- A deal follows at most one other, which has to be for the same drama and is sold first.
+- A deal waits out a holdback when it starts after an airing of the holdback's own deal, the
+  holdback's `until` counts from that same airing, and the delay is greater than `until`'s `days`.
+  Nothing else counts, and each holdback is judged separately.
+- An overlap that's waited out stops only the waiting deal from being plainly confirmed. It never
+  stops securing, refuses an amendment or causes a dispute, and it doesn't count as an overlap that
+  the two deals already had.
+- A deal stays secured while the deal whose holdback it waits out is disputed.
+- A reservation never expires, and doesn't keep a rival from being sold. The first to be confirmed
+  or secured wins.
 - Reservations have no limit for each agent, so one agent can use up a drama's 1,000 deals. Until
   it's canceled, a reservation also blocks any change that would push its dates past 8999.
 - Two holdbacks never conflict.
@@ -41,13 +51,15 @@
 - Data that an earlier release saved still opens, and isn't repaired. A backward holdback that it
   accepted stays, and keeps others out of its widest period, until the deal is amended. Its deal can
   still be confirmed.
+- An earlier release could leave a deal confirmed while it overlapped a disputed deal's holdback that
+  it waits out. That deal is now shown as secured.
 - Only an accepted amendment raises a deal's revision. So a manager's edit to a reservation applies
-  even if the deal has since been confirmed, and is then judged as a sold deal's.
+  even if the deal has since been sold, and is then judged as a sold deal's.
 - An amendment gets `not_allowed` before `stale_revision`, and that before any other refusal of the
   schedule's, such as `circle`, `trigger_not_sold` or `conflict`.
-- An amendment is refused if it would make two confirmed or disputed deals overlap anywhere new, all
-  down the chain. It keeps the deal's status, and its recorded airings even if that puts them in
-  breach.
+- An amendment is refused if it would make two sold deals overlap anywhere new, all down the chain.
+  It changes no status but between confirmed and secured, and keeps the deal's recorded airings even
+  if that puts them in breach.
 - An amendment that changes a sold deal's buyer is judged like any other. It gets `conflict` if a
   holdback would then bind a sold deal on days when the two didn't already contest those rights.
 - In a dispute, each overlap that an amendment leaves has to lie inside a single one that the two
@@ -55,10 +67,11 @@
   shortening a period so that its holdback takes days that the period had.
 - A forced or withdrawn airing disputes each sold deal whose dates it widens, if that deal then
   overlaps another anywhere new, as for an amendment. That includes a rival which it already
-  overlapped. The deal that didn't move stays confirmed, and a manager can still amend it.
+  overlapped. The deal that didn't move isn't disputed, and a manager can still amend it.
 - A canceled deal is deleted. A deal can't be canceled if it has aired, or if another follows it.
-- Airings are only recorded on confirmed or disputed deals, a premiere before its finale, and not
-  before their date has begun somewhere in the world.
+- Canceling names no revision, so a manager can cancel a deal that a colleague has just amended.
+- Airings are only recorded on sold deals, a premiere before its finale, and not before their date
+  has begun somewhere in the world.
 - An airing may be recorded before the one that its deal follows. It narrows the deals after it, but
   not those before it or its own start, since one buyer's airing doesn't bind an earlier buyer.
 - An airing outside its range takes `force`. So does correcting a recorded date, even to another day
@@ -66,11 +79,11 @@
 - A late airing never lengthens its own deal's period, even if the finale then falls after it. Those
   days are reported as safe, and a rival that has them stays confirmed. More days take an amendment.
 - A dispute doesn't clear by itself, even if the airing is withdrawn or the two deals come to have
-  the same buyer. A manager confirms it again.
+  the same buyer. A manager confirms or secures it again.
 - Time passing never narrows a range, since an airing may have happened without being recorded.
   "Today" in the report is the date in UTC.
 - The report refuses an unknown parameter before it looks at any value. An empty `from` or `until`
-  counts as left out.
+  counts as left out. The other routes ignore a query parameter that they don't know.
 - A manager chooses a colleague's first password, and can sign in as them until they change it.
   Nobody can reset a password, enable an account again or disable the head manager.
 - Only the head manager can disable a manager. The accounts that a disabled manager made still work,
