@@ -3,11 +3,13 @@ import ./conflicts { may_forbid }
 import ./dates { Period }
 import ./deal { Window, Windows }
 import ./rights { Outlet, Rights }
+import ./terms { Trigger }
 
 pub type Kind = exclusive | holdback
 
-// Days on which a deal might forbid some of the rights that were asked about.
-pub data Obstacle { deal: Text, kind: Kind, period: Period }
+// Days on which a deal might forbid some of the rights that were asked about. `after` is the
+// earliest start that waits out a holdback.
+pub data Obstacle { deal: Text, kind: Kind, period: Period, after: Trigger? = none }
 
 pub data Question { rights: Rights, span: Period, ignore_reservations: Bool }
 
@@ -83,7 +85,12 @@ fn obstacles_from(id: Str, window: Window, rights: Rights) -> List<Obstacle> {
     }
 
     if holdback.rights.overlaps(rights) {
-      found.push(Obstacle { deal: id, kind: :holdback, period: dates.widest_holdback(holdback) })
+      found.push(Obstacle {
+        deal: id,
+        kind: :holdback,
+        period: dates.widest_holdback(holdback),
+        after: holdback.start_after(id),
+      })
     }
   }
 

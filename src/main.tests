@@ -8,7 +8,7 @@ import server/request_search
 import server/scenarios { Reply, TestClient, anonymous, as_user, kill, start, wait }
 import ./rights { NamedRights, Rights, Territory }
 import ./samples { after, amendment, body_of, broadcast, holding_back, on, spanish_in, streaming }
-import ./terms { Event, Holdback, Leeway, Name, Point, Terms }
+import ./terms { Days, Event, Holdback, Leeway, Name, Point, Terms }
 
 with scenarios
 
@@ -587,6 +587,53 @@ test "a report is refused for any name that it doesn't know, whatever else it's 
       for query in ["{parameter}&{rest}", "{rest}&{parameter}"] {
         expect refusal(office.availability(query)) == "400 unknown_name"
       }
+    }
+  })
+}
+
+// Vix's year of streaming in Spain. With a delay of 91, it begins as Nova's holdback ends.
+fn stream(nova: Str, delay: Days = 91) -> Terms {
+  Terms { ..catch_up("Vix"), start: after(nova, :finale, delay), days: 365 }
+}
+
+fn trigger_json(deal: Str, airing: Str, days: Int) -> Text {
+  json.object().put("deal", deal).put("airing", airing).put("days", days).finish()
+}
+
+const streaming_since_march = "{spanish_streaming}&from=2026-03-01"
+
+test "the report gives the start that waits out a holdback, and none for an exclusive period" {
+  with_office(office => {
+    nova = office.sell(nova_broadcast())
+    report = office.availability(streaming_since_march)
+    expect report.text_at("safe.0.from") == "2026-12-07" and report.int_at("obstacles.size") == 1
+    expect report.json_at("obstacles.0.after") == trigger_json(nova, "finale", 91)
+
+    _ = office.reserve(stream(nova))
+    expect not office.availability(streaming_since_march).json_at("obstacles.1").contains("after")
+  })
+}
+
+test "the report gives the least delay that's allowed, if the holdback ends by an airing" {
+  (until, least): (Point, Int?) = each(
+    (Point { event: :finale, days: -14 }, some(0)),
+    (Point { event: :finale, days: -1 }, some(0)),
+    (Point { event: :premiere }, some(1)),
+    (Point { event: :finale, days: 36_524 }, some(36_525)),
+    (Point { event: :finale, days: 36_525 }, none),
+    (Point { event: :start, days: 200 }, none),
+    (Point { event: :end }, none),
+  )
+
+  with_office(office => {
+    var terms = nova_broadcast()
+    terms.holdbacks[0].until = until
+    id = office.reserve(terms)
+    report = office.availability(streaming_since_march)
+    if least is some(days) {
+      expect report.json_at("obstacles.0.after") == trigger_json(id, until.event.name, days)
+    } else {
+      expect not report.json_at("obstacles.0").contains("after")
     }
   })
 }

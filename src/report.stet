@@ -11,7 +11,7 @@ import ./dates { Period }
 import ./deal { Status, Window, Windows }
 import ./rights { Language, Medium, NamedRights, Rights, Territory }
 import ./state { database }
-import ./terms { Airing }
+import ./terms { Airing, Trigger }
 import ./views { DatePeriod, period_view }
 
 pub fn add_routes(edit router: http.Router<Text>) {
@@ -55,7 +55,14 @@ fn Asked.question(self, today: Date) -> Question {
   Question { rights, span, ignore_reservations: @ignore_reservations }
 }
 
-data ObstacleView { deal: Text, buyer: Text, status: Status, kind: Kind, period: DatePeriod }
+data ObstacleView {
+  deal: Text,
+  buyer: Text,
+  status: Status,
+  kind: Kind,
+  period: DatePeriod,
+  after: Trigger?,
+}
 
 fn obstacle_view(obstacle: Obstacle, windows: Windows) -> ObstacleView {
   deal = windows[obstacle.deal].deal
@@ -65,6 +72,7 @@ fn obstacle_view(obstacle: Obstacle, windows: Windows) -> ObstacleView {
     status: deal.status,
     kind: obstacle.kind,
     period: period_view(obstacle.period),
+    after: obstacle.after,
   }
 }
 

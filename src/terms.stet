@@ -35,6 +35,22 @@ pub data Point { event: Event, days: Offset = 0 }
 // No other buyer may use these rights on these days, including the first and the last.
 pub data Holdback { rights: Rights, from: Point, until: Point }
 
+// Which airing an event is, if it's one.
+table airing_of(event: Event) -> Airing? {
+  :premiere      => :premiere
+  :finale        => :finale
+  :start or :end => none
+}
+
+// Returns the earliest start that waits this holdback out, given the id of its deal.
+pub fn Holdback.start_after(self, deal: Str) -> Trigger? {
+  Trigger {
+    deal: DealId(deal),
+    airing: try airing_of(@until.event),
+    days: try Days.of(max(@until.days + 1, 0)),
+  }
+}
+
 pub type Holdbacks = List<Holdback> where it.size <= max_holdbacks
 
 pub data Terms {
