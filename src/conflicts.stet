@@ -1,7 +1,9 @@
 // When two deals are in each other's way. Holdbacks only keep other buyers from showing the drama,
-// so two of them never conflict.
+// so two of them never conflict. Nor does one conflict with a deal that waits it out, which names
+// the holdback's deal by its id. So wherever `id` comes before a window, it's that window's.
 import ./deal { Window, Windows }
 import ./rights { Outlet }
+import ./terms { Holdback }
 
 // Whether the buyer might turn out to have the right to show the drama there on that day.
 pub spec fn may_show(window: Window, outlet: Outlet, day: Int) -> Bool {
@@ -17,14 +19,17 @@ pub spec fn may_forbid(window: Window, outlet: Outlet, day: Int) -> Bool {
 }
 
 // Whether `window` might forbid that showing, and `other` might allow it. A buyer's own holdback
-// doesn't bind it, but its own exclusive period does.
-pub spec fn contests(window: Window, other: Window, outlet: Outlet, day: Int) -> Bool {
-  may_show(other, outlet, day)
-    and if window.deal.terms.buyer == other.deal.terms.buyer {
-      may_show(window, outlet, day)
-    } else {
-      may_forbid(window, outlet, day)
+// doesn't bind it, but its own exclusive period does. A holdback that's waited out contests
+// nothing.
+pub spec fn contests(id: Str, window: Window, other: Window, outlet: Outlet, day: Int) -> Bool {
+  is_held = window.deal.terms.buyer != other.deal.terms.buyer
+    and any holdback in window.deal.terms.holdbacks {
+      holdback.rights.covers(outlet)
+        and window.dates.widest_holdback(holdback).has(day)
+        and not other.deal.terms.start.waits_out(id, holdback)
     }
+
+  may_show(other, outlet, day) and (may_show(window, outlet, day) or is_held)
 }
 
 fn exclusive_blocks(window: Window, other: Window) -> Bool {
@@ -37,38 +42,60 @@ pub fn are_different_buyers(window: Window, other: Window) -> Bool {
   window.deal.terms.buyer != other.deal.terms.buyer
 }
 
-fn holdback_blocks(window: Window, other: Window) -> Bool {
+fn holdback_reaches(window: Window, holdback: Holdback, other: Window) -> Bool {
+  window.dates.widest_holdback(holdback).overlaps(other.dates.widest_period())
+    and holdback.rights.overlaps(other.deal.terms.rights)
+}
+
+fn holdback_blocks(id: Str, window: Window, other: Window) -> Bool {
   window.deal.terms.holdbacks.any(holdback => {
-    window.dates.widest_holdback(holdback).overlaps(other.dates.widest_period())
-      and holdback.rights.overlaps(other.deal.terms.rights)
+    holdback_reaches(window, holdback, other) and not other.deal.terms.start.waits_out(id, holdback)
+  }) and are_different_buyers(window, other)
+}
+
+// Whether `window` has a holdback that binds `other` and overlaps its widest period, but that it
+// waits out.
+pub fn is_waited_out(id: Str, window: Window, other: Window) -> Bool {
+  window.deal.terms.holdbacks.any(holdback => {
+    other.deal.terms.start.waits_out(id, holdback) and holdback_reaches(window, holdback, other)
   }) and are_different_buyers(window, other)
 }
 
 // Whether `window` might forbid a showing that `other` might allow.
-pub fn blocks(window: Window, other: Window) -> Bool {
+pub fn blocks(id: Str, window: Window, other: Window) -> Bool {
   claim every outlet: Outlet, day: Int {
-    if contests(window, other, outlet, day) { result }
+    if contests(id, window, other, outlet, day) { result }
   }
 
-  exclusive_blocks(window, other) or holdback_blocks(window, other)
+  exclusive_blocks(window, other) or holdback_blocks(id, window, other)
 }
 
 // Two deals are never called in conflict without a day and an outlet to show for it.
-pub proof fn blocks_have_cause(window: Window, other: Window) {
-  claim if blocks(window, other) {
-    any outlet: Outlet, day: Int { contests(window, other, outlet, day) }
+pub proof fn blocks_have_cause(id: Str, window: Window, other: Window) {
+  claim if blocks(id, window, other) {
+    any outlet: Outlet, day: Int { contests(id, window, other, outlet, day) }
   }
 }
 
-pub type Conflict = exclusive | their_holdback | own_holdback
+pub type Conflict = exclusive | their_holdback | own_holdback | waited_out
 
-// Returns the first reason why `own` and `theirs` can't both be confirmed.
-pub fn conflict(own: Window, theirs: Window) -> Conflict? {
-  claim (result is not none) == (blocks(own, theirs) or blocks(theirs, own))
+// Returns the first reason why `own` and `theirs` can't both be sold.
+pub fn conflict(own_id: Str, own: Window, their_id: Str, theirs: Window) -> Conflict? {
+  claim (result is not none) == (blocks(own_id, own, theirs) or blocks(their_id, theirs, own))
 
   if exclusive_blocks(theirs, own) { return :exclusive }
-  if holdback_blocks(theirs, own) { return :their_holdback }
-  if holdback_blocks(own, theirs) { return :own_holdback }
+  if holdback_blocks(their_id, theirs, own) { return :their_holdback }
+  if holdback_blocks(own_id, own, theirs) { return :own_holdback }
+  none
+}
+
+// The same, but two deals are also listed if they only overlap where one waits the other out.
+pub fn listed_conflict(own_id: Str, own: Window, their_id: Str, theirs: Window) -> Conflict? {
+  if conflict(own_id, own, their_id, theirs) is some(reason) { return reason }
+  if is_waited_out(own_id, own, theirs) or is_waited_out(their_id, theirs, own) {
+    return :waited_out
+  }
+
   none
 }
 
@@ -76,19 +103,19 @@ pub fn conflict(own: Window, theirs: Window) -> Conflict? {
 pub fn is_clear(id: Str, window: Window, windows: Windows) -> Bool {
   claim result == every other_id, other in windows {
     if other_id != id and other.deal.is_sold() {
-      not blocks(window, other) and not blocks(other, window)
+      not blocks(id, window, other) and not blocks(other_id, other, window)
     }
   }
 
   windows.all((other_id, other) => {
-    not other.deal.is_sold() or conflict(window, other) is none or other_id == id
+    not other.deal.is_sold() or conflict(id, window, other_id, other) is none or other_id == id
   })
 }
 
 pub spec fn is_conflict_free(windows: Windows) -> Bool {
   every id, window in windows {
     window.deal.status is not :confirmed or every other_id, other in windows {
-      other.deal.status is not :confirmed or not blocks(window, other) or id == other_id
+      other.deal.status is not :confirmed or not blocks(id, window, other) or id == other_id
     }
   }
 }

@@ -4,6 +4,8 @@ import ./terms { Terms }
 
 // A confirmed deal becomes disputed if an airing outside its range pushes it into another's way. It
 // still keeps others out, until a manager amends it, cancels it or confirms it again.
+//
+// A secured deal is saved as confirmed too. Only `shown_status` tells those two apart.
 pub type Status = reserved | confirmed | disputed
 
 pub data Deal {

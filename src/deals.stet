@@ -23,7 +23,9 @@ data DealList is Json { deals: List<DealView> }
 
 fn list(_: SignedIn<Text>, request: Request, drama: Str) -> DealList {
   database.read(request, state => state.read_schedule(drama, schedule => {
-    DealList { deals: schedule.windows.map((id, window) => deal_view(id, window)) }
+    DealList {
+      deals: schedule.windows.map((id, window) => deal_view(id, window, schedule.windows)),
+    }
   }))
 }
 

@@ -37,8 +37,8 @@ pub spec fn disputes_every_push(before: Windows, after: Windows) -> Bool {
           if a != b
               and old_first.deal.is_sold()
               and old_second.deal.is_sold()
-              and contests(first, second, outlet, day)
-              and not contests(old_first, old_second, outlet, day) {
+              and contests(a, first, second, outlet, day)
+              and not contests(a, old_first, old_second, outlet, day) {
             is_disputed_if_wider(first, old_first) and is_disputed_if_wider(second, old_second)
           }
         }
@@ -50,7 +50,9 @@ pub spec fn disputes_every_push(before: Windows, after: Windows) -> Bool {
 pub spec fn disputes_have_cause(before: Windows, after: Windows) -> Bool {
   every id, now in after {
     before.get(id)?.deal.status == now.deal.status or any other_id, other in after {
-      other_id != id and other.deal.is_sold() and (blocks(now, other) or blocks(other, now))
+      other_id != id
+        and other.deal.is_sold()
+        and (blocks(id, now, other) or blocks(other_id, other, now))
     }
   }
 }
@@ -74,7 +76,7 @@ pub fn with_disputes(before: Windows, after: Windows) -> Windows {
         first.deal.status is not :confirmed
           or second.deal.status is not :confirmed
           or a == b
-          or not blocks(first, second)
+          or not blocks(a, first, second)
       }
     } by {
       prove identical(first.deal.terms, after[a].deal.terms) and first.dates == after[a].dates
@@ -129,11 +131,11 @@ proof fn others_stay_apart(
   claim if a != b
       and after[a].deal.status is :confirmed
       and after[b].deal.status is :confirmed
-      and blocks(first, second) {
+      and blocks(a, first, second) {
     is_pushed(a, before, after) or is_pushed(b, before, after)
   }
 
-  narrowing.conflicts_narrow(after[a], after[b], before[a], before[b])
+  narrowing.conflicts_narrow(a, after[a], after[b], before[a], before[b])
 }
 
 proof fn every_push_is_disputed(before: Windows, after: Windows, marked: Windows) {
@@ -150,7 +152,8 @@ proof fn every_push_is_disputed(before: Windows, after: Windows, marked: Windows
   prove every a, _ in before {
     every b, _ in before {
       every outlet: Outlet, day: Int {
-        contests(marked[a], marked[b], outlet, day) == contests(after[a], after[b], outlet, day)
+        contests(a, marked[a], marked[b], outlet, day)
+          == contests(a, after[a], after[b], outlet, day)
       }
     }
   }
@@ -169,6 +172,6 @@ proof fn every_dispute_has_cause(before: Windows, after: Windows, marked: Window
 
   // The prover needs this to be quick.
   prove every a, first in after {
-    every b, second in after { blocks(marked[a], marked[b]) == blocks(first, second) }
+    every b, second in after { blocks(a, marked[a], marked[b]) == blocks(a, first, second) }
   }
 }

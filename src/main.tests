@@ -638,6 +638,34 @@ test "the report gives the least delay that's allowed, if the holdback ends by a
   })
 }
 
+// Each deal in a reply's `conflicts`, as its buyer, its status and the reason.
+fn conflicts_in(reply: Reply) -> List<Text> {
+  List.filled_by(reply.int_at("conflicts.size"), i => {
+    ["buyer", "status", "reason"].map(field => reply.text_at("conflicts.{i}.{field}")).join(" ")
+  })
+}
+
+test "a reservation that waits out a holdback is listed as that, and can't be confirmed" {
+  with_office(office => {
+    nova = office.sell(nova_broadcast())
+    vix = office.reserve(stream(nova))
+    expect conflicts_in(office.show(vix)) == ["Nova confirmed waited_out"]
+    expect conflicts_in(office.show(nova)) == ["Vix reserved waited_out"]
+    expect refusal(office.confirm(vix)) == "409 conflict"
+    expect standing(office.show(vix)) == "reserved 1"
+  })
+}
+
+test "a confirmed deal is secured once it's amended into a holdback that it waits out" {
+  with_office(office => {
+    nova = office.sell(nova_broadcast())
+    vix = office.sell(stream(nova, 181))
+    expect standing(office.amend(vix, 1, stream(nova))) == "secured 2"
+    expect office.baran.get(office.deals).text_at("deals.1.status") == "secured"
+    expect conflicts_in(office.show(nova)) == ["Vix secured waited_out"]
+  })
+}
+
 // This runs many times, each with a different fault inside `simulate`: a crash, a power loss, a
 // full disk or a failed sync.
 test "whatever fails, what was acknowledged is kept and a retry doesn't reserve twice" {

@@ -4,12 +4,13 @@
 import json { Json }
 import random
 import ./availability { availability, Question }
+import ./conflicts { Conflict, listed_conflict }
 import ./dates { Day, Period }
-import ./deal { Status }
 import ./named_terms { NamedTerms }
 import ./rights { Medium, NamedRights, Rights }
 import ./samples { after, on }
 import ./schedule { Schedule }
+import ./status { shown_status, ShownStatus }
 import ./terms { Airing, Event, Leeway, Point, Start, Terms }
 
 const ids: List<Text> = ["a", "b", "c", "d", "e"]
@@ -29,7 +30,7 @@ data Draft is Json {
   holdbacks: List<Clause>,
 }
 
-data Contract { terms: Draft, status: Status, revision: Int, premiere: Int?, finale: Int? }
+data Contract { terms: Draft, status: ShownStatus, revision: Int, premiere: Int?, finale: Int? }
 type Model = Map<Text, Contract>
 
 // The days of the start, the premiere, the finale and the end, in the order of `Event`.
@@ -133,11 +134,52 @@ fn reach_of(model: Model) -> Reach {
 
 fn is_sold(model: Model, id: Str) -> Bool { model[id].status is not :reserved }
 
-// Where `id`'s period meets the period of `other`, and where each of its holdbacks does, if `other`
-// is another buyer's.
+// Whether a deal with these terms waits out a holdback of the deal `id`.
+fn waits_out(terms: Draft, id: Str, clause: Clause) -> Bool {
+  :after(trigger) = terms.start else return false
+  trigger.deal == id
+    and clause.until.event.name == trigger.airing.name
+    and trigger.days > clause.until.days
+}
+
+// Where the holdbacks of `id` meet the period of `other`, if that's another buyer's. It's either
+// the ones that are waited out, or the rest.
+fn held(model: Model, reach: Reach, id: Str, other: Str, is_waited: Bool) -> List<Cells> {
+  var found = List<Cells>()
+  if model[id].terms.buyer == model[other].terms.buyer { return found }
+  for at, clause in model[id].terms.holdbacks {
+    if waits_out(model[other].terms, id, clause) == is_waited {
+      found.push(reach[id][at + 1].intersection(reach[other][0]))
+    }
+  }
+
+  found
+}
+
+fn is_held(model: Model, reach: Reach, id: Str, other: Str, is_waited: Bool) -> Bool {
+  held(model, reach, id, other, is_waited).any(cells => not cells.is_empty())
+}
+
+// Where `id`'s period meets the period of `other`, and where each holdback does that isn't waited
+// out.
 fn overlaps(model: Model, reach: Reach, id: Str, other: Str) -> List<Cells> {
-  binding = if model[id].terms.buyer == model[other].terms.buyer { 1 } else { reach[id].size }
-  reach[id][..binding].map(part => part.intersection(reach[other][0]))
+  List.filled(1, reach[id][0].intersection(reach[other][0])) + held(model, reach, id, other, false)
+}
+
+fn reason_listed(model: Model, reach: Reach, id: Str, other: Str) -> Conflict? {
+  if reach[id][0].has_any(reach[other][0]) { return :exclusive }
+  if is_held(model, reach, other, id, false) { return :their_holdback }
+  if is_held(model, reach, id, other, false) { return :own_holdback }
+  is_waited = is_held(model, reach, other, id, true) or is_held(model, reach, id, other, true)
+  if is_waited { :waited_out } else { none }
+}
+
+fn status_if_approved(model: Model, reach: Reach, id: Str) -> ShownStatus {
+  if model.any((other, _) => is_held(model, reach, other, id, true)) {
+    :secured
+  } else {
+    :confirmed
+  }
 }
 
 // The sold deals that this one conflicts with.
@@ -209,7 +251,8 @@ fn stepped(before: Model, id: Str, step: Step) -> Model? {
       model[id] = Contract { ..contract, terms, revision: revision + 1 }
     }
     :cancel => if contract.premiere is none { _ = model.swap_remove(id) } else { return none }
-    :confirm => if rivals(model, id).is_empty() {
+    :confirm => if rivals(model, id).is_empty()
+        and status_if_approved(model, reach_of(model), id) is :confirmed {
       model[id].status = :confirmed
     } else {
       return none
@@ -232,6 +275,13 @@ fn stepped(before: Model, id: Str, step: Step) -> Model? {
   if not model.keys().all(key => is_anchored(model, key)) { return none }
   if step is :amend(_, _) and model.keys().any(key => has_new_overlap(before, model, key)) {
     return none
+  }
+
+  reach = reach_of(model)
+  for key in model.keys() {
+    if model[key].status is :confirmed | :secured {
+      model[key].status = status_if_approved(model, reach, key)
+    }
   }
 
   model
@@ -317,9 +367,17 @@ fn draw_step(edit rng: random.Rng, model: Model, id: Str) -> Step {
 
 fn expect_agreement(schedule: Schedule, model: Model) {
   expect schedule.windows.size == model.size
+  reach = reach_of(model)
   for id, contract in model {
     window = schedule.window(id)
-    expect window.deal.status == contract.status and window.deal.revision == contract.revision
+    expect shown_status(window, schedule.windows) == contract.status
+    expect window.deal.revision == contract.revision
+    for other_id, other in schedule.windows {
+      if other_id == id { continue }
+      expect listed_conflict(id, window, other_id, other)
+        == reason_listed(model, reach, id, other_id)
+    }
+
     for event in Event.all {
       range = window.dates.of_event(event)
       expect (Int(range.earliest), Int(range.latest)) == range_of(model, id, event)

@@ -35,8 +35,10 @@ pub spec fn is_narrower(now: Window, was: Window) -> Bool {
 }
 
 // Narrowing never brings two deals into conflict.
-pub proof fn conflicts_narrow(a: Window, b: Window, old_a: Window, old_b: Window) {
-  claim if is_narrower(a, old_a) and is_narrower(b, old_b) and blocks(a, b) { blocks(old_a, old_b) }
+pub proof fn conflicts_narrow(id: Str, a: Window, b: Window, old_a: Window, old_b: Window) {
+  claim if is_narrower(a, old_a) and is_narrower(b, old_b) and blocks(id, a, b) {
+    blocks(id, old_a, old_b)
+  }
 }
 
 pub proof fn everything_narrows(before: Windows, after: Windows) {
@@ -47,7 +49,7 @@ pub proof fn everything_narrows(before: Windows, after: Windows) {
 
   claim every a, old_a in before {
     every b, old_b in before {
-      if blocks(after[a], after[b]) { blocks(old_a, old_b) }
+      if blocks(a, after[a], after[b]) { blocks(a, old_a, old_b) }
     }
   }
 }

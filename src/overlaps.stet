@@ -7,17 +7,18 @@ import ./narrowing { is_narrower }
 import ./rights { Outlet, Rights }
 
 // Whether these rights and days overlap `other`'s period anywhere but where that used to overlap
-// `was`'s period, or a holdback of `was` that bound it.
+// `was`'s period, or a holdback of `was` that bound it and that it didn't wait out.
 fn is_new_overlap(
   rights: Rights,
   days: Period,
   other: Window,
+  id: Str,
   was: Window,
   other_was: Window,
 ) -> Bool {
   claim every outlet: Outlet, day: Int {
     if not result and rights.covers(outlet) and days.has(day) and may_show(other, outlet, day) {
-      contests(was, other_was, outlet, day)
+      contests(id, was, other_was, outlet, day)
     }
   }
 
@@ -34,6 +35,7 @@ fn is_new_overlap(
     or are_different_buyers(was, other_was) and was.deal.terms.holdbacks.any(holdback => {
       was.dates.widest_holdback(holdback).has_shared(days, their_days)
         and holdback.rights.has_shared(rights, their_rights)
+        and not other_was.deal.terms.start.waits_out(id, holdback)
     })
 
   not (was_shown and was_forbidden)
@@ -46,31 +48,47 @@ spec fn is_no_wider(now: Window, was: Window) -> Bool {
     and now.dates.is_within(was.dates)
 }
 
-// Whether neither deal is any wider, and they still have one buyer if they did before.
-spec fn are_no_wider(window: Window, other: Window, was: Window, other_was: Window) -> Bool {
+// Whether neither deal is any wider, they still have one buyer if they did before, and `other`
+// still waits out each holdback that it did.
+spec fn are_no_wider(
+  id: Str,
+  window: Window,
+  other: Window,
+  was: Window,
+  other_was: Window,
+) -> Bool {
   is_no_wider(window, was)
     and is_no_wider(other, other_was)
     and if was.deal.terms.buyer == other_was.deal.terms.buyer {
       window.deal.terms.buyer == other.deal.terms.buyer
     }
+    and every holdback in was.deal.terms.holdbacks {
+      if other_was.deal.terms.start.waits_out(id, holdback) {
+        other.deal.terms.start.waits_out(id, holdback)
+      }
+    }
 }
 
-// Whether `window`'s period, or a holdback that binds `other`, newly overlaps `other`'s period.
-pub fn blocks_more(window: Window, other: Window, was: Window, other_was: Window) -> Bool {
+// Whether `window`'s period, or a holdback that binds `other` and isn't waited out, newly overlaps
+// `other`'s period.
+pub fn blocks_more(id: Str, window: Window, other: Window, was: Window, other_was: Window) -> Bool {
   claim every outlet: Outlet, day: Int {
-    if not result and contests(window, other, outlet, day) { contests(was, other_was, outlet, day) }
+    if not result and contests(id, window, other, outlet, day) {
+      contests(id, was, other_was, outlet, day)
+    }
   }
 
-  claim if result { blocks(window, other) }
-  claim if are_no_wider(window, other, was, other_was) { not result }
-  claim if blocks(window, other) and not blocks(was, other_was) { result } by {
-    conflicts.blocks_have_cause(window, other)
+  claim if result { blocks(id, window, other) }
+  claim if are_no_wider(id, window, other, was, other_was) { not result }
+  claim if blocks(id, window, other) and not blocks(id, was, other_was) { result } by {
+    conflicts.blocks_have_cause(id, window, other)
   }
 
   Window { deal, dates, .. } = window
-  is_new_overlap(deal.terms.rights, dates.widest_period(), other, was, other_was)
+  is_new_overlap(deal.terms.rights, dates.widest_period(), other, id, was, other_was)
     or are_different_buyers(window, other) and deal.terms.holdbacks.any(holdback => {
-      is_new_overlap(holdback.rights, dates.widest_holdback(holdback), other, was, other_was)
+      is_new_overlap(holdback.rights, dates.widest_holdback(holdback), other, id, was, other_was)
+        and not other.deal.terms.start.waits_out(id, holdback)
     })
 }
 
@@ -81,17 +99,18 @@ pub fn gains_overlap(id: Str, before: Windows, after: Windows) -> Bool {
     == (after[id].deal.is_sold() and any other_id, other in after {
       other_id != id
         and other.deal.is_sold()
-        and (blocks_more(after[id], other, before[id], before[other_id])
-          or blocks_more(other, after[id], before[other_id], before[id]))
+        and (blocks_more(id, after[id], other, before[id], before[other_id])
+          or blocks_more(other_id, other, after[id], before[other_id], before[id]))
     })
 
   (was, now) = (before[id], after[id])
   now.deal.is_sold() and after.any((other_id, other) => {
     other.deal.is_sold()
-      and conflict(now, other) is not none  // This rules most pairs out before any lookup.
+      // This rules most pairs out before any lookup.
+      and conflict(id, now, other_id, other) is not none
       and other_id != id
-      and (blocks_more(now, other, was, before[other_id])
-        or blocks_more(other, now, before[other_id], was))
+      and (blocks_more(id, now, other, was, before[other_id])
+        or blocks_more(other_id, other, now, before[other_id], was))
   })
 }
 
@@ -103,27 +122,27 @@ pub spec fn keeps_others_out(before: Windows, after: Windows) -> Bool {
         if a != b
             and first.deal.is_sold()
             and second.deal.is_sold()
-            and contests(first, second, outlet, day) {
+            and contests(a, first, second, outlet, day) {
           before.get(a) is some(old_first)
             and before.get(b) is some(old_second)
             and old_first.deal.is_sold()
             and old_second.deal.is_sold()
-            and contests(old_first, old_second, outlet, day)
+            and contests(a, old_first, old_second, outlet, day)
         }
       }
     }
   }
 }
 
-// Whether any two sold deals that conflict in `after` are no wider than they were, and haven't gone
-// from one buyer to two.
+// Whether any two sold deals that conflict in `after` are no wider than they were, haven't gone
+// from one buyer to two, and haven't stopped waiting out a holdback.
 pub spec fn is_harmless(before: Windows, after: Windows) -> Bool {
   every a, first in after {
     every b, second in after {
-      if a != b and first.deal.is_sold() and second.deal.is_sold() and blocks(first, second) {
+      if a != b and first.deal.is_sold() and second.deal.is_sold() and blocks(a, first, second) {
         before.get(a) is some(old_first)
           and before.get(b) is some(old_second)
-          and are_no_wider(first, second, old_first, old_second)
+          and are_no_wider(a, first, second, old_first, old_second)
       }
     }
   }
@@ -140,10 +159,10 @@ pub proof fn narrower_is_harmless(before: Windows, plan: Windows, after: Windows
 
   prove every a, first in after {
     every b, second in after {
-      if blocks(first, second) { blocks(plan[a], plan[b]) }
+      if blocks(a, first, second) { blocks(a, plan[a], plan[b]) }
     }
   } by {
-    narrowing.conflicts_narrow(first, second, plan[a], plan[b])
+    narrowing.conflicts_narrow(a, first, second, plan[a], plan[b])
   }
 }
 
@@ -167,7 +186,7 @@ pub fn has_new_overlap(amended: Str, before: Windows, after: Windows) -> Bool {
   prove is_found or every a, first in after {
     every b, second in after {
       if a != b and first.deal.is_sold() and second.deal.is_sold() {
-        not blocks_more(first, second, before[a], before[b])
+        not blocks_more(a, first, second, before[a], before[b])
       }
     }
   }

@@ -8,9 +8,10 @@ import server/http { Request, SignedIn }
 import server/verbs { Verbs }
 import ./availability { availability, Kind, Obstacle, Question }
 import ./dates { Period }
-import ./deal { Status, Window, Windows }
+import ./deal { Window, Windows }
 import ./rights { Language, Medium, NamedRights, Rights, Territory }
 import ./state { database }
+import ./status { shown_status, ShownStatus }
 import ./terms { Airing, Trigger }
 import ./views { DatePeriod, period_view }
 
@@ -58,18 +59,18 @@ fn Asked.question(self, today: Date) -> Question {
 data ObstacleView {
   deal: Text,
   buyer: Text,
-  status: Status,
+  status: ShownStatus,
   kind: Kind,
   period: DatePeriod,
   after: Trigger?,
 }
 
 fn obstacle_view(obstacle: Obstacle, windows: Windows) -> ObstacleView {
-  deal = windows[obstacle.deal].deal
+  window = windows[obstacle.deal]
   ObstacleView {
     deal: obstacle.deal,
-    buyer: deal.terms.buyer,
-    status: deal.status,
+    buyer: window.deal.terms.buyer,
+    status: shown_status(window, windows),
     kind: obstacle.kind,
     period: period_view(obstacle.period),
     after: obstacle.after,

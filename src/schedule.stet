@@ -9,6 +9,7 @@ import ./disputes { disputes_every_push, disputes_have_cause, with_disputes }
 import ./narrowing
 import ./overlaps { has_new_overlap, is_harmless, keeps_others_out }
 import ./refusal { Refusal }
+import ./status { has_to_wait }
 import ./terms { Airing, Terms }
 
 pub const max_deals = 1000
@@ -99,7 +100,8 @@ pub fn Schedule.confirm(edit self, id: Str, revision: Int) {
     == (old @windows.get(id) is some(window)
       and window.deal.revision == revision
       and is_trigger_sold(window.deal.terms, old @windows)
-      and is_clear(id, window, old @windows))
+      and is_clear(id, window, old @windows)
+      and not has_to_wait(window, old @windows))
   claim if succeeds and old @windows.get(id) is some(was) {
     identical(@windows.get(id), Window { ..was, deal: Deal { ..was.deal, status: :confirmed } })
   }
@@ -112,7 +114,7 @@ pub fn Schedule.confirm(edit self, id: Str, revision: Int) {
   window = @window(id)
   if window.deal.revision != revision { fail Refusal.stale_revision }
   if not is_trigger_sold(window.deal.terms, @windows) { fail Refusal.trigger_not_sold }
-  if not is_clear(id, window, @windows) { fail Refusal.conflict }
+  if not is_clear(id, window, @windows) or has_to_wait(window, @windows) { fail Refusal.conflict }
   @windows[id].deal.status = :confirmed
 }
 

@@ -42,6 +42,15 @@ table airing_of(event: Event) -> Airing? {
   :start or :end => none
 }
 
+// Whether this start comes after the holdback has ended, whenever its airing turns out to be.
+// `deal` is the id of the holdback's own deal.
+pub fn Start.waits_out(self, deal: Str, holdback: Holdback) -> Bool {
+  self is :after(trigger)
+    and trigger.days > holdback.until.days
+    and airing_of(holdback.until.event) == trigger.airing
+    and trigger.deal == deal
+}
+
 // Returns the earliest start that waits this holdback out, given the id of its deal.
 pub fn Holdback.start_after(self, deal: Str) -> Trigger? {
   Trigger {

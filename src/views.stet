@@ -1,11 +1,12 @@
 // What clients are shown of a deal, with days as calendar dates.
 import json { Json }
 import time { Date }
-import ./conflicts { conflict, Conflict }
+import ./conflicts { Conflict, listed_conflict }
 import ./dates { Day, Period, Range }
-import ./deal { Status, Window }
+import ./deal { Window, Windows }
 import ./named_terms { ShownTerms }
 import ./schedule { Schedule }
+import ./status { shown_status, ShownStatus }
 import ./terms { Leeway }
 
 data DateRange { earliest: Date, latest: Date, aired: Bool? = none, in_breach: Bool? = none }
@@ -14,7 +15,7 @@ pub data DatePeriod is Json { from: Date, until: Date }
 
 pub data DealView is Json {
   id: Text,
-  status: Status,
+  status: ShownStatus,
   revision: Int,
   agent: Text,
   terms: ShownTerms,
@@ -24,7 +25,7 @@ pub data DealView is Json {
   conflicts: List<ConflictView>? = none,  // left out of lists, which would have one for each pair
 }
 
-data ConflictView { deal: Text, buyer: Text, status: Status, reason: Conflict }
+data ConflictView { deal: Text, buyer: Text, status: ShownStatus, reason: Conflict }
 
 fn range_view(range: Range) -> DateRange {
   DateRange {
@@ -47,11 +48,11 @@ pub fn period_view(period: Period) -> DatePeriod {
   DatePeriod { from: Date.from_day_number(period.first), until: Date.from_day_number(period.last) }
 }
 
-pub fn deal_view(id: Str, window: Window) -> DealView {
+pub fn deal_view(id: Str, window: Window, windows: Windows) -> DealView {
   Window { deal, dates, .. } = window
   DealView {
     id,
-    status: deal.status,
+    status: shown_status(window, windows),
     revision: deal.revision,
     agent: deal.agent,
     terms: ShownTerms { terms: deal.terms },
@@ -74,19 +75,23 @@ pub fn full_view(schedule: Schedule, id: Str) -> DealView {
     ConflictView {
       deal: other_id,
       buyer: other.deal.terms.buyer,
-      status: other.deal.status,
-      reason: try conflict(window, other),
+      status: shown_status(other, schedule.windows),
+      reason: try listed_conflict(id, window, other_id, other),
     }
   })
 
-  DealView { ..deal_view(id, window), conflicts: found }
+  DealView { ..deal_view(id, window, schedule.windows), conflicts: found }
 }
 
 pub data Changes is Json { changed: List<DealView> }
 
+// A deal's status can change while its window doesn't, if only a holdback that it waits out moves.
 pub fn changes_view(before: Schedule, after: Schedule) -> Changes {
   changed = after.windows.filter_map((id, window) => {
-    if before.windows.get(id) == window { none } else { deal_view(id, window) }
+    is_same = before.windows.get(id) == window
+      and shown_status(window, before.windows) == shown_status(window, after.windows)
+
+    if is_same { none } else { deal_view(id, window, after.windows) }
   })
 
   Changes { changed }
