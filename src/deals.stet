@@ -17,6 +17,7 @@ pub fn add_routes(edit router: http.Router<Text>) {
   router.write("PUT /dramas/:drama/deals/:id", amend)
   router.write("DELETE /dramas/:drama/deals/:id", cancel)
   router.write("POST /dramas/:drama/deals/:id/confirm", confirm)
+  router.write("POST /dramas/:drama/deals/:id/secure", secure)
 }
 
 data DealList is Json { deals: List<DealView> }
@@ -83,6 +84,19 @@ fn confirm(
 ) -> Response {
   database.write(request, manager, (state, _) => state.edit_schedule(drama, schedule => {
     schedule.confirm(id, approval.revision)
+    http.json_of(200, full_view(schedule, id))
+  }))
+}
+
+fn secure(
+  manager: Staff<Text>,
+  request: Request,
+  drama: Str,
+  id: Str,
+  approval: Approval,
+) -> Response {
+  database.write(request, manager, (state, _) => state.edit_schedule(drama, schedule => {
+    schedule.secure(id, approval.revision)
     http.json_of(200, full_view(schedule, id))
   }))
 }

@@ -666,6 +666,81 @@ test "a confirmed deal is secured once it's amended into a holdback that it wait
   })
 }
 
+fn Office.secure(self, id: Str, revision: Int = 1) -> Reply {
+  @meral.post("{@deals}/{id}/secure", json.object().put("revision", revision).finish())
+}
+
+fn Office.sell_secured(self, terms: Terms) -> Text {
+  id = @reserve(terms)
+  expect standing(@secure(id)) == "secured 1"
+  id
+}
+
+fn widest_period(reply: Reply) -> Text {
+  "{reply.text_at("widest_period.from")} to {reply.text_at("widest_period.until")}"
+}
+
+test "a manager secures a deal that waits out a holdback, and it's then out of its agent's hands" {
+  with_office(office => {
+    nova = office.sell(nova_broadcast())
+    vix = office.reserve(stream(nova))
+    path = "{office.deals}/{vix}"
+    expect office.ayla.post("{path}/secure", `{"revision":1}`).status() == 403
+    expect refusal(office.secure(vix, 2)) == "409 stale_revision"
+    for _ in 0..2 {
+      reply = office.secure(vix)
+      expect reply.status() == 200 and standing(reply) == "secured 1"
+      expect widest_period(reply) == "2026-09-08 to 2027-12-06"
+    }
+
+    expect refusal(office.confirm(vix)) == "409 conflict"
+    expect standing(office.confirm(nova)) == "confirmed 1"
+    expect standing(office.secure(nova)) == "confirmed 1"
+    expect refusal(office.ayla.put(path, amendment(1, stream(nova, 92)))) == "403 not_allowed"
+    expect refusal(office.ayla.delete(path)) == "403 not_allowed"
+    kill()
+    start([])
+    expect standing(office.show(vix)) == "secured 1"
+    expect office.meral.delete(path).status() == 204
+  })
+}
+
+const after_the_stream = 21_159  // 2027-12-07
+
+fn rival_stream(first_day: time.DayNumber) -> Terms {
+  Terms { ..catch_up("Mega", first_day), days: 365 }
+}
+
+test "a secured deal counts in the report, and keeps a rival out" {
+  with_office(office => {
+    vix = office.sell_secured(stream(office.sell(nova_broadcast())))
+    report = office.availability("{streaming_since_march}&ignore_reservations=true")
+    expect report.text_at("safe.0.from") == "2027-12-07"
+    expect report.text_at("obstacles.1.deal") == vix
+    expect report.text_at("obstacles.1.status") == "secured"
+    expect not report.json_at("obstacles.1").contains("after")
+
+    early = office.reserve(rival_stream(after_the_stream - 1))
+    for reply in [office.confirm(early), office.secure(early)] {
+      expect refusal(reply) == "409 conflict"
+    }
+
+    expect standing(office.secure(office.reserve(rival_stream(after_the_stream)))) == "confirmed 1"
+  })
+}
+
+test "when rival deals are secured and confirmed at the same time, exactly one wins" {
+  with_office(office => {
+    nova = office.sell(nova_broadcast())
+    rivals = List.filled_by(3, i => office.reserve(stream(nova, [91, 92, 181][i])))
+    statuses = simulate(only: [], () => tasks.map_index(3, i => {
+      if i < 2 { office.secure(rivals[i]).status() } else { office.confirm(rivals[i]).status() }
+    }))
+
+    expect statuses.sorted() == [200, 409, 409]
+  })
+}
+
 // This runs many times, each with a different fault inside `simulate`: a crash, a power loss, a
 // full disk or a failed sync.
 test "whatever fails, what was acknowledged is kept and a retry doesn't reserve twice" {
@@ -765,6 +840,7 @@ fn set_up_staff(name: Str) -> Customer {
   }
 
   expect agent.delete("{office.deals}/{dropped}").status() == 204
+  _ = office.sell_secured(streaming("ES", after(spain, :finale, 91)))
   expect office.record(spain, "premiere", "2027-01-05").status() == 200
   expect office.record(spain, "finale", "2027-02-05").status() == 200
   expect manager.delete("{office.deals}/{spain}/airings/finale").status() == 200
@@ -779,6 +855,7 @@ fn set_up_staff(name: Str) -> Customer {
       (agent, "POST /dramas"),
       (agent, "POST DELETE /staff/*"),
       (agent, "POST /dramas/:drama/deals/:id/confirm"),
+      (agent, "POST /dramas/:drama/deals/:id/secure"),
       (agent, "PUT DELETE /dramas/:drama/deals/:id/airings/:airing"),
     ],
   }

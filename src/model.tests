@@ -222,6 +222,7 @@ type Step =
   | amend(revision: Int, terms: Draft)
   | cancel
   | confirm
+  | secure
   | record(Airing, Day)
   | force(Airing, Day?)
 
@@ -254,6 +255,11 @@ fn stepped(before: Model, id: Str, step: Step) -> Model? {
     :confirm => if rivals(model, id).is_empty()
         and status_if_approved(model, reach_of(model), id) is :confirmed {
       model[id].status = :confirmed
+    } else {
+      return none
+    }
+    :secure => if rivals(model, id).is_empty() {
+      model[id].status = status_if_approved(model, reach_of(model), id)
     } else {
       return none
     }
@@ -295,6 +301,7 @@ fn apply(edit schedule: Schedule, id: Str, step: Step) {
     :amend(revision, draft) => schedule.amend(id, revision, as_sent(draft))
     :cancel => schedule.cancel(id)
     :confirm => schedule.confirm(id, schedule.window(id).deal.revision)
+    :secure => schedule.secure(id, schedule.window(id).deal.revision)
     :record(airing, day) => schedule.record(id, airing, day)
     :force(airing, day) => schedule.force_airing(id, airing, day)
   }
@@ -346,16 +353,29 @@ fn draw_terms(edit rng: random.Rng) -> Draft {
   }
 }
 
+// If a sold deal has a holdback, these often ask for its rights from about the day that it ends.
+fn draw_terms_among(edit rng: random.Rng, model: Model) -> Draft {
+  terms = draw_terms(edit rng)
+  holders = model.keys().filter(id => is_sold(model, id) and model[id].terms.holdbacks.size > 0)
+  if holders.is_empty() or rng.below(2) == 0 { return terms }
+  holder = pick(edit rng, holders)
+  clause = pick(edit rng, model[holder].terms.holdbacks)
+  airing = Airing.from_name(clause.until.event.name) else pick(edit rng, Airing.all)
+  delay = max(clause.until.days + pick(edit rng, [0, 1, 1, 1, 2]), 0)
+  Draft { ..terms, buyer: "Vix", rights: clause.rights, start: after(holder, airing, delay) }
+}
+
 // Airings are drawn in and around their ranges.
 fn draw_step(edit rng: random.Rng, model: Model, id: Str) -> Step {
-  if not model.has(id) and rng.below(8) > 0 { return :reserve(draw_terms(edit rng)) }
+  if not model.has(id) and rng.below(8) > 0 { return :reserve(draw_terms_among(edit rng, model)) }
   (airing, event) = pick(edit rng, [(Airing.premiere, Event.premiere), (:finale, :finale)])
   earliest = if model.has(id) { range_of(model, id, event).0 } else { 0 }
   revision = model.get(id)?.revision else 1
   match rng.below(14) {
-    0 | 1 => :amend(revision, draw_terms(edit rng))
+    0 | 1 => :amend(revision, draw_terms_among(edit rng, model))
     2 => :cancel
-    3..=5 => :confirm
+    3 => :confirm
+    4 | 5 => :secure
     6..=8 => :record(airing, earliest - 1 + rng.below(5))
     9 | 10 => :force(airing, earliest - 8 + rng.below(20))
     11 => :force(airing, none)
@@ -414,24 +434,26 @@ fn step_both(edit schedule: Schedule, edit model: Model, id: Str, step: Step) {
   expect_agreement(schedule, model)
 }
 
-// Returns whether a deal was ever disputed.
-fn compare(seed: u64) -> Bool {
-  var rng = random.new(seed), schedule = Schedule.new(), model = Model(), has_disputed = false
+// Returns each status that a deal ever had.
+fn compare(seed: u64) -> List<ShownStatus> {
+  var rng = random.new(seed), schedule = Schedule.new(), model = Model(), seen = List<ShownStatus>()
   for _ in 0..120 {
     id = pick(edit rng, ids)
     step = draw_step(edit rng, model, id)
     step_both(edit schedule, edit model, id, step)
     expect_same_safe_days(schedule, model, draw_scope(edit rng))
-    if model.any((_, contract) => contract.status is :disputed) { has_disputed = true }
+    for _, contract in model { seen.push_unique(contract.status) }
   }
 
-  has_disputed
+  seen
 }
 
 test "a schedule agrees with the model" (seed: u64) { _ = compare(seed) }
 
-test "the comparison gets as far as disputes" {
-  expect List.filled_by(40, seed => compare(u64(seed))).count(it => it) >= 4
+test "the comparison gets as far as disputes and secured deals" {
+  runs = List.filled_by(40, seed => compare(u64(seed)))
+  expect runs.count(seen => seen.has(:disputed)) >= 4
+  expect runs.count(seen => seen.has(:secured)) >= 4
 }
 
 test "each holdback in a small world is accepted only if some airings would give it a day" {

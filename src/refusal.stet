@@ -7,11 +7,11 @@ pub table Refusal  | status: u16 | reason: Literal {
   outside_calendar | 422         | "a date would fall outside the years 1900 to 8999"
   circle           | 409         | "deals' dates would depend on each other in a circle"
   conflict         | 409         | "it could overlap the exclusive period or a holdback of a deal that's been sold"
-  trigger_not_sold | 409         | "the deal that it starts after has to be confirmed first"
+  trigger_not_sold | 409         | "the deal that it starts after has to be confirmed or secured first"
   stale_revision   | 409         | "the deal's terms aren't at that revision, so read them again"
   has_dependents   | 409         | "another deal starts after this one, so amend or cancel that first"
   has_aired        | 409         | "a deal that has aired can't be canceled"
-  not_sold         | 409         | "the deal has to be confirmed before an airing is recorded"
+  not_sold         | 409         | "the deal has to be confirmed or secured before an airing is recorded"
   out_of_order     | 409         | "a finale can only be recorded with a premiere on or before its day"
   outside_range    | 409         | "that date is outside the airing's range, so it takes force"
   not_yet_aired    | 422         | "an airing can't be recorded before its day"

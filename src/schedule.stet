@@ -95,6 +95,13 @@ fn is_trigger_sold(terms: Terms, windows: Windows) -> Bool {
 }
 
 // `revision` says which terms the manager has read, since an agent may have amended them since.
+fn Schedule.check_approval(self, id: Str, revision: Int) {
+  window = @window(id)
+  if window.deal.revision != revision { fail Refusal.stale_revision }
+  if not is_trigger_sold(window.deal.terms, @windows) { fail Refusal.trigger_not_sold }
+  if not is_clear(id, window, @windows) { fail Refusal.conflict }
+}
+
 pub fn Schedule.confirm(edit self, id: Str, revision: Int) {
   claim succeeds
     == (old @windows.get(id) is some(window)
@@ -111,10 +118,28 @@ pub fn Schedule.confirm(edit self, id: Str, revision: Int) {
     other == id or identical(@windows.get(other), old @windows.get(other))
   }
 
-  window = @window(id)
-  if window.deal.revision != revision { fail Refusal.stale_revision }
-  if not is_trigger_sold(window.deal.terms, @windows) { fail Refusal.trigger_not_sold }
-  if not is_clear(id, window, @windows) or has_to_wait(window, @windows) { fail Refusal.conflict }
+  @check_approval(id, revision)
+  if has_to_wait(@windows[id], @windows) { fail Refusal.conflict }
+  @windows[id].deal.status = :confirmed
+}
+
+// Works as `confirm` does, but also accepts a deal that has to wait out a holdback.
+pub fn Schedule.secure(edit self, id: Str, revision: Int) {
+  claim succeeds
+    == (old @windows.get(id) is some(window)
+      and window.deal.revision == revision
+      and is_trigger_sold(window.deal.terms, old @windows)
+      and is_clear(id, window, old @windows))
+  claim if succeeds and old @windows.get(id) is some(was) {
+    identical(@windows.get(id), Window { ..was, deal: Deal { ..was.deal, status: :confirmed } })
+  }
+
+  claim if fails { identical(self, old self) }
+  claim every other: Text {
+    other == id or identical(@windows.get(other), old @windows.get(other))
+  }
+
+  @check_approval(id, revision)
   @windows[id].deal.status = :confirmed
 }
 

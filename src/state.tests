@@ -33,13 +33,18 @@ test "an agent changes only their own reservations" {
   expect is_allowed_in_schedule(schedule => schedule.cancel(id)) == (id == "own")
 }
 
-test "an agent can't confirm a deal, or reserve in another's name" {
+test "an agent can't confirm or secure a deal, or reserve in another's name" {
   chile = broadcast("CL", on(0))
   expect is_allowed_in_schedule(schedule => schedule.reserve("new", chile, "ayla"))
   expect not is_allowed_in_schedule(schedule => schedule.reserve("new", chile, "baran"))
   expect not is_allowed_in_schedule(schedule => {
     schedule.amend("own", 1, chile)
     schedule.confirm("own", 2)
+  })
+
+  expect not is_allowed_in_schedule(schedule => {
+    schedule.amend("own", 1, chile)
+    schedule.secure("own", 2)
   })
 }
 
