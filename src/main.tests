@@ -6,7 +6,7 @@ import time
 import server/access_test { Customer }
 import server/request_search
 import server/scenarios { Reply, TestClient, anonymous, as_user, kill, start, wait }
-import ./rights { NamedRights, Rights, Territory }
+import ./rights { Medium, NamedRights, Rights, Territory }
 import ./samples { after, amendment, body_of, broadcast, holding_back, on, spanish_in, streaming }
 import ./terms { Days, Event, Holdback, Leeway, Name, Point, Terms }
 
@@ -626,9 +626,7 @@ test "the report gives the least delay that's allowed, if the holdback ends by a
   )
 
   with_office(office => {
-    var terms = nova_broadcast()
-    terms.holdbacks[0].until = until
-    id = office.reserve(terms)
+    id = office.reserve(nova_holding_back_until(until))
     report = office.availability(streaming_since_march)
     if least is some(days) {
       expect report.json_at("obstacles.0.after") == trigger_json(id, until.event.name, days)
@@ -738,6 +736,200 @@ test "when rival deals are secured and confirmed at the same time, exactly one w
     }))
 
     expect statuses.sorted() == [200, 409, 409]
+  })
+}
+
+fn holdback_of(medium: Medium, until: Point) -> Holdback {
+  Holdback { rights: spanish_in("ES", medium), from: Point { event: :start }, until }
+}
+
+test "only a delay past the holdback's own airing waits it out" {
+  with_office(office => {
+    nova = office.sell(nova_broadcast())
+    own = holdback_of(:broadcast, Point { event: :end })
+    (terms, reason) = each(
+      (stream(nova, 90), "their_holdback"),
+      (Terms { ..stream(nova), start: after(nova, :premiere, 191) }, "their_holdback"),
+      (Terms { ..stream(nova), holdbacks: [own] }, "own_holdback"),
+    )
+
+    vix = office.reserve(terms)
+    expect refusal(office.secure(vix)) == "409 conflict"
+    expect conflicts_in(office.show(vix)) == ["Nova confirmed {reason}"]
+  })
+}
+
+test "a longer chain doesn't wait a holdback out" {
+  with_office(office => {
+    nova = office.sell(nova_broadcast())
+    chile = office.sell(broadcast("CL", after(nova, :finale, 0)))
+    vix = office.reserve(stream(chile))
+    expect refusal(office.secure(vix)) == "409 conflict"
+    expect conflicts_in(office.show(vix)) == ["Nova confirmed their_holdback"]
+  })
+}
+
+test "securing confirms a deal that's clear of the holdback, or that it doesn't bind" {
+  with_office(office => {
+    nova = office.sell(nova_broadcast())
+    (terms, expected) = each(
+      (stream(nova, 180), "secured 1"),
+      (stream(nova, 181), "confirmed 1"),
+      (Terms { ..stream(nova), buyer: "Nova" }, "confirmed 1"),
+    )
+
+    expect standing(office.secure(office.reserve(terms))) == expected
+  })
+}
+
+// Each deal in a reply's `changed`, as its buyer, its status and its revision.
+fn changed_in(reply: Reply) -> List<Text> {
+  List.filled_by(reply.int_at("changed.size"), i => {
+    ["terms.buyer", "status", "revision"]
+      .map(field => reply.text_at("changed.{i}.{field}"))
+      .join(" ")
+  })
+}
+
+test "a secured deal is confirmed by the finale, and secured again if that's withdrawn" {
+  with_office(office => {
+    nova = office.sell(nova_broadcast())
+    vix = office.sell_secured(stream(nova))
+    expect changed_in(office.record(nova, "premiere", "2026-03-10"))
+      == ["Nova confirmed 1", "Vix secured 1"]
+    expect range_at(office.show(vix), "start") == "2026-09-17 to 2026-11-16"
+
+    finale = office.record(nova, "finale", "2026-07-15")
+    expect changed_in(finale) == ["Nova confirmed 1", "Vix confirmed 1"]
+    expect range_at(office.show(vix), "start") == "2026-10-14 to 2026-10-14"
+    expect changed_in(office.meral.delete("{office.deals}/{nova}/airings/finale"))
+      == ["Nova confirmed 1", "Vix secured 1"]
+  })
+}
+
+test "an airing reports a deal whose status changed, even if its dates didn't" {
+  with_office(office => {
+    // Once Nova has aired its own premiere, Chile's moves its start but not its finale. Its
+    // holdback begins 245 days after that start, and ends 250 days after the premiere at the
+    // latest.
+    chile = office.sell(Terms { ..broadcast("CL", on(first_of_march)), buyer: "Mega" })
+    var terms = Terms { ..nova_broadcast(), start: after(chile, :premiere, 0) }
+    terms.holdbacks[0].from.days = 245
+    nova = office.sell(terms)
+    expect office.record(nova, "premiere", "2026-03-01").status() == 200
+    vix = office.sell_secured(stream(nova))
+    dates = office.show(vix).json_at("dates")
+    expect changed_in(office.record(chile, "premiere", "2026-03-07"))
+      == ["Mega confirmed 1", "Nova confirmed 1", "Vix confirmed 1"]
+    expect changed_in(office.meral.delete("{office.deals}/{chile}/airings/premiere"))
+      == ["Mega confirmed 1", "Nova confirmed 1", "Vix secured 1"]
+    expect office.show(vix).json_at("dates") == dates
+  })
+}
+
+fn nova_holding_back_until(until: Point) -> Terms {
+  var terms = nova_broadcast()
+  terms.holdbacks[0].until = until
+  terms
+}
+
+test "an amendment to either deal can't end the waiting while their widest days overlap" {
+  with_office(office => {
+    nova = office.sell(nova_broadcast())
+    vix = office.sell_secured(stream(nova))
+    for (id, terms) in [
+      (vix, stream(nova, 90)),
+      (vix, Terms { ..stream(nova), start: on(20_727) }),  // 2026-10-01
+      (nova, nova_holding_back_until(Point { event: :finale, days: 91 })),
+      (nova, nova_holding_back_until(Point { event: :end, days: -84 })),
+    ] {
+      expect refusal(office.amend(id, 1, terms)) == "409 conflict"
+    }
+
+    longer = Terms { ..nova_broadcast(), finale: Leeway { min_days: 100, max_days: 200 } }
+    expect standing(office.amend(nova, 1, longer)) == "confirmed 2"
+    expect standing(office.show(vix)) == "secured 1"
+    expect widest_period(office.show(vix)) == "2026-09-08 to 2028-01-15"
+
+    shorter = nova_holding_back_until(Point { event: :finale })
+    expect standing(office.amend(nova, 2, shorter)) == "confirmed 3"
+    expect standing(office.show(vix)) == "confirmed 1"
+  })
+}
+
+test "a secured deal that's pushed onto a rival is disputed until it's secured again" {
+  with_office(office => {
+    nova = office.sell(nova_broadcast())
+    vix = office.sell_secured(stream(nova))
+    mega = office.sell(rival_stream(after_the_stream))
+    office.force_late_premiere(nova)
+    expect widest_period(office.show(vix)) == "2026-11-08 to 2028-01-06"
+    expect standing(office.show(vix)) == "disputed 1"
+    for id in [nova, mega] { expect standing(office.show(id)) == "confirmed 1" }
+    expect refusal(office.secure(vix)) == "409 conflict"
+
+    expect office.meral.delete("{office.deals}/{mega}").status() == 204
+    expect standing(office.show(vix)) == "disputed 1"
+    expect refusal(office.confirm(vix)) == "409 conflict"
+    expect standing(office.secure(vix)) == "secured 1"
+  })
+}
+
+test "a late airing disputes nothing if the only overlap is waited out" {
+  with_office(office => {
+    nova = office.sell(nova_broadcast())
+    vix = office.sell_secured(stream(nova))
+    office.force_late_premiere(nova)
+    expect standing(office.show(nova)) == "confirmed 1"
+      and standing(office.show(vix)) == "secured 1"
+  })
+}
+
+test "a deal can wait out a secured deal's holdback, and each is confirmed by its own trigger" {
+  with_office(office => {
+    nova = office.sell(nova_broadcast())
+    held = holdback_of(:home_video, Point { event: :premiere, days: 60 })
+    vix = office.reserve(Terms { ..stream(nova), holdbacks: [held] })
+    disco = office.reserve(Terms {
+      ..stream(nova),
+      buyer: "Disco",
+      rights: held.rights,
+      start: after(vix, :premiere, 61),
+    })
+
+    expect refusal(office.secure(disco)) == "409 trigger_not_sold"
+    for id in [vix, disco] { expect standing(office.secure(id)) == "secured 1" }
+    expect office.record(nova, "premiere", "2026-03-10").status() == 200
+    expect changed_in(office.record(nova, "finale", "2026-07-15"))
+      == ["Nova confirmed 1", "Vix confirmed 1", "Disco secured 1"]
+    expect changed_in(office.record(vix, "premiere", "2026-10-20"))
+      == ["Vix confirmed 1", "Disco confirmed 1"]
+    expect range_at(office.show(disco), "start") == "2026-12-20 to 2026-12-20"
+  })
+}
+
+test "a secured deal takes airings, which can be overdue" {
+  with_office(office => {
+    vix = office.sell_secured(stream(office.sell(nova_broadcast())))
+    expect office.availability(spanish_streaming).json_at("overdue.1")
+      == `{"deal":"` + vix + `","airing":"premiere","due":"2027-01-06"}`
+    expect changed_in(office.record(vix, "premiere", "2026-12-20")) == ["Vix secured 1"]
+  })
+}
+
+test "each holdback is judged separately" {
+  with_office(office => {
+    nova = office.sell(nova_broadcast())
+    var twice = nova_broadcast()
+    twice.holdbacks.push(holdback_of(:streaming, Point { event: :start, days: 200 }))
+    expect office.amend(nova, 1, twice).text_at("widest_holdbacks.1.until") == "2026-09-17"
+    vix = office.reserve(stream(nova))
+    expect refusal(office.secure(vix)) == "409 conflict"
+    expect conflicts_in(office.show(vix)) == ["Nova confirmed their_holdback"]
+
+    expect office.record(nova, "premiere", "2026-03-11").status() == 200
+    reply = office.secure(vix)
+    expect standing(reply) == "secured 1" and reply.text_at("dates.start.earliest") == "2026-09-18"
   })
 }
 
