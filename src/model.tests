@@ -526,3 +526,57 @@ test "each change of buyer in a small world is judged as the model judges it" {
   var schedule = Schedule.new(), model = Model()
   for (key, step) in steps { step_both(edit schedule, edit model, key, step) }
 }
+
+// "b" follows "a", and wants the streaming that "a" holds back. A forced premiere may push it onto
+// "c", or into a second holdback that it doesn't wait out. Then "a" or "b" is amended.
+test "each way to begin or end the waiting in a small world is judged as the model judges it" {
+  spain = Scope { territories: ["ES"], languages: ["es"], media: [:broadcast] }
+  streams = Scope { ..spain, media: [:streaming] }
+  plain = Draft {
+    buyer: "Vix",
+    rights: streams,
+    start: on(19),
+    days: 5,
+    premiere: Leeway { min_days: 0, max_days: 1 },
+    finale: Leeway { min_days: 0, max_days: 3 },
+    holdbacks: [],
+  }
+
+  waited = Clause {
+    rights: streams,
+    from: Point { event: :start },
+    until: Point { event: :finale },
+  }
+
+  early = Clause { ..waited, until: Point { event: :start } }
+  first = Draft { ..plain, buyer: "Nova", rights: spain, start: on(9), holdbacks: [waited, early] }
+  second = Draft { ..plain, start: after("a", :finale, each(0, 1, 4, 5)) }
+  until = Point { event: each(Event.all), days: each(-1..=1) }
+  (id, amended) = each(
+    ("a", Draft { ..first, holdbacks: [Clause { ..waited, until }, early] }),
+    ("a", Draft { ..first, buyer: "Vix" }),
+    ("b", Draft { ..second, start: after("a", each(Airing.all), until.days + 1) }),
+    ("b", Draft { ..second, start: on(13 + until.days) }),
+  )
+
+  steps: List<(Text, Step)> = [
+    ("a", :reserve(first)),
+    ("a", :confirm),
+    ("b", :reserve(second)),
+    ("b", :confirm),
+    ("b", :secure),
+    ("c", :reserve(plain)),
+    ("c", :secure),
+    ("a", :force(:premiere, each(none, some(7), some(12)))),
+    (id, :amend(1, amended)),
+    ("a", :force(:premiere, none)),
+    ("a", :confirm),
+    ("b", :confirm),
+    ("b", :secure),
+    ("a", :record(:premiere, 10)),
+    ("a", :record(:finale, 11)),
+  ]
+
+  var schedule = Schedule.new(), model = Model()
+  for (key, step) in steps { step_both(edit schedule, edit model, key, step) }
+}
