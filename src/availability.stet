@@ -3,13 +3,13 @@ import ./conflicts { may_forbid }
 import ./dates { Period }
 import ./deal { Window, Windows }
 import ./rights { Outlet, Rights }
-import ./terms { Trigger }
+import ./terms { Delay }
 
 pub type Kind = exclusive | holdback
 
 // Days on which a deal might forbid some of the rights that were asked about. `after` is the
-// earliest start that waits out a holdback.
-pub data Obstacle { deal: Text, kind: Kind, period: Period, after: Trigger? = none }
+// least delay that waits out a holdback.
+pub data Obstacle { deal: Text, kind: Kind, period: Period, after: Delay? = none }
 
 pub data Question { rights: Rights, span: Period, ignore_reservations: Bool }
 
@@ -89,7 +89,7 @@ fn obstacles_from(id: Str, window: Window, rights: Rights) -> List<Obstacle> {
         deal: id,
         kind: :holdback,
         period: dates.widest_holdback(holdback),
-        after: holdback.start_after(id),
+        after: holdback.least_delay(),
       })
     }
   }

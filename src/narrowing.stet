@@ -3,6 +3,7 @@ import ./chains { is_chained }
 import ./conflicts { blocks }
 import ./dates { Day, Range }
 import ./deal { Window, Windows }
+import ./status { has_to_wait }
 
 pub spec fn is_in_range(recorded: Day?, was_recorded: Day?, range: Range) -> Bool {
   match recorded {
@@ -51,5 +52,13 @@ pub proof fn everything_narrows(before: Windows, after: Windows) {
     every b, old_b in before {
       if blocks(a, after[a], after[b]) { blocks(a, old_a, old_b) }
     }
+  }
+}
+
+// Nor does it make a deal wait that didn't have to.
+pub proof fn waiting_narrows(before: Windows, after: Windows) {
+  require every id, now in after { before.get(id) is some(was) and is_narrower(now, was) }
+  claim every id, now in after {
+    if has_to_wait(now, after) { has_to_wait(before[id], before) }
   }
 }

@@ -2,11 +2,12 @@
 // buyers might choose, and not from the ranges that the service works out.
 import ./availability { availability, is_among, Question }
 import ./chains { is_chained }
-import ./conflicts { blocks, may_forbid, may_show }
+import ./conflicts { blocks, contests, may_forbid, may_show }
 import ./dates { Dates, Day }
 import ./deal { Deal, Windows }
 import ./rights { Outlet }
 import ./schedule { Schedule }
+import ./status { shown_status }
 import ./terms { can_last_a_day, Days, Leeway, Point }
 
 // The days on which one deal turns out to start and to air.
@@ -144,8 +145,28 @@ proof fn real_days_are_covered(
   real_dates_are_in_range(windows, outcome, id)
 }
 
-// No buyer with a confirmed deal ever finds that another deal has the same day, or that another
-// buyer has held it back.
+// A deal that waits out a holdback never really has one of its days, even if an airing was forced.
+proof fn only_contested_days_are_held_back(
+  windows: Windows,
+  outcome: Outcome,
+  a: Text,
+  b: Text,
+  outlet: Outlet,
+  day: Int,
+) {
+  require is_chained(windows), is_possible(outcome, windows), windows.has(a), windows.has(b)
+  require is_licensed(windows[b].deal, outcome[b], outlet, day)
+  claim if is_held_back(windows[a].deal, outcome[a], outlet, day)
+      and windows[a].deal.terms.buyer != windows[b].deal.terms.buyer {
+    contests(a, windows[a], windows[b], outlet, day)
+  }
+
+  real_dates_are_in_range(windows, outcome, a)
+  real_dates_are_in_range(windows, outcome, b)
+}
+
+// No buyer with a confirmed or secured deal ever finds that another deal has the same day, or that
+// another buyer has held it back.
 pub proof fn nothing_is_sold_twice(
   schedule: Schedule,
   outcome: Outcome,
@@ -155,8 +176,9 @@ pub proof fn nothing_is_sold_twice(
   day: Int,
 ) {
   require is_possible(outcome, schedule.windows), a != b
-  require schedule.windows.get(a)?.deal.status == :confirmed
-  require schedule.windows.get(b)?.deal.status == :confirmed
+  require schedule.windows.has(a), schedule.windows.has(b)
+  require shown_status(schedule.windows[a], schedule.windows) is :confirmed | :secured
+  require shown_status(schedule.windows[b], schedule.windows) is :confirmed | :secured
   require is_licensed(schedule.windows[b].deal, outcome[b], outlet, day)
   claim not is_licensed(schedule.windows[a].deal, outcome[a], outlet, day)
   claim if is_held_back(schedule.windows[a].deal, outcome[a], outlet, day) {
@@ -165,6 +187,26 @@ pub proof fn nothing_is_sold_twice(
 
   real_days_are_covered(schedule.windows, outcome, a, outlet, day)
   real_days_are_covered(schedule.windows, outcome, b, outlet, day)
+  only_contested_days_are_held_back(schedule.windows, outcome, a, b, outlet, day)
+}
+
+// A confirmed deal relies on no waiting. Its whole widest period is clear of every confirmed or
+// secured deal's, and of all their holdbacks that bind it.
+pub proof fn confirmed_days_are_clear(
+  schedule: Schedule,
+  a: Text,
+  b: Text,
+  outlet: Outlet,
+  day: Int,
+) {
+  require schedule.windows.has(a), schedule.windows.has(b), a != b
+  require shown_status(schedule.windows[a], schedule.windows) is :confirmed | :secured
+  require shown_status(schedule.windows[b], schedule.windows) is :confirmed
+  require may_show(schedule.windows[b], outlet, day)
+  claim not may_show(schedule.windows[a], outlet, day)
+  claim if may_forbid(schedule.windows[a], outlet, day) {
+    schedule.windows[a].deal.terms.buyer == schedule.windows[b].deal.terms.buyer
+  }
 }
 
 // A day that was reported as safe never turns out to be sold or held back.

@@ -12,7 +12,7 @@ import ./deal { Window, Windows }
 import ./rights { Language, Medium, NamedRights, Rights, Territory }
 import ./state { database }
 import ./status { shown_status, ShownStatus }
-import ./terms { Airing, Trigger }
+import ./terms { Airing, DealId, Trigger }
 import ./views { DatePeriod, period_view }
 
 pub fn add_routes(edit router: http.Router<Text>) {
@@ -73,7 +73,11 @@ fn obstacle_view(obstacle: Obstacle, windows: Windows) -> ObstacleView {
     status: shown_status(window, windows),
     kind: obstacle.kind,
     period: period_view(obstacle.period),
-    after: obstacle.after,
+    after: obstacle.after.map(least => Trigger {
+      deal: DealId(obstacle.deal),
+      airing: least.airing,
+      days: least.days,
+    }),
   }
 }
 

@@ -9,7 +9,7 @@ import ./disputes { disputes_every_push, disputes_have_cause, with_disputes }
 import ./narrowing
 import ./overlaps { has_new_overlap, is_harmless, keeps_others_out }
 import ./refusal { Refusal }
-import ./status { has_to_wait }
+import ./status { has_to_wait, shown_status }
 import ./terms { Airing, Terms }
 
 pub const max_deals = 1000
@@ -109,6 +109,7 @@ pub fn Schedule.confirm(edit self, id: Str, revision: Int) {
       and is_trigger_sold(window.deal.terms, old @windows)
       and is_clear(id, window, old @windows)
       and not has_to_wait(window, old @windows))
+  claim if succeeds { shown_status(@windows[id], @windows) is :confirmed }
   claim if succeeds and old @windows.get(id) is some(was) {
     identical(@windows.get(id), Window { ..was, deal: Deal { ..was.deal, status: :confirmed } })
   }
@@ -328,6 +329,28 @@ spec fn is_agreed(window: Window, airing: Airing, day: Day) -> Bool {
   range.earliest <= day <= range.latest
 }
 
+// Whether each deal has the status that it was shown with, or has gone from secured to confirmed.
+spec fn loses_no_status(before: Windows, after: Windows) -> Bool {
+  every id, was in before {
+    after.get(id) is some(now)
+      and (shown_status(now, after) == shown_status(was, before)
+        or shown_status(now, after) is :confirmed and shown_status(was, before) is :secured)
+  }
+}
+
+proof fn narrowing_loses_no_status(before: Windows, after: Windows) {
+  require every id, _ in after { before.has(id) }
+  require every id, was in before {
+    after.get(id) is some(now)
+      and narrowing.is_narrower(now, was)
+      and now.deal.status == was.deal.status
+  }
+
+  claim loses_no_status(before, after)
+
+  narrowing.waiting_narrows(before, after)
+}
+
 // Returns the windows as they'd be with this day for the airing.
 fn Schedule.with_airing(self, id: Str, airing: Airing, day: Day?) -> Windows {
   claim if succeeds {
@@ -383,11 +406,15 @@ pub fn Schedule.record(edit self, id: Str, airing: Airing, day: Day) {
   claim if succeeds { only_sets_airing(old @windows, @windows, id, airing, day) }
   claim if fails { identical(self, old self) }
 
-  // No date range widens, and no deal is lost or changes its terms or its status.
+  // No date range widens, and no deal is lost or changes its terms or its saved status.
   claim every key, was in old @windows {
     @windows.get(key) is some(now)
       and narrowing.is_narrower(now, was)
       and now.deal.status == was.deal.status
+  }
+
+  claim loses_no_status(old @windows, @windows) by {
+    narrowing_loses_no_status(old @windows, @windows)
   }
 
   windows = @with_airing(id, airing, day)
@@ -413,7 +440,7 @@ pub fn Schedule.force_airing(edit self, id: Str, airing: Airing, day: Day?) {
   claim if succeeds { only_sets_airing(old @windows, @windows, id, airing, day) }
   claim if fails { identical(self, old self) }
 
-  // No deal is lost or changes its terms, and one whose dates haven't widened keeps its status.
+  // No deal is lost or changes its terms, and one whose dates haven't widened isn't disputed.
   claim every key, was in old @windows {
     @windows.get(key) is some(now)
       and identical(now.deal.terms, was.deal.terms)
@@ -427,6 +454,14 @@ pub fn Schedule.force_airing(edit self, id: Str, airing: Airing, day: Day?) {
       and old @windows.get(id) is some(window)
       and is_agreed(window, airing, known) {
     every key, was in old @windows { @windows[key].dates.is_within(was.dates) }
+  }
+
+  claim if day is some(known)
+      and old @windows.get(id) is some(window)
+      and is_agreed(window, airing, known) {
+    loses_no_status(old @windows, @windows)
+  } by {
+    narrowing_loses_no_status(old @windows, @windows)
   }
 
   claim disputes_every_push(old @windows, @windows)

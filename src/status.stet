@@ -14,6 +14,19 @@ pub fn has_to_wait(window: Window, windows: Windows) -> Bool {
 }
 
 pub fn shown_status(window: Window, windows: Windows) -> ShownStatus {
+  claim (result is :confirmed | :secured) == (window.deal.status is :confirmed)
+  claim (result is :disputed) == (window.deal.status is :disputed)
+  claim if window.deal.status is :confirmed {
+    (result is :secured) == any id, holder in windows {
+      holder.deal.terms.buyer != window.deal.terms.buyer
+        and any holdback in holder.deal.terms.holdbacks {
+          window.deal.terms.start.waits_out(id, holdback)
+            and holdback.rights.overlaps(window.deal.terms.rights)
+            and holder.dates.widest_holdback(holdback).overlaps(window.dates.widest_period())
+        }
+    }
+  }
+
   match window.deal.status {
     :reserved => :reserved
     :confirmed => if has_to_wait(window, windows) { :secured } else { :confirmed }

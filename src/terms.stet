@@ -45,19 +45,29 @@ table airing_of(event: Event) -> Airing? {
 // Whether this start comes after the holdback has ended, whenever its airing turns out to be.
 // `deal` is the id of the holdback's own deal.
 pub fn Start.waits_out(self, deal: Str, holdback: Holdback) -> Bool {
+  claim result
+    == (self is :after(trigger)
+      and trigger.deal == deal
+      and holdback.until.event
+        == (if trigger.airing is :premiere { Event.premiere } else { :finale })
+      and holdback.until.days < trigger.days)
+
   self is :after(trigger)
     and trigger.days > holdback.until.days
     and airing_of(holdback.until.event) == trigger.airing
     and trigger.deal == deal
 }
 
-// Returns the earliest start that waits this holdback out, given the id of its deal.
-pub fn Holdback.start_after(self, deal: Str) -> Trigger? {
-  Trigger {
-    deal: DealId(deal),
-    airing: try airing_of(@until.event),
-    days: try Days.of(max(@until.days + 1, 0)),
+pub data Delay { airing: Airing, days: Days }
+
+// Returns the least delay that waits this holdback out, if any that's allowed does.
+pub fn Holdback.least_delay(self) -> Delay? {
+  claim every trigger: Trigger {
+    Start.after(trigger).waits_out(trigger.deal, self)
+      == (result is some(least) and trigger.airing == least.airing and trigger.days >= least.days)
   }
+
+  Delay { airing: try airing_of(@until.event), days: try Days.of(max(@until.days + 1, 0)) }
 }
 
 pub type Holdbacks = List<Holdback> where it.size <= max_holdbacks
