@@ -79,22 +79,12 @@ pub fn with_disputes(before: Windows, after: Windows) -> Windows {
           or not blocks(a, first, second)
       }
     } by {
-      prove identical(first.deal.terms, after[a].deal.terms) and first.dates == after[a].dates
-      prove identical(second.deal.terms, after[b].deal.terms) and second.dates == after[b].dates
-      prove if first.deal.status is :confirmed {
-        after[a].deal.status is :confirmed and not is_pushed(a, before, after)
-      }
-
-      prove if second.deal.status is :confirmed {
-        after[b].deal.status is :confirmed and not is_pushed(b, before, after)
-      }
-
       others_stay_apart(before, after, a, b, first, second)
     }
   }
 
   claim disputes_have_cause(before, result) by { every_dispute_has_cause(before, after, result) }
-  claim if is_chained(after) { is_chained(result) } by { status_moves_no_date(after, result) }
+  claim if is_chained(after) { is_chained(result) }
 
   var windows = copy after
   for id, edit window in windows {
@@ -102,18 +92,6 @@ pub fn with_disputes(before: Windows, after: Windows) -> Windows {
   }
 
   windows
-}
-
-proof fn status_moves_no_date(windows: Windows, marked: Windows) {
-  require every id: Text { marked.has(id) == windows.has(id) }
-  require every id, window in windows {
-    identical(marked[id], Window {
-      ..window,
-      deal: Deal { ..window.deal, status: marked[id].deal.status },
-    })
-  }
-
-  claim if is_chained(windows) { is_chained(marked) }
 }
 
 // Two deals that didn't conflict still don't, unless one of them was pushed.

@@ -161,8 +161,6 @@ pub proof fn narrower_is_harmless(before: Windows, plan: Windows, after: Windows
     every b, second in after {
       if blocks(a, first, second) { blocks(a, plan[a], plan[b]) }
     }
-  } by {
-    narrowing.conflicts_narrow(a, first, second, plan[a], plan[b])
   }
 }
 
