@@ -8,6 +8,8 @@ every territory, and that miss the other deals only by their medium, which is co
 
 A second drama has chains of 500 and 450 deals, and a forced airing puts the first in dispute with
 all of the second. An amendment then has to compare each of those overlaps with the old ones.
+
+In a third, 999 deals are secured behind one broadcast, and each waits out all of its holdbacks.
 """
 import http.client
 import itertools
@@ -122,6 +124,38 @@ def time_a_dispute(territories, languages):
     call("amend in a dispute", "PUT", path, sent | {"buyer": "c", "revision": 1})
 
 
+def time_secured_deals(territories, languages):
+    drama = "/dramas/" + call("add a drama", "POST", "/dramas", {"title": "Sila"})["id"]
+    first = terms(0, {"on": "2020-01-01"}, territories, languages)
+    first["holdbacks"] = [first["holdbacks"][0] | {"until": {"event": "finale"}}] * HOLDBACKS
+    deal = call("reserve", "POST", drama + "/deals", first)["id"]
+    path, begins = f"{drama}/deals/{deal}", {"after": {"deal": deal, "airing": "finale", "days": 1}}
+    call("confirm", "POST", path + "/confirm", {"revision": 1})
+    for number in range(1, DEALS):
+        sent = terms(number, begins, territories, languages)
+        sent["rights"]["media"] = ["streaming"]
+        sent["holdbacks"][0]["rights"]["media"] = ["pay_tv"]
+        follower = call("reserve", "POST", drama + "/deals", sent)["id"]
+        secured = call("secure", "POST", f"{drama}/deals/{follower}/secure", {"revision": 1})
+        assert secured["status"] == "secured"
+
+    later = first | {"start": {"on": "2020-02-01"}, "revision": 1}
+    conflicts = call("amend before secured deals", "PUT", path, later)["conflicts"]
+    assert [each["reason"] for each in conflicts] == ["waited_out"] * (DEALS - 1)
+    late = {"date": "2020-03-01", "force": True}
+    for label, method, airing, body, status in [
+        ("force before secured deals", "PUT", "premiere", late, "secured"),
+        ("record before secured deals", "PUT", "finale", {"date": "2020-04-01"}, "confirmed"),
+        ("withdraw before secured deals", "DELETE", "finale", None, "secured"),
+    ]:
+        changed = call(label, method, f"{path}/airings/{airing}", body)["changed"]
+        assert [each["status"] for each in changed] == ["confirmed"] + [status] * (DEALS - 1)
+    call("list", "GET", drama + "/deals")
+    ask = "/availability?territory=all&language=all&medium=streaming&medium=pay_tv&from=2020-01-01"
+    obstacles = call("availability", "GET", drama + ask)["obstacles"]
+    assert [each["after"] for each in obstacles if "after" in each] == [begins["after"]] * HOLDBACKS
+
+
 server = start()
 try:
     token = call("log in", "POST", "/login", LOGIN)["token"]
@@ -159,6 +193,7 @@ try:
     listed = call("list", "GET", drama + "/deals")["deals"]
     assert [deal["status"] for deal in listed] == ["confirmed"] * len(paths)
     time_a_dispute(territories, languages)
+    time_secured_deals(territories, languages)
 finally:
     server.kill()
     for label, seconds in slowest.items():
