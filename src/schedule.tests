@@ -284,3 +284,23 @@ test "withdrawing an airing widens the chain again, and disputes what was sold o
   schedule.force_airing("a", :finale, none)
   expect schedule.start_of("b") == (1020, 1050) and schedule.window("b").deal.status is :disputed
 }
+
+test "in a dispute, an amendment can end the waiting only on days that were contested anyway" {
+  // The second holdback isn't waited out. The early premiere brings "b" into it, from day 1011.
+  var terms = holding_back(broadcast("ES", on(1000)), "ES", 90)
+  last_day = each(1039, 1040)
+  terms.holdbacks.push(Holdback {
+    ..terms.holdbacks[0],
+    until: Point { event: :start, days: last_day - 1000 },
+  })
+
+  var schedule = sold([terms])
+  schedule.reserve("b", streaming("ES", after("a", :finale, 91)), "ayla")
+  schedule.secure("b", 1)
+  schedule.force_airing("a", :premiere, 900)
+  expect schedule.statuses() == [:disputed, :disputed]
+
+  terms.holdbacks[0].until = Point { event: :start, days: 40 }  // the same widest days
+  _ = schedule.amend("a", 1, terms) catch :conflict {}
+  expect schedule.window("a").deal.revision == if last_day == 1040 { 2 } else { 1 }
+}
