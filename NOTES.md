@@ -3,16 +3,17 @@
 ## Open questions about the spec
 - **In a dispute, may an amendment end the waiting on days that the two deals contest anyway?** It
   may. The overlap is judged like any new one, so it's accepted if it lies inside one that they had
-  and that wasn't waited out. Outside a dispute, it always gets `conflict`.
-- **Should the report leave out an `after` that would take a deal past 8999?** It doesn't. An allowed
-  delay is read as one from 0 to 100 years, and reserving the deal then gets `outside_calendar`.
+  and that wasn't waited out.
+- **Should the report leave out an `after` that would take a deal past 8999?** It doesn't. An
+  allowed delay is read as one from 0 to 100 years, and reserving the deal then gets
+  `outside_calendar`.
 
 ## Rules that must always hold
-1. Nothing is sold twice. For any dates that the contracts and recorded airings allow, two deals that
-   are each confirmed or secured never license the same rights on the same day, and neither licenses
-   what the other holds back unless they have the same buyer, however they're amended. A disputed
-   deal still keeps others out: only a forced or withdrawn airing can add to an overlap between sold
-   deals, apart from one that's waited out.
+1. Nothing is sold twice. For any dates that the contracts and recorded airings allow, two deals
+   that are each confirmed or secured never license the same rights on the same day, and neither
+   licenses what the other holds back unless they have the same buyer, however they're amended. A
+   disputed deal still keeps others out: only a forced or withdrawn airing can add to an overlap
+   between sold deals, apart from one that's waited out.
 2. A deal's dates follow from its contract and from the deals before it. However the buyers use
    their agreed ranges, the real dates fall between the earliest and the latest that we were shown.
 3. Recording an airing for the first time, within its agreed range, never widens any date range,
@@ -51,8 +52,8 @@
 - Data that an earlier release saved still opens, and isn't repaired. A backward holdback that it
   accepted stays, and keeps others out of its widest period, until the deal is amended. Its deal can
   still be confirmed.
-- An earlier release could leave a deal confirmed while it overlapped a disputed deal's holdback that
-  it waits out. That deal is now shown as secured.
+- An earlier release could leave a deal confirmed while it overlapped a disputed deal's holdback
+  that it waits out. That deal is now shown as secured.
 - Only an accepted amendment raises a deal's revision. So a manager's edit to a reservation applies
   even if the deal has since been sold, and is then judged as a sold deal's.
 - An amendment gets `not_allowed` before `stale_revision`, and that before any other refusal of the
@@ -63,8 +64,8 @@
 - An amendment that changes a sold deal's buyer is judged like any other. It gets `conflict` if a
   holdback would then bind a sold deal on days when the two didn't already contest those rights.
 - In a dispute, each overlap that an amendment leaves has to lie inside a single one that the two
-  deals had. That refuses a few harmless ones, such as joining two holdbacks that overlap a rival, or
-  shortening a period so that its holdback takes days that the period had.
+  deals had. That refuses a few harmless ones, such as joining two holdbacks that overlap a rival,
+  or shortening a period so that its holdback takes days that the period had.
 - A forced or withdrawn airing disputes each sold deal whose dates it widens, if that deal then
   overlaps another anywhere new, as for an amendment. That includes a rival which it already
   overlapped. The deal that didn't move isn't disputed, and a manager can still amend it.

@@ -54,14 +54,39 @@ api $DRAMA/deals --json '{
 }' | field dates  # It starts between 2026-07-09 and 2026-10-07.
 ```
 
-Nova's airings fix Mega's start, and free 54 more days of streaming:
+Vix wants to stream it in Spain from the day after the holdback ends. That's only safe from a fixed
+date if it allows for the latest finale, but the report also gives the start that *waits out* the
+holdback. Vix's widest period overlaps the holdback, so the deal can't be confirmed yet. It can be
+*secured*, which keeps rivals out just as well:
 
 ```sh
 SPAIN="$DRAMA/availability?territory=ES&language=es&medium=streaming&from=2026-03-01"
-api "$SPAIN" | field safe  # from 2026-12-07
+api "$SPAIN" | field safe       # from 2026-12-07
+api "$SPAIN" | field obstacles  # Nova's holdback, with an `after` of 91 days from the finale
+
+VIX=$(api $DRAMA/deals --json '{
+  "buyer": "Vix",
+  "rights": {"territories": ["ES"], "languages": ["es"], "media": ["streaming"]},
+  "start": {"after": {"deal": "'$NOVA'", "airing": "finale", "days": 91}},
+  "days": 365,
+  "premiere": {"min_days": 0, "max_days": 30},
+  "finale": {"min_days": 100, "max_days": 160}
+}' | field id)
+api $DRAMA/deals/$VIX | field conflicts                               # Nova, as waited_out
+api $DRAMA/deals/$VIX/confirm --json '{"revision": 1}' | field error  # conflict
+api $DRAMA/deals/$VIX/secure --json '{"revision": 1}' | field status  # secured
+api "$SPAIN" | field safe                                             # from 2027-12-07
+```
+
+Nova's airings fix Mega's and Vix's starts, confirm Vix's deal, and free 54 more days of streaming:
+
+```sh
 api $DRAMA/deals/$NOVA/airings/premiere -X PUT --json '{"date": "2026-03-10"}' > /dev/null
+api $DRAMA/deals/$VIX | field status         # secured
 api $DRAMA/deals/$NOVA/airings/finale -X PUT --json '{"date": "2026-07-15"}' > /dev/null
-api "$SPAIN" | field safe  # from 2026-10-14
+api $DRAMA/deals/$VIX | field status         # confirmed
+api $DRAMA/deals/$VIX | field widest_period  # from 2026-10-14 until 2027-10-13
+api "$SPAIN" | field safe                    # from 2027-10-14
 ```
 
 ## Routes
@@ -85,6 +110,7 @@ These are under `/dramas/:drama`:
 | `POST /deals` | staff | Reserves a deal |
 | `PUT /deals/:id`, `DELETE /deals/:id` | managers, or its agent while it's reserved | Replaces its terms, given their `revision`, or cancels it |
 | `POST /deals/:id/confirm` | managers | Confirms it, given the `revision` that the manager has read |
+| `POST /deals/:id/secure` | managers | The same, except that holdbacks which it waits out don't stop it |
 | `PUT /deals/:id/airings/:airing` | managers | Records the `date` of the `premiere` or the `finale`, and returns the deals that `changed` |
 | `DELETE /deals/:id/airings/:airing` | managers | Withdraws a record that was a mistake |
 | `GET /availability` | staff | Reports the `safe` periods, the `obstacles`, and any airings that are `overdue` |
@@ -96,17 +122,27 @@ These are under `/dramas/:drama`:
 - **A holdback** binds only other buyers' deals. Two deals have the same buyer when their `buyer`
   texts are exactly equal, capitals and spaces included. Two exclusive periods conflict whoever
   bought them, and the report names no buyer, so every holdback counts there.
+- **A deal waits out a holdback** when it starts after an airing of the holdback's own deal, the
+  holdback's `until` counts from that same airing, and the delay is greater than `until`'s `days`.
+  Where nothing else overlaps, the two list each other in `conflicts` as `waited_out`. An amendment
+  that ends the waiting gets `conflict` if both are sold and their widest days still overlap, unless
+  those days were in dispute anyway.
+- **A secured deal** is sold, just as a confirmed one is. It's `secured` while its widest period
+  overlaps a holdback that binds it and that it waits out, and `confirmed` otherwise. Airings and
+  amendments move it between the two, either way, and its revision doesn't rise for that.
 - **An amendment** sends all of the terms, and beside them the `revision` that it replaces. If that
   isn't the current one, it gets 409 `stale_revision`, so read the deal again. A new reservation
   takes none.
 - **A date outside the agreed range** takes `"force": true`, and is shown as `in_breach`. If that,
-  or a withdrawal, pushes a confirmed deal into another's way, it becomes `disputed`. It still keeps
-  others out, and a manager has to settle it by amending or canceling one, and confirming again.
+  or a withdrawal, pushes a sold deal into another's way, it becomes `disputed`. It still keeps
+  others out, and a manager has to settle it by amending or canceling one, and then confirming or
+  securing it again.
 - **The report** takes one or more each of `territory`, `language` and `medium`, and a day is safe
   if all of them are free. `from` and `until` default to the next ten years. Reservations count as
   obstacles unless `ignore_reservations=true`. It assumes that buyers keep to their ranges, so chase
   an `overdue` airing before relying on it. Any other parameter gets 400 `unknown_name`, with its
-  name in `field`.
+  name in `field`. A holdback that ends by an airing has `after`, which is the start with the least
+  delay that waits it out, unless that's over 100 years. It promises nothing about other obstacles.
 - **A refusal** is `{"error": code, "message": …}`, and src/refusal.stet lists the schedule's codes.
   To retry a write safely, send an `idempotency-key` header. If the first reply was over 1 MiB, the
   retry gets 409 `already_done` in its place.
@@ -117,10 +153,16 @@ These are under `/dramas/:drama`:
 
 ## What's proved, and what's tested
 
+Here, an overlap that's waited out isn't a conflict.
+
 Proved, for every schedule that the server can hold:
-- No two confirmed deals' widest periods and holdbacks conflict. For any dates that the contracts
-  and the recorded airings allow, they never license the same rights on the same day, and neither
-  licenses what the other holds back unless they have the same buyer.
+- For any dates that the contracts and the recorded airings allow, two deals that are each confirmed
+  or secured never license the same rights on the same day, and neither licenses what the other
+  holds back unless they have the same buyer.
+- A confirmed deal's widest period avoids the widest period of every other confirmed or secured deal
+  for those rights, and each of their holdbacks that binds it.
+- A sold deal that isn't disputed is secured exactly when its widest period overlaps a holdback that
+  binds it and that it waits out. Otherwise it's confirmed.
 - A disputed deal still keeps others out. Only a forced or withdrawn airing can make two sold deals
   conflict on a day, territory, language and medium where they didn't, and each of the two whose
   dates it widened is then disputed. An airing never disputes a deal that conflicts with no sold
@@ -128,36 +170,40 @@ Proved, for every schedule that the server can hold:
 - Each deal's ranges follow from its terms and its chain, and contain any such dates. The
   contracts allow every earliest and latest date, and the widest periods and holdbacks run between
   those.
-- An airing within the range that's shown for it never widens a range, and never changes a deal's
-  status. A recorded airing's range is just its own day, so this leaves out corrections.
+- An airing within the range that's shown for it never widens a range, and changes no status but
+  from secured to confirmed. A recorded airing's range is just its own day, so this leaves out
+  corrections.
 - No deals depend on each other in a circle, or on one that's gone.
 - For any such dates, a day that's found to be safe isn't licensed or held back by any deal, apart
   from reservations if those were ignored. Every day that was asked about is found safe unless it's
   in such a deal's widest period or holdback.
+- The delay that's found for a holdback is the least allowed one that waits it out, and none is found
+  only if none would do. Putting it in the report is only tested.
 - Turning a request's terms into a deal's loses and changes none of them. Two sets of rights overlap
   exactly when they name a territory, a language and a medium in common, counting `all` as any.
-- A new deal is reserved and has no airings. Confirming changes only a status, amending only one
-  deal's terms and revision, and recording only that airing, apart from the dates and disputes that
-  follow. A refused change leaves the schedule as it was.
+- A new deal is reserved and has no airings. Confirming or securing changes only a status, amending
+  only one deal's terms and revision, and recording only that airing, apart from the dates and
+  statuses that follow. A refused change leaves the schedule as it was.
 - An amendment is refused unless it names the deal's current revision, and a deal's terms never
   change without its revision rising.
 
 Proved, so that a service which refused everything wouldn't pass:
 - A reservation is accepted unless the drama is full, its trigger is missing or its dates leave the
   calendar. A deal is canceled unless it has aired or another follows it.
-- A deal is confirmed if its revision is current, its trigger is sold, and its widest period and
-  holdbacks conflict with no sold deal's. A buyer's own holdback never keeps it out.
+- Securing is accepted if the deal's revision is current, its trigger is sold, and its widest period
+  and holdbacks conflict with no sold deal's. So is confirming, unless the deal would be secured. A
+  buyer's own holdback never keeps it out.
 - An airing within its range is accepted if its deal is sold and the finale follows the premiere. So
   is a forced one, unless the chain would leave the calendar.
 - An amendment is accepted if its revision is current, the chain can be dated, no sold deal would
   follow a reservation, and any sold deals that then conflict have their old rights and holdbacks,
-  dates no wider, and one buyer if they had one before.
+  dates no wider, one buyer if they had one before, and still wait out the holdbacks that they did.
 - A holdback is refused as backward exactly when no airings in the agreed ranges would give it a day.
 
 Proved for every route, including any that's added later:
-- Only a manager changes the catalog, confirms a deal, records an airing, or changes, moves or
-  cancels a sold deal. An agent changes only their own reservations, though a colleague's that
-  follows one moves with it. Each write checks this too.
+- Only a manager changes the catalog, confirms or secures a deal, records an airing, or changes,
+  moves or cancels a sold deal. An agent changes only their own reservations, though a colleague's
+  that follows one moves with it. Each write checks this too.
 - Every route but `POST /login` and `GET /healthz` needs a sign-in.
 
 Where the proofs stop: they take the word of Stet's libraries for the store and for who is signed
@@ -171,6 +217,7 @@ Only tested:
   valid or not (src/model.tests).
 - Reading requests and writing replies. That includes which territory and language codes are
   accepted, that the report skips no parameter, which refusal is given, whether an airing is forced
-  or is still in the future, and the `obstacles`, `conflicts`, `in_breach` and `overdue` fields.
+  or is still in the future, and the `obstacles`, `conflicts`, `changed`, `in_breach` and `overdue`
+  fields.
 - Signing in, who may add or disable staff, simultaneous requests, surviving crashes and disk
   faults, and finishing in time.
