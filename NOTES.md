@@ -1,12 +1,10 @@
 # Notes
 
 ## Open questions about the spec
-- **In a dispute, may an amendment end the waiting on days that the two deals contest anyway?** It
-  may. The overlap is judged like any new one, so it's accepted if it lies inside one that they had
-  and that wasn't waited out.
-- **Should the report leave out an `after` that would take a deal past 8999?** It doesn't. An
-  allowed delay is read as one from 0 to 100 years, and reserving the deal then gets
-  `outside_calendar`.
+- **What should clearing do with a stale reservation that a live one follows?** The ticket says to
+  cancel every stale one, but rule 4 forbids leaving the follower without its trigger, and rule 12
+  forbids canceling or changing the follower. So that one stays, as do those before it in its chain,
+  and the rest are cleared. The reply is still 200, and doesn't name the ones that stayed.
 
 ## Rules that must always hold
 1. Nothing is sold twice. For any dates that the contracts and recorded airings allow, two deals
@@ -21,8 +19,8 @@
 4. Deals never depend on each other in a circle, or on a deal that's gone.
 5. What's reported as safe to sell is safe: while buyers keep to their agreed ranges, no deal or
    holdback can reach those days.
-6. Only a manager confirms or secures a deal, changes a sold one or records an airing, and nobody
-   outside the staff sees anything.
+6. Only a manager confirms or secures a deal, changes a sold one, records an airing or clears stale
+   reservations, and nobody outside the staff sees anything.
 7. A change that was acknowledged survives a crash, and one that was refused changes nothing.
 8. An amendment never replaces any revision but the one that it names, however many arrive at once.
 9. A report answers for everything that was asked, or is refused.
@@ -30,6 +28,9 @@
     confirmed or secured deal.
 11. A sold deal that isn't disputed is secured exactly when its widest period overlaps a holdback
     that binds it and that it waits out. Otherwise it's confirmed.
+12. Clearing never cancels or changes a sold deal, or a reservation that could still start on or
+    after `before`.
+13. `canceled` lists exactly the deals that clearing removed.
 
 ## Other rules
 - Every length and delay is in days, and every deal is exclusive.
@@ -41,8 +42,12 @@
   stops securing, refuses an amendment or causes a dispute, and it doesn't count as an overlap that
   the two deals already had.
 - A deal stays secured while the deal whose holdback it waits out is disputed.
-- A reservation never expires, and doesn't keep a rival from being sold. The first to be confirmed
-  or secured wins.
+- A reservation never expires by itself, and doesn't keep a rival from being sold. The first to be
+  confirmed or secured wins.
+- Clearing goes by a reservation's latest start as it's shown, even if the airing that it follows is
+  overdue. It names no revisions, so it judges a reservation that was just amended by its new dates.
+- Clearing checks the caller, then that `before` is a date, then the drama, and then that `before`
+  isn't after today. A `before` earlier than 1900 is accepted, and clears nothing.
 - Reservations have no limit for each agent, so one agent can use up a drama's 1,000 deals. Until
   it's canceled, a reservation also blocks any change that would push its dates past 8999.
 - Two holdbacks never conflict.
@@ -66,10 +71,12 @@
 - In a dispute, each overlap that an amendment leaves has to lie inside a single one that the two
   deals had. That refuses a few harmless ones, such as joining two holdbacks that overlap a rival,
   or shortening a period so that its holdback takes days that the period had.
+- In a dispute, an amendment may end the waiting on days that the two deals contest anyway.
 - A forced or withdrawn airing disputes each sold deal whose dates it widens, if that deal then
   overlaps another anywhere new, as for an amendment. That includes a rival which it already
   overlapped. The deal that didn't move isn't disputed, and a manager can still amend it.
-- A canceled deal is deleted. A deal can't be canceled if it has aired, or if another follows it.
+- A canceled deal is deleted. A deal can't be canceled if it has aired, or if another follows it,
+  unless both are cleared in one call.
 - Canceling names no revision, so a manager can cancel a deal that a colleague has just amended.
 - Airings are only recorded on sold deals, a premiere before its finale, and not before their date
   has begun somewhere in the world.
@@ -83,6 +90,8 @@
   the same buyer. A manager confirms or secures it again.
 - Time passing never narrows a range, since an airing may have happened without being recorded.
   "Today" in the report is the date in UTC.
+- The report gives an `after` even if a deal with that start would pass 8999. Reserving that deal
+  gets `outside_calendar`.
 - The report refuses an unknown parameter before it looks at any value. An empty `from` or `until`
   counts as left out. The other routes ignore a query parameter that they don't know.
 - A manager chooses a colleague's first password, and can sign in as them until they change it.
