@@ -225,6 +225,19 @@ type Step =
   | secure
   | record(Airing, Day)
   | force(Airing, Day?)
+  | clear(before: Day)
+
+const today = 30
+
+// Whether the deal is stale, and so is every deal that comes after it in a chain.
+fn is_cleared(model: Model, id: Str, before: Day) -> Bool {
+  not is_sold(model, id)
+    and stories(model, id).all(story => day_in(story, :start) < before)
+    and model.all((other, contract) => match contract.terms.start {
+      :after(trigger) if trigger.deal == id => is_cleared(model, other, before)
+      else => true
+    })
+}
 
 fn with_airing(contract: Contract, airing: Airing, day: Int?) -> Contract? {
   changed = match airing {
@@ -244,9 +257,13 @@ fn stepped(before: Model, id: Str, step: Step) -> Model? {
     return if is_anchored(model, id) { model } else { none }
   }
 
+  if step is :clear(day) and day <= today {
+    return before.filter((key, _) => not is_cleared(before, key, day))
+  }
+
   contract = try before.get(id)
   match step {
-    :reserve(_) => return none
+    :reserve(_) | :clear(_) => return none
     :amend(revision, terms) => {
       if revision != contract.revision or not is_valid(terms) { return none }
       model[id] = Contract { ..contract, terms, revision: revision + 1 }
@@ -304,6 +321,7 @@ fn apply(edit schedule: Schedule, id: Str, step: Step) {
     :secure => schedule.secure(id, schedule.window(id).deal.revision)
     :record(airing, day) => schedule.record(id, airing, day)
     :force(airing, day) => schedule.force_airing(id, airing, day)
+    :clear(before) => schedule.clear_stale(before, today)
   }
 }
 
@@ -371,7 +389,7 @@ fn draw_step(edit rng: random.Rng, model: Model, id: Str) -> Step {
   (airing, event) = pick(edit rng, [(Airing.premiere, Event.premiere), (:finale, :finale)])
   earliest = if model.has(id) { range_of(model, id, event).0 } else { 0 }
   revision = model.get(id)?.revision else 1
-  match rng.below(14) {
+  match rng.below(15) {
     0 | 1 => :amend(revision, draw_terms_among(edit rng, model))
     2 => :cancel
     3 => :confirm
@@ -381,6 +399,7 @@ fn draw_step(edit rng: random.Rng, model: Model, id: Str) -> Step {
     11 => :force(airing, none)
     12 if model.has(id) =>
       :amend(revision, Draft { ..model[id].terms, buyer: pick(edit rng, buyers) })
+    13 => :clear(rng.below(today + 4))
     else => :amend(revision + pick(edit rng, [-2, -1, 1]), draw_terms(edit rng))
   }
 }
@@ -579,4 +598,29 @@ test "each way to begin or end the waiting in a small world is judged as the mod
 
   var schedule = Schedule.new(), model = Model()
   for (key, step) in steps { step_both(edit schedule, edit model, key, step) }
+}
+
+// Each reservation has a fixed start or follows an earlier one, which gives every shape of chain.
+// "a" may be sold, or moved behind "d", so that the deals weren't made in the order of their chain.
+test "each way to clear four deals in a small world is judged as the model judges it" {
+  plain = Draft {
+    buyer: "Nova",
+    rights: Scope { territories: ["ES"], languages: ["es"], media: [:broadcast] },
+    start: on(0),
+    days: 2,
+    premiere: Leeway { min_days: 0, max_days: 0 },
+    finale: Leeway { min_days: 0, max_days: 1 },
+    holdbacks: [],
+  }
+
+  var schedule = Schedule.new(), model = Model()
+  for at, id in ids[..4] {
+    earlier = each(0..=at)
+    start = if earlier == at { on(at % 2) } else { after(ids[earlier], :finale, 0) }
+    step_both(edit schedule, edit model, id, :reserve(Draft { ..plain, start }))
+  }
+
+  moved = Draft { ..plain, start: after("d", :finale, 0) }
+  step_both(edit schedule, edit model, "a", each(Step.confirm, :amend(1, plain), :amend(1, moved)))
+  step_both(edit schedule, edit model, "a", :clear(each(0..=5)))
 }

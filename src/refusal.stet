@@ -15,6 +15,7 @@ pub table Refusal  | status: u16 | reason: Literal {
   out_of_order     | 409         | "a finale can only be recorded with a premiere on or before its day"
   outside_range    | 409         | "that date is outside the airing's range, so it takes force"
   not_yet_aired    | 422         | "an airing can't be recorded before its day"
+  not_yet_stale    | 422         | "reservations can't be cleared before a date that's later than today"
   not_allowed      | 403         | "an agent can only change their own reservations"
   too_many_deals   | 409         | "this drama has as many deals as it can have"
 }

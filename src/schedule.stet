@@ -1,4 +1,5 @@
 // One drama's deals, and every change that can be made to them.
+import time { DayNumber }
 import server/store
 import ./chains { follows_contract, is_chained }
 import ./conflicts { is_clear, is_conflict_free }
@@ -295,6 +296,27 @@ pub fn Schedule.cancel(edit self, id: Str) {
   }
 
   @windows.retain((other, _) => other != id)
+}
+
+// Cancels each reservation whose latest start is earlier than `before`. One that a remaining deal
+// follows has to stay, since that deal's dates come from it.
+pub fn Schedule.clear_stale(edit self, before: DayNumber, today: DayNumber) {
+  if before > today { fail Refusal.not_yet_stale }
+
+  var kept = Set<Text>()
+  for id, window in @windows {
+    is_stale = not window.deal.is_sold() and window.dates.start.latest < before
+    if is_stale { continue }
+
+    // Keep its whole chain, back to a fixed date or a deal that's kept already.
+    var next = copy id
+    while kept.add(next) {
+      :after(trigger) = @windows[next].deal.terms.start else break
+      next = trigger.deal
+    }
+  }
+
+  @windows.retain((id, _) => kept.has(id))
 }
 
 // Whether this airing has that day, and nothing else about any deal has changed but its status.

@@ -137,6 +137,36 @@ test "a chain is canceled from its end, which frees its days" {
   schedule.sell("d", broadcast("CL", on(1020)))
 }
 
+// "a" starts on day 1000, "b" by 1060, "c" by 1120, and "d", which also follows "a", by 1010.
+fn reserved_chains() -> Schedule {
+  var schedule = Schedule.new()
+  schedule.reserve("a", broadcast("ES", on(1000)), "ayla")
+  schedule.reserve("b", broadcast("CL", after("a", :finale, 0)), "ayla")
+  schedule.reserve("c", broadcast("MX", after("b", :finale, 0)), "baran")
+  schedule.reserve("d", broadcast("PE", after("a", :premiere, 0)), "baran")
+  schedule
+}
+
+test "a stale reservation is cleared unless a live one follows it, however far down its chain" {
+  (before, left) = each((1010, "abcd"), (1011, "abc"), (1061, "abc"), (1120, "abc"), (1121, ""))
+  var schedule = reserved_chains()
+  schedule.clear_stale(before, today: 2000)
+  expect schedule.windows.keys().join("") == left
+}
+
+test "clearing leaves a sold deal, however old" {
+  var schedule = reserved_chains()
+  schedule.confirm("a", 1)
+  schedule.clear_stale(2000, today: 2000)
+  expect schedule.windows.keys() == ["a"]
+}
+
+test "nothing is cleared before a day that's still to come" {
+  var schedule = reserved_chains()
+  expect schedule.clear_stale(2001, today: 2000) fails :not_yet_stale
+  expect schedule.windows.size == 4
+}
+
 test "each airing narrows the deals that follow it" {
   var schedule = chain_of_three()
   schedule.record("a", :premiere, 1004)
