@@ -111,6 +111,7 @@ These are under `/dramas/:drama`:
 | `PUT /deals/:id`, `DELETE /deals/:id` | managers, or its agent while it's reserved | Replaces its terms, given their `revision`, or cancels it |
 | `POST /deals/:id/confirm` | managers | Confirms it, given the `revision` that the manager has read |
 | `POST /deals/:id/secure` | managers | The same, except that holdbacks which it waits out don't stop it |
+| `POST /reservations/clear` | managers | Cancels the reservations that are stale `before` a date, and returns them as `canceled` |
 | `PUT /deals/:id/airings/:airing` | managers | Records the `date` of the `premiere` or the `finale`, and returns the deals that `changed` |
 | `DELETE /deals/:id/airings/:airing` | managers | Withdraws a record that was a mistake |
 | `GET /availability` | staff | Reports the `safe` periods, the `obstacles`, and any airings that are `overdue` |
@@ -133,6 +134,11 @@ These are under `/dramas/:drama`:
 - **An amendment** sends all of the terms, and beside them the `revision` that it replaces. If that
   isn't the current one, it gets 409 `stale_revision`, so read the deal again. A new reservation
   takes none.
+- **Clearing** takes a body such as `{"before": "2026-10-08"}`. A reservation is *stale* if its
+  latest start is earlier than that day, whichever agent made it. A stale one stays if a reservation
+  that isn't stale comes after it in a chain, so amend or cancel that one first. `canceled` has each
+  deal as `GET /deals` showed it just before, and in that order. A `before` that's later than today,
+  in UTC, gets 422 `not_yet_stale`.
 - **A date outside the agreed range** takes `"force": true`, and is shown as `in_breach`. If that,
   or a withdrawal, pushes a sold deal into another's way, it becomes `disputed`. It still keeps
   others out, and a manager has to settle it by amending or canceling one, and then confirming or

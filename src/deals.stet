@@ -1,6 +1,7 @@
 // The routes for a drama's deals.
 import format
 import json { Json }
+import time { Date }
 import server/http { Created, Reply, Request, Response, SignedIn, Staff }
 import server/verbs { Verbs }
 import ./access { may_change }
@@ -8,7 +9,7 @@ import ./named_terms { NamedTerms }
 import ./refusal { Refusal }
 import ./schedule { Schedule }
 import ./state { database }
-import ./views { deal_view, DealView, full_view }
+import ./views { canceled_view, deal_view, DealView, full_view }
 
 pub fn add_routes(edit router: http.Router<Text>) {
   router.read("GET /dramas/:drama/deals", list)
@@ -18,6 +19,7 @@ pub fn add_routes(edit router: http.Router<Text>) {
   router.write("DELETE /dramas/:drama/deals/:id", cancel)
   router.write("POST /dramas/:drama/deals/:id/confirm", confirm)
   router.write("POST /dramas/:drama/deals/:id/secure", secure)
+  router.write("POST /dramas/:drama/reservations/clear", clear_stale)
 }
 
 data DealList is Json { deals: List<DealView> }
@@ -70,6 +72,16 @@ fn cancel(caller: SignedIn<Text>, request: Request, drama: Str, id: Str) -> Resp
     if not may_change(tx.user_id, tx.role, schedule.window(id).deal) { fail Refusal.not_allowed }
     schedule.cancel(id)
     http.empty(204)
+  }))
+}
+
+data Clearing is Json { before: Date }
+
+fn clear_stale(manager: Staff<Text>, request: Request, drama: Str, sent: Clearing) -> Response {
+  database.write(request, manager, (state, tx) => state.edit_schedule(drama, schedule => {
+    uncleared = copy schedule
+    schedule.clear_stale(sent.before.day_number(), today: time.date(tx.now).day_number())
+    http.json_of(200, canceled_view(uncleared, schedule))
   }))
 }
 

@@ -933,6 +933,155 @@ test "each holdback is judged separately" {
   })
 }
 
+fn clear_as(caller: TestClient, drama: Str, before: Str) -> Reply {
+  caller.post("{drama}/reservations/clear", json.object().put("before", before).finish())
+}
+
+// Has the manager clear the drama, and returns the ids in `canceled`. Those have to be just the
+// deals that have left the list, as it showed them, and the rest have to be as they were.
+fn Office.clear(self, before: Str) -> List<Text> {
+  was = deals_in(@baran.get(@deals), "deals")
+  reply = clear_as(@meral, @drama, before)
+  expect reply.status() == 200
+  (canceled, left) = (deals_in(reply, "canceled"), deals_in(@baran.get(@deals), "deals"))
+  expect canceled.entry_list() == was.filter((id, _) => not left.has(id)).entry_list()
+  expect left.entry_list() == was.filter((id, _) => not canceled.has(id)).entry_list()
+  canceled.keys()
+}
+
+// The JSON of each deal in one of a reply's lists, by its id.
+fn deals_in(reply: Reply, list: Str) -> Map<Text, Text> {
+  var deals = Map<Text, Text>()
+  for deal in json.parse(reply.body).at(list).items() {
+    id = deal.at("id").text()
+    expect not deals.has(id)
+    deals[id] = deal.json()
+  }
+
+  deals
+}
+
+fn nova_from(first_day: time.DayNumber) -> Terms {
+  Terms { ..nova_broadcast(), start: on(first_day) }
+}
+
+// Mega's deal from README.md.
+fn mega_broadcast(nova: Str) -> Terms {
+  Terms {
+    ..nova_broadcast([]),
+    buyer: "Mega",
+    rights: spanish_in("CL", :broadcast),
+    start: after(nova, :finale, 30),
+  }
+}
+
+test "clearing cancels the reservations that start before its date, but not on it" {
+  with_office(office => {
+    stale = office.baran.post(office.deals, body_of(nova_from(first_of_march - 1))).text_at("id")
+    for day in [first_of_march, first_of_march + 1] { _ = office.reserve(nova_from(day)) }
+    expect standing(office.show(stale)) == "reserved 1"
+    expect office.clear("2026-03-01") == [stale]
+    expect office.show(stale).status() == 404
+
+    left = office.baran.get(office.deals)
+    kill()
+    start([])
+    expect office.show(stale).status() == 404
+    expect clear_as(office.meral, office.drama, "2026-03-01").json_at("canceled") == "[]"
+    expect office.baran.get(office.deals).body == left.body and left.int_at("deals.size") == 2
+  })
+}
+
+test "clearing frees days in the report, for its own drama alone" {
+  with_office(office => {
+    nova = office.reserve(nova_broadcast())
+    other = "/dramas/{office.meral.post("/dramas", `{"title":"Anne"}`).text_at("id")}/deals"
+    untouched = office.ayla.post(other, body_of(nova_broadcast())).text_at("id")
+    expect office.first_safe_to_stream("ES") == "2026-12-07"
+    expect office.clear("2026-03-02") == [nova]
+    expect office.first_safe_to_stream("ES") == "2026-03-01"
+    expect office.availability(streaming_since_march).json_at("obstacles") == "[]"
+    expect standing(office.ayla.get("{other}/{untouched}")) == "reserved 1"
+  })
+}
+
+test "a reservation isn't stale until its latest start has passed" {
+  with_office(office => {
+    mega = office.reserve(mega_broadcast(office.sell(nova_broadcast())))
+    expect range_at(office.show(mega), "start") == "2026-07-09 to 2026-10-07"
+    expect office.clear("2026-10-07").is_empty()
+    expect office.clear("2026-10-08") == [mega]
+  })
+}
+
+test "clearing goes by the start that recorded airings have narrowed" {
+  with_office(office => {
+    nova = office.sell(nova_broadcast())
+    mega = office.reserve(mega_broadcast(nova))
+    expect office.record(nova, "premiere", "2026-03-10").status() == 200
+    expect office.record(nova, "finale", "2026-07-15").status() == 200
+    expect office.clear("2026-08-14").is_empty()
+    expect office.clear("2026-08-15") == [mega]
+  })
+}
+
+test "clearing leaves confirmed, secured and disputed deals" {
+  with_office(office => {
+    nova = office.sell(nova_broadcast())
+    vix = office.sell_secured(stream(nova))
+    expect office.clear("2026-12-31").is_empty()
+
+    _ = office.sell(Terms { ..stream(nova), start: on(after_the_stream) })
+    late = `{"date":"2026-04-10","force":true}`
+    expect office.meral.put("{office.deals}/{nova}/airings/premiere", late).status() == 200
+    expect standing(office.show(vix)) == "disputed 1"
+    expect office.show(vix).text_at("dates.start.latest") == "2026-12-17"
+    expect office.clear("2026-12-31").is_empty()
+  })
+}
+
+test "a chain of stale reservations is cleared in one call, and listed in its order" {
+  with_office(office => {
+    nova = office.reserve(nova_broadcast())
+    mega = office.reserve(mega_broadcast(nova))
+    expect office.clear("2026-10-08") == [nova, mega]
+    expect office.baran.get(office.deals).json_at("deals") == "[]"
+  })
+}
+
+test "a stale reservation that a live one follows stays, and the others are still cleared" {
+  with_office(office => {
+    nova = office.reserve(nova_broadcast())
+    mega = office.reserve(mega_broadcast(nova))
+    early = office.reserve(broadcast("MX", after(nova, :premiere, 0)))
+    alone = office.reserve(nova_broadcast())
+    expect office.clear("2026-10-07") == [early, alone]
+    expect office.clear("2026-10-08") == [nova, mega]
+  })
+}
+
+test "only a manager clears, and only before a date that's no later than today" {
+  with_office(office => {
+    nova = office.reserve(nova_broadcast())
+    expect clear_as(anonymous(), office.drama, "2027-03-01").status() == 401
+    expect clear_as(office.ayla, office.drama, "2027-03-01").status() == 403
+    expect clear_as(office.meral, "/dramas/unknown", "2027-03-01").status() == 404
+    for body in ["", `{}`, `{"before":null}`, `{"before":"2026-02-30"}`] {
+      expect office.meral.post("{office.drama}/reservations/clear", body).status() == 400
+    }
+
+    wait(14h)  // It's now just after 23:00 UTC, when much of the world has begun tomorrow.
+    for before in ["2027-03-02", "9999-12-31"] {
+      expect refusal(clear_as(office.meral, office.drama, before)) == "422 not_yet_stale"
+    }
+
+    expect office.clear("0227-03-01").is_empty()
+    expect office.clear("2027-03-01") == [nova]
+    wait(1h)
+    expect office.clear("2027-03-02").is_empty()
+  })
+}
+
 // This runs many times, each with a different fault inside `simulate`: a crash, a power loss, a
 // full disk or a failed sync.
 test "whatever fails, what was acknowledged is kept and a retry doesn't reserve twice" {
@@ -1037,6 +1186,8 @@ fn set_up_staff(name: Str) -> Customer {
   expect office.record(spain, "finale", "2027-02-05").status() == 200
   expect manager.delete("{office.deals}/{spain}/airings/finale").status() == 200
   expect office.availability(spanish_streaming).status() == 200
+  stale = office.reserve(nova_broadcast())
+  expect office.clear("2026-03-02") == [stale]
 
   expect log_in(name).post("/logout", "").status() == 204
 
@@ -1048,6 +1199,7 @@ fn set_up_staff(name: Str) -> Customer {
       (agent, "POST DELETE /staff/*"),
       (agent, "POST /dramas/:drama/deals/:id/confirm"),
       (agent, "POST /dramas/:drama/deals/:id/secure"),
+      (agent, "POST /dramas/:drama/reservations/clear"),
       (agent, "PUT DELETE /dramas/:drama/deals/:id/airings/:airing"),
     ],
   }

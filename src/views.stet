@@ -96,3 +96,11 @@ pub fn changes_view(before: Schedule, after: Schedule) -> Changes {
 
   Changes { changed }
 }
+
+pub data Canceled is Json { canceled: List<DealView> }
+
+// The deals that are gone, as they were listed before.
+pub fn canceled_view(before: Schedule, after: Schedule) -> Canceled {
+  gone = before.windows.filter((id, _) => not after.windows.has(id))
+  Canceled { canceled: gone.map((id, window) => deal_view(id, window, before.windows)) }
+}
