@@ -1082,6 +1082,42 @@ test "only a manager clears, and only before a date that's no later than today" 
   })
 }
 
+test "clearing never takes a reservation that was confirmed, moved or followed just before it" {
+  rescue = each("confirm", "amend", "follow")
+  with_office(office => {
+    nova = office.reserve(nova_broadcast())
+    replies = simulate(only: [], () => tasks.map_index(3, i => match (i, rescue) {
+      (0, "confirm") => office.confirm(nova)
+      (0, "amend") => office.amend(nova, 1, nova_from(new_year))
+      (0, _) => office.ayla.post(office.deals, body_of(mega_broadcast(nova)))
+      else => clear_as(office.meral, office.drama, "2026-03-02")
+    }))
+
+    canceled = replies[1..].flat_map(reply => deals_in(reply, "canceled").keys())
+    if replies[0].status() is 200 | 201 {
+      expect canceled.is_empty() and office.show(nova).status() == 200
+    } else {
+      expect canceled == [nova] and office.baran.get(office.deals).json_at("deals") == "[]"
+      expect refusal(replies[0])
+        == if rescue == "follow" { "422 no_such_trigger" } else { "404 no_such_deal" }
+    }
+  })
+}
+
+test "whatever fails, clearing is saved whole or not at all, and a retry gets the whole list" {
+  with_office(office => {
+    nova = office.reserve(nova_broadcast())
+    _ = office.reserve(mega_broadcast(nova))
+    listed = office.baran.get(office.deals).json_at("deals")
+    manager = office.meral.with_header("idempotency-key", "clear")
+    reply = simulate(() => clear_as(manager, office.drama, "2026-10-08"))
+
+    left = office.baran.get(office.deals).json_at("deals")
+    expect left == "[]" or left == listed and reply.end is not :status(200)
+    expect clear_as(manager, office.drama, "2026-10-08").json_at("canceled") == listed
+  })
+}
+
 // This runs many times, each with a different fault inside `simulate`: a crash, a power loss, a
 // full disk or a failed sync.
 test "whatever fails, what was acknowledged is kept and a retry doesn't reserve twice" {
