@@ -10,6 +10,8 @@ A second drama has chains of 500 and 450 deals, and a forced airing puts the fir
 all of the second. An amendment then has to compare each of those overlaps with the old ones.
 
 In a third, 999 deals are secured behind one broadcast, and each waits out all of its holdbacks.
+
+A fourth has a chain like the first that's only reserved, and is cleared.
 """
 import http.client
 import itertools
@@ -156,6 +158,24 @@ def time_secured_deals(territories, languages):
     assert [each["after"] for each in obstacles if "after" in each] == [begins["after"]] * HOLDBACKS
 
 
+def time_clearing(territories, languages):
+    drama = "/dramas/" + call("add a drama", "POST", "/dramas", {"title": "Cukur"})["id"]
+    begins = {"on": "2020-01-01"}
+    for number in range(DEALS):
+        sent = terms(number, begins, territories, languages)
+        sent["rights"] |= {"territories": territories, "languages": languages}
+        deal = call("reserve", "POST", drama + "/deals", sent)["id"]
+        begins = {"after": {"deal": deal, "airing": "premiere", "days": 0}}
+
+    listed = call("list", "GET", drama + "/deals")["deals"]
+    for label, before, canceled in [
+        ("clear before a live deal", listed[-1]["dates"]["start"]["latest"], []),
+        ("clear", "2026-01-01", listed),
+    ]:
+        reply = call(label, "POST", drama + "/reservations/clear", {"before": before})
+        assert reply["canceled"] == canceled
+
+
 server = start()
 try:
     token = call("log in", "POST", "/login", LOGIN)["token"]
@@ -194,6 +214,7 @@ try:
     assert [deal["status"] for deal in listed] == ["confirmed"] * len(paths)
     time_a_dispute(territories, languages)
     time_secured_deals(territories, languages)
+    time_clearing(territories, languages)
 finally:
     server.kill()
     for label, seconds in slowest.items():
