@@ -192,10 +192,16 @@ Proved, for every schedule that the server can hold:
   statuses that follow. A refused change leaves the schedule as it was.
 - An amendment is refused unless it names the deal's current revision, and a deal's terms never
   change without its revision rising.
+- Clearing never cancels or changes a sold deal, or a reservation that the contracts and the
+  recorded airings allow to start on or after `before`, or today or later. The list of canceled
+  deals names each one that's gone, once, and no other. Their order and their other fields are only
+  tested.
 
 Proved, so that a service which refused everything wouldn't pass:
 - A reservation is accepted unless the drama is full, its trigger is missing or its dates leave the
   calendar. A deal is canceled unless it has aired or another follows it.
+- Clearing is accepted unless `before` is later than today. It cancels every stale reservation but
+  those that a remaining deal follows.
 - Securing is accepted if the deal's revision is current, its trigger is sold, and its widest period
   and holdbacks conflict with no sold deal's. So is confirming, unless the deal would be secured. A
   buyer's own holdback never keeps it out.
@@ -223,7 +229,7 @@ Only tested:
   valid or not (src/model.tests).
 - Reading requests and writing replies. That includes which territory and language codes are
   accepted, that the report skips no parameter, which refusal is given, whether an airing is forced
-  or is still in the future, and the `obstacles`, `conflicts`, `changed`, `in_breach` and `overdue`
-  fields.
-- Signing in, who may add or disable staff, simultaneous requests, surviving crashes and disk
-  faults, and finishing in time.
+  or is still in the future, which day is today, and the `obstacles`, `conflicts`, `changed`,
+  `in_breach` and `overdue` fields.
+- Signing in, who may add or disable staff, that an agent can't clear even their own reservations,
+  simultaneous requests, surviving crashes and disk faults, and finishing in time.

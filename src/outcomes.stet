@@ -1,5 +1,6 @@
 // Proofs about what really happens. They're worded from the contracts, for any dates that the
 // buyers might choose, and not from the ranges that the service works out.
+import time { DayNumber }
 import ./availability { availability, is_among, Question }
 import ./chains { is_chained }
 import ./conflicts { blocks, contests, may_forbid, may_show }
@@ -227,4 +228,28 @@ pub proof fn safe_days_stay_free(
   }
 
   real_days_are_covered(schedule.windows, outcome, id, outlet, day)
+}
+
+// Clearing never takes or changes a deal that's been sold, or one that might really start on or
+// after `before`, or today or later.
+pub proof fn live_deals_outlast_clearing(
+  schedule: Schedule,
+  outcome: Outcome,
+  before: DayNumber,
+  today: DayNumber,
+  id: Text,
+) {
+  require is_possible(outcome, schedule.windows), schedule.windows.has(id)
+  require schedule.windows[id].deal.status is not :reserved
+    or outcome[id].start >= min(before, today)
+  claim if cleared(schedule, before, today) returns left {
+    identical(left.windows.get(id), schedule.windows.get(id))
+  }
+
+  real_dates_are_in_range(schedule.windows, outcome, id)
+}
+
+fn cleared(take schedule: Schedule, before: DayNumber, today: DayNumber) -> Schedule {
+  schedule.clear_stale(before, today) catch _ {}
+  schedule
 }

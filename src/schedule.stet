@@ -2,6 +2,7 @@
 import time { DayNumber }
 import server/store
 import ./chains { follows_contract, is_chained }
+import ./clearing { follows, is_stale, kept_deals }
 import ./conflicts { is_clear, is_conflict_free }
 import ./datable { is_plan_for }
 import ./dates { Aired, Day }
@@ -301,21 +302,20 @@ pub fn Schedule.cancel(edit self, id: Str) {
 // Cancels each reservation whose latest start is earlier than `before`. One that a remaining deal
 // follows has to stay, since that deal's dates come from it.
 pub fn Schedule.clear_stale(edit self, before: DayNumber, today: DayNumber) {
-  if before > today { fail Refusal.not_yet_stale }
+  claim succeeds == (before <= today)
+  claim if fails { identical(self, old self) }
+  claim every id, now in @windows { identical(old @windows.get(id), now) }
 
-  var kept = Set<Text>()
-  for id, window in @windows {
-    is_stale = not window.deal.is_sold() and window.dates.start.latest < before
-    if is_stale { continue }
-
-    // Keep its whole chain, back to a fixed date or a deal that's kept already.
-    var next = copy id
-    while kept.add(next) {
-      :after(trigger) = @windows[next].deal.terms.start else break
-      next = trigger.deal
+  // There are no circles, so whatever stays has a deal that isn't stale at or after it in a chain.
+  claim if succeeds {
+    every id, was in old @windows {
+      @windows.has(id)
+        == (not is_stale(was, before) or any _, other in @windows { follows(other, id) })
     }
   }
 
+  if before > today { fail Refusal.not_yet_stale }
+  kept = kept_deals(@windows, before)
   @windows.retain((id, _) => kept.has(id))
 }
 

@@ -101,6 +101,15 @@ pub data Canceled is Json { canceled: List<DealView> }
 
 // The deals that are gone, as they were listed before.
 pub fn canceled_view(before: Schedule, after: Schedule) -> Canceled {
+  claim every id: Text {
+    result.canceled.any(view => view.id == id)
+      == (before.windows.has(id) and not after.windows.has(id))
+  }
+
+  claim every i, view in result.canceled {
+    every earlier in result.canceled[..i] { earlier.id != view.id }
+  }
+
   gone = before.windows.filter((id, _) => not after.windows.has(id))
   Canceled { canceled: gone.map((id, window) => deal_view(id, window, before.windows)) }
 }
