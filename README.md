@@ -159,32 +159,32 @@ These are under `/dramas/:drama`:
 
 ## What's proved, and what's tested
 
-Here, an overlap that's waited out isn't a conflict.
+A *schedule* is one drama's deals, and a deal is *sold* if it's confirmed, secured or disputed. An
+overlap that's waited out isn't a conflict. What's said of real days assumes that each airing that
+isn't recorded falls in its agreed range, even if it's overdue. It's about the days that a deal
+licenses or holds back, so it doesn't cover a buyer who airs outside its own period.
 
 Proved, for every schedule that the server can hold:
-- For any dates that the contracts and the recorded airings allow, two deals that are each confirmed
-  or secured never license the same rights on the same day, and neither licenses what the other
-  holds back unless they have the same buyer.
+- Two deals that are each confirmed or secured never license the same rights on the same day. Nor
+  does one license what the other holds back, unless they have the same buyer.
 - A confirmed deal's widest period avoids the widest period of every other confirmed or secured deal
   for those rights, and each of their holdbacks that binds it.
 - A sold deal that isn't disputed is secured exactly when its widest period overlaps a holdback that
   binds it and that it waits out. Otherwise it's confirmed.
 - A disputed deal still keeps others out. Only a forced or withdrawn airing can make two sold deals
-  conflict on a day, territory, language and medium where they didn't, and each of the two whose
-  dates it widened is then disputed. An airing never disputes a deal that conflicts with no sold
-  deal.
-- Each deal's ranges follow from its terms and its chain, and contain any such dates. The
-  contracts allow every earliest and latest date, and the widest periods and holdbacks run between
-  those.
+  conflict anywhere new, and whichever of them had its dates widened is then disputed. The other
+  keeps its status, so a confirmed deal can conflict with a disputed one.
+- An airing never disputes a deal that conflicts with no sold deal.
+- A deal's real dates fall between its earliest and its latest, and the contracts allow both of
+  those. Its widest period and holdbacks run from their earliest first day to their latest last day.
 - An airing within the range that's shown for it never widens a range, and changes no status but
-  from secured to confirmed. A recorded airing's range is just its own day, so this leaves out
-  corrections.
+  from secured to confirmed. That leaves out corrections, since a recorded airing's range is one day.
 - No deals depend on each other in a circle, or on one that's gone.
-- For any such dates, a day that's found to be safe isn't licensed or held back by any deal, apart
-  from reservations if those were ignored. Every day that was asked about is found safe unless it's
-  in such a deal's widest period or holdback.
+- A day that's found to be safe never turns out to be licensed or held back by any of the deals,
+  apart from reservations if those were ignored. Every day that was asked about is found safe unless
+  it's in such a deal's widest period or holdback.
 - The delay that's found for a holdback is the least allowed one that waits it out, and none is found
-  only if none would do. Putting it in the report is only tested.
+  only if none would do.
 - Turning a request's terms into a deal's loses and changes none of them. Two sets of rights overlap
   exactly when they name a territory, a language and a medium in common, counting `all` as any.
 - A new deal is reserved and has no airings. Confirming or securing changes only a status, amending
@@ -192,25 +192,25 @@ Proved, for every schedule that the server can hold:
   statuses that follow. A refused change leaves the schedule as it was.
 - An amendment is refused unless it names the deal's current revision, and a deal's terms never
   change without its revision rising.
-- Clearing never cancels or changes a sold deal, or a reservation that the contracts and the
-  recorded airings allow to start on or after `before`, or today or later. The list of canceled
-  deals names each one that's gone, once, and no other. Their order and their other fields are only
-  tested.
+- Clearing never cancels or changes a sold deal, or a reservation that could still start on or after
+  `before`. The list of canceled deals names each one that's gone, once, and no other.
 
-Proved, so that a service which refused everything wouldn't pass:
-- A reservation is accepted unless the drama is full, its trigger is missing or its dates leave the
-  calendar. A deal is canceled unless it has aired or another follows it.
+Proved about what a schedule accepts, once a request has been read and allowed:
+- A reservation with valid terms is accepted unless the drama is full, the deal that it follows is
+  missing or its dates leave the calendar.
+- A holdback is refused as backward exactly when no airings in the agreed ranges would give it a day.
+- A deal can be canceled unless it has aired or another follows it.
 - Clearing is accepted unless `before` is later than today. It cancels every stale reservation but
   those that a remaining deal follows.
-- Securing is accepted if the deal's revision is current, its trigger is sold, and its widest period
-  and holdbacks conflict with no sold deal's. So is confirming, unless the deal would be secured. A
+- Securing is accepted if the deal's revision is current, any deal that it follows is found to be
+  sold, and it conflicts with no sold deal. So is confirming, unless the deal would be secured. A
   buyer's own holdback never keeps it out.
-- An airing within its range is accepted if its deal is sold and the finale follows the premiere. So
-  is a forced one, unless the chain would leave the calendar.
-- An amendment is accepted if its revision is current, the chain can be dated, no sold deal would
-  follow a reservation, and any sold deals that then conflict have their old rights and holdbacks,
-  dates no wider, one buyer if they had one before, and still wait out the holdbacks that they did.
-- A holdback is refused as backward exactly when no airings in the agreed ranges would give it a day.
+- An airing within its range is accepted if its deal is sold, and a finale has a premiere on or
+  before its day. So is a forced one, unless the chain would leave the calendar.
+- An amendment is accepted if its revision is current, its chain has no circle or missing deal and
+  stays in the calendar, no sold deal is found to follow a reservation, and no sold deals conflict.
+- Two sold deals that conflict already don't stop it, if they keep their rights and holdbacks, get
+  no wider dates, don't go from one buyer to two, and still wait out the holdbacks that they did.
 
 Proved for every route, including any that's added later:
 - Only a manager changes the catalog, confirms or secures a deal, records an airing, or changes,
@@ -218,18 +218,21 @@ Proved for every route, including any that's added later:
   that follows one moves with it. Each write checks this too.
 - Every route but `POST /login` and `GET /healthz` needs a sign-in.
 
-Where the proofs stop: they take the word of Stet's libraries for the store and for who is signed
-in, and say nothing of a request that panics or runs out of time, which saves nothing. The first two
-lists are about a schedule and its terms, and not about the HTTP requests that lead to them.
+Where the proofs stop: the first two lists are about a schedule and its terms, and not about the
+HTTP requests that lead to them. So a route that refused everyone, or showed a wrong answer, would
+only be caught by tests. The proofs take the word of Stet's libraries for the store and for who is
+signed in, and say nothing of a request that panics or runs out of time, which saves nothing.
 
 Only tested:
 - That the contracts also allow each day between the earliest and the latest, just when an airing
   disputes a deal that overlapped already, and which other amendments a dispute allows, such as a
   change of buyer. Those are compared with a model that lists every outcome of five short deals,
   valid or not (src/model.tests).
-- Reading requests and writing replies. That includes which territory and language codes are
-  accepted, that the report skips no parameter, which refusal is given, whether an airing is forced
-  or is still in the future, which day is today, and the `obstacles`, `conflicts`, `changed`,
-  `in_breach` and `overdue` fields.
-- Signing in, who may add or disable staff, that an agent can't clear even their own reservations,
-  simultaneous requests, surviving crashes and disk faults, and finishing in time.
+- Finding whether the deal that another follows is sold, so that a chain is sold from its beginning.
+- Reading requests. That includes which terms and codes are valid, that the report skips no
+  parameter, whether an airing is forced or is refused as still to come, and which day is today.
+- Writing replies. That includes which refusal is given, the order and details of `canceled`, and
+  the `obstacles`, `after`, `conflicts`, `changed`, `in_breach` and `overdue` fields.
+- Signing in, who is made a manager, who may add or disable staff, that staff are let in to do what
+  they may, and that an agent can't clear even their own reservations.
+- Simultaneous requests, surviving crashes and disk faults, and finishing in time.
