@@ -1286,3 +1286,37 @@ test "a holdback from 30 days after the finale until the finale is refused" {
     }
   })
 }
+
+// The body with one of its members left out.
+fn without(body: Str, name: Str) -> Text {
+  var sent = json.decode<json.Tree>(body)
+  expect sent.remove(name) is not none
+  sent.json()
+}
+
+test "an amendment has to send its holdbacks, and an empty list removes them" {
+  with_office(office => {
+    nova = office.sell(nova_broadcast())
+    longer = Terms { ..nova_broadcast([]), days: 400 }
+    reply = office.meral.put("{office.deals}/{nova}", without(amendment(1, longer), "holdbacks"))
+    expect office.first_safe_to_stream("ES") == "2026-12-07"
+    expect reply.status() == 400 and reply.text_at("field") == "holdbacks"
+    shown = office.show(nova)
+    expect standing(shown) == "confirmed 1" and shown.int_at("terms.days") == 365
+
+    expect standing(office.amend(nova, 1, longer)) == "confirmed 2"
+    expect office.first_safe_to_stream("ES") == "2026-03-01"
+  })
+}
+
+test "a new reservation may leave out its holdbacks, and an amendment to it may not" {
+  with_office(office => {
+    mega = mega_broadcast(office.sell(nova_broadcast()))
+    reserved = office.ayla.post(office.deals, without(body_of(mega), "holdbacks"))
+    expect reserved.status() == 201 and reserved.json_at("terms.holdbacks") == "[]"
+
+    path = "{office.deals}/{reserved.text_at("id")}"
+    reply = office.ayla.put(path, without(amendment(1, mega), "holdbacks"))
+    expect reply.status() == 400 and reply.text_at("field") == "holdbacks"
+  })
+}
