@@ -1320,3 +1320,21 @@ test "a new reservation may leave out its holdbacks, and an amendment to it may 
     expect reply.status() == 400 and reply.text_at("field") == "holdbacks"
   })
 }
+
+// The names come from the reply, so this also covers a term that's added later with a default.
+test "an amendment that leaves out any of a deal's terms, or sends it as null, changes nothing" {
+  terms = each(nova_broadcast([]), nova_broadcast(["ES"]), nova_broadcast(["ES", "CL"]))
+  is_sold = each(false, true)
+  with_office(office => {
+    id = if is_sold { office.sell(terms) } else { office.reserve(terms) }
+    shown = office.show(id)
+    for name in json.decode<Map<Text, json.Tree>>(shown.json_at("terms")).keys() {
+      left_out = without(amendment(1, terms), name)
+      for body in [left_out, "\{\"{name}\":null,{left_out[1..]}"] {
+        reply = office.meral.put("{office.deals}/{id}", body)
+        expect reply.status() == 400 and reply.text_at("field") == name
+        expect office.show(id).body == shown.body
+      }
+    }
+  })
+}
