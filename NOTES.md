@@ -31,6 +31,7 @@
 12. Clearing never cancels or changes a sold deal, or a reservation that could still start on or
     after `before`.
 13. `canceled` lists exactly the deals that clearing removed.
+14. No amendment loses a holdback by leaving the field out.
 
 ## Other rules
 - Every length and delay is in days, and every deal is exclusive.
@@ -59,6 +60,7 @@
   still be confirmed.
 - An earlier release could leave a deal confirmed while it overlapped a disputed deal's holdback
   that it waits out. That deal is now shown as secured.
+- A holdback's end that leaves out its `days` is on the day of its event, in an amendment too.
 - Only an accepted amendment raises a deal's revision. So a manager's edit to a reservation applies
   even if the deal has since been sold, and is then judged as a sold deal's.
 - An amendment gets `not_allowed` before `stale_revision`, and that before any other refusal of the

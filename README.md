@@ -133,7 +133,8 @@ These are under `/dramas/:drama`:
   amendments move it between the two, either way, and its revision doesn't rise for that.
 - **An amendment** sends all of the terms, and beside them the `revision` that it replaces. If that
   isn't the current one, it gets 409 `stale_revision`, so read the deal again. A new reservation
-  takes none.
+  takes none, and may leave out `holdbacks`. An amendment that leaves them out gets 400, so send an
+  empty list to remove them.
 - **Clearing** takes a body such as `{"before": "2026-10-08"}`. A reservation is *stale* if its
   latest start is earlier than that day, whichever agent made it. A stale one stays if a reservation
   that isn't stale comes after it in a chain, so amend or cancel that one first. `canceled` has each

@@ -1,4 +1,5 @@
 // The routes for a drama's deals.
+import error
 import format
 import json { Json }
 import time { Date }
@@ -59,6 +60,12 @@ fn amend(
     amended == id and revision == sent.revision
   }
 
+  // A deal is left with just the holdbacks that were listed, and none is lost for want of a list.
+  claim before Schedule.amend(_, _, _, terms) {
+    sent.terms.value.holdbacks is some(listed) and terms.holdbacks.size == listed.size
+  }
+
+  _ = error.check_field("holdbacks", sent.terms.value.holdbacks, "is needed")
   terms = sent.terms.value.to_terms()
   database.write(request, caller, (state, tx) => state.edit_schedule(drama, schedule => {
     if not may_change(tx.user_id, tx.role, schedule.window(id).deal) { fail Refusal.not_allowed }

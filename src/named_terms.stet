@@ -16,10 +16,10 @@ pub data NamedTerms {
   days: Days,
   premiere: Leeway,
   finale: Leeway,
-  holdbacks: NamedHoldbacks = [],
+  holdbacks: NamedHoldbacks?,  // Only a new reservation may leave these out.
 } where premiere.max_days + finale.max_days < days, "the latest finale must be inside the period"
 
-pub NamedTerms is Json
+pub NamedTerms is Json { null_is_none = false }
 
 pub fn NamedTerms.of(terms: Terms) -> NamedTerms {
   Terms { buyer, rights, start, days, premiere, finale, .. } = terms
@@ -35,7 +35,7 @@ pub fn NamedTerms.of(terms: Terms) -> NamedTerms {
 // A holdback that's written backward would protect nothing, and nobody would notice. That's refused
 // here, and not by a `where`, since an earlier release saved some that still have to be shown.
 pub fn NamedTerms.to_terms(self) -> Terms {
-  claim succeeds == every each in @holdbacks {
+  claim succeeds == every each in (@holdbacks else []) {
     can_last_a_day(each.from, each.until, @days, @premiere, @finale)
   }
 
@@ -47,8 +47,8 @@ pub fn NamedTerms.to_terms(self) -> Terms {
       and result.days == @days
       and result.premiere == @premiere
       and result.finale == @finale
-      and result.holdbacks.size == @holdbacks.size
-      and every at, sent in @holdbacks {
+      and result.holdbacks.size == (@holdbacks else []).size
+      and every at, sent in (@holdbacks else []) {
         result.holdbacks[at].rights.are_named(sent.rights)
           and result.holdbacks[at].from == sent.from
           and result.holdbacks[at].until == sent.until
@@ -56,11 +56,12 @@ pub fn NamedTerms.to_terms(self) -> Terms {
   }
 
   NamedTerms { buyer, rights, start, days, premiere, finale, .. } = self
-  if not @holdbacks.all(each => can_last_a_day(each.from, each.until, days, premiere, finale)) {
+  named = @holdbacks else []
+  if not named.all(each => can_last_a_day(each.from, each.until, days, premiere, finale)) {
     fail error.bad_request("a holdback can't end before it begins")
   }
 
-  holdbacks = @holdbacks.map(each => Holdback {
+  holdbacks = named.map(each => Holdback {
     rights: Rights.of(each.rights),
     from: each.from,
     until: each.until,

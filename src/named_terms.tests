@@ -45,7 +45,8 @@ test "both ends of a holdback are counted from the same airings" {
 }
 
 test "a backward holdback that an earlier release saved can still be shown" {
-  expect NamedTerms.of(held_back(:finale, 30, :finale)).holdbacks[0].from.days == 30
+  expect NamedTerms.of(held_back(:finale, 30, :finale)).holdbacks is some([shown])
+    and shown.from.days == 30
 }
 
 test "terms are shown as they were sent" {
