@@ -5,9 +5,12 @@ import tasks
 import time
 import server/access_test { Customer }
 import server/request_search
-import server/scenarios { Reply, TestClient, anonymous, as_user, kill, start, wait }
+import server/rules
+import server/scenarios { Reply, TestClient, anonymous, as_user, kill, run_command, start, wait }
+import server/store
 import ./rights { Medium, NamedRights, Rights, Territory }
 import ./samples { after, amendment, body_of, broadcast, holding_back, on, spanish_in, streaming }
+import ./state { Drama }
 import ./terms { Days, Event, Holdback, Leeway, Name, Point, Terms }
 
 with scenarios
@@ -1336,5 +1339,107 @@ test "an amendment that leaves out any of a deal's terms, or sends it as null, c
         expect office.show(id).body == shown.body
       }
     }
+  })
+}
+
+fn add_drama(manager: TestClient, title: Str) -> Reply {
+  manager.post("/dramas", json.object().put("title", title).finish())
+}
+
+fn is_taken_by(reply: Reply, id: Str) -> Bool {
+  reply.status() == 409
+    and reply.text_at("error") == "title_taken"
+    and reply.text_at("message").contains(id)
+}
+
+fn catalog(caller: TestClient) -> List<Text> {
+  page = caller.get("/dramas")
+  List.filled_by(page.int_at("dramas.size"), i => page.text_at("dramas.{i}.title"))
+}
+
+test "a title that the catalog has is refused, however its capitals and accents were typed" {
+  with_server(() => {
+    meral = log_in("meral")
+    titles: List<Text> = ["Kara Sevda", "Kara Sevda (2027)", "Diriliş", "Çalıkuşu", "Dirilis"]
+    ids = titles.map(title => add_drama(meral, title).text_at("id"))
+    for _ in 0..2 {
+      for (title, same_as) in [
+        ("Kara Sevda", 0),
+        ("KARA SEVDA", 0),
+        (" kara sevda ", 0),
+        ("DİRİLİŞ", 2),
+        ("DIRILIŞ", 2),
+        ("ÇALIKUŞU", 3),
+        ("C\u{327}alıkuşu", 3),
+      ] {
+        expect is_taken_by(add_drama(meral, title), ids[same_as])
+      }
+
+      kill()
+      start([])
+    }
+
+    expect catalog(meral) == titles
+    expect add_drama(hire(meral, "ayla", "agent"), "Kara Sevda").status() == 403
+  })
+}
+
+test "of ten requests to add one title at once, one succeeds, and can be repeated" {
+  with_server(() => {
+    meral = log_in("meral")
+    senders = List.filled_by(10, i => meral.with_header("idempotency-key", "ezel-{i}"))
+    replies = simulate(only: [], () => tasks.map_index(10, i => add_drama(senders[i], "Ezel")))
+    expect catalog(meral) == ["Ezel"]
+    winner = replies.find_where(reply => reply.status() == 201) else panic("none was added")
+    expect replies.count(reply => is_taken_by(reply, replies[winner].text_at("id"))) == 9
+
+    again = add_drama(senders[winner], "Ezel")
+    expect again.status() == 201 and again.body == replies[winner].body
+  })
+}
+
+// The store as it was in a release that had no index of titles, and no rule about them.
+type EarlierState { dramas: store.Table<Text, Drama> = store.Table() }
+EarlierState is store.Tables
+
+EarlierState is saved_state.Stored {
+  keeps_members = true
+  fn rules(_before: EarlierState, _after: EarlierState, edit _tx: saved_state.Tx) {}
+}
+
+// Saves what that release could: one title twice.
+fn save_as_earlier_release() {
+  earlier = saved_state.Database<EarlierState>.new()
+  with saved_state.Store = earlier.open() {
+    earlier.change(rules.no_caller(), (state, _) => {
+      for id in ["first", "second"] { state.dramas.put(id, Drama { title: "Kara Sevda" }) }
+    })
+  }
+}
+
+fn either_release() -> u8 {
+  if Env.get("RELEASE") != "earlier" { return main() }
+  save_as_earlier_release() catch _ { return 1 }
+  0
+}
+
+// Starts the server, as meral, on the data that the earlier release saved.
+fn with_earlier_data(scene: fn()) {
+  scenarios.run(either_release, autostart: false, () => {
+    expect run_command("RELEASE=earlier").exit_code == 0
+    start(["MANAGER_NAME=meral", "MANAGER_PASSWORD=meral password"])
+    scene()
+  })
+}
+
+test "a title that an earlier release saved twice keeps both dramas, and gets no third" {
+  with_earlier_data(() => {
+    meral = log_in("meral")
+    for id in ["first", "second"] {
+      expect meral.post("/dramas/{id}/deals", body_of(nova_broadcast())).status() == 201
+    }
+
+    expect is_taken_by(add_drama(meral, "Kara Sevda"), "first")
+    expect catalog(meral) == ["Kara Sevda", "Kara Sevda"]
   })
 }
