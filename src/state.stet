@@ -7,10 +7,22 @@ import ./access { is_agents_own_change, manager_role }
 import ./refusal { Refusal }
 import ./schedule { Schedule }
 import ./terms { Name }
+import ./titles { title_key }
 
 pub data Drama { title: Name, schedule: Schedule = Schedule.new() }
 
-pub type State { pub dramas: store.Table<Text, Drama> = store.Table() }
+pub data DramaIndexes { title: store.Index<Text> }
+
+pub DramaIndexes is store.Indexes<Text, Drama> {
+  // The key can't be unique, or data with a title that an earlier release saved twice wouldn't
+  // open.
+  fn add_keys(edit self, _id: Text, drama: Drama) { @title.add(title_key(drama.title)) }
+}
+
+pub type State {
+  pub dramas: store.Table<Text, Drama, store.InMemory, DramaIndexes> = store.Table(),
+}
+
 pub State is store.Tables
 
 pub const database = saved_state.Database<State>.new()
@@ -43,6 +55,15 @@ pub State is saved_state.Stored {
       or dramas.all_changes(before.dramas, (_, was, now) => was?.title == now?.title)
     kept_by_manager = tx.keeps_rule("only a manager changes the catalog", by_manager)
     proved require kept_by_manager
+
+    // A drama with two entries would have two schedules, and each could sell the same rights.
+    no_double = dramas.all_changes(before.dramas, (_, was, now) => {
+      some(drama) = now else return true
+      was?.title == drama.title or dramas.count_by(it => it.title, title_key(drama.title)) == 1
+    })
+
+    kept_no_double = tx.keeps_rule("no drama is given a title that another has", no_double)
+    proved require kept_no_double
 
     only_own = tx.role >= manager_role or dramas.all_changes(before.dramas, (_, was, now) => {
       was is some(earlier)

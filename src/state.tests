@@ -52,3 +52,24 @@ test "an agent can't record an airing, even on a deal that they reserved" {
   expect not is_allowed_in_schedule(schedule => schedule.record("sold", :premiere, 0))
   expect not is_allowed_in_schedule(schedule => schedule.force_airing("sold", :premiere, 50))
 }
+
+// Returns whether the rules let a manager make this edit, to a catalog that has Ezel twice.
+fn may_manager(make_edit: fn(edit State)) -> Bool {
+  var before = State {}
+  for (id, title) in [("ezel", "Ezel"), ("double", "Ezel"), ("anne", "Anne")] {
+    before.dramas.insert(id, Drama { title })
+  }
+
+  var after = copy before, tx = saved_state.fake_tx("meral", Moment.epoch(), manager_role)
+  make_edit(edit after)
+  saved_state.run_rules(before, after, edit tx)
+  tx.broken_rule is none
+}
+
+test "no drama is added or renamed under a title that another has" {
+  (id, title) = (each("new", "double"), each("ANNE", "Sıla"))
+  expect may_manager(state => state.dramas.put(id, Drama { title })) == (title == "Sıla")
+  expect not may_manager(state => {
+    for key in ["one", "two"] { state.dramas.insert(key, Drama { title: "Sıla" }) }
+  })
+}
