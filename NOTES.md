@@ -32,8 +32,12 @@
     after `before`.
 13. `canceled` lists exactly the deals that clearing removed.
 14. No amendment loses a holdback by leaving the field out.
+15. No drama is added under a title that the catalog already has, however many arrive at once.
 
 ## Other rules
+- Titles ignore capitals as Unicode does, so ß is ss, and any kind of space at either end. A dot above
+  an i never counts, even beside another accent. Spaces inside a title count as they were typed.
+- If an earlier release saved a title twice, `title_taken` names the one that the catalog lists first.
 - Every length and delay is in days, and every deal is exclusive.
 - A deal follows at most one other, which has to be for the same drama and is sold first.
 - A deal waits out a holdback when it starts after an airing of the holdback's own deal, the

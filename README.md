@@ -98,7 +98,7 @@ api "$SPAIN" | field safe                    # from 2027-10-14
 | `GET /staff` | staff | Lists the staff |
 | `POST /staff`, `DELETE /staff/:id` | managers | Adds someone (`name`, `password`, and `job`, which is `agent` or `manager`), or disables them |
 | `GET /dramas` | staff | Lists dramas, `limit` at a time. Pass a page's `next` as `from` |
-| `POST /dramas` | managers | Adds a drama, with a `title` |
+| `POST /dramas` | managers | Adds a drama, with a `title` that the catalog doesn't have |
 | `GET /healthz` | anyone | Says whether the server is ready |
 
 These are under `/dramas/:drama`:
@@ -116,6 +116,12 @@ These are under `/dramas/:drama`:
 | `DELETE /deals/:id/airings/:airing` | managers | Withdraws a record that was a mistake |
 | `GET /availability` | staff | Reports the `safe` periods, the `obstacles`, and any airings that are `overdue` |
 
+- **A title** that the catalog already has gets 409 `title_taken`, with that drama's id in the
+  message. So a remake needs its own title, such as "Kara Sevda (2027)". Titles are compared ignoring
+  capitals, spaces at either end, and whether an accented letter was typed as one character or two.
+  I, İ, ı and i count as one letter. Other differences count, so "Diriliş" and "Dirilis" are two
+  dramas. A title is shown as it was typed. Doubles that an earlier release saved keep working, and
+  each still has its own deals, so sell from only one.
 - **Rights** list ISO 3166-1 territories and ISO 639-1 languages, or `all`. The media are
   `broadcast`, `pay_tv`, `streaming`, `home_video` and `in_flight`.
 - **Periods** include their first and last days. A holdback's ends are counted in `days` from the
@@ -217,6 +223,8 @@ Proved for every route, including any that's added later:
 - Only a manager changes the catalog, confirms or secures a deal, records an airing, or changes,
   moves or cancels a sold deal. An agent changes only their own reservations, though a colleague's
   that follows one moves with it. Each write checks this too.
+- No drama is added or renamed under a title that another has. Each write checks this too. Which
+  spellings count as the same title is only tested.
 - Every route but `POST /login` and `GET /healthz` needs a sign-in.
 
 Where the proofs stop: the first two lists are about a schedule and its terms, and not about the
