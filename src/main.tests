@@ -1443,3 +1443,80 @@ test "a title that an earlier release saved twice keeps both dramas, and gets no
     expect catalog(meral) == ["Kara Sevda", "Kara Sevda"]
   })
 }
+
+test "a manager who last saw a reservation can't cancel or amend it once it's sold" {
+  with_office(office => {
+    nova = office.reserve(nova_broadcast())
+    expect standing(office.confirm(nova)) == "confirmed 1"
+    (path, shown) = ("{office.deals}/{nova}", office.show(nova))
+    (mert, bare) = (hire(office.meral, "mert", "manager"), nova_broadcast([]))
+    for unflagged in [path, "{path}?sold=false"] {
+      expect refusal(mert.delete(unflagged)) == "409 is_sold"
+      expect refusal(mert.put(unflagged, amendment(1, bare))) == "409 is_sold"
+      expect refusal(mert.put(unflagged, amendment(2, bare))) == "409 stale_revision"
+    }
+
+    flagged = "{path}?sold=true"
+    for target in [path, flagged] {
+      expect refusal(office.ayla.delete(target)) == "403 not_allowed"
+      expect refusal(office.ayla.put(target, amendment(1, bare))) == "403 not_allowed"
+    }
+
+    expect office.show(nova).body == shown.body
+    expect office.first_safe_to_stream("ES") == "2026-12-07"
+    expect standing(mert.put(flagged, amendment(1, bare))) == "confirmed 2"
+    expect mert.delete(flagged).status() == 204
+  })
+}
+
+test "saying that a deal is sold makes no difference to a reservation" {
+  with_office(office => {
+    for query in ["", "?sold=false", "?sold=true"] {
+      for caller in [office.ayla, office.meral] {
+        target = "{office.deals}/{office.reserve(nova_broadcast())}{query}"
+        expect refusal(office.baran.delete(target)) == "403 not_allowed"
+        expect standing(caller.put(target, amendment(1, nova_broadcast([])))) == "reserved 2"
+        expect caller.delete(target).status() == 204
+      }
+    }
+  })
+}
+
+test "a secured or disputed deal is sold too, and that's the first reason not to cancel one" {
+  with_office(office => {
+    nova = office.sell(nova_broadcast())
+    vix = office.sell_secured(stream(nova))
+    (nova_path, vix_path) = ("{office.deals}/{nova}", "{office.deals}/{vix}")
+    for path in [nova_path, vix_path] { expect refusal(office.meral.delete(path)) == "409 is_sold" }
+    expect refusal(office.meral.delete("{nova_path}?sold=true")) == "409 has_dependents"
+
+    _ = office.sell(rival_stream(after_the_stream))
+    late = `{"date":"2026-04-10","force":true}`
+    expect office.meral.put("{nova_path}/airings/premiere", late).status() == 200
+    expect standing(office.show(vix)) == "disputed 1"
+    for path in [nova_path, vix_path] { expect refusal(office.meral.delete(path)) == "409 is_sold" }
+    expect office.meral.delete("{vix_path}?sold=true").status() == 204
+  })
+}
+
+test "a reservation that's confirmed as it's canceled or amended is never changed once sold" {
+  is_canceled = each(true, false)
+  with_office(office => {
+    nova = office.reserve(nova_broadcast())
+    path = "{office.deals}/{nova}"
+    replies = simulate(only: [], () => tasks.map_index(2, i => match (i, is_canceled) {
+      (0, _) => office.confirm(nova)
+      (_, true) => office.meral.delete(path)
+      (_, false) => office.meral.put(path, amendment(1, nova_broadcast([])))
+    }))
+
+    if replies[0].status() == 200 {
+      expect standing(office.show(nova)) == "confirmed 1" and refusal(replies[1]) == "409 is_sold"
+    } else if is_canceled {
+      expect refusal(replies[0]) == "404 no_such_deal" and replies[1].status() == 204
+      expect office.show(nova).status() == 404
+    } else {
+      expect refusal(replies[0]) == "409 stale_revision" and standing(replies[1]) == "reserved 2"
+    }
+  })
+}
