@@ -46,6 +46,9 @@ fn reserve(caller: SignedIn<Text>, request: Request, drama: Str, sent: NamedTerm
   }))
 }
 
+// The query of an amendment or a cancellation.
+data Awareness is http.Query { sold: Bool = false }
+
 data Amendment is Json { revision: Int, terms: format.Flat<NamedTerms> }
 
 fn amend(
@@ -53,15 +56,16 @@ fn amend(
   request: Request,
   drama: Str,
   id: Str,
+  query: Awareness,
   sent: Amendment,
 ) -> Response {
-  // The revision is the client's. One that was looked up here would always be current.
-  claim before Schedule.amend(_, amended, revision, _) {
-    amended == id and revision == sent.revision
+  // The revision and the flag are the client's. Any that were looked up here would always be right.
+  claim before Schedule.amend(_, amended, revision, _, says_sold) {
+    amended == id and revision == sent.revision and says_sold == query.sold
   }
 
   // A deal is left with just the holdbacks that were listed, and none is lost for want of a list.
-  claim before Schedule.amend(_, _, _, terms) {
+  claim before Schedule.amend(_, _, _, terms, _) {
     sent.terms.value.holdbacks is some(listed) and terms.holdbacks.size == listed.size
   }
 
@@ -69,15 +73,17 @@ fn amend(
   terms = sent.terms.value.to_terms()
   database.write(request, caller, (state, tx) => state.edit_schedule(drama, schedule => {
     if not may_change(tx.user_id, tx.role, schedule.window(id).deal) { fail Refusal.not_allowed }
-    schedule.amend(id, sent.revision, terms)
+    schedule.amend(id, sent.revision, terms, says_sold: query.sold)
     http.json_of(200, full_view(schedule, id))
   }))
 }
 
-fn cancel(caller: SignedIn<Text>, request: Request, drama: Str, id: Str) -> Response {
+fn cancel(caller: SignedIn<Text>, request: Request, drama: Str, id: Str, query: Awareness) -> Response {
+  claim before Schedule.cancel(_, canceled, says_sold) { canceled == id and says_sold == query.sold }
+
   database.write(request, caller, (state, tx) => state.edit_schedule(drama, schedule => {
     if not may_change(tx.user_id, tx.role, schedule.window(id).deal) { fail Refusal.not_allowed }
-    schedule.cancel(id)
+    schedule.cancel(id, says_sold: query.sold)
     http.empty(204)
   }))
 }

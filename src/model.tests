@@ -250,7 +250,7 @@ fn with_airing(contract: Contract, airing: Airing, day: Int?) -> Contract? {
 }
 
 // Returns none if the step should be refused.
-fn stepped(before: Model, id: Str, step: Step) -> Model? {
+fn stepped(before: Model, id: Str, step: Step, says_sold: Bool) -> Model? {
   var model = copy before
   if step is :reserve(terms) and is_valid(terms) {
     model[id] = Contract { terms, status: :reserved, revision: 1, premiere: none, finale: none }
@@ -262,6 +262,7 @@ fn stepped(before: Model, id: Str, step: Step) -> Model? {
   }
 
   contract = try before.get(id)
+  if step is :amend(_, _) | :cancel and is_sold(before, id) and not says_sold { return none }
   match step {
     :reserve(_) | :clear(_) => return none
     :amend(revision, terms) => {
@@ -312,11 +313,11 @@ fn stepped(before: Model, id: Str, step: Step) -> Model? {
 
 fn as_sent(draft: Draft) -> Terms { json.decode<NamedTerms>(json.encode(draft)).to_terms() }
 
-fn apply(edit schedule: Schedule, id: Str, step: Step) {
+fn apply(edit schedule: Schedule, id: Str, step: Step, says_sold: Bool) {
   match step {
     :reserve(draft) => schedule.reserve(id, as_sent(draft), "ayla")
-    :amend(revision, draft) => schedule.amend(id, revision, as_sent(draft))
-    :cancel => schedule.cancel(id)
+    :amend(revision, draft) => schedule.amend(id, revision, as_sent(draft), says_sold)
+    :cancel => schedule.cancel(id, says_sold)
     :confirm => schedule.confirm(id, schedule.window(id).deal.revision)
     :secure => schedule.secure(id, schedule.window(id).deal.revision)
     :record(airing, day) => schedule.record(id, airing, day)
@@ -442,12 +443,18 @@ fn expect_same_safe_days(schedule: Schedule, model: Model, asked: Scope) {
   }
 }
 
-fn step_both(edit schedule: Schedule, edit model: Model, id: Str, step: Step) {
-  if stepped(model, id, step) is some(next) {
-    apply(edit schedule, id, step)
+fn step_both(
+  edit schedule: Schedule,
+  edit model: Model,
+  id: Str,
+  step: Step,
+  says_sold: Bool = true,
+) {
+  if stepped(model, id, step, says_sold) is some(next) {
+    apply(edit schedule, id, step, says_sold)
     model = next
   } else {
-    expect apply(edit schedule, id, step) fails _
+    expect apply(edit schedule, id, step, says_sold) fails _
   }
 
   expect_agreement(schedule, model)
@@ -459,7 +466,7 @@ fn compare(seed: u64) -> List<ShownStatus> {
   for _ in 0..120 {
     id = pick(edit rng, ids)
     step = draw_step(edit rng, model, id)
-    step_both(edit schedule, edit model, id, step)
+    step_both(edit schedule, edit model, id, step, says_sold: rng.below(4) > 0)
     expect_same_safe_days(schedule, model, draw_scope(edit rng))
     for _, contract in model { seen.push_unique(contract.status) }
   }
@@ -494,7 +501,7 @@ test "each holdback in a small world is accepted only if some airings would give
   }
 
   var schedule = Schedule.new()
-  _ = apply(edit schedule, "a", :reserve(terms)) catch _ {}
+  _ = apply(edit schedule, "a", :reserve(terms), says_sold: false) catch _ {}
   expect schedule.windows.has("a") == is_valid(terms)
 }
 

@@ -9,6 +9,7 @@ pub table Refusal  | status: u16 | reason: Literal {
   conflict         | 409         | "it could overlap the exclusive period or a holdback of a deal that's been sold"
   trigger_not_sold | 409         | "the deal that it starts after has to be confirmed or secured first"
   stale_revision   | 409         | "the deal's terms aren't at that revision, so read them again"
+  is_sold          | 409         | "the deal has been sold, so amending or canceling it takes sold=true"
   has_dependents   | 409         | "another deal starts after this one, so amend or cancel that first"
   has_aired        | 409         | "a deal that has aired can't be canceled"
   not_sold         | 409         | "the deal has to be confirmed or secured before an airing is recorded"

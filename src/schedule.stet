@@ -38,6 +38,9 @@ pub type Schedule { pub readonly windows: Windows }
   // A sold deal keeps others out even while it's disputed. Only a fact can put one in its way.
   claim every method except [force_airing] { keeps_others_out(old @windows, @windows) }
 
+  // Only amending or canceling it can undo a sale or change its terms, and both have to be told so.
+  claim every method except [amend, cancel] { keeps_sales(old @windows, @windows) }
+
   // A revision names one version of a deal's terms, so whoever has read it knows what they replace.
   claim every method {
     every id, was in old @windows {
@@ -49,6 +52,16 @@ pub type Schedule { pub readonly windows: Windows }
   }
 
 pub Schedule is store.Row
+
+spec fn keeps_sales(before: Windows, after: Windows) -> Bool {
+  every id, was in before {
+    if was.deal.status is not :reserved {
+      after.get(id) is some(now)
+        and now.deal.status is not :reserved
+        and identical(now.deal.terms, was.deal.terms)
+    }
+  }
+}
 
 pub fn Schedule.new() -> Schedule { Schedule { windows: Map() } }
 
@@ -169,10 +182,17 @@ spec fn is_amended(before: Windows, plan: Windows, id: Text, terms: Terms) -> Bo
 
 // Replaces a deal's terms, which moves the deals that follow it too. A deal that's been sold stays
 // sold, so this is refused if that would put any sold deal in another's way, or further into it.
-pub fn Schedule.amend(edit self, id: Str, revision: Int, terms: Terms) {
+//
+// `says_sold` is whether the sender knows of a sale, which may have come since they read the deal.
+pub fn Schedule.amend(edit self, id: Str, revision: Int, terms: Terms, says_sold: Bool = false) {
   // It never replaces terms that its sender hasn't read, whatever else is wrong with it.
   claim if old @windows.get(id) is some(was) and was.deal.revision != revision {
     fails Refusal.stale_revision
+  }
+
+  claim says_sold or keeps_sales(old @windows, @windows)
+  claim if old @windows.get(id) is some(was) and was.deal.revision == revision {
+    if was.deal.status is not :reserved and not says_sold { fails Refusal.is_sold }
   }
 
   claim if succeeds {
@@ -205,7 +225,7 @@ pub fn Schedule.amend(edit self, id: Str, revision: Int, terms: Terms) {
   claim every plan: Windows {
     if is_amended(old @windows, plan, id, terms)
         and old @windows[id].deal.revision == revision
-        and (plan[id].deal.status is :reserved or is_trigger_sold(terms, old @windows))
+        and (plan[id].deal.status is :reserved or says_sold and is_trigger_sold(terms, old @windows))
         and is_harmless(old @windows, plan) {
       succeeds
     }
@@ -277,9 +297,15 @@ proof fn sold_dates_stay(schedule: Schedule, after: Windows, id: Text) {
   }
 }
 
-pub fn Schedule.cancel(edit self, id: Str) {
+pub fn Schedule.cancel(edit self, id: Str, says_sold: Bool = false) {
+  claim says_sold or keeps_sales(old @windows, @windows)
+  claim if old @windows.get(id) is some(was) and was.deal.status is not :reserved and not says_sold {
+    fails Refusal.is_sold
+  }
+
   claim succeeds
     == (old @windows.get(id) is some(window)
+      and (window.deal.status is :reserved or says_sold)
       and window.deal.aired == Aired { premiere: none, finale: none }
       and every _, other in old @windows {
         if other.deal.terms.start is :after(trigger) { trigger.deal != id }
