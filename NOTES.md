@@ -33,6 +33,8 @@
 13. `canceled` lists exactly the deals that clearing removed.
 14. No amendment loses a holdback by leaving the field out.
 15. No drama is added under a title that the catalog already has, however many arrive at once.
+16. A sold deal is amended or canceled only by a request that says it's sold, however requests
+    interleave.
 
 ## Other rules
 - Titles ignore capitals as Unicode does, so ß is ss, and any kind of space at either end. A dot above
@@ -65,10 +67,10 @@
 - An earlier release could leave a deal confirmed while it overlapped a disputed deal's holdback
   that it waits out. That deal is now shown as secured.
 - A holdback's end that leaves out its `days` is on the day of its event, in an amendment too.
-- Only an accepted amendment raises a deal's revision. So a manager's edit to a reservation applies
-  even if the deal has since been sold, and is then judged as a sold deal's.
-- An amendment gets `not_allowed` before `stale_revision`, and that before any other refusal of the
-  schedule's, such as `circle`, `trigger_not_sold` or `conflict`.
+- Only an accepted amendment raises a deal's revision. So a manager's edit with `sold=true` applies
+  whether or not the deal has been sold since they read it.
+- `sold` is read as the report's flag is. `1`, `on` and `yes` count as true, and an empty or repeated
+  one gets 400.
 - An amendment is refused if it would make two sold deals overlap anywhere new, all down the chain.
   It changes no status but between confirmed and secured, and keeps the deal's recorded airings even
   if that puts them in breach.

@@ -108,7 +108,7 @@ These are under `/dramas/:drama`:
 | `GET /deals` | staff | Lists the deals with their date ranges, each after the one that it follows |
 | `GET /deals/:id` | staff | Shows one, with its `conflicts` |
 | `POST /deals` | staff | Reserves a deal |
-| `PUT /deals/:id`, `DELETE /deals/:id` | managers, or its agent while it's reserved | Replaces its terms, given their `revision`, or cancels it |
+| `PUT /deals/:id`, `DELETE /deals/:id` | managers, or its agent while it's reserved | Replaces its terms, given their `revision`, or cancels it. A sold deal takes `?sold=true` |
 | `POST /deals/:id/confirm` | managers | Confirms it, given the `revision` that the manager has read |
 | `POST /deals/:id/secure` | managers | The same, except that holdbacks which it waits out don't stop it |
 | `POST /reservations/clear` | managers | Cancels the reservations that are stale `before` a date, and returns them as `canceled` |
@@ -141,6 +141,11 @@ These are under `/dramas/:drama`:
   isn't the current one, it gets 409 `stale_revision`, so read the deal again. A new reservation
   takes none, and may leave out `holdbacks`. An amendment that leaves them out gets 400, so send an
   empty list to remove them.
+- **Amending or canceling a sold deal** takes `sold=true` in the query, whether it's confirmed,
+  secured or disputed. Otherwise it gets 409 `is_sold`, which comes after `not_allowed` and
+  `stale_revision`, and before the schedule's other refusals. So leave the flag out for a deal that
+  you read as reserved, in case it's since been sold. `sold=false` counts as left out. The flag gives
+  an agent no more rights, and makes no difference to a reservation.
 - **Clearing** takes a body such as `{"before": "2026-10-08"}`. A reservation is *stale* if its
   latest start is earlier than that day, whichever agent made it. A stale one stays if a reservation
   that isn't stale comes after it in a chain, so amend or cancel that one first. `canceled` has each
@@ -199,6 +204,8 @@ Proved, for every schedule that the server can hold:
   statuses that follow. A refused change leaves the schedule as it was.
 - An amendment is refused unless it names the deal's current revision, and a deal's terms never
   change without its revision rising.
+- A sale is undone, or its terms changed, only by an amendment or a cancellation that says that the
+  deal is sold.
 - Clearing never cancels or changes a sold deal, or a reservation that could still start on or after
   `before`. The list of canceled deals names each one that's gone, once, and no other.
 
@@ -206,7 +213,8 @@ Proved about what a schedule accepts, once a request has been read and allowed:
 - A reservation with valid terms is accepted unless the drama is full, the deal that it follows is
   missing or its dates leave the calendar.
 - A holdback is refused as backward exactly when no airings in the agreed ranges would give it a day.
-- A deal can be canceled unless it has aired or another follows it.
+- A deal can be canceled unless it has aired, another follows it, or it's sold and the request
+  doesn't say so.
 - Clearing is accepted unless `before` is later than today. It cancels every stale reservation but
   those that a remaining deal follows.
 - Securing is accepted if the deal's revision is current, any deal that it follows is found to be
@@ -214,8 +222,9 @@ Proved about what a schedule accepts, once a request has been read and allowed:
   buyer's own holdback never keeps it out.
 - An airing within its range is accepted if its deal is sold, and a finale has a premiere on or
   before its day. So is a forced one, unless the chain would leave the calendar.
-- An amendment is accepted if its revision is current, its chain has no circle or missing deal and
-  stays in the calendar, no sold deal is found to follow a reservation, and no sold deals conflict.
+- An amendment is accepted if its revision is current, it says so if the deal is sold, its chain has
+  no circle or missing deal and stays in the calendar, no sold deal is found to follow a reservation,
+  and no sold deals conflict.
 - Two sold deals that conflict already don't stop it, if they keep their rights and holdbacks, get
   no wider dates, don't go from one buyer to two, and still wait out the holdbacks that they did.
 

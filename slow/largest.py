@@ -123,7 +123,7 @@ def time_a_dispute(territories, languages):
     late = {"date": "2020-12-01", "force": True}
     changed = call("force a dispute", "PUT", path + "/airings/premiere", late)["changed"]
     assert [deal["status"] for deal in changed[1:]] == ["disputed"] * (len(early) - 1)
-    call("amend in a dispute", "PUT", path, sent | {"buyer": "c", "revision": 1})
+    call("amend in a dispute", "PUT", path + "?sold=true", sent | {"buyer": "c", "revision": 1})
 
 
 def time_secured_deals(territories, languages):
@@ -142,8 +142,8 @@ def time_secured_deals(territories, languages):
         assert secured["status"] == "secured"
 
     later = first | {"start": {"on": "2020-02-01"}, "revision": 1}
-    conflicts = call("amend before secured deals", "PUT", path, later)["conflicts"]
-    assert [each["reason"] for each in conflicts] == ["waited_out"] * (DEALS - 1)
+    amended = call("amend before secured deals", "PUT", path + "?sold=true", later)
+    assert [each["reason"] for each in amended["conflicts"]] == ["waited_out"] * (DEALS - 1)
     late = {"date": "2020-03-01", "force": True}
     for label, method, airing, body, status in [
         ("force before secured deals", "PUT", "premiere", late, "secured"),
@@ -194,7 +194,7 @@ try:
     assert send("POST", drama + "/deals", sent)[0] == 409
 
     later = terms(0, {"on": "2020-02-01"}, territories, languages)
-    call("amend", "PUT", paths[0], later | {"revision": 1})
+    call("amend", "PUT", paths[0] + "?sold=true", later | {"revision": 1})
     premiere = paths[0] + "/airings/premiere"
     for label, method, body in [
         ("record", "PUT", {"date": "2020-02-01"}),
@@ -202,7 +202,7 @@ try:
         ("withdraw", "DELETE", None),
     ]:
         assert len(call(label, method, premiere, body)["changed"]) == DEALS
-    call("cancel", "DELETE", paths.pop())
+    call("cancel", "DELETE", paths.pop() + "?sold=true")
     call("show", "GET", paths[-1])
     report = call("availability", "GET", ask + "territory=all&language=all")
     assert len(report["obstacles"]) == len(paths) * HOLDBACKS

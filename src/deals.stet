@@ -78,8 +78,16 @@ fn amend(
   }))
 }
 
-fn cancel(caller: SignedIn<Text>, request: Request, drama: Str, id: Str, query: Awareness) -> Response {
-  claim before Schedule.cancel(_, canceled, says_sold) { canceled == id and says_sold == query.sold }
+fn cancel(
+  caller: SignedIn<Text>,
+  request: Request,
+  drama: Str,
+  id: Str,
+  query: Awareness,
+) -> Response {
+  claim before Schedule.cancel(_, canceled, says_sold) {
+    canceled == id and says_sold == query.sold
+  }
 
   database.write(request, caller, (state, tx) => state.edit_schedule(drama, schedule => {
     if not may_change(tx.user_id, tx.role, schedule.window(id).deal) { fail Refusal.not_allowed }

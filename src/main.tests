@@ -195,7 +195,7 @@ test "an agent amends or cancels a deal only while it's their own reservation" {
     expect office.meral.post("{path}/confirm", `{"revision":2}`).status() == 200
     expect refusal(office.ayla.put(path, amendment(2, later))) == "403 not_allowed"
     expect refusal(office.ayla.delete(path)) == "403 not_allowed"
-    expect office.meral.delete(path).status() == 204
+    expect office.meral.delete("{path}?sold=true").status() == 204
     expect office.show(id).status() == 404
   })
 }
@@ -371,7 +371,7 @@ fn nova_broadcast(held_back: [Territory] = ["ES"]) -> Terms {
 }
 
 fn Office.amend(self, id: Str, revision: Int, terms: Terms) -> Reply {
-  @meral.put("{@deals}/{id}", amendment(revision, terms))
+  @meral.put("{@deals}/{id}?sold=true", amendment(revision, terms))
 }
 
 fn Office.first_safe_to_stream(self, territory: Str) -> Text {
@@ -385,7 +385,7 @@ test "an amendment that names no revision can't drop a holdback" {
   with_office(office => {
     id = office.sell(nova_broadcast(["ES", "CL"]))
     longer = body_of(Terms { ..nova_broadcast(), days: 400 })
-    reply = office.meral.put("{office.deals}/{id}", longer)
+    reply = office.meral.put("{office.deals}/{id}?sold=true", longer)
     expect office.first_safe_to_stream("CL") == "2026-12-07"
     expect reply.status() == 400 and reply.text_at("field") == "revision"
   })
@@ -702,7 +702,7 @@ test "a manager secures a deal that waits out a holdback, and it's then out of i
     kill()
     start([])
     expect standing(office.show(vix)) == "secured 1"
-    expect office.meral.delete(path).status() == 204
+    expect office.meral.delete("{path}?sold=true").status() == 204
   })
 }
 
@@ -871,7 +871,7 @@ test "a secured deal that's pushed onto a rival is disputed until it's secured a
     for id in [nova, mega] { expect standing(office.show(id)) == "confirmed 1" }
     expect refusal(office.secure(vix)) == "409 conflict"
 
-    expect office.meral.delete("{office.deals}/{mega}").status() == 204
+    expect office.meral.delete("{office.deals}/{mega}?sold=true").status() == 204
     expect standing(office.show(vix)) == "disputed 1"
     expect refusal(office.confirm(vix)) == "409 conflict"
     expect standing(office.secure(vix)) == "secured 1"
@@ -1301,7 +1301,8 @@ test "an amendment has to send its holdbacks, and an empty list removes them" {
   with_office(office => {
     nova = office.sell(nova_broadcast())
     longer = Terms { ..nova_broadcast([]), days: 400 }
-    reply = office.meral.put("{office.deals}/{nova}", without(amendment(1, longer), "holdbacks"))
+    body = without(amendment(1, longer), "holdbacks")
+    reply = office.meral.put("{office.deals}/{nova}?sold=true", body)
     expect office.first_safe_to_stream("ES") == "2026-12-07"
     expect reply.status() == 400 and reply.text_at("field") == "holdbacks"
     shown = office.show(nova)
@@ -1334,7 +1335,7 @@ test "an amendment that leaves out any of a deal's terms, or sends it as null, c
     for name in json.decode<Map<Text, json.Tree>>(shown.json_at("terms")).keys() {
       left_out = without(amendment(1, terms), name)
       for body in [left_out, "\{\"{name}\":null,{left_out[1..]}"] {
-        reply = office.meral.put("{office.deals}/{id}", body)
+        reply = office.meral.put("{office.deals}/{id}?sold=true", body)
         expect reply.status() == 400 and reply.text_at("field") == name
         expect office.show(id).body == shown.body
       }

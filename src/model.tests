@@ -466,7 +466,12 @@ fn compare(seed: u64) -> List<ShownStatus> {
   for _ in 0..120 {
     id = pick(edit rng, ids)
     step = draw_step(edit rng, model, id)
-    step_both(edit schedule, edit model, id, step, says_sold: rng.below(4) > 0)
+    if step is :amend(_, _) | :cancel {
+      var trial = copy schedule, trial_model = copy model
+      step_both(edit trial, edit trial_model, id, step, says_sold: false)
+    }
+
+    step_both(edit schedule, edit model, id, step)
     expect_same_safe_days(schedule, model, draw_scope(edit rng))
     for _, contract in model { seen.push_unique(contract.status) }
   }

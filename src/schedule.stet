@@ -1,6 +1,7 @@
 // One drama's deals, and every change that can be made to them.
 import time { DayNumber }
 import server/store
+import ./access { is_agents_own_change }
 import ./chains { follows_contract, is_chained }
 import ./clearing { follows, is_stale, kept_deals }
 import ./conflicts { is_clear, is_conflict_free }
@@ -215,7 +216,12 @@ pub fn Schedule.amend(edit self, id: Str, revision: Int, terms: Terms, says_sold
     }
   }
 
-  // Nor does it compare any deals, which in a dispute can hold up other writes for seconds.
+  // So it's a change that the reservation's agent may make.
+  claim if old @windows.get(id) is some(was) and was.deal.status is :reserved {
+    is_agents_own_change(was.deal.agent, old @windows, @windows)
+  }
+
+  // And it compares no deals, which in a dispute can hold up other writes for seconds.
   claim if old @windows.get(id)?.deal.status == :reserved {
     conflicts.conflict never called and overlaps.blocks_more never called
   }
@@ -225,7 +231,8 @@ pub fn Schedule.amend(edit self, id: Str, revision: Int, terms: Terms, says_sold
   claim every plan: Windows {
     if is_amended(old @windows, plan, id, terms)
         and old @windows[id].deal.revision == revision
-        and (plan[id].deal.status is :reserved or says_sold and is_trigger_sold(terms, old @windows))
+        and (plan[id].deal.status is :reserved
+          or says_sold and is_trigger_sold(terms, old @windows))
         and is_harmless(old @windows, plan) {
       succeeds
     }
@@ -233,6 +240,7 @@ pub fn Schedule.amend(edit self, id: Str, revision: Int, terms: Terms, says_sold
 
   deal = @window(id).deal
   if deal.revision != revision { fail Refusal.stale_revision }
+  if deal.is_sold() and not says_sold { fail Refusal.is_sold }
   if terms.start is :after(trigger) and not @windows.has(trigger.deal) {
     fail Refusal.no_such_trigger
   }
@@ -299,7 +307,9 @@ proof fn sold_dates_stay(schedule: Schedule, after: Windows, id: Text) {
 
 pub fn Schedule.cancel(edit self, id: Str, says_sold: Bool = false) {
   claim says_sold or keeps_sales(old @windows, @windows)
-  claim if old @windows.get(id) is some(was) and was.deal.status is not :reserved and not says_sold {
+  claim if old @windows.get(id) is some(was)
+      and was.deal.status is not :reserved
+      and not says_sold {
     fails Refusal.is_sold
   }
 
@@ -317,7 +327,9 @@ pub fn Schedule.cancel(edit self, id: Str, says_sold: Bool = false) {
     other == id or identical(@windows.get(other), old @windows.get(other))
   }
 
-  if @window(id).deal.aired.premiere is not none { fail Refusal.has_aired }
+  deal = @window(id).deal
+  if deal.is_sold() and not says_sold { fail Refusal.is_sold }
+  if deal.aired.premiere is not none { fail Refusal.has_aired }
   if @windows.any((_, other) => other.deal.terms.start is :after(trigger) and trigger.deal == id) {
     fail Refusal.has_dependents
   }

@@ -8,6 +8,10 @@ fn Schedule.sell(edit self, id: Str, terms: Terms) {
   @confirm(id, 1)
 }
 
+fn Schedule.amend_sold(edit self, id: Str, revision: Int, terms: Terms) {
+  @amend(id, revision, terms, says_sold: true)
+}
+
 // Returns a schedule in which these deals are confirmed, under the ids "a", "b" and so on.
 fn sold(deals: [Terms]) -> Schedule {
   var schedule = Schedule.new()
@@ -80,7 +84,7 @@ fn Schedule.start_of(self, id: Str) -> (Int, Int) {
 test "an amendment moves the whole chain" {
   var schedule = chain_of_three()
   expect schedule.start_of("c") == (1040, 1120)
-  schedule.amend("a", 1, broadcast("ES", on(2000)))
+  schedule.amend_sold("a", 1, broadcast("ES", on(2000)))
   expect schedule.start_of("c") == (2040, 2120)
   expect schedule.window("c").deal.status is :confirmed
 }
@@ -88,34 +92,42 @@ test "an amendment moves the whole chain" {
 test "a deal can be moved behind one that was reserved later" {
   var schedule = chain_of_three()
   schedule.sell("d", broadcast("AR", on(3000)))
-  schedule.amend("b", 1, broadcast("CL", after("d", :premiere, 5)))
+  schedule.amend_sold("b", 1, broadcast("CL", after("d", :premiere, 5)))
   expect schedule.start_of("c") == (3025, 3075)
 }
 
 test "an amendment that would close a circle, or depend on nothing, is refused" {
   var schedule = chain_of_three()
-  expect schedule.amend(
+  expect schedule.amend_sold(
     "a",
     1,
     broadcast("ES", after(each("a", "b", "c"), :premiere, 0)),
   ) fails :circle
-  expect schedule.amend("a", 1, broadcast("ES", after("z", :premiere, 0))) fails :no_such_trigger
+  expect schedule.amend_sold(
+    "a",
+    1,
+    broadcast("ES", after("z", :premiere, 0)),
+  ) fails :no_such_trigger
 }
 
 test "an amendment can't push a confirmed deal further down the chain onto another" {
   var schedule = chain_of_three()
   schedule.sell("d", broadcast("MX", on(1221)))  // The last day that "c" can have is 1219.
-  schedule.amend("a", 1, broadcast("ES", on(1001)))
-  expect schedule.amend("a", 2, broadcast("ES", on(1002))) fails :conflict
+  schedule.amend_sold("a", 1, broadcast("ES", on(1001)))
+  expect schedule.amend_sold("a", 2, broadcast("ES", on(1002))) fails :conflict
 }
 
 test "a confirmed deal can't be made to follow a reservation" {
   var schedule = chain_of_three()
   schedule.reserve("d", broadcast("AR", on(3000)), "ayla")
-  expect schedule.amend("b", 1, broadcast("CL", after("d", :finale, 0))) fails :trigger_not_sold
+  expect schedule.amend_sold(
+    "b",
+    1,
+    broadcast("CL", after("d", :finale, 0)),
+  ) fails :trigger_not_sold
 }
 
-test "a stale amendment is refused as that, whatever else is wrong with it" {
+test "an amendment is refused as stale, and then as sold, whatever else is wrong with it" {
   var schedule = chain_of_three()
   schedule.reserve("d", broadcast("AR", on(3000)), "ayla")
   (terms, reason) = each(
@@ -125,15 +137,16 @@ test "a stale amendment is refused as that, whatever else is wrong with it" {
     (broadcast("ES", on(1000)), Refusal.conflict),
   )
 
-  expect schedule.amend("b", each(0, 2), terms) fails :stale_revision
-  expect schedule.amend("b", 1, terms) fails reason
+  expect schedule.amend("b", each(0, 2), terms, says_sold: each(false, true)) fails :stale_revision
+  expect schedule.amend("b", 1, terms) fails :is_sold
+  expect schedule.amend_sold("b", 1, terms) fails reason
 }
 
 test "a chain is canceled from its end, which frees its days" {
   var schedule = chain_of_three()
-  expect schedule.cancel("b") fails :has_dependents
-  for id in ["c", "b"] { schedule.cancel(id) }
-  expect schedule.cancel("b") fails :no_such_deal
+  expect schedule.cancel("b", says_sold: true) fails :has_dependents
+  for id in ["c", "b"] { schedule.cancel(id, says_sold: true) }
+  expect schedule.cancel("b", says_sold: true) fails :no_such_deal
   schedule.sell("d", broadcast("CL", on(1020)))
 }
 
@@ -201,7 +214,7 @@ test "a recorded airing can be repeated, but not quietly changed or canceled" {
   var schedule = sold([broadcast("ES", on(1000))])
   for _ in 0..2 { schedule.record("a", :premiere, 1010) }
   expect schedule.record("a", :premiere, 1009) fails :outside_range
-  expect schedule.cancel("a") fails :has_aired
+  expect schedule.cancel("a", says_sold: true) fails :has_aired
 }
 
 fn Schedule.statuses(self) -> List<Status> { @windows.map((_, window) => window.deal.status) }
@@ -225,16 +238,16 @@ test "a disputed deal still keeps others out, and is confirmed again once it's c
   var schedule = after_late_finale()
   expect schedule.sell("e", broadcast("CL", on(1000))) fails :conflict
   expect schedule.confirm("b", 1) fails :conflict
-  schedule.amend("b", 1, Terms { ..broadcast("CL", after("a", :finale, 0)), days: 99 })
+  schedule.amend_sold("b", 1, Terms { ..broadcast("CL", after("a", :finale, 0)), days: 99 })
   schedule.confirm("b", 2)
 }
 
 test "a dispute doesn't hold up other changes, and can't be spread by an amendment" {
   var schedule = after_late_finale()
   schedule.record("d", :premiere, 1160)
-  schedule.amend("d", 1, Terms { ..broadcast("CL", on(1160)), buyer: "Mega" })
+  schedule.amend_sold("d", 1, Terms { ..broadcast("CL", on(1160)), buyer: "Mega" })
   schedule.sell("e", broadcast("AR", on(1100)))
-  expect schedule.amend("b", 1, broadcast("AR", after("a", :finale, 0))) fails :conflict
+  expect schedule.amend_sold("b", 1, broadcast("AR", after("a", :finale, 0))) fails :conflict
   expect schedule.statuses() == [:confirmed, :disputed, :confirmed, :confirmed, :confirmed]
 }
 
@@ -247,7 +260,7 @@ test "an amendment can't take more of a disputed deal's days, or give it more of
     ("b", broadcast("CL", after("a", :finale, 1))),
   )
 
-  expect schedule.amend(id, 1, terms) fails :conflict
+  expect schedule.amend_sold(id, 1, terms) fails :conflict
 }
 
 test "an amendment can only add a holdback over a disputed deal's days if it's that buyer's own" {
@@ -259,8 +272,8 @@ test "an amendment can only add a holdback over a disputed deal's days if it's t
   }
 
   terms = Terms { ..broadcast("CL", on(1160)), holdbacks: [holdback] }
-  expect schedule.amend("d", 1, Terms { ..terms, buyer: "Mega" }) fails :conflict
-  schedule.amend("d", 1, terms)
+  expect schedule.amend_sold("d", 1, Terms { ..terms, buyer: "Mega" }) fails :conflict
+  schedule.amend_sold("d", 1, terms)
 }
 
 test "a deal in dispute can change its buyer only if its holdback then binds no more days" {
@@ -272,8 +285,8 @@ test "a deal in dispute can change its buyer only if its holdback then binds no 
   }
 
   terms = Terms { ..broadcast("CL", on(1160)), holdbacks: [holdback] }
-  schedule.amend("d", 1, terms)
-  _ = schedule.amend("d", 2, Terms { ..terms, buyer: "Mega" }) catch :conflict {}
+  schedule.amend_sold("d", 1, terms)
+  _ = schedule.amend_sold("d", 2, Terms { ..terms, buyer: "Mega" }) catch :conflict {}
   expect schedule.window("d").deal.terms.buyer
     == if holdback.from.days == 0 { "Mega" } else { "Nova" }
 }
@@ -285,10 +298,10 @@ fn in_territories(territories: List<Territory>, terms: Terms) -> Terms {
 
 test "a deal in dispute can gain what its rival doesn't have, but not what it has" {
   var schedule = after_late_finale()
-  schedule.amend("b", 1, in_territories(["CL", "PE"], broadcast("CL", after("a", :finale, 0))))
+  schedule.amend_sold("b", 1, in_territories(["CL", "PE"], broadcast("CL", after("a", :finale, 0))))
   longer = Terms { ..broadcast("CL", on(1160)), days: 365 }
-  schedule.amend("d", 1, in_territories(["CL", "BO"], longer))
-  expect schedule.amend("d", 2, in_territories(["CL", "PE"], longer)) fails :conflict
+  schedule.amend_sold("d", 1, in_territories(["CL", "BO"], longer))
+  expect schedule.amend_sold("d", 2, in_territories(["CL", "PE"], longer)) fails :conflict
 }
 
 test "a confirmed deal is disputed too if it's pushed further onto a disputed one" {
@@ -331,6 +344,6 @@ test "in a dispute, an amendment can end the waiting only on days that were cont
   expect schedule.statuses() == [:disputed, :disputed]
 
   terms.holdbacks[0].until = Point { event: :start, days: 40 }  // the same widest days
-  _ = schedule.amend("a", 1, terms) catch :conflict {}
+  _ = schedule.amend_sold("a", 1, terms) catch :conflict {}
   expect schedule.window("a").deal.revision == if last_day == 1040 { 2 } else { 1 }
 }

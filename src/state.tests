@@ -29,8 +29,9 @@ test "an agent can't change the catalog" {
 
 test "an agent changes only their own reservations" {
   (id, chile) = (each("own", "other", "sold"), broadcast("CL", on(0)))
-  expect is_allowed_in_schedule(schedule => schedule.amend(id, 1, chile)) == (id == "own")
-  expect is_allowed_in_schedule(schedule => schedule.cancel(id)) == (id == "own")
+  is_own = id == "own"
+  expect is_allowed_in_schedule(schedule => schedule.amend(id, 1, chile, says_sold: true)) == is_own
+  expect is_allowed_in_schedule(schedule => schedule.cancel(id, says_sold: true)) == is_own
 }
 
 test "an agent can't confirm or secure a deal, or reserve in another's name" {

@@ -133,7 +133,7 @@ try:
     # valid, so they have to be accepted however long that takes.
     call(manager, "DELETE", f"{path}/airings/premiere")
     wider = terms(spain, {"on": "2019-12-31"}, days=400, finale=(52, 302))
-    timed("move both halves", manager, "PUT", path, wider | {"revision": 1})
+    timed("move both halves", manager, "PUT", path + "?sold=true", wider | {"revision": 1})
     call(manager, "PUT", f"{path}/airings/premiere", {"date": "2019-12-31"})
     call(manager, "PUT", f"{path}/airings/finale", {"date": "2020-02-21"})
     early = {"date": "2019-12-30", "force": True}
