@@ -1521,3 +1521,31 @@ test "a reservation that's confirmed as it's canceled or amended is never change
     }
   })
 }
+
+fn unknown_name(reply: Reply) -> Text {
+  expect refusal(reply) == "400 unknown_name"
+  reply.text_at("field")
+}
+
+test "a trial clearing is refused, and so is any other write with a parameter it doesn't know" {
+  with_office(office => {
+    nova = office.reserve(nova_broadcast())
+    rival = office.baran.post(office.deals, body_of(nova_broadcast())).text_at("id")
+    (listed, agent) = (office.baran.get(office.deals).body, office.show(nova).text_at("agent"))
+    (clear, before) = ("{office.drama}/reservations/clear", `{"before":"2026-03-02"}`)
+    expect unknown_name(office.meral.post("{clear}?dry_run=true", before)) == "dry_run"
+    expect unknown_name(office.meral.post("{clear}?agent={agent}", before)) == "agent"
+    expect anonymous().post("{clear}?dry_run=true", before).status() == 401
+
+    path = "{office.deals}/{nova}"
+    for name in ["dry_run", "sold"] {
+      expect unknown_name(office.meral.post("{path}/confirm?{name}=true", `{"revision":1}`)) == name
+    }
+
+    expect unknown_name(office.meral.delete("{path}?sodl=true")) == "sodl"
+    expect unknown_name(office.meral.post("/dramas?x=1", `{"title":"Anne"}`)) == "x"
+    expect catalog(office.meral) == ["Ezel"]
+    expect office.baran.get("{office.deals}?x=1").body == listed
+    expect office.clear("2026-03-02") == [nova, rival]
+  })
+}
