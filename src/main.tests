@@ -1549,3 +1549,65 @@ test "a trial clearing is refused, and so is any other write with a parameter it
     expect office.clear("2026-03-02") == [nova, rival]
   })
 }
+
+data Write { method: Text, path: Text, body: Text = "", takes_sold: Bool = false }
+
+// A request to each route that isn't a GET. They all work if Meral sends them in this order.
+fn Office.every_write(self) -> List<Write> {
+  (terms, approval) = (nova_broadcast(), `{"revision":2}`)
+  (deal, spare) = ("{@deals}/{@reserve(terms)}", "{@deals}/{@reserve(terms)}")
+  _ = @reserve(terms)  // for clearing to take
+  colleague = `{"name":"mert","password":"mert password","job":"agent"}`
+  new_password = `{"password":"meral password","new_password":"only meral knows"}`
+  [
+    Write { method: "POST", path: "/login", body: `{"name":"ayla","password":"ayla password"}` },
+    Write { method: "POST", path: "/staff", body: colleague },
+    Write { method: "DELETE", path: "/staff/{@meral.get("/staff").text_at("staff.1.id")}" },
+    Write { method: "POST", path: "/dramas", body: `{"title":"Anne"}` },
+    Write { method: "POST", path: @deals, body: body_of(terms) },
+    Write { method: "PUT", path: deal, body: amendment(1, terms), takes_sold: true },
+    Write { method: "DELETE", path: spare, takes_sold: true },
+    Write { method: "POST", path: "{deal}/secure", body: approval },
+    Write { method: "POST", path: "{deal}/confirm", body: approval },
+    Write { method: "PUT", path: "{deal}/airings/premiere", body: `{"date":"2026-03-10"}` },
+    Write { method: "DELETE", path: "{deal}/airings/premiere" },
+    Write { method: "POST", path: "{@drama}/reservations/clear", body: `{"before":"2026-03-02"}` },
+    Write { method: "POST", path: "/logout" },
+    Write { method: "POST", path: "/password", body: new_password },
+  ]
+}
+
+fn Office.expect_writes_to_refuse(self, name: [u8], value: [u8]?) {
+  parameter = name.percent_encode() + (value.map(each => "={each.percent_encode()}") else "")
+  if parameter.is_empty() { return }
+  for write in @every_write() {
+    Write { method, path, body, takes_sold } = write
+    meral = log_in("meral")
+    if not (takes_sold and name == "sold") {
+      was = ["/staff", "/dramas", @deals].map(list => meral.get(list).body)
+      for query in [parameter, if takes_sold { "sold=true&{parameter}" } else { "&{parameter}" }] {
+        for sent in [body, "not json"] {
+          expect unknown_name(meral.call(method, "{path}?{query}", sent)) == name.utf8_lossy()
+        }
+      }
+
+      stranger = anonymous().call(method, "{path}?{parameter}", body)
+      expect stranger.status() == if path == "/login" { 400 } else { 401 }
+      expect ["/staff", "/dramas", @deals].map(list => meral.get(list).body) == was
+    }
+
+    expect meral.call(method, path, body).status() is 200 | 201 | 204
+  }
+}
+
+test "a write with any name that it doesn't know is refused, and changes nothing" (
+  name: QueryText,
+  value: QueryText?,
+) {
+  with_office(office => office.expect_writes_to_refuse(name, value))
+}
+
+test "a write doesn't know another route's parameter, or a field of its own body" {
+  name = each("sold", "Sold", "force", "revision", "before", "password", "limit")
+  with_office(office => office.expect_writes_to_refuse(name.bytes, "true".bytes))
+}
