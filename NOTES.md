@@ -35,6 +35,7 @@
 15. No drama is added under a title that the catalog already has, however many arrive at once.
 16. A sold deal is amended or canceled only by a request that says it's sold, however requests
     interleave.
+17. A write with a parameter that it doesn't know changes nothing.
 
 ## Other rules
 - Titles ignore capitals as Unicode does, so ß is ss, and any kind of space at either end. A dot above
@@ -101,7 +102,9 @@
 - The report gives an `after` even if a deal with that start would pass 8999. Reserving that deal
   gets `outside_calendar`.
 - The report refuses an unknown parameter before it looks at any value. An empty `from` or `until`
-  counts as left out. The other routes ignore a query parameter that they don't know.
+  counts as left out.
+- A write refuses an unknown parameter before it looks at the caller's job, the ids in its path, its
+  body or its idempotency key. So an agent who sends one to a managers' route gets 400, and not 403.
 - A manager chooses a colleague's first password, and can sign in as them until they change it.
   Nobody can reset a password, enable an account again or disable the head manager.
 - Only the head manager can disable a manager. The accounts that a disabled manager made still work,

@@ -161,6 +161,9 @@ These are under `/dramas/:drama`:
   an `overdue` airing before relying on it. Any other parameter gets 400 `unknown_name`, with its
   name in `field`. A holdback that ends by an airing has `after`, which is the start with the least
   delay that waits it out, unless that's over 100 years. It promises nothing about other obstacles.
+- **A route that isn't a GET** refuses a query parameter that it doesn't know in the same way, and
+  changes nothing. Only amending and canceling know one, which is `sold`. Someone who needs a sign-in
+  and has none still gets 401. The GET routes other than the report ignore what they don't know.
 - **A refusal** is `{"error": code, "message": …}`, and src/refusal.stet lists the schedule's codes.
   To retry a write safely, send an `idempotency-key` header. If the first reply was over 1 MiB, the
   retry gets 409 `already_done` in its place.
@@ -247,8 +250,8 @@ Only tested:
   change of buyer. Those are compared with a model that lists every outcome of five short deals,
   valid or not (src/model.tests).
 - Finding whether the deal that another follows is sold, so that a chain is sold from its beginning.
-- Reading requests. That includes which terms and codes are valid, that the report skips no
-  parameter, whether an airing is forced or is refused as still to come, and which day is today.
+- Reading requests. That includes which terms and codes are valid, that the report and the writes
+  skip no parameter, whether an airing is forced or is refused as still to come, and which day is today.
 - Writing replies. That includes which refusal is given, the order and details of `canceled`, and
   the `obstacles`, `after`, `conflicts`, `changed`, `in_breach` and `overdue` fields.
 - Signing in, who is made a manager, who may add or disable staff, that staff are let in to do what

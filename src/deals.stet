@@ -47,7 +47,7 @@ fn reserve(caller: SignedIn<Text>, request: Request, drama: Str, sent: NamedTerm
 }
 
 // The query of an amendment or a cancellation.
-data Awareness is http.Query { sold: Bool = false }
+pub data Awareness is http.Query { sold: Bool = false }
 
 data Amendment is Json { revision: Int, terms: format.Flat<NamedTerms> }
 

@@ -14,6 +14,7 @@ import ./accounts
 import ./airings
 import ./deals
 import ./dramas
+import ./queries { StrictWrites }
 import ./report
 import ./state { database }
 
@@ -66,6 +67,7 @@ fn main() {
         http.coded_errors,
         add_routes,
         store: database.upkeep(),
+        order: StrictWrites {},
       )
     })
   }

@@ -1546,6 +1546,7 @@ test "a trial clearing is refused, and so is any other write with a parameter it
     expect unknown_name(office.meral.post("/dramas?x=1", `{"title":"Anne"}`)) == "x"
     expect catalog(office.meral) == ["Ezel"]
     expect office.baran.get("{office.deals}?x=1").body == listed
+    expect office.baran.call("HEAD", "{office.deals}?x=1", "").status() == 200
     expect office.clear("2026-03-02") == [nova, rival]
   })
 }

@@ -3,12 +3,12 @@ import error
 import format
 import json { Json }
 import time { Date }
-import url
 import server/http { Request, SignedIn }
 import server/verbs { Verbs }
 import ./availability { availability, Kind, Obstacle, Question }
 import ./dates { Period }
 import ./deal { Window, Windows }
+import ./queries { check_names }
 import ./rights { Language, Medium, NamedRights, Rights, Territory }
 import ./state { database }
 import ./status { shown_status, ShownStatus }
@@ -31,17 +31,6 @@ data Asked is http.Query {
 }
 
 const known_names: List<Str> = format.names_of<Asked, http.InQuery>()
-
-// The library skips a query's unknown names, so the days of a misspelled territory would look safe.
-fn check_names(request: Request) {
-  (_, query) = request.target().cut('?')
-  for parameter in url.parse_query(query else "") {
-    if not known_names.has(parameter.name) {
-      unknown = error.bad_request("isn't a known field", code: "unknown_name")
-      fail error.with_field(unknown, parameter.name)
-    }
-  }
-}
 
 fn Asked.question(self, today: Date) -> Question {
   if @territory.is_empty() or @language.is_empty() or @medium.is_empty() {
@@ -100,7 +89,7 @@ data Report is Json {
 }
 
 fn report(_: SignedIn<Text>, request: Request, drama: Str, asked: http.Later<Asked>) -> Report {
-  check_names(request)
+  check_names(request, known_names)
   today = time.date(Clock.now())
   question = asked.read().question(today)
   database.read(request, state => state.read_schedule(drama, schedule => {
