@@ -1408,10 +1408,11 @@ EarlierState is saved_state.Stored {
   fn rules(_before: EarlierState, _after: EarlierState, edit _tx: saved_state.Tx) {}
 }
 
-// Saves what that release could: one title twice.
+// Saves what that release could: one title twice, and head managers who all have role 2.
 fn save_as_earlier_release() {
   earlier = saved_state.Database<EarlierState>.new()
   with saved_state.Store = earlier.open() {
+    members.add_admin_from_env("MANAGER_NAME", "MANAGER_PASSWORD", earlier, role: 2)
     earlier.change(rules.no_caller(), (state, _) => {
       for id in ["first", "second"] { state.dramas.put(id, Drama { title: "Kara Sevda" }) }
     })
@@ -1427,8 +1428,12 @@ fn either_release() -> u8 {
 // Starts the server, as meral, on the data that the earlier release saved.
 fn with_earlier_data(scene: fn()) {
   scenarios.run(either_release, autostart: false, () => {
-    expect run_command("RELEASE=earlier").exit_code == 0
-    start(["MANAGER_NAME=meral", "MANAGER_PASSWORD=meral password"])
+    for name in ["meral", "defne"] {
+      variables = "RELEASE=earlier MANAGER_NAME={name} MANAGER_PASSWORD='{name} password'"
+      expect run_command(variables).exit_code == 0
+    }
+
+    start_as("meral")
     scene()
   })
 }
@@ -1611,4 +1616,70 @@ test "a write with any name that it doesn't know is refused, and changes nothing
 test "a write doesn't know another route's parameter, or a field of its own body" {
   name = each("sold", "Sold", "force", "revision", "before", "password", "limit")
   with_office(office => office.expect_writes_to_refuse(name.bytes, "true".bytes))
+}
+
+fn start_as(name: Str) {
+  start(["MANAGER_NAME={name}", "MANAGER_PASSWORD={name} password"])
+}
+
+fn try_login(name: Str, password: Str) -> Reply {
+  anonymous().post("/login", json.object().put("name", name).put("password", password).finish())
+}
+
+fn disable(manager: TestClient, name: Str) -> Reply {
+  staff = manager.get("/staff")
+  for i in 0..staff.int_at("staff.size") {
+    if staff.text_at("staff.{i}.name") == name {
+      return manager.delete("/staff/{staff.text_at("staff.{i}.id")}")
+    }
+  }
+
+  panic("nobody has that name")
+}
+
+test "a stolen head manager's account is shut out by starting with a new name" {
+  with_office(office => {
+    nova = office.reserve(nova_broadcast())
+    listed = office.baran.get(office.deals).body
+    start(["MANAGER_PASSWORD=another password"])
+    expect try_login("meral", "meral password").status() == 200
+    expect try_login("meral", "another password").status() == 401
+
+    start_as("defne")
+    defne = log_in("defne")
+    expect refusal(disable(office.meral, "defne")) == "403 outranked"
+    expect disable(defne, "meral").status() == 204
+    for is_restarted in [false, true] {
+      if is_restarted { start_as("meral") }
+      expect office.meral.get("/dramas").status() == 401
+      expect refusal(try_login("meral", "meral password")) == "403 shut_out"
+    }
+
+    expect catalog(defne) == ["Ezel"] and defne.get(office.deals).body == listed
+    expect standing(defne.post("{office.deals}/{nova}/confirm", `{"revision":1}`)) == "confirmed 1"
+  })
+}
+
+test "the newest head manager outranks the rest, and starting as an old name promotes nobody" {
+  with_server(() => {
+    kerem = hire(log_in("meral"), "kerem", "manager")
+    start_as("kerem")
+    expect refusal(disable(kerem, "meral")) == "403 outranked"
+
+    for name in ["defne", "selin", "defne"] { start_as(name) }
+    expect refusal(disable(log_in("defne"), "selin")) == "403 outranked"
+    selin = log_in("selin")
+    for name in ["defne", "meral", "kerem"] { expect disable(selin, name).status() == 204 }
+    expect disable(selin, "selin").status() == 403
+  })
+}
+
+test "a third head manager can disable both of two that an earlier release saved" {
+  with_earlier_data(() => {
+    start_as("selin")
+    for name in ["meral", "defne"] {
+      expect refusal(disable(log_in(name), "selin")) == "403 outranked"
+      expect disable(log_in("selin"), name).status() == 204
+    }
+  })
 }
