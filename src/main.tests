@@ -1683,3 +1683,75 @@ test "a third head manager can disable both of two that an earlier release saved
     }
   })
 }
+
+type Person = meral | defne | selin | kerem | ayla
+
+type StaffStep =
+  | start(Person)
+  | hire(author: Person, hired: Person, is_manager: Bool)
+  | disable(author: Person, target: Person)
+
+type StaffSteps = List<StaffStep> where it.size <= 12
+
+// What the ticket says of the staff, with no roles in it. `heads` is in the order they were added.
+type Roster {
+  heads: List<Person> = [:meral],
+  managers: List<Person> = [],
+  disabled: List<Person> = [],
+}
+
+fn Roster.may_disable(self, author: Person, target: Person) -> Bool {
+  match (@heads.find(author), @heads.find(target)) {
+    (some(later), some(earlier)) => later > earlier
+    (some(_), none) => true
+    (none, some(_)) => false
+    (none, none) => @managers.has(author) and not @managers.has(target)
+  }
+}
+
+test "whatever came before, a new head manager can disable everyone, and nobody can disable them" (
+  steps: StaffSteps,
+) {
+  with_server(() => {
+    var roster = Roster {}, clients = Map.of_pairs([(Person.meral, log_in("meral"))])
+    for step in steps {
+      match step {
+        :start(person) => if clients.has(person) {
+          start(["MANAGER_NAME={person.name.upper_ascii()}", "MANAGER_PASSWORD=another password"])
+          expect try_login(person.name, "another password").status() == 401
+        } else {
+          start_as(person.name)
+          roster.heads.push(person)
+          clients[person] = log_in(person.name)
+        }
+        :hire(author, hired, is_manager) => {
+          is_allowed = roster.heads.has(author) or roster.managers.has(author)
+          if not is_allowed or roster.disabled.has(author) or clients.has(hired) { continue }
+          job = if is_manager { "manager" } else { "agent" }
+          clients[hired] = hire(clients[author], hired.name, job)
+          if is_manager { roster.managers.push(hired) }
+        }
+        :disable(author, target) => {
+          if not clients.has(author) or not clients.has(target) { continue }
+          if roster.disabled.has(author) { continue }
+          is_allowed = roster.may_disable(author, target)
+          expect disable(clients[author], target.name).status()
+            == if is_allowed { 204 } else { 403 }
+          if is_allowed { roster.disabled.push(target) }
+        }
+      }
+    }
+
+    start_as("owner")
+    owner = log_in("owner")
+    for person, client in clients {
+      if roster.disabled.has(person) {
+        expect client.get("/staff").status() == 401
+      } else {
+        expect disable(client, "owner").status() == 403
+      }
+
+      expect disable(owner, person.name).status() == 204 and client.get("/staff").status() == 401
+    }
+  })
+}
