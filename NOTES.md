@@ -106,6 +106,8 @@
 - A write refuses an unknown parameter before it looks at the caller's job, the ids in its path, its
   body or its idempotency key. So an agent who sends one to a managers' route gets 400, and not 403.
 - A manager chooses a colleague's first password, and can sign in as them until they change it.
-  Nobody can reset a password, enable an account again or disable the head manager.
-- Only the head manager can disable a manager. The accounts that a disabled manager made still work,
+  Nobody can reset a password, enable an account again or disable the newest head manager.
+- Head managers that an earlier release added rank equally, so neither can disable the other. The
+  staff list shows every head manager as a `manager`.
+- Only a head manager can disable a manager. The accounts that a disabled manager made still work,
   and a disabled agent's reservations stay.

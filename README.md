@@ -13,6 +13,24 @@ NOTES.md has the rules, and the questions that the spec leaves open.
 Those two settings create the head manager, who adds the rest of the staff. It listens on `HOST` and
 `PORT` (127.0.0.1:8080), and keeps its data in the folder `DATA` (data/).
 
+Starting with a `MANAGER_NAME` that no account has adds a head manager who can disable every earlier
+one, and whom none of them can disable. That disables nobody by itself. Starting with a name that an
+account already has changes nothing: not its password, its rank or its being disabled.
+
+### If a head manager's account is stolen, or its password is lost
+
+1. Restart the server with a new `MANAGER_PASSWORD`, and a `MANAGER_NAME` that no account has ever
+   had, whatever its capitals. A new password alone does nothing.
+2. Log in with those. If you can't, the log says why: the name may be taken, even by an account that
+   the thief added, or the password may be too weak. Go back to step 1.
+3. Find the old account's `id` in `GET /staff`, and send `DELETE /staff/:id`. That ends its sessions
+   at once, and for good.
+4. Check `GET /staff` for accounts that the thief added, and disable each one, since they still work.
+   The list is in the order that people joined. Any manager can add more, so read it again until it
+   has nobody enabled whom you don't know.
+5. Check the dramas and deals, since nothing that the thief did is undone. A colleague whom they
+   disabled needs a new account, under a new name.
+
 ## An example
 
 In another shell, log in and add a drama:
@@ -254,6 +272,6 @@ Only tested:
   skip no parameter, whether an airing is forced or is refused as still to come, and which day is today.
 - Writing replies. That includes which refusal is given, the order and details of `canceled`, and
   the `obstacles`, `after`, `conflicts`, `changed`, `in_breach` and `overdue` fields.
-- Signing in, who is made a manager, who may add or disable staff, that staff are let in to do what
-  they may, and that an agent can't clear even their own reservations.
+- Signing in, who is made a manager or a head manager, who may add or disable staff, that staff are
+  let in to do what they may, and that an agent can't clear even their own reservations.
 - Simultaneous requests, surviving crashes and disk faults, and finishing in time.

@@ -4,7 +4,15 @@ import ./deal { Deal, Windows }
 
 // Everyone who can sign in is staff. Sales agents have role 0.
 pub const manager_role = 1
-pub const head_manager_role = 2  // The only difference is that they can disable a manager.
+pub const first_head_role = 2
+
+// A manager can only disable someone with a lower role, and that's all that sets a head manager
+// apart. So each new one gets a role above everyone's, in case an earlier account was stolen.
+pub fn new_head_role(roles: [Int]) -> Int {
+  claim result > manager_role and every role in roles { result > role }
+
+  if roles.max() is some(highest) { max(highest + 1, first_head_role) } else { first_head_role }
+}
 
 // Whether this person may amend or cancel the deal.
 pub fn may_change(user_id: Str, role: Int, deal: Deal) -> Bool {

@@ -1,11 +1,12 @@
-// The staff's accounts. Nobody can sign up: the head manager comes from the settings, and managers
+// The staff's accounts. Nobody can sign up: head managers come from the settings, and managers
 // add everyone else.
 import json { Json }
+import settings
 import server/account { Password }
 import server/http { Anyone, Created, NoLimit, Reply, Request, Response, SignedIn, Staff }
 import server/members
 import server/verbs { Verbs }
-import ./access { manager_role }
+import ./access { first_head_role, manager_role, new_head_role }
 import ./state { database }
 
 pub fn add_routes(edit router: http.Router<Text>) {
@@ -23,6 +24,20 @@ pub fn add_routes(edit router: http.Router<Text>) {
   router.with(http.Options { ..members.slow, sensitive: true }, group => {
     group.write("POST /staff", add)
   })
+}
+
+pub fn add_head_manager_from_env() {
+  staff = database.members()
+  is_taken = settings.text("MANAGER_NAME") is some(name) and staff.by_name(name) is not none
+
+  // The library leaves a taken name alone, but logs a warning if its role is less than this one.
+  role = if is_taken {
+    first_head_role
+  } else {
+    new_head_role(staff.list().items.map(it => it.role))
+  }
+
+  members.add_admin_from_env("MANAGER_NAME", "MANAGER_PASSWORD", database, role)
 }
 
 // server/members limits guessing itself.

@@ -9,7 +9,7 @@ import server/config
 import server/http
 import server/members
 import server/saved_state
-import ./access { head_manager_role, manager_role }
+import ./access { manager_role }
 import ./accounts
 import ./airings
 import ./deals
@@ -52,12 +52,7 @@ fn main() {
   // Check the settings first, since opening the data may upgrade it, and that can't be undone.
   http_config.validate(host)
   with saved_state.Store = database.open() {
-    members.add_admin_from_env(
-      "MANAGER_NAME",
-      "MANAGER_PASSWORD",
-      database,
-      role: head_manager_role,
-    )
+    accounts.add_head_manager_from_env()
     cores.each(config.core_count(port), _ => {
       http.serve(
         host,

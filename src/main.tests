@@ -6,7 +6,9 @@ import time
 import server/access_test { Customer }
 import server/request_search
 import server/rules
-import server/scenarios { Reply, TestClient, anonymous, as_user, kill, run_command, start, wait }
+import server/scenarios {
+  Reply, TestClient, anonymous, as_user, checkpoint, kill, run_command, start, wait,
+}
 import server/store
 import ./rights { Medium, NamedRights, Rights, Territory }
 import ./samples { after, amendment, body_of, broadcast, holding_back, on, spanish_in, streaming }
@@ -1752,6 +1754,19 @@ test "whatever came before, a new head manager can disable everyone, and nobody 
       }
 
       expect disable(owner, person.name).status() == 204 and client.get("/staff").status() == 401
+    }
+  })
+}
+
+test "starting as a name that's taken warns the operator, unless it's a working head manager's" {
+  with_server(() => {
+    _ = hire(log_in("meral"), "kerem", "manager")
+    for name in ["defne", "selin"] { start_as(name) }
+    expect disable(log_in("selin"), "meral").status() == 204
+    for name in ["selin", "defne", "meral", "kerem"] {
+      since = checkpoint()
+      start_as(name)
+      expect since.was_logged("give a new name") == (name is "meral" | "kerem")
     }
   })
 }
