@@ -1,10 +1,9 @@
 # Notes
 
 ## Open questions about the spec
-- **What should clearing do with a stale reservation that a live one follows?** The ticket says to
-  cancel every stale one, but rule 4 forbids leaving the follower without its trigger, and rule 12
-  forbids canceling or changing the follower. So that one stays, as do those before it in its chain,
-  and the rest are cleared. The reply is still 200, and doesn't name the ones that stayed.
+- **Should a title that an earlier release saved twice be merged or retired?** The ticket says that
+  such doubles keep working, so each has its own deals, and rule 1 holds only within each. The same
+  rights can still be sold once on each, and no route renames or removes a drama.
 
 ## Rules that must always hold
 1. Nothing is sold twice. For any dates that the contracts and recorded airings allow, two deals
@@ -38,9 +37,11 @@
 17. A write with a parameter that it doesn't know changes nothing.
 
 ## Other rules
-- Titles ignore capitals as Unicode does, so ß is ss, and any kind of space at either end. A dot above
-  an i never counts, even beside another accent. Spaces inside a title count as they were typed.
-- If an earlier release saved a title twice, `title_taken` names the one that the catalog lists first.
+- Titles ignore capitals as Unicode does, so ß is ss, and any kind of space at either end. A dot
+  above an i never counts, even beside another accent. Spaces inside a title count as they were
+  typed.
+- If an earlier release saved a title twice, `title_taken` names the one that the catalog lists
+  first.
 - Every length and delay is in days, and every deal is exclusive.
 - A deal follows at most one other, which has to be for the same drama and is sold first.
 - A deal waits out a holdback when it starts after an airing of the holdback's own deal, the
@@ -54,8 +55,10 @@
   confirmed or secured wins.
 - Clearing goes by a reservation's latest start as it's shown, even if the airing that it follows is
   overdue. It names no revisions, so it judges a reservation that was just amended by its new dates.
-- Clearing checks the caller, then that `before` is a date, then the drama, and then that `before`
-  isn't after today. A `before` earlier than 1900 is accepted, and clears nothing.
+- Clearing leaves a stale reservation that a live one follows, and those before it in its chain. The
+  reply is still 200, and doesn't name them.
+- Clearing checks the caller, then the query, then that `before` is a date, then the drama, and then
+  that `before` isn't after today. A `before` earlier than 1900 is accepted, and clears nothing.
 - Reservations have no limit for each agent, so one agent can use up a drama's 1,000 deals. Until
   it's canceled, a reservation also blocks any change that would push its dates past 8999.
 - Two holdbacks never conflict.
@@ -70,8 +73,8 @@
 - A holdback's end that leaves out its `days` is on the day of its event, in an amendment too.
 - Only an accepted amendment raises a deal's revision. So a manager's edit with `sold=true` applies
   whether or not the deal has been sold since they read it.
-- `sold` is read as the report's flag is. `1`, `on` and `yes` count as true, and an empty or repeated
-  one gets 400.
+- `sold` is read as the report's flag is. `1`, `on` and `yes` count as true, and an empty or
+  repeated one gets 400.
 - An amendment is refused if it would make two sold deals overlap anywhere new, all down the chain.
   It changes no status but between confirmed and secured, and keeps the deal's recorded airings even
   if that puts them in breach.

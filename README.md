@@ -25,9 +25,9 @@ account already has changes nothing: not its password, its rank or its being dis
    the thief added, or the password may be too weak. Go back to step 1.
 3. Find the old account's `id` in `GET /staff`, and send `DELETE /staff/:id`. That ends its sessions
    at once, and for good.
-4. Check `GET /staff` for accounts that the thief added, and disable each one, since they still work.
-   The list is in the order that people joined. Any manager can add more, so read it again until it
-   has nobody enabled whom you don't know.
+4. Check `GET /staff` for accounts that the thief added, and disable each one, since they still
+   work. The list is in the order that people joined. Any manager can add more, so read it again
+   until it has nobody enabled whom you don't know.
 5. Check the dramas and deals, since nothing that the thief did is undone. A colleague whom they
    disabled needs a new account, under a new name.
 
@@ -135,11 +135,11 @@ These are under `/dramas/:drama`:
 | `GET /availability` | staff | Reports the `safe` periods, the `obstacles`, and any airings that are `overdue` |
 
 - **A title** that the catalog already has gets 409 `title_taken`, with that drama's id in the
-  message. So a remake needs its own title, such as "Kara Sevda (2027)". Titles are compared ignoring
-  capitals, spaces at either end, and whether an accented letter was typed as one character or two.
-  I, İ, ı and i count as one letter. Other differences count, so "Diriliş" and "Dirilis" are two
-  dramas. A title is shown as it was typed. Doubles that an earlier release saved keep working, and
-  each still has its own deals, so sell from only one.
+  message. So a remake needs its own title, such as "Kara Sevda (2027)". Titles are compared
+  ignoring capitals, spaces at either end, and whether an accented letter was typed as one character
+  or two. I, İ, ı and i count as one letter. Other differences count, so "Diriliş" and "Dirilis" are
+  two dramas. A title is shown as it was typed. Doubles that an earlier release saved keep working,
+  and each still has its own deals, so sell from only one.
 - **Rights** list ISO 3166-1 territories and ISO 639-1 languages, or `all`. The media are
   `broadcast`, `pay_tv`, `streaming`, `home_video` and `in_flight`.
 - **Periods** include their first and last days. A holdback's ends are counted in `days` from the
@@ -162,8 +162,8 @@ These are under `/dramas/:drama`:
 - **Amending or canceling a sold deal** takes `sold=true` in the query, whether it's confirmed,
   secured or disputed. Otherwise it gets 409 `is_sold`, which comes after `not_allowed` and
   `stale_revision`, and before the schedule's other refusals. So leave the flag out for a deal that
-  you read as reserved, in case it's since been sold. `sold=false` counts as left out. The flag gives
-  an agent no more rights, and makes no difference to a reservation.
+  you read as reserved, in case it's since been sold. `sold=false` counts as left out. The flag
+  gives an agent no more rights, and makes no difference to a reservation.
 - **Clearing** takes a body such as `{"before": "2026-10-08"}`. A reservation is *stale* if its
   latest start is earlier than that day, whichever agent made it. A stale one stays if a reservation
   that isn't stale comes after it in a chain, so amend or cancel that one first. `canceled` has each
@@ -180,8 +180,9 @@ These are under `/dramas/:drama`:
   name in `field`. A holdback that ends by an airing has `after`, which is the start with the least
   delay that waits it out, unless that's over 100 years. It promises nothing about other obstacles.
 - **A route that isn't a GET** refuses a query parameter that it doesn't know in the same way, and
-  changes nothing. Only amending and canceling know one, which is `sold`. Someone who needs a sign-in
-  and has none still gets 401. The GET routes other than the report ignore what they don't know.
+  changes nothing. Only amending and canceling know one, which is `sold`. Someone who needs a
+  sign-in and has none still gets 401. The GET routes other than the report ignore what they don't
+  know.
 - **A refusal** is `{"error": code, "message": …}`, and src/refusal.stet lists the schedule's codes.
   To retry a write safely, send an `idempotency-key` header. If the first reply was over 1 MiB, the
   retry gets 409 `already_done` in its place.
@@ -211,13 +212,14 @@ Proved, for every schedule that the server can hold:
 - A deal's real dates fall between its earliest and its latest, and the contracts allow both of
   those. Its widest period and holdbacks run from their earliest first day to their latest last day.
 - An airing within the range that's shown for it never widens a range, and changes no status but
-  from secured to confirmed. That leaves out corrections, since a recorded airing's range is one day.
+  from secured to confirmed. That leaves out corrections, since a recorded airing's range is one
+  day.
 - No deals depend on each other in a circle, or on one that's gone.
 - A day that's found to be safe never turns out to be licensed or held back by any of the deals,
   apart from reservations if those were ignored. Every day that was asked about is found safe unless
   it's in such a deal's widest period or holdback.
-- The delay that's found for a holdback is the least allowed one that waits it out, and none is found
-  only if none would do.
+- The delay that's found for a holdback is the least allowed one that waits it out, and none is
+  found only if none would do.
 - Turning a request's terms into a deal's loses and changes none of them. Two sets of rights overlap
   exactly when they name a territory, a language and a medium in common, counting `all` as any.
 - A new deal is reserved and has no airings. Confirming or securing changes only a status, amending
@@ -233,7 +235,8 @@ Proved, for every schedule that the server can hold:
 Proved about what a schedule accepts, once a request has been read and allowed:
 - A reservation with valid terms is accepted unless the drama is full, the deal that it follows is
   missing or its dates leave the calendar.
-- A holdback is refused as backward exactly when no airings in the agreed ranges would give it a day.
+- A holdback is refused as backward exactly when no airings in the agreed ranges would give it a
+  day.
 - A deal can be canceled unless it has aired, another follows it, or it's sold and the request
   doesn't say so.
 - Clearing is accepted unless `before` is later than today. It cancels every stale reservation but
@@ -244,8 +247,8 @@ Proved about what a schedule accepts, once a request has been read and allowed:
 - An airing within its range is accepted if its deal is sold, and a finale has a premiere on or
   before its day. So is a forced one, unless the chain would leave the calendar.
 - An amendment is accepted if its revision is current, it says so if the deal is sold, its chain has
-  no circle or missing deal and stays in the calendar, no sold deal is found to follow a reservation,
-  and no sold deals conflict.
+  no circle or missing deal and stays in the calendar, no sold deal is found to follow a
+  reservation, and no sold deals conflict.
 - Two sold deals that conflict already don't stop it, if they keep their rights and holdbacks, get
   no wider dates, don't go from one buyer to two, and still wait out the holdbacks that they did.
 
@@ -269,7 +272,8 @@ Only tested:
   valid or not (src/model.tests).
 - Finding whether the deal that another follows is sold, so that a chain is sold from its beginning.
 - Reading requests. That includes which terms and codes are valid, that the report and the writes
-  skip no parameter, whether an airing is forced or is refused as still to come, and which day is today.
+  skip no parameter, whether a request leaves out `holdbacks` or says `sold`, whether an airing is
+  forced or is refused as still to come, and which day is today.
 - Writing replies. That includes which refusal is given, the order and details of `canceled`, and
   the `obstacles`, `after`, `conflicts`, `changed`, `in_breach` and `overdue` fields.
 - Signing in, who is made a manager or a head manager, who may add or disable staff, that staff are
