@@ -1529,9 +1529,10 @@ test "a reservation that's confirmed as it's canceled or amended is never change
   })
 }
 
+// The name that was refused. A reply has no `field` if that's empty, as in "?=true".
 fn unknown_name(reply: Reply) -> Text {
   expect refusal(reply) == "400 unknown_name"
-  reply.text_at("field")
+  json.parse(reply.body).at("field").opt_text() else ""
 }
 
 test "a trial clearing is refused, and so is any other write with a parameter it doesn't know" {
@@ -1615,8 +1616,8 @@ test "a write with any name that it doesn't know is refused, and changes nothing
   with_office(office => office.expect_writes_to_refuse(name, value))
 }
 
-test "a write doesn't know another route's parameter, or a field of its own body" {
-  name = each("sold", "Sold", "force", "revision", "before", "password", "limit")
+test "a write doesn't know another route's parameter, a field of its own body, or an empty name" {
+  name = each("sold", "Sold", "force", "revision", "before", "password", "limit", "")
   with_office(office => office.expect_writes_to_refuse(name.bytes, "true".bytes))
 }
 
