@@ -1253,6 +1253,7 @@ test "strangers see nothing, and agents can't use the managers' routes" {
 }
 
 test "no sequence of requests breaks a rule or causes a panic" (seed: request_search.Seed) {
+  set_time_limit(120s)
   request_search.run(with_server, seed, set_up_staff)
 }
 
