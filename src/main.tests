@@ -97,6 +97,12 @@ fn with_office(scene: fn(Office)) {
   })
 }
 
+fn Office.path(self, id: Str) -> Text { "{@deals}/{id}" }
+
+fn Office.sold_path(self, id: Str) -> Text { "{@path(id)}?sold=true" }
+
+fn Office.airing_path(self, id: Str, airing: Str) -> Text { "{@path(id)}/airings/{airing}" }
+
 const new_year = 20_819  // 2027-01-01
 
 // Has Ayla reserve a deal, and returns its id.
@@ -106,7 +112,9 @@ fn Office.reserve(self, terms: Terms) -> Text {
   reply.text_at("id")
 }
 
-fn Office.show(self, id: Str) -> Reply { @baran.get("{@deals}/{id}") }
+fn Office.list(self) -> Reply { @baran.get(@deals) }
+
+fn Office.show(self, id: Str) -> Reply { @baran.get(@path(id)) }
 
 fn range_at(reply: Reply, event: Str) -> Text {
   "{reply.text_at("dates.{event}.earliest")} to {reply.text_at("dates.{event}.latest")}"
@@ -130,7 +138,7 @@ test "a reservation shows its earliest and latest dates, and survives a crash" {
     expect shown.json_at("terms") == body_of(broadcast("CL", after(spain, :finale, 30)))
     expect shown.text_at("widest_period.from") == "2027-02-20"
     expect shown.text_at("widest_period.until") == "2027-07-09"
-    expect office.baran.get(office.deals).json_at("deals.1.dates") == shown.json_at("dates")
+    expect office.list().json_at("deals.1.dates") == shown.json_at("dates")
   })
 }
 
@@ -145,7 +153,9 @@ test "a deal can only start after another deal for the same drama" {
   })
 }
 
-fn Office.confirm(self, id: Str) -> Reply { @meral.post("{@deals}/{id}/confirm", `{"revision":1}`) }
+fn Office.confirm(self, id: Str, revision: Int = 1) -> Reply {
+  @meral.post("{@path(id)}/confirm", json.object().put("revision", revision).finish())
+}
 
 fn Office.sell(self, terms: Terms) -> Text {
   id = @reserve(terms)
@@ -170,7 +180,7 @@ test "a deal that can't be confirmed shows what's in its way" {
 test "an agent can't confirm a deal" {
   with_office(office => {
     id = office.reserve(broadcast("ES", on(new_year)))
-    expect office.ayla.post("{office.deals}/{id}/confirm", `{"revision":1}`).status() == 403
+    expect office.ayla.post("{office.path(id)}/confirm", `{"revision":1}`).status() == 403
   })
 }
 
@@ -185,7 +195,7 @@ test "when rival deals are confirmed at the same time, exactly one wins" {
 test "an agent amends or cancels a deal only while it's their own reservation" {
   with_office(office => {
     id = office.reserve(broadcast("ES", on(new_year)))
-    (path, later) = ("{office.deals}/{id}", broadcast("ES", on(new_year + 31)))
+    (path, later) = (office.path(id), broadcast("ES", on(new_year + 31)))
     expect refusal(office.baran.put(path, amendment(1, later))) == "403 not_allowed"
     expect refusal(office.baran.delete(path)) == "403 not_allowed"
     expect office.ayla.put(path, amendment(1, later)).text_at("dates.start.earliest")
@@ -193,11 +203,11 @@ test "an agent amends or cancels a deal only while it's their own reservation" {
 
     // The manager last saw the terms before that.
     expect refusal(office.confirm(id)) == "409 stale_revision"
-    expect refusal(office.amend(id, 1, later)) == "409 stale_revision"
-    expect office.meral.post("{path}/confirm", `{"revision":2}`).status() == 200
+    expect refusal(office.amend_as_sold(id, 1, later)) == "409 stale_revision"
+    expect office.confirm(id, revision: 2).status() == 200
     expect refusal(office.ayla.put(path, amendment(2, later))) == "403 not_allowed"
     expect refusal(office.ayla.delete(path)) == "403 not_allowed"
-    expect office.meral.delete("{path}?sold=true").status() == 204
+    expect office.cancel_as_sold(id).status() == 204
     expect office.show(id).status() == 404
   })
 }
@@ -207,7 +217,7 @@ test "when two amendments would close a circle together, one is refused" {
     ids = List.filled_by(2, _ => office.reserve(broadcast("ES", on(new_year))))
     statuses = simulate(only: [], () => tasks.map_index(2, i => {
       terms = broadcast("ES", after(ids[1 - i], :finale, 0))
-      office.ayla.put("{office.deals}/{ids[i]}", amendment(1, terms)).status()
+      office.ayla.put(office.path(ids[i]), amendment(1, terms)).status()
     }))
 
     expect statuses.sorted() == [200, 409]
@@ -215,15 +225,21 @@ test "when two amendments would close a circle together, one is refused" {
 }
 
 fn Office.record(self, id: Str, airing: Str, date: Str) -> Reply {
-  @meral.put("{@deals}/{id}/airings/{airing}", json.object().put("date", date).finish())
+  @meral.put(@airing_path(id, airing), json.object().put("date", date).finish())
 }
+
+fn Office.force(self, id: Str, airing: Str, date: Str) -> Reply {
+  @meral.put(@airing_path(id, airing), json.object().put("date", date).put("force", true).finish())
+}
+
+fn Office.withdraw(self, id: Str, airing: Str) -> Reply { @meral.delete(@airing_path(id, airing)) }
 
 test "recording an airing reports each deal that it narrowed" {
   with_office(office => {
     spain = office.sell(broadcast("ES", on(new_year)))
     _ = office.sell(broadcast("MX", on(new_year)))
     chile = office.reserve(broadcast("CL", after(spain, :finale, 30)))
-    path = "{office.deals}/{spain}/airings/premiere"
+    path = office.airing_path(spain, "premiere")
     expect office.ayla.put(path, `{"date":"2027-01-05"}`).status() == 403
     expect office.record(spain, "pilot", "2027-01-05").status() == 404
     expect refusal(office.record(spain, "premiere", "2027-01-12")) == "409 outside_range"
@@ -251,14 +267,13 @@ test "a forced airing reports the deal that it put in dispute, and can be withdr
     spain = office.sell(broadcast("ES", on(new_year)))
     chile = office.sell(broadcast("CL", after(spain, :premiere, 0)))
     next = office.sell(broadcast("CL", on(new_year + 110)))
-    path = "{office.deals}/{spain}/airings/premiere"
-    reply = office.meral.put(path, `{"date":"2027-01-12","force":true}`)
+    reply = office.force(spain, "premiere", "2027-01-12")
     expect reply.json_at("changed.0.dates.premiere.in_breach") == "true"
     expect reply.text_at("changed.1.status") == "disputed"
     expect office.show(next).text_at("conflicts.0.deal") == chile
 
-    expect office.ayla.delete(path).status() == 403
-    expect office.meral.delete(path).int_at("changed.size") == 2
+    expect office.ayla.delete(office.airing_path(spain, "premiere")).status() == 403
+    expect office.withdraw(spain, "premiere").int_at("changed.size") == 2
     expect office.confirm(chile).text_at("status") == "confirmed"
   })
 }
@@ -337,9 +352,8 @@ test "an airing that's recorded as a rival is confirmed never leaves both confir
     spain = office.sell(broadcast("ES", on(new_year)))
     chile = office.sell(broadcast("CL", after(spain, :premiere, 0)))
     rival = office.reserve(broadcast("CL", on(new_year + 110)))
-    late = `{"date":"2027-01-12","force":true}`
     _ = simulate(only: [], () => tasks.map_index(2, i => match i {
-      0 => office.meral.put("{office.deals}/{spain}/airings/premiere", late)
+      0 => office.force(spain, "premiere", "2027-01-12")
       else => office.confirm(rival)
     }))
 
@@ -372,9 +386,11 @@ fn nova_broadcast(held_back: [Territory] = ["ES"]) -> Terms {
   }
 }
 
-fn Office.amend(self, id: Str, revision: Int, terms: Terms) -> Reply {
-  @meral.put("{@deals}/{id}?sold=true", amendment(revision, terms))
+fn Office.amend_as_sold(self, id: Str, revision: Int, terms: Terms) -> Reply {
+  @meral.put(@sold_path(id), amendment(revision, terms))
 }
+
+fn Office.cancel_as_sold(self, id: Str) -> Reply { @meral.delete(@sold_path(id)) }
 
 fn Office.first_safe_to_stream(self, territory: Str) -> Text {
   @availability("territory={territory}&language=es&medium=streaming&from=2026-03-01")
@@ -387,7 +403,7 @@ test "an amendment that names no revision can't drop a holdback" {
   with_office(office => {
     id = office.sell(nova_broadcast(["ES", "CL"]))
     longer = body_of(Terms { ..nova_broadcast(), days: 400 })
-    reply = office.meral.put("{office.deals}/{id}?sold=true", longer)
+    reply = office.meral.put(office.sold_path(id), longer)
     expect office.first_safe_to_stream("CL") == "2026-12-07"
     expect reply.status() == 400 and reply.text_at("field") == "revision"
   })
@@ -396,15 +412,15 @@ test "an amendment that names no revision can't drop a holdback" {
 test "an amendment to terms that a colleague has since replaced is refused" {
   with_office(office => {
     (id, with_chile) = (office.sell(nova_broadcast()), nova_broadcast(["ES", "CL"]))
-    expect standing(office.amend(id, 1, with_chile)) == "confirmed 2"
+    expect standing(office.amend_as_sold(id, 1, with_chile)) == "confirmed 2"
     for revision in [1, 3] {
-      reply = office.amend(id, revision, Terms { ..nova_broadcast(), days: 400 })
+      reply = office.amend_as_sold(id, revision, Terms { ..nova_broadcast(), days: 400 })
       expect office.show(id).json_at("terms") == body_of(with_chile)
       expect office.first_safe_to_stream("CL") == "2026-12-07"
       expect refusal(reply) == "409 stale_revision"
     }
 
-    expect standing(office.amend(id, 2, Terms { ..with_chile, days: 400 })) == "confirmed 3"
+    expect standing(office.amend_as_sold(id, 2, Terms { ..with_chile, days: 400 })) == "confirmed 3"
   })
 }
 
@@ -412,7 +428,8 @@ test "of ten amendments to one revision that are sent at once, exactly one is ke
   with_office(office => {
     id = office.sell(nova_broadcast())
     sent = List.filled_by(10, i => Terms { ..nova_broadcast(), days: 400 + i })
-    replies = simulate(only: [], () => tasks.map_index(10, i => office.amend(id, 1, sent[i])))
+    replies =
+      simulate(only: [], () => tasks.map_index(10, i => office.amend_as_sold(id, 1, sent[i])))
     expect replies.count(reply => reply.status() == 200) == 1
     for i, reply in replies {
       if reply.status() == 200 {
@@ -423,7 +440,7 @@ test "of ten amendments to one revision that are sent at once, exactly one is ke
     }
 
     expect standing(office.show(id)) == "confirmed 2"
-    expect refusal(office.ayla.put("{office.deals}/{id}", amendment(1, nova_broadcast())))
+    expect refusal(office.ayla.put(office.path(id), amendment(1, nova_broadcast())))
       == "403 not_allowed"
   })
 }
@@ -449,7 +466,7 @@ test "a holdback binds every buyer but its own, and still counts in the report" 
       expect refusal(office.confirm(rival)) == "409 conflict"
       expect office.show(rival).json_at("conflicts")
         == `[{"deal":"` + nova + `","buyer":"Nova","status":"confirmed","reason":"their_holdback"}]`
-      expect office.ayla.delete("{office.deals}/{rival}").status() == 204
+      expect office.ayla.delete(office.path(rival)).status() == 204
     }
 
     own = office.reserve(catch_up("Nova"))
@@ -471,8 +488,8 @@ test "a buyer can't have the same exclusive period twice" {
 test "a sold deal can't pass to another buyer while a holdback would then bind it, or its rival" {
   with_office(office => {
     (nova, own) = (office.sell(nova_broadcast()), office.sell(catch_up("Nova")))
-    expect refusal(office.amend(own, 1, catch_up("Vix"))) == "409 conflict"
-    expect refusal(office.amend(nova, 1, Terms { ..nova_broadcast(), buyer: "Vix" }))
+    expect refusal(office.amend_as_sold(own, 1, catch_up("Vix"))) == "409 conflict"
+    expect refusal(office.amend_as_sold(nova, 1, Terms { ..nova_broadcast(), buyer: "Vix" }))
       == "409 conflict"
 
     for is_restarted in [false, true] {
@@ -486,13 +503,14 @@ test "a sold deal can't pass to another buyer while a holdback would then bind i
       }
     }
 
-    expect standing(office.amend(own, 1, catch_up("Vix", after_the_holdback))) == "confirmed 2"
+    expect standing(office.amend_as_sold(own, 1, catch_up("Vix", after_the_holdback)))
+      == "confirmed 2"
   })
 }
 
 // This pushes the holdback of `nova_broadcast` a month further.
 fn Office.force_late_premiere(self, id: Str) {
-  reply = @meral.put("{@deals}/{id}/airings/premiere", `{"date":"2026-05-01","force":true}`)
+  reply = @force(id, "premiere", "2026-05-01")
   expect reply.text_at("changed.0.widest_holdbacks.0.until") == "2027-01-06"
 }
 
@@ -509,7 +527,8 @@ test "a dispute stays when its deals come to have one buyer, until a manager con
     (nova, vix) = (office.sell(nova_broadcast()), office.sell(catch_up("Vix", after_the_holdback)))
     office.force_late_premiere(nova)
     expect standing(office.show(nova)) == "disputed 1"
-    expect standing(office.amend(vix, 1, catch_up("Nova", after_the_holdback))) == "confirmed 2"
+    expect standing(office.amend_as_sold(vix, 1, catch_up("Nova", after_the_holdback)))
+      == "confirmed 2"
     expect standing(office.show(nova)) == "disputed 1"
     expect standing(office.confirm(nova)) == "confirmed 1"
   })
@@ -663,14 +682,14 @@ test "a confirmed deal is secured once it's amended into a holdback that it wait
   with_office(office => {
     nova = office.sell(nova_broadcast())
     vix = office.sell(stream(nova, 181))
-    expect standing(office.amend(vix, 1, stream(nova))) == "secured 2"
-    expect office.baran.get(office.deals).text_at("deals.1.status") == "secured"
+    expect standing(office.amend_as_sold(vix, 1, stream(nova))) == "secured 2"
+    expect office.list().text_at("deals.1.status") == "secured"
     expect conflicts_in(office.show(nova)) == ["Vix secured waited_out"]
   })
 }
 
 fn Office.secure(self, id: Str, revision: Int = 1) -> Reply {
-  @meral.post("{@deals}/{id}/secure", json.object().put("revision", revision).finish())
+  @meral.post("{@path(id)}/secure", json.object().put("revision", revision).finish())
 }
 
 fn Office.sell_secured(self, terms: Terms) -> Text {
@@ -687,7 +706,7 @@ test "a manager secures a deal that waits out a holdback, and it's then out of i
   with_office(office => {
     nova = office.sell(nova_broadcast())
     vix = office.reserve(stream(nova))
-    path = "{office.deals}/{vix}"
+    path = office.path(vix)
     expect office.ayla.post("{path}/secure", `{"revision":1}`).status() == 403
     expect refusal(office.secure(vix, 2)) == "409 stale_revision"
     for _ in 0..2 {
@@ -704,7 +723,7 @@ test "a manager secures a deal that waits out a holdback, and it's then out of i
     kill()
     start([])
     expect standing(office.show(vix)) == "secured 1"
-    expect office.meral.delete("{path}?sold=true").status() == 204
+    expect office.cancel_as_sold(vix).status() == 204
   })
 }
 
@@ -807,8 +826,7 @@ test "a secured deal is confirmed by the finale, and secured again if that's wit
     finale = office.record(nova, "finale", "2026-07-15")
     expect changed_in(finale) == ["Nova confirmed 1", "Vix confirmed 1"]
     expect range_at(office.show(vix), "start") == "2026-10-14 to 2026-10-14"
-    expect changed_in(office.meral.delete("{office.deals}/{nova}/airings/finale"))
-      == ["Nova confirmed 1", "Vix secured 1"]
+    expect changed_in(office.withdraw(nova, "finale")) == ["Nova confirmed 1", "Vix secured 1"]
   })
 }
 
@@ -826,7 +844,7 @@ test "an airing reports a deal whose status changed, even if its dates didn't" {
     dates = office.show(vix).json_at("dates")
     expect changed_in(office.record(chile, "premiere", "2026-03-07"))
       == ["Mega confirmed 1", "Nova confirmed 1", "Vix confirmed 1"]
-    expect changed_in(office.meral.delete("{office.deals}/{chile}/airings/premiere"))
+    expect changed_in(office.withdraw(chile, "premiere"))
       == ["Mega confirmed 1", "Nova confirmed 1", "Vix secured 1"]
     expect office.show(vix).json_at("dates") == dates
   })
@@ -848,16 +866,16 @@ test "an amendment to either deal can't end the waiting while their widest days 
       (nova, nova_holding_back_until(Point { event: :finale, days: 91 })),
       (nova, nova_holding_back_until(Point { event: :end, days: -84 })),
     ] {
-      expect refusal(office.amend(id, 1, terms)) == "409 conflict"
+      expect refusal(office.amend_as_sold(id, 1, terms)) == "409 conflict"
     }
 
     longer = Terms { ..nova_broadcast(), finale: Leeway { min_days: 100, max_days: 200 } }
-    expect standing(office.amend(nova, 1, longer)) == "confirmed 2"
+    expect standing(office.amend_as_sold(nova, 1, longer)) == "confirmed 2"
     expect standing(office.show(vix)) == "secured 1"
     expect widest_period(office.show(vix)) == "2026-09-08 to 2028-01-15"
 
     shorter = nova_holding_back_until(Point { event: :finale })
-    expect standing(office.amend(nova, 2, shorter)) == "confirmed 3"
+    expect standing(office.amend_as_sold(nova, 2, shorter)) == "confirmed 3"
     expect standing(office.show(vix)) == "confirmed 1"
   })
 }
@@ -873,7 +891,7 @@ test "a secured deal that's pushed onto a rival is disputed until it's secured a
     for id in [nova, mega] { expect standing(office.show(id)) == "confirmed 1" }
     expect refusal(office.secure(vix)) == "409 conflict"
 
-    expect office.meral.delete("{office.deals}/{mega}?sold=true").status() == 204
+    expect office.cancel_as_sold(mega).status() == 204
     expect standing(office.show(vix)) == "disputed 1"
     expect refusal(office.confirm(vix)) == "409 conflict"
     expect standing(office.secure(vix)) == "secured 1"
@@ -927,7 +945,7 @@ test "each holdback is judged separately" {
     nova = office.sell(nova_broadcast())
     var twice = nova_broadcast()
     twice.holdbacks.push(holdback_of(:streaming, Point { event: :start, days: 200 }))
-    expect office.amend(nova, 1, twice).text_at("widest_holdbacks.1.until") == "2026-09-17"
+    expect office.amend_as_sold(nova, 1, twice).text_at("widest_holdbacks.1.until") == "2026-09-17"
     vix = office.reserve(stream(nova))
     expect refusal(office.secure(vix)) == "409 conflict"
     expect conflicts_in(office.show(vix)) == ["Nova confirmed their_holdback"]
@@ -945,10 +963,10 @@ fn clear_as(caller: TestClient, drama: Str, before: Str) -> Reply {
 // Has the manager clear the drama, and returns the ids in `canceled`. Those have to be just the
 // deals that have left the list, as it showed them, and the rest have to be as they were.
 fn Office.clear(self, before: Str) -> List<Text> {
-  was = deals_in(@baran.get(@deals), "deals")
+  was = deals_in(@list(), "deals")
   reply = clear_as(@meral, @drama, before)
   expect reply.status() == 200
-  (canceled, left) = (deals_in(reply, "canceled"), deals_in(@baran.get(@deals), "deals"))
+  (canceled, left) = (deals_in(reply, "canceled"), deals_in(@list(), "deals"))
   expect canceled.entry_list() == was.filter((id, _) => not left.has(id)).entry_list()
   expect left.entry_list() == was.filter((id, _) => not canceled.has(id)).entry_list()
   canceled.keys()
@@ -988,12 +1006,12 @@ test "clearing cancels the reservations that start before its date, but not on i
     expect office.clear("2026-03-01") == [stale]
     expect office.show(stale).status() == 404
 
-    left = office.baran.get(office.deals)
+    left = office.list()
     kill()
     start([])
     expect office.show(stale).status() == 404
     expect clear_as(office.meral, office.drama, "2026-03-01").json_at("canceled") == "[]"
-    expect office.baran.get(office.deals).body == left.body and left.int_at("deals.size") == 2
+    expect office.list().body == left.body and left.int_at("deals.size") == 2
   })
 }
 
@@ -1037,8 +1055,7 @@ test "clearing leaves confirmed, secured and disputed deals" {
     expect office.clear("2026-12-31").is_empty()
 
     _ = office.sell(Terms { ..stream(nova), start: on(after_the_stream) })
-    late = `{"date":"2026-04-10","force":true}`
-    expect office.meral.put("{office.deals}/{nova}/airings/premiere", late).status() == 200
+    expect office.force(nova, "premiere", "2026-04-10").status() == 200
     expect standing(office.show(vix)) == "disputed 1"
     expect office.show(vix).text_at("dates.start.latest") == "2026-12-17"
     expect office.clear("2026-12-31").is_empty()
@@ -1050,7 +1067,7 @@ test "a chain of stale reservations is cleared in one call, and listed in its or
     nova = office.reserve(nova_broadcast())
     mega = office.reserve(mega_broadcast(nova))
     expect office.clear("2026-10-08") == [nova, mega]
-    expect office.baran.get(office.deals).json_at("deals") == "[]"
+    expect office.list().json_at("deals") == "[]"
   })
 }
 
@@ -1093,7 +1110,7 @@ test "clearing never takes a reservation that was confirmed, moved or followed j
     nova = office.reserve(nova_broadcast())
     replies = simulate(only: [], () => tasks.map_index(3, i => match (i, rescue) {
       (0, "confirm") => office.confirm(nova)
-      (0, "amend") => office.amend(nova, 1, nova_from(new_year))
+      (0, "amend") => office.amend_as_sold(nova, 1, nova_from(new_year))
       (0, _) => office.ayla.post(office.deals, body_of(mega_broadcast(nova)))
       else => clear_as(office.meral, office.drama, "2026-03-02")
     }))
@@ -1102,7 +1119,7 @@ test "clearing never takes a reservation that was confirmed, moved or followed j
     if replies[0].status() is 200 | 201 {
       expect canceled.is_empty() and office.show(nova).status() == 200
     } else {
-      expect canceled == [nova] and office.baran.get(office.deals).json_at("deals") == "[]"
+      expect canceled == [nova] and office.list().json_at("deals") == "[]"
       expect refusal(replies[0])
         == if rescue == "follow" { "422 no_such_trigger" } else { "404 no_such_deal" }
     }
@@ -1113,11 +1130,11 @@ test "whatever fails, clearing is saved whole or not at all, and a retry gets th
   with_office(office => {
     nova = office.reserve(nova_broadcast())
     _ = office.reserve(mega_broadcast(nova))
-    listed = office.baran.get(office.deals).json_at("deals")
+    listed = office.list().json_at("deals")
     manager = office.meral.with_header("idempotency-key", "clear")
     reply = simulate(() => clear_as(manager, office.drama, "2026-10-08"))
 
-    left = office.baran.get(office.deals).json_at("deals")
+    left = office.list().json_at("deals")
     expect left == "[]" or left == listed and reply.end is not :status(200)
     expect clear_as(manager, office.drama, "2026-10-08").json_at("canceled") == listed
   })
@@ -1149,7 +1166,7 @@ test "whatever fails, what was acknowledged is kept and a retry doesn't reserve 
     }
 
     expect agent.post(office.deals, mexico).status() == 201
-    expect office.baran.get(office.deals).int_at("deals.size") == 3
+    expect office.list().int_at("deals.size") == 3
   })
 }
 
@@ -1160,14 +1177,10 @@ test "whatever fails, an amendment, a cancellation and a dispute are kept once a
     _ = office.sell(broadcast("CL", on(new_year + 110)))
     mexico = office.reserve(broadcast("MX", on(new_year)))
     peru = office.reserve(broadcast("PE", on(new_year)))
-    late = `{"date":"2027-01-12","force":true}`
     replies = simulate(() => tasks.map_index(3, i => match i {
-      0 => office.meral.put("{office.deals}/{spain}/airings/premiere", late)
-      1 => office.ayla.put(
-        "{office.deals}/{mexico}",
-        amendment(1, broadcast("MX", on(new_year + 1))),
-      )
-      else => office.ayla.delete("{office.deals}/{peru}")
+      0 => office.force(spain, "premiere", "2027-01-12")
+      1 => office.ayla.put(office.path(mexico), amendment(1, broadcast("MX", on(new_year + 1))))
+      else => office.ayla.delete(office.path(peru))
     }))
 
     // An airing and the dispute that it causes are saved together, or not at all.
@@ -1184,7 +1197,7 @@ test "an agent's amendment never lands on a deal that's confirmed at the same ti
     id = office.reserve(broadcast("ES", on(new_year)))
     statuses = simulate(only: [], () => tasks.map_index(2, i => match i {
       0 => office.confirm(id).status()
-      else => office.ayla.put("{office.deals}/{id}", amendment(1, broadcast("CL", on(0)))).status()
+      else => office.ayla.put(office.path(id), amendment(1, broadcast("CL", on(0)))).status()
     }))
 
     shown = office.show(id)
@@ -1218,14 +1231,14 @@ fn set_up_staff(name: Str) -> Customer {
   chile = Terms { ..broadcast("CL", after(spain, :finale, 0)), rights: andes, holdbacks }
   (kept, dropped) = (office.reserve(chile), office.reserve(chile))
   for i, terms in [Terms { ..chile, start: on(new_year) }, chile] {
-    expect agent.put("{office.deals}/{kept}", amendment(i + 1, terms)).status() == 200
+    expect agent.put(office.path(kept), amendment(i + 1, terms)).status() == 200
   }
 
-  expect agent.delete("{office.deals}/{dropped}").status() == 204
+  expect agent.delete(office.path(dropped)).status() == 204
   _ = office.sell_secured(streaming("ES", after(spain, :finale, 91)))
   expect office.record(spain, "premiere", "2027-01-05").status() == 200
   expect office.record(spain, "finale", "2027-02-05").status() == 200
-  expect manager.delete("{office.deals}/{spain}/airings/finale").status() == 200
+  expect office.withdraw(spain, "finale").status() == 200
   expect office.availability(spanish_streaming).status() == 200
   stale = office.reserve(nova_broadcast())
   expect office.clear("2026-03-02") == [stale]
@@ -1272,7 +1285,7 @@ test "a reservation takes no revision, and an amendment takes no other name besi
     reserved = office.ayla.post(office.deals, sent)
     expect refusal(reserved) == "400 unknown_name" and reserved.text_at("field") == "revision"
 
-    path = "{office.deals}/{office.reserve(nova_broadcast())}"
+    path = office.path(office.reserve(nova_broadcast()))
     amended = office.ayla.put(path, sent.replace("holdbacks", "holdback"))
     expect refusal(amended) == "400 unknown_name" and amended.text_at("field") == "holdback"
   })
@@ -1281,7 +1294,7 @@ test "a reservation takes no revision, and an amendment takes no other name besi
 test "a holdback from 30 days after the finale until the finale is refused" {
   with_office(office => {
     terms = holding_back(broadcast("ES", on(new_year)), "ES", 0)
-    path = "{office.deals}/{office.reserve(terms)}"
+    path = office.path(office.reserve(terms))
     var backward = copy terms
     backward.holdbacks[0].from = Point { event: :finale, days: 30 }
     for reply in [
@@ -1305,13 +1318,13 @@ test "an amendment has to send its holdbacks, and an empty list removes them" {
     nova = office.sell(nova_broadcast())
     longer = Terms { ..nova_broadcast([]), days: 400 }
     body = without(amendment(1, longer), "holdbacks")
-    reply = office.meral.put("{office.deals}/{nova}?sold=true", body)
+    reply = office.meral.put(office.sold_path(nova), body)
     expect office.first_safe_to_stream("ES") == "2026-12-07"
     expect reply.status() == 400 and reply.text_at("field") == "holdbacks"
     shown = office.show(nova)
     expect standing(shown) == "confirmed 1" and shown.int_at("terms.days") == 365
 
-    expect standing(office.amend(nova, 1, longer)) == "confirmed 2"
+    expect standing(office.amend_as_sold(nova, 1, longer)) == "confirmed 2"
     expect office.first_safe_to_stream("ES") == "2026-03-01"
   })
 }
@@ -1322,7 +1335,7 @@ test "a new reservation may leave out its holdbacks, and an amendment to it may 
     reserved = office.ayla.post(office.deals, without(body_of(mega), "holdbacks"))
     expect reserved.status() == 201 and reserved.json_at("terms.holdbacks") == "[]"
 
-    path = "{office.deals}/{reserved.text_at("id")}"
+    path = office.path(reserved.text_at("id"))
     reply = office.ayla.put(path, without(amendment(1, mega), "holdbacks"))
     expect reply.status() == 400 and reply.text_at("field") == "holdbacks"
   })
@@ -1338,7 +1351,7 @@ test "an amendment that leaves out any of a deal's terms, or sends it as null, c
     for name in json.decode<Map<Text, json.Tree>>(shown.json_at("terms")).keys() {
       left_out = without(amendment(1, terms), name)
       for body in [left_out, "\{\"{name}\":null,{left_out[1..]}"] {
-        reply = office.meral.put("{office.deals}/{id}?sold=true", body)
+        reply = office.meral.put(office.sold_path(id), body)
         expect reply.status() == 400 and reply.text_at("field") == name
         expect office.show(id).body == shown.body
       }
@@ -1457,7 +1470,7 @@ test "a manager who last saw a reservation can't cancel or amend it once it's so
   with_office(office => {
     nova = office.reserve(nova_broadcast())
     expect standing(office.confirm(nova)) == "confirmed 1"
-    (path, shown) = ("{office.deals}/{nova}", office.show(nova))
+    (path, shown) = (office.path(nova), office.show(nova))
     (mert, bare) = (hire(office.meral, "mert", "manager"), nova_broadcast([]))
     for unflagged in [path, "{path}?sold=false"] {
       expect refusal(mert.delete(unflagged)) == "409 is_sold"
@@ -1465,7 +1478,7 @@ test "a manager who last saw a reservation can't cancel or amend it once it's so
       expect refusal(mert.put(unflagged, amendment(2, bare))) == "409 stale_revision"
     }
 
-    flagged = "{path}?sold=true"
+    flagged = office.sold_path(nova)
     for target in [path, flagged] {
       expect refusal(office.ayla.delete(target)) == "403 not_allowed"
       expect refusal(office.ayla.put(target, amendment(1, bare))) == "403 not_allowed"
@@ -1482,7 +1495,7 @@ test "saying that a deal is sold makes no difference to a reservation" {
   with_office(office => {
     for query in ["", "?sold=false", "?sold=true"] {
       for caller in [office.ayla, office.meral] {
-        target = "{office.deals}/{office.reserve(nova_broadcast())}{query}"
+        target = office.path(office.reserve(nova_broadcast())) + query
         expect refusal(office.baran.delete(target)) == "403 not_allowed"
         expect standing(caller.put(target, amendment(1, nova_broadcast([])))) == "reserved 2"
         expect caller.delete(target).status() == 204
@@ -1495,16 +1508,15 @@ test "a secured or disputed deal is sold too, and that's the first reason not to
   with_office(office => {
     nova = office.sell(nova_broadcast())
     vix = office.sell_secured(stream(nova))
-    (nova_path, vix_path) = ("{office.deals}/{nova}", "{office.deals}/{vix}")
-    for path in [nova_path, vix_path] { expect refusal(office.meral.delete(path)) == "409 is_sold" }
-    expect refusal(office.meral.delete("{nova_path}?sold=true")) == "409 has_dependents"
+    paths = [office.path(nova), office.path(vix)]
+    for path in paths { expect refusal(office.meral.delete(path)) == "409 is_sold" }
+    expect refusal(office.cancel_as_sold(nova)) == "409 has_dependents"
 
     _ = office.sell(rival_stream(after_the_stream))
-    late = `{"date":"2026-04-10","force":true}`
-    expect office.meral.put("{nova_path}/airings/premiere", late).status() == 200
+    expect office.force(nova, "premiere", "2026-04-10").status() == 200
     expect standing(office.show(vix)) == "disputed 1"
-    for path in [nova_path, vix_path] { expect refusal(office.meral.delete(path)) == "409 is_sold" }
-    expect office.meral.delete("{vix_path}?sold=true").status() == 204
+    for path in paths { expect refusal(office.meral.delete(path)) == "409 is_sold" }
+    expect office.cancel_as_sold(vix).status() == 204
   })
 }
 
@@ -1512,7 +1524,7 @@ test "a reservation that's confirmed as it's canceled or amended is never change
   is_canceled = each(true, false)
   with_office(office => {
     nova = office.reserve(nova_broadcast())
-    path = "{office.deals}/{nova}"
+    path = office.path(nova)
     replies = simulate(only: [], () => tasks.map_index(2, i => match (i, is_canceled) {
       (0, _) => office.confirm(nova)
       (_, true) => office.meral.delete(path)
@@ -1540,13 +1552,13 @@ test "a trial clearing is refused, and so is any other write with a parameter it
   with_office(office => {
     nova = office.reserve(nova_broadcast())
     rival = office.baran.post(office.deals, body_of(nova_broadcast())).text_at("id")
-    (listed, agent) = (office.baran.get(office.deals).body, office.show(nova).text_at("agent"))
+    (listed, agent) = (office.list().body, office.show(nova).text_at("agent"))
     (clear, before) = ("{office.drama}/reservations/clear", `{"before":"2026-03-02"}`)
     expect unknown_name(office.meral.post("{clear}?dry_run=true", before)) == "dry_run"
     expect unknown_name(office.meral.post("{clear}?agent={agent}", before)) == "agent"
     expect anonymous().post("{clear}?dry_run=true", before).status() == 401
 
-    path = "{office.deals}/{nova}"
+    path = office.path(nova)
     for name in ["dry_run", "sold"] {
       expect unknown_name(office.meral.post("{path}/confirm?{name}=true", `{"revision":1}`)) == name
     }
@@ -1565,7 +1577,7 @@ data Write { method: Text, path: Text, body: Text = "", takes_sold: Bool = false
 // A request to each route that isn't a GET. They all work if Meral sends them in this order.
 fn Office.every_write(self) -> List<Write> {
   (terms, approval) = (nova_broadcast(), `{"revision":2}`)
-  (deal, spare) = ("{@deals}/{@reserve(terms)}", "{@deals}/{@reserve(terms)}")
+  (deal, spare) = (@path(@reserve(terms)), @path(@reserve(terms)))
   _ = @reserve(terms)  // for clearing to take
   colleague = `{"name":"mert","password":"mert password","job":"agent"}`
   new_password = `{"password":"meral password","new_password":"only meral knows"}`
@@ -1644,7 +1656,7 @@ fn disable(manager: TestClient, name: Str) -> Reply {
 test "a stolen head manager's account is shut out by starting with a new name" {
   with_office(office => {
     nova = office.reserve(nova_broadcast())
-    listed = office.baran.get(office.deals).body
+    listed = office.list().body
     start(["MANAGER_PASSWORD=another password"])
     expect try_login("meral", "meral password").status() == 200
     expect try_login("meral", "another password").status() == 401
@@ -1660,7 +1672,7 @@ test "a stolen head manager's account is shut out by starting with a new name" {
     }
 
     expect catalog(defne) == ["Ezel"] and defne.get(office.deals).body == listed
-    expect standing(defne.post("{office.deals}/{nova}/confirm", `{"revision":1}`)) == "confirmed 1"
+    expect standing(defne.post("{office.path(nova)}/confirm", `{"revision":1}`)) == "confirmed 1"
   })
 }
 
