@@ -21,6 +21,11 @@ fn with_server(scene: fn()) {
   scenarios.run(main, settings: ["MANAGER_NAME=meral", "MANAGER_PASSWORD=meral password"], scene)
 }
 
+fn crash_and_restart() {
+  kill()
+  start([])
+}
+
 fn log_in(name: Str) -> TestClient {
   as_user(name)
     .with_login(anonymous().post("/login", "name={name}&password={name}+password", :form))
@@ -29,9 +34,9 @@ fn log_in(name: Str) -> TestClient {
 test "a manager adds a drama, and a stranger can't" {
   with_server(() => {
     meral = log_in("meral")
-    expect meral.post("/dramas", `{"title":"Kara Sevda"}`).text_at("title") == "Kara Sevda"
-    expect meral.post("/dramas", `{"title":" "}`).status() == 400
-    expect anonymous().post("/dramas", `{"title":"Kara Sevda"}`).status() == 401
+    expect add_drama(meral, "Kara Sevda").text_at("title") == "Kara Sevda"
+    expect add_drama(meral, " ").status() == 400
+    expect add_drama(anonymous(), "Kara Sevda").status() == 401
   })
 }
 
@@ -49,9 +54,9 @@ test "agents see the catalog, and only managers add dramas or colleagues" {
   with_server(() => {
     mert = hire(log_in("meral"), "mert", "manager")
     ayla = hire(mert, "ayla", "agent")
-    for title in [`{"title":"Ezel"}`, `{"title":"Anne"}`] {
-      expect ayla.post("/dramas", title).status() == 403
-      expect mert.post("/dramas", title).status() == 201
+    for title in ["Ezel", "Anne"] {
+      expect add_drama(ayla, title).status() == 403
+      expect add_drama(mert, title).status() == 201
     }
 
     first = ayla.get("/dramas?limit=1")
@@ -91,7 +96,7 @@ type Office { meral: TestClient, ayla: TestClient, baran: TestClient, drama: Tex
 fn with_office(scene: fn(Office)) {
   with_server(() => {
     meral = log_in("meral")
-    drama = "/dramas/{meral.post("/dramas", `{"title":"Ezel"}`).text_at("id")}"
+    drama = new_drama_path(meral, "Ezel")
     (ayla, baran) = (hire(meral, "ayla", "agent"), hire(meral, "baran", "agent"))
     scene(Office { meral, ayla, baran, drama, deals: "{drama}/deals" })
   })
@@ -120,14 +125,28 @@ fn range_at(reply: Reply, event: Str) -> Text {
   "{reply.text_at("dates.{event}.earliest")} to {reply.text_at("dates.{event}.latest")}"
 }
 
+// Each item in one of a reply's lists, as these fields with spaces between them.
+fn rows_in(reply: Reply, list: Str, fields: [Str]) -> List<Text> {
+  List.filled_by(reply.int_at("{list}.size"), i => {
+    fields.map(field => reply.text_at("{list}.{i}.{field}")).join(" ")
+  })
+}
+
+fn conflicts_in(reply: Reply) -> List<Text> {
+  rows_in(reply, "conflicts", ["buyer", "status", "reason"])
+}
+
+fn changed_in(reply: Reply) -> List<Text> {
+  rows_in(reply, "changed", ["terms.buyer", "status", "revision"])
+}
+
 fn refusal(reply: Reply) -> Text { "{reply.status()} {reply.text_at("error")}" }
 
 test "a reservation shows its earliest and latest dates, and survives a crash" {
   with_office(office => {
     spain = office.reserve(broadcast("ES", on(new_year)))
     chile = office.reserve(broadcast("CL", after(spain, :finale, 30)))
-    kill()
-    start([])
+    crash_and_restart()
 
     expect range_at(office.show(spain), "finale") == "2027-01-21 to 2027-03-02"
     shown = office.show(chile)
@@ -145,11 +164,11 @@ test "a reservation shows its earliest and latest dates, and survives a crash" {
 test "a deal can only start after another deal for the same drama" {
   with_office(office => {
     spain = office.reserve(broadcast("ES", on(new_year)))
-    other = office.meral.post("/dramas", `{"title":"Anne"}`).text_at("id")
+    other = new_drama_path(office.meral, "Anne")
     chile = body_of(broadcast("CL", after(spain, :finale, 30)))
-    expect refusal(office.ayla.post("/dramas/{other}/deals", chile)) == "422 no_such_trigger"
+    expect refusal(office.ayla.post("{other}/deals", chile)) == "422 no_such_trigger"
     expect office.ayla.post("/dramas/unknown/deals", chile).status() == 404
-    expect refusal(office.ayla.get("/dramas/{other}/deals/{spain}")) == "404 no_such_deal"
+    expect refusal(office.ayla.get("{other}/deals/{spain}")) == "404 no_such_deal"
   })
 }
 
@@ -493,11 +512,7 @@ test "a sold deal can't pass to another buyer while a holdback would then bind i
       == "409 conflict"
 
     for is_restarted in [false, true] {
-      if is_restarted {
-        kill()
-        start([])
-      }
-
+      if is_restarted { crash_and_restart() }
       for shown in [office.show(nova), office.show(own)] {
         expect standing(shown) == "confirmed 1" and shown.text_at("terms.buyer") == "Nova"
       }
@@ -660,13 +675,6 @@ test "the report gives the least delay that's allowed, if the holdback ends by a
   })
 }
 
-// Each deal in a reply's `conflicts`, as its buyer, its status and the reason.
-fn conflicts_in(reply: Reply) -> List<Text> {
-  List.filled_by(reply.int_at("conflicts.size"), i => {
-    ["buyer", "status", "reason"].map(field => reply.text_at("conflicts.{i}.{field}")).join(" ")
-  })
-}
-
 test "a reservation that waits out a holdback is listed as that, and can't be confirmed" {
   with_office(office => {
     nova = office.sell(nova_broadcast())
@@ -720,8 +728,7 @@ test "a manager secures a deal that waits out a holdback, and it's then out of i
     expect standing(office.secure(nova)) == "confirmed 1"
     expect refusal(office.ayla.put(path, amendment(1, stream(nova, 92)))) == "403 not_allowed"
     expect refusal(office.ayla.delete(path)) == "403 not_allowed"
-    kill()
-    start([])
+    crash_and_restart()
     expect standing(office.show(vix)) == "secured 1"
     expect office.cancel_as_sold(vix).status() == 204
   })
@@ -803,15 +810,6 @@ test "securing confirms a deal that's clear of the holdback, or that it doesn't 
     )
 
     expect standing(office.secure(office.reserve(terms))) == expected
-  })
-}
-
-// Each deal in a reply's `changed`, as its buyer, its status and its revision.
-fn changed_in(reply: Reply) -> List<Text> {
-  List.filled_by(reply.int_at("changed.size"), i => {
-    ["terms.buyer", "status", "revision"]
-      .map(field => reply.text_at("changed.{i}.{field}"))
-      .join(" ")
   })
 }
 
@@ -1007,8 +1005,7 @@ test "clearing cancels the reservations that start before its date, but not on i
     expect office.show(stale).status() == 404
 
     left = office.list()
-    kill()
-    start([])
+    crash_and_restart()
     expect office.show(stale).status() == 404
     expect clear_as(office.meral, office.drama, "2026-03-01").json_at("canceled") == "[]"
     expect office.list().body == left.body and left.int_at("deals.size") == 2
@@ -1018,7 +1015,7 @@ test "clearing cancels the reservations that start before its date, but not on i
 test "clearing frees days in the report, for its own drama alone" {
   with_office(office => {
     nova = office.reserve(nova_broadcast())
-    other = "/dramas/{office.meral.post("/dramas", `{"title":"Anne"}`).text_at("id")}/deals"
+    other = "{new_drama_path(office.meral, "Anne")}/deals"
     untouched = office.ayla.post(other, body_of(nova_broadcast())).text_at("id")
     expect office.first_safe_to_stream("ES") == "2026-12-07"
     expect office.clear("2026-03-02") == [nova]
@@ -1214,8 +1211,7 @@ fn set_up_staff(name: Str) -> Customer {
   dismissed = log_in("{name}-spare")
   expect manager.delete("/staff/{spare}").status() == 204
 
-  drama =
-    "/dramas/{manager.post("/dramas", json.object().put("title", name).finish()).text_at("id")}"
+  drama = new_drama_path(manager, name)
   office = Office { meral: manager, ayla: agent, baran: agent, drama, deals: "{drama}/deals" }
   spain =
     office.sell(holding_back(Terms { ..broadcast("ES", on(new_year)), buyer: name }, "ES", 90))
@@ -1363,16 +1359,18 @@ fn add_drama(manager: TestClient, title: Str) -> Reply {
   manager.post("/dramas", json.object().put("title", title).finish())
 }
 
+// Adds a drama, and returns its path.
+fn new_drama_path(manager: TestClient, title: Str) -> Text {
+  "/dramas/{add_drama(manager, title).text_at("id")}"
+}
+
 fn is_taken_by(reply: Reply, id: Str) -> Bool {
   reply.status() == 409
     and reply.text_at("error") == "title_taken"
     and reply.text_at("message").contains(id)
 }
 
-fn catalog(caller: TestClient) -> List<Text> {
-  page = caller.get("/dramas")
-  List.filled_by(page.int_at("dramas.size"), i => page.text_at("dramas.{i}.title"))
-}
+fn catalog(caller: TestClient) -> List<Text> { rows_in(caller.get("/dramas"), "dramas", ["title"]) }
 
 test "a title that the catalog has is refused, however its capitals and accents were typed" {
   with_server(() => {
@@ -1392,8 +1390,7 @@ test "a title that the catalog has is refused, however its capitals and accents 
         expect is_taken_by(add_drama(meral, title), ids[same_as])
       }
 
-      kill()
-      start([])
+      crash_and_restart()
     }
 
     expect catalog(meral) == titles
@@ -1642,15 +1639,14 @@ fn try_login(name: Str, password: Str) -> Reply {
   anonymous().post("/login", json.object().put("name", name).put("password", password).finish())
 }
 
-fn disable(manager: TestClient, name: Str) -> Reply {
-  staff = manager.get("/staff")
-  for i in 0..staff.int_at("staff.size") {
-    if staff.text_at("staff.{i}.name") == name {
-      return manager.delete("/staff/{staff.text_at("staff.{i}.id")}")
-    }
-  }
+fn staff_id(caller: TestClient, name: Str) -> Text {
+  staff = caller.get("/staff")
+  at = rows_in(staff, "staff", ["name"]).find(name) else panic("nobody has that name")
+  staff.text_at("staff.{at}.id")
+}
 
-  panic("nobody has that name")
+fn disable(manager: TestClient, name: Str) -> Reply {
+  manager.delete("/staff/{staff_id(manager, name)}")
 }
 
 test "a stolen head manager's account is shut out by starting with a new name" {
