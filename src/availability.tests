@@ -1,4 +1,4 @@
-import ./samples { after, broadcast, holding_back, on, spanish_in, streaming }
+import ./samples { after, broadcast, holding_back, on, short_streaming, spanish_in }
 import ./schedule { Schedule }
 
 type SmallDay = Int where 0 <= it <= 12
@@ -41,7 +41,7 @@ test "an airing frees days of a holdback, and of the periods that follow it" {
 
 test "reserved days aren't safe, unless reservations are ignored" {
   var schedule = Schedule.new()
-  schedule.reserve("a", streaming("ES", on(1000)), "ayla")
+  schedule.reserve("a", short_streaming("ES", on(1000)), "ayla")
   expect safe(schedule, spanish_in("ES", :streaming)) == [(0, 999), (1100, 2000)]
   expect safe(schedule, spanish_in("ES", :streaming), ignore_reservations: true) == [(0, 2000)]
 }

@@ -11,7 +11,9 @@ import server/scenarios {
 }
 import server/store
 import ./rights { Medium, NamedRights, Rights, Territory }
-import ./samples { after, amendment, body_of, broadcast, holding_back, on, spanish_in, streaming }
+import ./samples {
+  after, amendment, body_of, broadcast, holding_back, on, short_streaming, spanish_in,
+}
 import ./state { Drama }
 import ./terms { Days, Event, Holdback, Leeway, Name, Point, Terms }
 
@@ -185,7 +187,7 @@ fn Office.sell(self, terms: Terms) -> Text {
 test "a deal that can't be confirmed shows what's in its way" {
   with_office(office => {
     nova = office.sell(holding_back(broadcast("ES", on(new_year)), "ES", 90))
-    vix = office.reserve(streaming("ES", on(new_year + 150)))
+    vix = office.reserve(short_streaming("ES", on(new_year + 150)))
     expect refusal(office.confirm(vix)) == "409 conflict"
     expect office.show(vix).json_at("conflicts")
       == `[{"deal":"` + nova + `","buyer":"Nova","status":"confirmed","reason":"their_holdback"}]`
@@ -315,7 +317,7 @@ const spanish_streaming = "territory=ES&language=es&medium=streaming"
 test "the report shows what's safe for the next ten years, and what's in the way" {
   with_office(office => {
     nova = office.sell(holding_back(broadcast("ES", on(new_year)), "ES", 90))
-    vix = office.reserve(streaming("ES", on(new_year + 365)))
+    vix = office.reserve(short_streaming("ES", on(new_year + 365)))
     shown = office.availability(spanish_streaming)
     expect shown.json_at("safe")
       == `[{"from":"2027-06-01","until":"2027-12-31"},{"from":"2028-04-10","until":"2037-03-01"}]`
@@ -330,8 +332,8 @@ test "the report shows what's safe for the next ten years, and what's in the way
 
 test "a day is safe only if it's free in every territory that was asked about" {
   with_office(office => {
-    _ = office.sell(streaming("ES", on(new_year)))
-    _ = office.sell(streaming("CL", on(new_year + 101)))
+    _ = office.sell(short_streaming("ES", on(new_year)))
+    _ = office.sell(short_streaming("CL", on(new_year + 101)))
     shown = office.availability("{spanish_streaming}&territory=CL&from=2027-01-01&until=2027-05-01")
     expect shown.json_at("safe") == `[{"from":"2027-04-11","until":"2027-04-11"}]`
   })
@@ -466,8 +468,8 @@ test "of ten amendments to one revision that are sent at once, exactly one is ke
 
 const after_the_holdback = 20_794  // 2026-12-07
 
-// Streaming in Spain, which `nova_broadcast` holds back.
-fn catch_up(buyer: Name, first_day: time.DayNumber = first_of_march) -> Terms {
+// 200 days of streaming in Spain for any buyer, from a fixed day. `nova_broadcast` holds that back.
+fn streaming_for(buyer: Name, first_day: time.DayNumber = first_of_march) -> Terms {
   Terms {
     ..nova_broadcast([]),
     buyer,
@@ -481,14 +483,14 @@ test "a holdback binds every buyer but its own, and still counts in the report" 
   with_office(office => {
     nova = office.sell(nova_broadcast())
     for buyer in ["Vix", "nova", "Nova "] {
-      rival = office.reserve(catch_up(Name(buyer)))
+      rival = office.reserve(streaming_for(Name(buyer)))
       expect refusal(office.confirm(rival)) == "409 conflict"
       expect office.show(rival).json_at("conflicts")
         == `[{"deal":"` + nova + `","buyer":"Nova","status":"confirmed","reason":"their_holdback"}]`
       expect office.ayla.delete(office.path(rival)).status() == 204
     }
 
-    own = office.reserve(catch_up("Nova"))
+    own = office.reserve(streaming_for("Nova"))
     for id in [own, nova] { expect office.show(id).json_at("conflicts") == "[]" }
     expect office.confirm(own).status() == 200
     expect office.first_safe_to_stream("ES") == "2026-12-07"
@@ -506,8 +508,8 @@ test "a buyer can't have the same exclusive period twice" {
 
 test "a sold deal can't pass to another buyer while a holdback would then bind it, or its rival" {
   with_office(office => {
-    (nova, own) = (office.sell(nova_broadcast()), office.sell(catch_up("Nova")))
-    expect refusal(office.amend_as_sold(own, 1, catch_up("Vix"))) == "409 conflict"
+    (nova, own) = (office.sell(nova_broadcast()), office.sell(streaming_for("Nova")))
+    expect refusal(office.amend_as_sold(own, 1, streaming_for("Vix"))) == "409 conflict"
     expect refusal(office.amend_as_sold(nova, 1, Terms { ..nova_broadcast(), buyer: "Vix" }))
       == "409 conflict"
 
@@ -518,7 +520,7 @@ test "a sold deal can't pass to another buyer while a holdback would then bind i
       }
     }
 
-    expect standing(office.amend_as_sold(own, 1, catch_up("Vix", after_the_holdback)))
+    expect standing(office.amend_as_sold(own, 1, streaming_for("Vix", after_the_holdback)))
       == "confirmed 2"
   })
 }
@@ -531,7 +533,8 @@ fn Office.force_late_premiere(self, id: Str) {
 
 test "an airing that pushes a holdback onto its own buyer's deal disputes nothing" {
   with_office(office => {
-    (nova, own) = (office.sell(nova_broadcast()), office.sell(catch_up("Nova", after_the_holdback)))
+    (nova, own) =
+      (office.sell(nova_broadcast()), office.sell(streaming_for("Nova", after_the_holdback)))
     office.force_late_premiere(nova)
     for id in [nova, own] { expect standing(office.show(id)) == "confirmed 1" }
   })
@@ -539,10 +542,11 @@ test "an airing that pushes a holdback onto its own buyer's deal disputes nothin
 
 test "a dispute stays when its deals come to have one buyer, until a manager confirms it again" {
   with_office(office => {
-    (nova, vix) = (office.sell(nova_broadcast()), office.sell(catch_up("Vix", after_the_holdback)))
+    (nova, vix) =
+      (office.sell(nova_broadcast()), office.sell(streaming_for("Vix", after_the_holdback)))
     office.force_late_premiere(nova)
     expect standing(office.show(nova)) == "disputed 1"
-    expect standing(office.amend_as_sold(vix, 1, catch_up("Nova", after_the_holdback)))
+    expect standing(office.amend_as_sold(vix, 1, streaming_for("Nova", after_the_holdback)))
       == "confirmed 2"
     expect standing(office.show(nova)) == "disputed 1"
     expect standing(office.confirm(nova)) == "confirmed 1"
@@ -592,10 +596,10 @@ fn misspellings(name: Str) -> List<Text> {
 test "each parameter of a report either changes its answer or has it refused" {
   with_office(office => {
     catalan = Rights.of(NamedRights { territories: ["CL"], languages: ["ca"], media: [:streaming] })
-    _ = office.sell(streaming("ES", on(new_year + 100)))
-    _ = office.sell(Terms { ..streaming("CL", on(new_year + 200)), rights: catalan })
+    _ = office.sell(short_streaming("ES", on(new_year + 100)))
+    _ = office.sell(Terms { ..short_streaming("CL", on(new_year + 200)), rights: catalan })
     _ = office.sell(broadcast("CL", on(new_year + 300)))
-    _ = office.reserve(streaming("CL", on(new_year + 400)))
+    _ = office.reserve(short_streaming("CL", on(new_year + 400)))
     unasked = office.availability(chilean_streaming).json_at("safe")
     for (name, value) in report_parameters {
       escaped = name.bytes.map(byte => "%{Int(byte).hex(2)}").join("")
@@ -630,9 +634,10 @@ test "a report is refused for any name that it doesn't know, whatever else it's 
   })
 }
 
-// Vix's year of streaming in Spain. With a delay of 91, it begins as Nova's holdback ends.
-fn stream(nova: Str, delay: Days = 91) -> Terms {
-  Terms { ..catch_up("Vix"), start: after(nova, :finale, delay), days: 365 }
+// Vix's year of streaming in Spain, which follows Nova's finale. With README.md's delay of 91 days,
+// it begins as Nova's holdback ends.
+fn vix_streaming_after(nova: Str, delay: Days = 91) -> Terms {
+  Terms { ..streaming_for("Vix"), start: after(nova, :finale, delay), days: 365 }
 }
 
 fn trigger_json(deal: Str, airing: Str, days: Int) -> Text {
@@ -648,7 +653,7 @@ test "the report gives the start that waits out a holdback, and none for an excl
     expect report.text_at("safe.0.from") == "2026-12-07" and report.int_at("obstacles.size") == 1
     expect report.json_at("obstacles.0.after") == trigger_json(nova, "finale", 91)
 
-    _ = office.reserve(stream(nova))
+    _ = office.reserve(vix_streaming_after(nova))
     expect not office.availability(streaming_since_march).json_at("obstacles.1").contains("after")
   })
 }
@@ -678,7 +683,7 @@ test "the report gives the least delay that's allowed, if the holdback ends by a
 test "a reservation that waits out a holdback is listed as that, and can't be confirmed" {
   with_office(office => {
     nova = office.sell(nova_broadcast())
-    vix = office.reserve(stream(nova))
+    vix = office.reserve(vix_streaming_after(nova))
     expect conflicts_in(office.show(vix)) == ["Nova confirmed waited_out"]
     expect conflicts_in(office.show(nova)) == ["Vix reserved waited_out"]
     expect refusal(office.confirm(vix)) == "409 conflict"
@@ -689,8 +694,8 @@ test "a reservation that waits out a holdback is listed as that, and can't be co
 test "a confirmed deal is secured once it's amended into a holdback that it waits out" {
   with_office(office => {
     nova = office.sell(nova_broadcast())
-    vix = office.sell(stream(nova, 181))
-    expect standing(office.amend_as_sold(vix, 1, stream(nova))) == "secured 2"
+    vix = office.sell(vix_streaming_after(nova, 181))
+    expect standing(office.amend_as_sold(vix, 1, vix_streaming_after(nova))) == "secured 2"
     expect office.list().text_at("deals.1.status") == "secured"
     expect conflicts_in(office.show(nova)) == ["Vix secured waited_out"]
   })
@@ -713,7 +718,7 @@ fn widest_period(reply: Reply) -> Text {
 test "a manager secures a deal that waits out a holdback, and it's then out of its agent's hands" {
   with_office(office => {
     nova = office.sell(nova_broadcast())
-    vix = office.reserve(stream(nova))
+    vix = office.reserve(vix_streaming_after(nova))
     path = office.path(vix)
     expect office.ayla.post("{path}/secure", `{"revision":1}`).status() == 403
     expect refusal(office.secure(vix, 2)) == "409 stale_revision"
@@ -726,7 +731,8 @@ test "a manager secures a deal that waits out a holdback, and it's then out of i
     expect refusal(office.confirm(vix)) == "409 conflict"
     expect standing(office.confirm(nova)) == "confirmed 1"
     expect standing(office.secure(nova)) == "confirmed 1"
-    expect refusal(office.ayla.put(path, amendment(1, stream(nova, 92)))) == "403 not_allowed"
+    expect refusal(office.ayla.put(path, amendment(1, vix_streaming_after(nova, 92))))
+      == "403 not_allowed"
     expect refusal(office.ayla.delete(path)) == "403 not_allowed"
     crash_and_restart()
     expect standing(office.show(vix)) == "secured 1"
@@ -734,34 +740,36 @@ test "a manager secures a deal that waits out a holdback, and it's then out of i
   })
 }
 
-const after_the_stream = 21_159  // 2027-12-07
+const after_vix_streaming = 21_159  // 2027-12-07
 
-fn rival_stream(first_day: time.DayNumber) -> Terms {
-  Terms { ..catch_up("Mega", first_day), days: 365 }
+// Mega's year of streaming in Spain, from a fixed day. It's a rival to Vix's.
+fn mega_streaming_from(first_day: time.DayNumber) -> Terms {
+  Terms { ..streaming_for("Mega", first_day), days: 365 }
 }
 
 test "a secured deal counts in the report, and keeps a rival out" {
   with_office(office => {
-    vix = office.sell_secured(stream(office.sell(nova_broadcast())))
+    vix = office.sell_secured(vix_streaming_after(office.sell(nova_broadcast())))
     report = office.availability("{streaming_since_march}&ignore_reservations=true")
     expect report.text_at("safe.0.from") == "2027-12-07"
     expect report.text_at("obstacles.1.deal") == vix
     expect report.text_at("obstacles.1.status") == "secured"
     expect not report.json_at("obstacles.1").contains("after")
 
-    early = office.reserve(rival_stream(after_the_stream - 1))
+    early = office.reserve(mega_streaming_from(after_vix_streaming - 1))
     for reply in [office.confirm(early), office.secure(early)] {
       expect refusal(reply) == "409 conflict"
     }
 
-    expect standing(office.secure(office.reserve(rival_stream(after_the_stream)))) == "confirmed 1"
+    expect standing(office.secure(office.reserve(mega_streaming_from(after_vix_streaming))))
+      == "confirmed 1"
   })
 }
 
 test "when rival deals are secured and confirmed at the same time, exactly one wins" {
   with_office(office => {
     nova = office.sell(nova_broadcast())
-    rivals = List.filled_by(3, i => office.reserve(stream(nova, [91, 92, 181][i])))
+    rivals = List.filled_by(3, i => office.reserve(vix_streaming_after(nova, [91, 92, 181][i])))
     statuses = simulate(only: [], () => tasks.map_index(3, i => {
       if i < 2 { office.secure(rivals[i]).status() } else { office.confirm(rivals[i]).status() }
     }))
@@ -779,9 +787,9 @@ test "only a delay past the holdback's own airing waits it out" {
     nova = office.sell(nova_broadcast())
     own = holdback_of(:broadcast, Point { event: :end })
     (terms, reason) = each(
-      (stream(nova, 90), "their_holdback"),
-      (Terms { ..stream(nova), start: after(nova, :premiere, 191) }, "their_holdback"),
-      (Terms { ..stream(nova), holdbacks: [own] }, "own_holdback"),
+      (vix_streaming_after(nova, 90), "their_holdback"),
+      (Terms { ..vix_streaming_after(nova), start: after(nova, :premiere, 191) }, "their_holdback"),
+      (Terms { ..vix_streaming_after(nova), holdbacks: [own] }, "own_holdback"),
     )
 
     vix = office.reserve(terms)
@@ -794,7 +802,7 @@ test "a longer chain doesn't wait a holdback out" {
   with_office(office => {
     nova = office.sell(nova_broadcast())
     chile = office.sell(broadcast("CL", after(nova, :finale, 0)))
-    vix = office.reserve(stream(chile))
+    vix = office.reserve(vix_streaming_after(chile))
     expect refusal(office.secure(vix)) == "409 conflict"
     expect conflicts_in(office.show(vix)) == ["Nova confirmed their_holdback"]
   })
@@ -804,9 +812,9 @@ test "securing confirms a deal that's clear of the holdback, or that it doesn't 
   with_office(office => {
     nova = office.sell(nova_broadcast())
     (terms, expected) = each(
-      (stream(nova, 180), "secured 1"),
-      (stream(nova, 181), "confirmed 1"),
-      (Terms { ..stream(nova), buyer: "Nova" }, "confirmed 1"),
+      (vix_streaming_after(nova, 180), "secured 1"),
+      (vix_streaming_after(nova, 181), "confirmed 1"),
+      (Terms { ..vix_streaming_after(nova), buyer: "Nova" }, "confirmed 1"),
     )
 
     expect standing(office.secure(office.reserve(terms))) == expected
@@ -816,7 +824,7 @@ test "securing confirms a deal that's clear of the holdback, or that it doesn't 
 test "a secured deal is confirmed by the finale, and secured again if that's withdrawn" {
   with_office(office => {
     nova = office.sell(nova_broadcast())
-    vix = office.sell_secured(stream(nova))
+    vix = office.sell_secured(vix_streaming_after(nova))
     expect changed_in(office.record(nova, "premiere", "2026-03-10"))
       == ["Nova confirmed 1", "Vix secured 1"]
     expect range_at(office.show(vix), "start") == "2026-09-17 to 2026-11-16"
@@ -838,7 +846,7 @@ test "an airing reports a deal whose status changed, even if its dates didn't" {
     terms.holdbacks[0].from.days = 245
     nova = office.sell(terms)
     expect office.record(nova, "premiere", "2026-03-01").status() == 200
-    vix = office.sell_secured(stream(nova))
+    vix = office.sell_secured(vix_streaming_after(nova))
     dates = office.show(vix).json_at("dates")
     expect changed_in(office.record(chile, "premiere", "2026-03-07"))
       == ["Mega confirmed 1", "Nova confirmed 1", "Vix confirmed 1"]
@@ -857,10 +865,10 @@ fn nova_holding_back_until(until: Point) -> Terms {
 test "an amendment to either deal can't end the waiting while their widest days overlap" {
   with_office(office => {
     nova = office.sell(nova_broadcast())
-    vix = office.sell_secured(stream(nova))
+    vix = office.sell_secured(vix_streaming_after(nova))
     for (id, terms) in [
-      (vix, stream(nova, 90)),
-      (vix, Terms { ..stream(nova), start: on(20_727) }),  // 2026-10-01
+      (vix, vix_streaming_after(nova, 90)),
+      (vix, Terms { ..vix_streaming_after(nova), start: on(20_727) }),  // 2026-10-01
       (nova, nova_holding_back_until(Point { event: :finale, days: 91 })),
       (nova, nova_holding_back_until(Point { event: :end, days: -84 })),
     ] {
@@ -881,8 +889,8 @@ test "an amendment to either deal can't end the waiting while their widest days 
 test "a secured deal that's pushed onto a rival is disputed until it's secured again" {
   with_office(office => {
     nova = office.sell(nova_broadcast())
-    vix = office.sell_secured(stream(nova))
-    mega = office.sell(rival_stream(after_the_stream))
+    vix = office.sell_secured(vix_streaming_after(nova))
+    mega = office.sell(mega_streaming_from(after_vix_streaming))
     office.force_late_premiere(nova)
     expect widest_period(office.show(vix)) == "2026-11-08 to 2028-01-06"
     expect standing(office.show(vix)) == "disputed 1"
@@ -899,7 +907,7 @@ test "a secured deal that's pushed onto a rival is disputed until it's secured a
 test "a late airing disputes nothing if the only overlap is waited out" {
   with_office(office => {
     nova = office.sell(nova_broadcast())
-    vix = office.sell_secured(stream(nova))
+    vix = office.sell_secured(vix_streaming_after(nova))
     office.force_late_premiere(nova)
     expect standing(office.show(nova)) == "confirmed 1"
       and standing(office.show(vix)) == "secured 1"
@@ -910,9 +918,9 @@ test "a deal can wait out a secured deal's holdback, and each is confirmed by it
   with_office(office => {
     nova = office.sell(nova_broadcast())
     held = holdback_of(:home_video, Point { event: :premiere, days: 60 })
-    vix = office.reserve(Terms { ..stream(nova), holdbacks: [held] })
+    vix = office.reserve(Terms { ..vix_streaming_after(nova), holdbacks: [held] })
     disco = office.reserve(Terms {
-      ..stream(nova),
+      ..vix_streaming_after(nova),
       buyer: "Disco",
       rights: held.rights,
       start: after(vix, :premiere, 61),
@@ -931,7 +939,7 @@ test "a deal can wait out a secured deal's holdback, and each is confirmed by it
 
 test "a secured deal takes airings, which can be overdue" {
   with_office(office => {
-    vix = office.sell_secured(stream(office.sell(nova_broadcast())))
+    vix = office.sell_secured(vix_streaming_after(office.sell(nova_broadcast())))
     expect office.availability(spanish_streaming).json_at("overdue.1")
       == `{"deal":"` + vix + `","airing":"premiere","due":"2027-01-06"}`
     expect changed_in(office.record(vix, "premiere", "2026-12-20")) == ["Vix secured 1"]
@@ -944,7 +952,7 @@ test "each holdback is judged separately" {
     var twice = nova_broadcast()
     twice.holdbacks.push(holdback_of(:streaming, Point { event: :start, days: 200 }))
     expect office.amend_as_sold(nova, 1, twice).text_at("widest_holdbacks.1.until") == "2026-09-17"
-    vix = office.reserve(stream(nova))
+    vix = office.reserve(vix_streaming_after(nova))
     expect refusal(office.secure(vix)) == "409 conflict"
     expect conflicts_in(office.show(vix)) == ["Nova confirmed their_holdback"]
 
@@ -982,7 +990,7 @@ fn deals_in(reply: Reply, list: Str) -> Map<Text, Text> {
   deals
 }
 
-fn nova_from(first_day: time.DayNumber) -> Terms {
+fn nova_broadcast_from(first_day: time.DayNumber) -> Terms {
   Terms { ..nova_broadcast(), start: on(first_day) }
 }
 
@@ -998,8 +1006,9 @@ fn mega_broadcast(nova: Str) -> Terms {
 
 test "clearing cancels the reservations that start before its date, but not on it" {
   with_office(office => {
-    stale = office.baran.post(office.deals, body_of(nova_from(first_of_march - 1))).text_at("id")
-    for day in [first_of_march, first_of_march + 1] { _ = office.reserve(nova_from(day)) }
+    stale = office.baran.post(office.deals, body_of(nova_broadcast_from(first_of_march - 1)))
+      .text_at("id")
+    for day in [first_of_march, first_of_march + 1] { _ = office.reserve(nova_broadcast_from(day)) }
     expect standing(office.show(stale)) == "reserved 1"
     expect office.clear("2026-03-01") == [stale]
     expect office.show(stale).status() == 404
@@ -1048,10 +1057,10 @@ test "clearing goes by the start that recorded airings have narrowed" {
 test "clearing leaves confirmed, secured and disputed deals" {
   with_office(office => {
     nova = office.sell(nova_broadcast())
-    vix = office.sell_secured(stream(nova))
+    vix = office.sell_secured(vix_streaming_after(nova))
     expect office.clear("2026-12-31").is_empty()
 
-    _ = office.sell(Terms { ..stream(nova), start: on(after_the_stream) })
+    _ = office.sell(Terms { ..vix_streaming_after(nova), start: on(after_vix_streaming) })
     expect office.force(nova, "premiere", "2026-04-10").status() == 200
     expect standing(office.show(vix)) == "disputed 1"
     expect office.show(vix).text_at("dates.start.latest") == "2026-12-17"
@@ -1107,7 +1116,7 @@ test "clearing never takes a reservation that was confirmed, moved or followed j
     nova = office.reserve(nova_broadcast())
     replies = simulate(only: [], () => tasks.map_index(3, i => match (i, rescue) {
       (0, "confirm") => office.confirm(nova)
-      (0, "amend") => office.amend_as_sold(nova, 1, nova_from(new_year))
+      (0, "amend") => office.amend_as_sold(nova, 1, nova_broadcast_from(new_year))
       (0, _) => office.ayla.post(office.deals, body_of(mega_broadcast(nova)))
       else => clear_as(office.meral, office.drama, "2026-03-02")
     }))
@@ -1203,8 +1212,9 @@ test "an agent's amendment never lands on a deal that's confirmed at the same ti
   })
 }
 
-// Sends one request that works to each route, for the next two tests to vary.
-fn set_up_staff(name: Str) -> Customer {
+// Hires staff and makes a drama's deals, so that each route gets a request that works. The next two
+// tests vary those requests.
+fn use_every_route(name: Str) -> Customer {
   meral = log_in("meral")
   (manager, agent) = (hire(meral, "{name}-manager", "manager"), hire(meral, name, "agent"))
   spare = add_colleague(manager, "{name}-spare", "agent").text_at("id")
@@ -1231,7 +1241,7 @@ fn set_up_staff(name: Str) -> Customer {
   }
 
   expect agent.delete(office.path(dropped)).status() == 204
-  _ = office.sell_secured(streaming("ES", after(spain, :finale, 91)))
+  _ = office.sell_secured(short_streaming("ES", after(spain, :finale, 91)))
   expect office.record(spain, "premiere", "2027-01-05").status() == 200
   expect office.record(spain, "finale", "2027-02-05").status() == 200
   expect office.withdraw(spain, "finale").status() == 200
@@ -1258,12 +1268,12 @@ fn set_up_staff(name: Str) -> Customer {
 // All of the staff work for one distributor, so they share everything with each other.
 test "strangers see nothing, and agents can't use the managers' routes" {
   set_time_limit(5m)
-  access_test.run(with_server, set_up_staff, [:shared("/*")])
+  access_test.run(with_server, use_every_route, [:shared("/*")])
 }
 
 test "no sequence of requests breaks a rule or causes a panic" (seed: request_search.Seed) {
   set_time_limit(120s)
-  request_search.run(with_server, seed, set_up_staff)
+  request_search.run(with_server, seed, use_every_route)
 }
 
 test "a bad code is refused with the name of its field" {
@@ -1504,12 +1514,12 @@ test "saying that a deal is sold makes no difference to a reservation" {
 test "a secured or disputed deal is sold too, and that's the first reason not to cancel one" {
   with_office(office => {
     nova = office.sell(nova_broadcast())
-    vix = office.sell_secured(stream(nova))
+    vix = office.sell_secured(vix_streaming_after(nova))
     paths = [office.path(nova), office.path(vix)]
     for path in paths { expect refusal(office.meral.delete(path)) == "409 is_sold" }
     expect refusal(office.cancel_as_sold(nova)) == "409 has_dependents"
 
-    _ = office.sell(rival_stream(after_the_stream))
+    _ = office.sell(mega_streaming_from(after_vix_streaming))
     expect office.force(nova, "premiere", "2026-04-10").status() == 200
     expect standing(office.show(vix)) == "disputed 1"
     for path in paths { expect refusal(office.meral.delete(path)) == "409 is_sold" }
@@ -1705,7 +1715,8 @@ type StaffStep =
 
 type StaffSteps = List<StaffStep> where it.size <= 12
 
-// What the ticket says of the staff, with no roles in it. `heads` is in the order they were added.
+// A model of who may disable whom, which doesn't use the code's numbered roles. `heads` is in the
+// order that they were added.
 type Roster {
   heads: List<Person> = [:meral],
   managers: List<Person> = [],

@@ -38,7 +38,8 @@ pub fn holding_back(terms: Terms, territory: Territory, days: Offset) -> Terms {
   Terms { ..terms, holdbacks: [holdback] }
 }
 
-pub fn streaming(territory: Territory, start: Start) -> Terms {
+// Vix's streaming, with the same 100 days and ranges as `broadcast`.
+pub fn short_streaming(territory: Territory, start: Start) -> Terms {
   Terms { ..broadcast(territory, start), buyer: "Vix", rights: spanish_in(territory, :streaming) }
 }
 

@@ -1,6 +1,6 @@
 import ./deal { Status }
 import ./rights { NamedRights, Rights, Territory }
-import ./samples { after, broadcast, holding_back, on, spanish_in, streaming }
+import ./samples { after, broadcast, holding_back, on, short_streaming, spanish_in }
 import ./terms { Holdback, Point }
 
 fn Schedule.sell(edit self, id: Str, terms: Terms) {
@@ -23,7 +23,7 @@ test "one exclusive period can follow another, but can't share a day with it" {
   first = broadcast("ES", on(1000))
   expect sold([first, broadcast("ES", on(each(901, 1000, 1099)))]) fails :conflict
   _ = sold([first, broadcast("ES", on(900)), broadcast("ES", on(1100))])
-  _ = sold([first, broadcast("CL", on(1000)), streaming("ES", on(1000))])
+  _ = sold([first, broadcast("CL", on(1000)), short_streaming("ES", on(1000))])
 }
 
 test "a period whose start isn't known takes every day that it could cover" {
@@ -35,15 +35,15 @@ test "a period whose start isn't known takes every day that it could cover" {
 
 test "a holdback keeps others out, whichever deal is confirmed first" {
   held = holding_back(broadcast("ES", on(1000)), "ES", 90)  // until day 1150 at the latest
-  expect sold([held, streaming("ES", on(1150))]) fails :conflict
-  expect sold([streaming("ES", on(1150)), held]) fails :conflict
-  _ = sold([held, streaming("ES", on(1151)), streaming("CL", on(1000))])
+  expect sold([held, short_streaming("ES", on(1150))]) fails :conflict
+  expect sold([short_streaming("ES", on(1150)), held]) fails :conflict
+  _ = sold([held, short_streaming("ES", on(1151)), short_streaming("CL", on(1000))])
 }
 
 test "holdbacks may overlap each other, and their own deal's period" {
   spain = holding_back(broadcast("ES", on(1000)), "MX", 90)
   _ = sold([spain, Terms { ..holding_back(broadcast("CL", on(1000)), "MX", 90), buyer: "Mega" }])
-  _ = sold([holding_back(streaming("ES", on(1000)), "ES", 90)])
+  _ = sold([holding_back(short_streaming("ES", on(1000)), "ES", 90)])
 }
 
 test "a reservation doesn't keep another deal from being confirmed" {
@@ -190,7 +190,7 @@ test "each airing narrows the deals that follow it" {
 
 test "a deal that was in the way of its own trigger is confirmed once that has aired" {
   var schedule = sold([holding_back(broadcast("ES", on(1000)), "ES", 90)])
-  expect schedule.sell("b", streaming("ES", after("a", :finale, 91))) fails :conflict
+  expect schedule.sell("b", short_streaming("ES", after("a", :finale, 91))) fails :conflict
   schedule.record("a", :premiere, 1000)
   schedule.record("a", :finale, 1050)
   schedule.confirm("b", 1)
@@ -338,7 +338,7 @@ test "in a dispute, an amendment can end the waiting only on days that were cont
   })
 
   var schedule = sold([terms])
-  schedule.reserve("b", streaming("ES", after("a", :finale, 91)), "ayla")
+  schedule.reserve("b", short_streaming("ES", after("a", :finale, 91)), "ayla")
   schedule.secure("b", 1)
   schedule.force_airing("a", :premiere, 900)
   expect schedule.statuses() == [:disputed, :disputed]
