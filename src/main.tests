@@ -2,7 +2,6 @@
 // 2027-03-01.
 import json
 import tasks
-import time
 import server/access_test { Customer }
 import server/request_search
 import server/rules
@@ -10,12 +9,19 @@ import server/scenarios {
   Reply, TestClient, anonymous, as_user, checkpoint, kill, run_command, start, wait,
 }
 import server/store
-import ./rights { Medium, NamedRights, Rights, Territory }
-import ./samples {
-  after, amendment, body_of, broadcast, holding_back, on, short_streaming, spanish_in,
+import ./rights { NamedRights, Rights }
+import ./samples { after, amendment, body_of, broadcast, holding_back, on, short_streaming }
+import ./scenes/examples {
+  after_the_holdback, after_vix_streaming, first_of_march, holdback_of, mega_broadcast,
+  mega_streaming_from, new_year, nova_broadcast, nova_broadcast_from, nova_holding_back_until,
+  streaming_for, vix_streaming_after,
+}
+import ./scenes/replies {
+  changed_in, conflicts_in, deals_in, range_at, refusal, rows_in, standing, unknown_name,
+  widest_period,
 }
 import ./state { Drama }
-import ./terms { Days, Event, Holdback, Leeway, Name, Point, Terms }
+import ./terms { Event, Holdback, Leeway, Name, Point, Terms }
 
 with scenarios
 
@@ -110,8 +116,6 @@ fn Office.sold_path(self, id: Str) -> Text { "{@path(id)}?sold=true" }
 
 fn Office.airing_path(self, id: Str, airing: Str) -> Text { "{@path(id)}/airings/{airing}" }
 
-const new_year = 20_819  // 2027-01-01
-
 // Has Ayla reserve a deal, and returns its id.
 fn Office.reserve(self, terms: Terms) -> Text {
   reply = @ayla.post(@deals, body_of(terms))
@@ -122,27 +126,6 @@ fn Office.reserve(self, terms: Terms) -> Text {
 fn Office.list(self) -> Reply { @baran.get(@deals) }
 
 fn Office.show(self, id: Str) -> Reply { @baran.get(@path(id)) }
-
-fn range_at(reply: Reply, event: Str) -> Text {
-  "{reply.text_at("dates.{event}.earliest")} to {reply.text_at("dates.{event}.latest")}"
-}
-
-// Each item in one of a reply's lists, as these fields with spaces between them.
-fn rows_in(reply: Reply, list: Str, fields: [Str]) -> List<Text> {
-  List.filled_by(reply.int_at("{list}.size"), i => {
-    fields.map(field => reply.text_at("{list}.{i}.{field}")).join(" ")
-  })
-}
-
-fn conflicts_in(reply: Reply) -> List<Text> {
-  rows_in(reply, "conflicts", ["buyer", "status", "reason"])
-}
-
-fn changed_in(reply: Reply) -> List<Text> {
-  rows_in(reply, "changed", ["terms.buyer", "status", "revision"])
-}
-
-fn refusal(reply: Reply) -> Text { "{reply.status()} {reply.text_at("error")}" }
 
 test "a reservation shows its earliest and latest dates, and survives a crash" {
   with_office(office => {
@@ -383,30 +366,6 @@ test "an airing that's recorded as a rival is confirmed never leaves both confir
   })
 }
 
-const first_of_march = 20_513  // 2026-03-01
-
-// Nova's deal from README.md. It holds back streaming in these territories, until 2026-12-06 at the
-// latest.
-fn nova_broadcast(held_back: [Territory] = ["ES"]) -> Terms {
-  holdbacks = held_back.map(territory => Holdback {
-    rights: Rights.of(NamedRights {
-      territories: [territory],
-      languages: ["all"],
-      media: [:streaming],
-    }),
-    from: Point { event: :start },
-    until: Point { event: :finale, days: 90 },
-  })
-
-  Terms {
-    ..broadcast("ES", on(first_of_march)),
-    days: 365,
-    premiere: Leeway { min_days: 0, max_days: 30 },
-    finale: Leeway { min_days: 100, max_days: 160 },
-    holdbacks,
-  }
-}
-
 fn Office.amend_as_sold(self, id: Str, revision: Int, terms: Terms) -> Reply {
   @meral.put(@sold_path(id), amendment(revision, terms))
 }
@@ -417,8 +376,6 @@ fn Office.first_safe_to_stream(self, territory: Str) -> Text {
   @availability("territory={territory}&language=es&medium=streaming&from=2026-03-01")
     .text_at("safe.0.from")
 }
-
-fn standing(reply: Reply) -> Text { "{reply.text_at("status")} {reply.int_at("revision")}" }
 
 test "an amendment that names no revision can't drop a holdback" {
   with_office(office => {
@@ -464,19 +421,6 @@ test "of ten amendments to one revision that are sent at once, exactly one is ke
     expect refusal(office.ayla.put(office.path(id), amendment(1, nova_broadcast())))
       == "403 not_allowed"
   })
-}
-
-const after_the_holdback = 20_794  // 2026-12-07
-
-// 200 days of streaming in Spain for any buyer, from a fixed day. `nova_broadcast` holds that back.
-fn streaming_for(buyer: Name, first_day: time.DayNumber = first_of_march) -> Terms {
-  Terms {
-    ..nova_broadcast([]),
-    buyer,
-    rights: spanish_in("ES", :streaming),
-    start: on(first_day),
-    days: 200,
-  }
 }
 
 test "a holdback binds every buyer but its own, and still counts in the report" {
@@ -634,12 +578,6 @@ test "a report is refused for any name that it doesn't know, whatever else it's 
   })
 }
 
-// Vix's year of streaming in Spain, which follows Nova's finale. With README.md's delay of 91 days,
-// it begins as Nova's holdback ends.
-fn vix_streaming_after(nova: Str, delay: Days = 91) -> Terms {
-  Terms { ..streaming_for("Vix"), start: after(nova, :finale, delay), days: 365 }
-}
-
 fn trigger_json(deal: Str, airing: Str, days: Int) -> Text {
   json.object().put("deal", deal).put("airing", airing).put("days", days).finish()
 }
@@ -711,10 +649,6 @@ fn Office.sell_secured(self, terms: Terms) -> Text {
   id
 }
 
-fn widest_period(reply: Reply) -> Text {
-  "{reply.text_at("widest_period.from")} to {reply.text_at("widest_period.until")}"
-}
-
 test "a manager secures a deal that waits out a holdback, and it's then out of its agent's hands" {
   with_office(office => {
     nova = office.sell(nova_broadcast())
@@ -738,13 +672,6 @@ test "a manager secures a deal that waits out a holdback, and it's then out of i
     expect standing(office.show(vix)) == "secured 1"
     expect office.cancel_as_sold(vix).status() == 204
   })
-}
-
-const after_vix_streaming = 21_159  // 2027-12-07
-
-// Mega's year of streaming in Spain, from a fixed day. It's a rival to Vix's.
-fn mega_streaming_from(first_day: time.DayNumber) -> Terms {
-  Terms { ..streaming_for("Mega", first_day), days: 365 }
 }
 
 test "a secured deal counts in the report, and keeps a rival out" {
@@ -776,10 +703,6 @@ test "when rival deals are secured and confirmed at the same time, exactly one w
 
     expect statuses.sorted() == [200, 409, 409]
   })
-}
-
-fn holdback_of(medium: Medium, until: Point) -> Holdback {
-  Holdback { rights: spanish_in("ES", medium), from: Point { event: :start }, until }
 }
 
 test "only a delay past the holdback's own airing waits it out" {
@@ -854,12 +777,6 @@ test "an airing reports a deal whose status changed, even if its dates didn't" {
       == ["Mega confirmed 1", "Nova confirmed 1", "Vix secured 1"]
     expect office.show(vix).json_at("dates") == dates
   })
-}
-
-fn nova_holding_back_until(until: Point) -> Terms {
-  var terms = nova_broadcast()
-  terms.holdbacks[0].until = until
-  terms
 }
 
 test "an amendment to either deal can't end the waiting while their widest days overlap" {
@@ -976,32 +893,6 @@ fn Office.clear(self, before: Str) -> List<Text> {
   expect canceled.entry_list() == was.filter((id, _) => not left.has(id)).entry_list()
   expect left.entry_list() == was.filter((id, _) => not canceled.has(id)).entry_list()
   canceled.keys()
-}
-
-// The JSON of each deal in one of a reply's lists, by its id.
-fn deals_in(reply: Reply, list: Str) -> Map<Text, Text> {
-  var deals = Map<Text, Text>()
-  for deal in json.parse(reply.body).at(list).items() {
-    id = deal.at("id").text()
-    expect not deals.has(id)
-    deals[id] = deal.json()
-  }
-
-  deals
-}
-
-fn nova_broadcast_from(first_day: time.DayNumber) -> Terms {
-  Terms { ..nova_broadcast(), start: on(first_day) }
-}
-
-// Mega's deal from README.md.
-fn mega_broadcast(nova: Str) -> Terms {
-  Terms {
-    ..nova_broadcast([]),
-    buyer: "Mega",
-    rights: spanish_in("CL", :broadcast),
-    start: after(nova, :finale, 30),
-  }
 }
 
 test "clearing cancels the reservations that start before its date, but not on it" {
@@ -1424,6 +1315,7 @@ test "of ten requests to add one title at once, one succeeds, and can be repeate
 
 // The store as it was in a release that had no index of titles, and no rule about them.
 type EarlierState { dramas: store.Table<Text, Drama> = store.Table() }
+
 EarlierState is store.Tables
 
 EarlierState is saved_state.Stored {
@@ -1547,12 +1439,6 @@ test "a reservation that's confirmed as it's canceled or amended is never change
       expect refusal(replies[0]) == "409 stale_revision" and standing(replies[1]) == "reserved 2"
     }
   })
-}
-
-// The name that was refused. A reply has no `field` if that's empty, as in "?=true".
-fn unknown_name(reply: Reply) -> Text {
-  expect refusal(reply) == "400 unknown_name"
-  json.parse(reply.body).at("field").opt_text() else ""
 }
 
 test "a trial clearing is refused, and so is any other write with a parameter it doesn't know" {
