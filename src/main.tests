@@ -5,9 +5,7 @@ import tasks
 import server/access_test { Customer }
 import server/request_search
 import server/rules
-import server/scenarios {
-  Reply, TestClient, anonymous, as_user, checkpoint, kill, run_command, start, wait,
-}
+import server/scenarios { Reply, anonymous, checkpoint, kill, run_command, start, wait }
 import server/store
 import ./rights { NamedRights, Rights }
 import ./samples { after, amendment, body_of, broadcast, holding_back, on, short_streaming }
@@ -16,27 +14,25 @@ import ./scenes/examples {
   mega_streaming_from, new_year, nova_broadcast, nova_broadcast_from, nova_holding_back_until,
   streaming_for, vix_streaming_after,
 }
+import ./scenes/office {
+  add_colleague, add_drama, catalog, clear_as, disable, hire, log_in, new_drama_path, Office,
+  spanish_streaming, streaming_since_march, try_login, with_office,
+}
 import ./scenes/replies {
-  changed_in, conflicts_in, deals_in, range_at, refusal, rows_in, standing, unknown_name,
-  widest_period,
+  changed_in, conflicts_in, deals_in, range_at, refusal, standing, unknown_name, widest_period,
 }
 import ./state { Drama }
 import ./terms { Event, Holdback, Leeway, Name, Point, Terms }
 
 with scenarios
 
-fn with_server(scene: fn()) {
+pub fn with_server(scene: fn()) {
   scenarios.run(main, settings: ["MANAGER_NAME=meral", "MANAGER_PASSWORD=meral password"], scene)
 }
 
 fn crash_and_restart() {
   kill()
   start([])
-}
-
-fn log_in(name: Str) -> TestClient {
-  as_user(name)
-    .with_login(anonymous().post("/login", "name={name}&password={name}+password", :form))
 }
 
 test "a manager adds a drama, and a stranger can't" {
@@ -46,16 +42,6 @@ test "a manager adds a drama, and a stranger can't" {
     expect add_drama(meral, " ").status() == 400
     expect add_drama(anonymous(), "Kara Sevda").status() == 401
   })
-}
-
-fn add_colleague(manager: TestClient, name: Str, job: Str) -> Reply {
-  colleague = json.object().put("name", name).put("password", "{name} password").put("job", job)
-  manager.post("/staff", colleague.finish())
-}
-
-fn hire(manager: TestClient, name: Str, job: Str) -> TestClient {
-  expect add_colleague(manager, name, job).status() == 201
-  log_in(name)
 }
 
 test "agents see the catalog, and only managers add dramas or colleagues" {
@@ -98,35 +84,6 @@ test "a new password replaces the one that the manager chose" {
   })
 }
 
-// A manager, two agents and the path of one drama's deals.
-type Office { meral: TestClient, ayla: TestClient, baran: TestClient, drama: Text, deals: Text }
-
-fn with_office(scene: fn(Office)) {
-  with_server(() => {
-    meral = log_in("meral")
-    drama = new_drama_path(meral, "Ezel")
-    (ayla, baran) = (hire(meral, "ayla", "agent"), hire(meral, "baran", "agent"))
-    scene(Office { meral, ayla, baran, drama, deals: "{drama}/deals" })
-  })
-}
-
-fn Office.path(self, id: Str) -> Text { "{@deals}/{id}" }
-
-fn Office.sold_path(self, id: Str) -> Text { "{@path(id)}?sold=true" }
-
-fn Office.airing_path(self, id: Str, airing: Str) -> Text { "{@path(id)}/airings/{airing}" }
-
-// Has Ayla reserve a deal, and returns its id.
-fn Office.reserve(self, terms: Terms) -> Text {
-  reply = @ayla.post(@deals, body_of(terms))
-  expect reply.status() == 201
-  reply.text_at("id")
-}
-
-fn Office.list(self) -> Reply { @baran.get(@deals) }
-
-fn Office.show(self, id: Str) -> Reply { @baran.get(@path(id)) }
-
 test "a reservation shows its earliest and latest dates, and survives a crash" {
   with_office(office => {
     spain = office.reserve(broadcast("ES", on(new_year)))
@@ -155,16 +112,6 @@ test "a deal can only start after another deal for the same drama" {
     expect office.ayla.post("/dramas/unknown/deals", chile).status() == 404
     expect refusal(office.ayla.get("{other}/deals/{spain}")) == "404 no_such_deal"
   })
-}
-
-fn Office.confirm(self, id: Str, revision: Int = 1) -> Reply {
-  @meral.post("{@path(id)}/confirm", json.object().put("revision", revision).finish())
-}
-
-fn Office.sell(self, terms: Terms) -> Text {
-  id = @reserve(terms)
-  expect @confirm(id).text_at("status") == "confirmed"
-  id
 }
 
 test "a deal that can't be confirmed shows what's in its way" {
@@ -228,16 +175,6 @@ test "when two amendments would close a circle together, one is refused" {
   })
 }
 
-fn Office.record(self, id: Str, airing: Str, date: Str) -> Reply {
-  @meral.put(@airing_path(id, airing), json.object().put("date", date).finish())
-}
-
-fn Office.force(self, id: Str, airing: Str, date: Str) -> Reply {
-  @meral.put(@airing_path(id, airing), json.object().put("date", date).put("force", true).finish())
-}
-
-fn Office.withdraw(self, id: Str, airing: Str) -> Reply { @meral.delete(@airing_path(id, airing)) }
-
 test "recording an airing reports each deal that it narrowed" {
   with_office(office => {
     spain = office.sell(broadcast("ES", on(new_year)))
@@ -292,10 +229,6 @@ test "a premiere is marked once its trigger shows that it came too early" {
     expect trigger.json_at("changed.1.dates.premiere.in_breach") == "true"
   })
 }
-
-fn Office.availability(self, query: Str) -> Reply { @baran.get("{@drama}/availability?{query}") }
-
-const spanish_streaming = "territory=ES&language=es&medium=streaming"
 
 test "the report shows what's safe for the next ten years, and what's in the way" {
   with_office(office => {
@@ -364,17 +297,6 @@ test "an airing that's recorded as a rival is confirmed never leaves both confir
     statuses = "{office.show(chile).text_at("status")} {office.show(rival).text_at("status")}"
     expect statuses is "confirmed reserved" | "disputed confirmed"
   })
-}
-
-fn Office.amend_as_sold(self, id: Str, revision: Int, terms: Terms) -> Reply {
-  @meral.put(@sold_path(id), amendment(revision, terms))
-}
-
-fn Office.cancel_as_sold(self, id: Str) -> Reply { @meral.delete(@sold_path(id)) }
-
-fn Office.first_safe_to_stream(self, territory: Str) -> Text {
-  @availability("territory={territory}&language=es&medium=streaming&from=2026-03-01")
-    .text_at("safe.0.from")
 }
 
 test "an amendment that names no revision can't drop a holdback" {
@@ -467,12 +389,6 @@ test "a sold deal can't pass to another buyer while a holdback would then bind i
     expect standing(office.amend_as_sold(own, 1, streaming_for("Vix", after_the_holdback)))
       == "confirmed 2"
   })
-}
-
-// This pushes the holdback of `nova_broadcast` a month further.
-fn Office.force_late_premiere(self, id: Str) {
-  reply = @force(id, "premiere", "2026-05-01")
-  expect reply.text_at("changed.0.widest_holdbacks.0.until") == "2027-01-06"
 }
 
 test "an airing that pushes a holdback onto its own buyer's deal disputes nothing" {
@@ -582,8 +498,6 @@ fn trigger_json(deal: Str, airing: Str, days: Int) -> Text {
   json.object().put("deal", deal).put("airing", airing).put("days", days).finish()
 }
 
-const streaming_since_march = "{spanish_streaming}&from=2026-03-01"
-
 test "the report gives the start that waits out a holdback, and none for an exclusive period" {
   with_office(office => {
     nova = office.sell(nova_broadcast())
@@ -637,16 +551,6 @@ test "a confirmed deal is secured once it's amended into a holdback that it wait
     expect office.list().text_at("deals.1.status") == "secured"
     expect conflicts_in(office.show(nova)) == ["Vix secured waited_out"]
   })
-}
-
-fn Office.secure(self, id: Str, revision: Int = 1) -> Reply {
-  @meral.post("{@path(id)}/secure", json.object().put("revision", revision).finish())
-}
-
-fn Office.sell_secured(self, terms: Terms) -> Text {
-  id = @reserve(terms)
-  expect standing(@secure(id)) == "secured 1"
-  id
 }
 
 test "a manager secures a deal that waits out a holdback, and it's then out of its agent's hands" {
@@ -877,22 +781,6 @@ test "each holdback is judged separately" {
     reply = office.secure(vix)
     expect standing(reply) == "secured 1" and reply.text_at("dates.start.earliest") == "2026-09-18"
   })
-}
-
-fn clear_as(caller: TestClient, drama: Str, before: Str) -> Reply {
-  caller.post("{drama}/reservations/clear", json.object().put("before", before).finish())
-}
-
-// Has the manager clear the drama, and returns the ids in `canceled`. Those have to be just the
-// deals that have left the list, as it showed them, and the rest have to be as they were.
-fn Office.clear(self, before: Str) -> List<Text> {
-  was = deals_in(@list(), "deals")
-  reply = clear_as(@meral, @drama, before)
-  expect reply.status() == 200
-  (canceled, left) = (deals_in(reply, "canceled"), deals_in(@list(), "deals"))
-  expect canceled.entry_list() == was.filter((id, _) => not left.has(id)).entry_list()
-  expect left.entry_list() == was.filter((id, _) => not canceled.has(id)).entry_list()
-  canceled.keys()
 }
 
 test "clearing cancels the reservations that start before its date, but not on it" {
@@ -1256,22 +1144,11 @@ test "an amendment that leaves out any of a deal's terms, or sends it as null, c
   })
 }
 
-fn add_drama(manager: TestClient, title: Str) -> Reply {
-  manager.post("/dramas", json.object().put("title", title).finish())
-}
-
-// Adds a drama, and returns its path.
-fn new_drama_path(manager: TestClient, title: Str) -> Text {
-  "/dramas/{add_drama(manager, title).text_at("id")}"
-}
-
 fn is_taken_by(reply: Reply, id: Str) -> Bool {
   reply.status() == 409
     and reply.text_at("error") == "title_taken"
     and reply.text_at("message").contains(id)
 }
-
-fn catalog(caller: TestClient) -> List<Text> { rows_in(caller.get("/dramas"), "dramas", ["title"]) }
 
 test "a title that the catalog has is refused, however its capitals and accents were typed" {
   with_server(() => {
@@ -1529,20 +1406,6 @@ test "a write doesn't know another route's parameter, a field of its own body, o
 
 fn start_as(name: Str) {
   start(["MANAGER_NAME={name}", "MANAGER_PASSWORD={name} password"])
-}
-
-fn try_login(name: Str, password: Str) -> Reply {
-  anonymous().post("/login", json.object().put("name", name).put("password", password).finish())
-}
-
-fn staff_id(caller: TestClient, name: Str) -> Text {
-  staff = caller.get("/staff")
-  at = rows_in(staff, "staff", ["name"]).find(name) else panic("nobody has that name")
-  staff.text_at("staff.{at}.id")
-}
-
-fn disable(manager: TestClient, name: Str) -> Reply {
-  manager.delete("/staff/{staff_id(manager, name)}")
 }
 
 test "a stolen head manager's account is shut out by starting with a new name" {
