@@ -5,7 +5,7 @@ import tasks
 import server/access_test { Customer }
 import server/request_search
 import server/rules
-import server/scenarios { Reply, anonymous, checkpoint, kill, run_command, start, wait }
+import server/scenarios { anonymous, kill, run_command, start, wait }
 import server/store
 import ./rights { NamedRights, Rights }
 import ./samples { after, amendment, body_of, broadcast, holding_back, on, short_streaming }
@@ -15,8 +15,8 @@ import ./scenes/examples {
   streaming_for, vix_streaming_after,
 }
 import ./scenes/office {
-  add_colleague, add_drama, catalog, clear_as, disable, hire, log_in, new_drama_path, Office,
-  spanish_streaming, streaming_since_march, try_login, with_office,
+  add_colleague, catalog, clear_as, hire, log_in, new_drama_path, Office, spanish_streaming,
+  streaming_since_march, with_office,
 }
 import ./scenes/replies {
   changed_in, conflicts_in, deals_in, range_at, refusal, standing, unknown_name, widest_period,
@@ -30,58 +30,9 @@ pub fn with_server(scene: fn()) {
   scenarios.run(main, settings: ["MANAGER_NAME=meral", "MANAGER_PASSWORD=meral password"], scene)
 }
 
-fn crash_and_restart() {
+pub fn crash_and_restart() {
   kill()
   start([])
-}
-
-test "a manager adds a drama, and a stranger can't" {
-  with_server(() => {
-    meral = log_in("meral")
-    expect add_drama(meral, "Kara Sevda").text_at("title") == "Kara Sevda"
-    expect add_drama(meral, " ").status() == 400
-    expect add_drama(anonymous(), "Kara Sevda").status() == 401
-  })
-}
-
-test "agents see the catalog, and only managers add dramas or colleagues" {
-  with_server(() => {
-    mert = hire(log_in("meral"), "mert", "manager")
-    ayla = hire(mert, "ayla", "agent")
-    for title in ["Ezel", "Anne"] {
-      expect add_drama(ayla, title).status() == 403
-      expect add_drama(mert, title).status() == 201
-    }
-
-    first = ayla.get("/dramas?limit=1")
-    second = ayla.get("/dramas?from={first.text_at("next")}")
-    expect first.text_at("dramas.0.title") == "Ezel" and second.text_at("dramas.0.title") == "Anne"
-    expect anonymous().get("/dramas").status() == 401
-    expect add_colleague(ayla, "baran", "manager").status() == 403
-    expect add_colleague(mert, "ayla", "agent").status() == 409
-    expect ayla.get("/staff").text_at("staff.2.job") == "agent"
-  })
-}
-
-test "a colleague who is disabled loses access at once" {
-  with_server(() => {
-    meral = log_in("meral")
-    mert = hire(meral, "mert", "manager")
-    staff = meral.get("/staff")
-    expect mert.delete("/staff/{staff.text_at("staff.0.id")}").status() == 403
-    expect meral.delete("/staff/{staff.text_at("staff.1.id")}").status() == 204
-    expect mert.get("/dramas").status() == 401
-  })
-}
-
-test "a new password replaces the one that the manager chose" {
-  with_server(() => {
-    ayla = hire(log_in("meral"), "ayla", "agent")
-    change = `{"password":"ayla password","new_password":"only ayla knows"}`
-    expect ayla.post("/password", change).status() == 200
-    expect anonymous().post("/login", "name=ayla&password=ayla+password", :form).status() == 401
-    expect anonymous().post("/login", "name=ayla&password=only+ayla+knows", :form).status() == 200
-  })
 }
 
 test "a reservation shows its earliest and latest dates, and survives a crash" {
@@ -1144,52 +1095,6 @@ test "an amendment that leaves out any of a deal's terms, or sends it as null, c
   })
 }
 
-fn is_taken_by(reply: Reply, id: Str) -> Bool {
-  reply.status() == 409
-    and reply.text_at("error") == "title_taken"
-    and reply.text_at("message").contains(id)
-}
-
-test "a title that the catalog has is refused, however its capitals and accents were typed" {
-  with_server(() => {
-    meral = log_in("meral")
-    titles: List<Text> = ["Kara Sevda", "Kara Sevda (2027)", "Diriliş", "Çalıkuşu", "Dirilis"]
-    ids = titles.map(title => add_drama(meral, title).text_at("id"))
-    for _ in 0..2 {
-      for (title, same_as) in [
-        ("Kara Sevda", 0),
-        ("KARA SEVDA", 0),
-        (" kara sevda ", 0),
-        ("DİRİLİŞ", 2),
-        ("DIRILIŞ", 2),
-        ("ÇALIKUŞU", 3),
-        ("C\u{327}alıkuşu", 3),
-      ] {
-        expect is_taken_by(add_drama(meral, title), ids[same_as])
-      }
-
-      crash_and_restart()
-    }
-
-    expect catalog(meral) == titles
-    expect add_drama(hire(meral, "ayla", "agent"), "Kara Sevda").status() == 403
-  })
-}
-
-test "of ten requests to add one title at once, one succeeds, and can be repeated" {
-  with_server(() => {
-    meral = log_in("meral")
-    senders = List.filled_by(10, i => meral.with_header("idempotency-key", "ezel-{i}"))
-    replies = simulate(only: [], () => tasks.map_index(10, i => add_drama(senders[i], "Ezel")))
-    expect catalog(meral) == ["Ezel"]
-    winner = replies.find_where(reply => reply.status() == 201) else panic("none was added")
-    expect replies.count(reply => is_taken_by(reply, replies[winner].text_at("id"))) == 9
-
-    again = add_drama(senders[winner], "Ezel")
-    expect again.status() == 201 and again.body == replies[winner].body
-  })
-}
-
 // The store as it was in a release that had no index of titles, and no rule about them.
 type EarlierState { dramas: store.Table<Text, Drama> = store.Table() }
 
@@ -1218,7 +1123,7 @@ fn either_release() -> u8 {
 }
 
 // Starts the server, as meral, on the data that the earlier release saved.
-fn with_earlier_data(scene: fn()) {
+pub fn with_earlier_data(scene: fn()) {
   scenarios.run(either_release, autostart: false, () => {
     for name in ["meral", "defne"] {
       variables = "RELEASE=earlier MANAGER_NAME={name} MANAGER_PASSWORD='{name} password'"
@@ -1227,18 +1132,6 @@ fn with_earlier_data(scene: fn()) {
 
     start_as("meral")
     scene()
-  })
-}
-
-test "a title that an earlier release saved twice keeps both dramas, and gets no third" {
-  with_earlier_data(() => {
-    meral = log_in("meral")
-    for id in ["first", "second"] {
-      expect meral.post("/dramas/{id}/deals", body_of(nova_broadcast())).status() == 201
-    }
-
-    expect is_taken_by(add_drama(meral, "Kara Sevda"), "first")
-    expect catalog(meral) == ["Kara Sevda", "Kara Sevda"]
   })
 }
 
@@ -1404,139 +1297,6 @@ test "a write doesn't know another route's parameter, a field of its own body, o
   with_office(office => office.expect_writes_to_refuse(name.bytes, "true".bytes))
 }
 
-fn start_as(name: Str) {
+pub fn start_as(name: Str) {
   start(["MANAGER_NAME={name}", "MANAGER_PASSWORD={name} password"])
-}
-
-test "a stolen head manager's account is shut out by starting with a new name" {
-  with_office(office => {
-    nova = office.reserve(nova_broadcast())
-    listed = office.list().body
-    start(["MANAGER_PASSWORD=another password"])
-    expect try_login("meral", "meral password").status() == 200
-    expect try_login("meral", "another password").status() == 401
-
-    start_as("defne")
-    defne = log_in("defne")
-    expect refusal(disable(office.meral, "defne")) == "403 outranked"
-    expect disable(defne, "meral").status() == 204
-    for is_restarted in [false, true] {
-      if is_restarted { start_as("meral") }
-      expect office.meral.get("/dramas").status() == 401
-      expect refusal(try_login("meral", "meral password")) == "403 shut_out"
-    }
-
-    expect catalog(defne) == ["Ezel"] and defne.get(office.deals).body == listed
-    expect standing(defne.post("{office.path(nova)}/confirm", `{"revision":1}`)) == "confirmed 1"
-  })
-}
-
-test "the newest head manager outranks the rest, and starting as an old name promotes nobody" {
-  with_server(() => {
-    kerem = hire(log_in("meral"), "kerem", "manager")
-    start_as("kerem")
-    expect refusal(disable(kerem, "meral")) == "403 outranked"
-
-    for name in ["defne", "selin", "defne"] { start_as(name) }
-    expect refusal(disable(log_in("defne"), "selin")) == "403 outranked"
-    selin = log_in("selin")
-    for name in ["defne", "meral", "kerem"] { expect disable(selin, name).status() == 204 }
-    expect disable(selin, "selin").status() == 403
-  })
-}
-
-test "a third head manager can disable both of two that an earlier release saved" {
-  with_earlier_data(() => {
-    start_as("selin")
-    for name in ["meral", "defne"] {
-      expect refusal(disable(log_in(name), "selin")) == "403 outranked"
-      expect disable(log_in("selin"), name).status() == 204
-    }
-  })
-}
-
-type Person = meral | defne | selin | kerem | ayla
-
-type StaffStep =
-  | start(Person)
-  | hire(author: Person, hired: Person, is_manager: Bool)
-  | disable(author: Person, target: Person)
-
-type StaffSteps = List<StaffStep> where it.size <= 12
-
-// A model of who may disable whom, which doesn't use the code's numbered roles. `heads` is in the
-// order that they were added.
-type Roster {
-  heads: List<Person> = [:meral],
-  managers: List<Person> = [],
-  disabled: List<Person> = [],
-}
-
-fn Roster.may_disable(self, author: Person, target: Person) -> Bool {
-  match (@heads.find(author), @heads.find(target)) {
-    (some(later), some(earlier)) => later > earlier
-    (some(_), none) => true
-    (none, some(_)) => false
-    (none, none) => @managers.has(author) and not @managers.has(target)
-  }
-}
-
-test "whatever came before, a new head manager can disable everyone, and nobody can disable them" (
-  steps: StaffSteps,
-) {
-  with_server(() => {
-    var roster = Roster {}, clients = Map.of_pairs([(Person.meral, log_in("meral"))])
-    for step in steps {
-      match step {
-        :start(person) => if clients.has(person) {
-          start(["MANAGER_NAME={person.name.upper_ascii()}", "MANAGER_PASSWORD=another password"])
-          expect try_login(person.name, "another password").status() == 401
-        } else {
-          start_as(person.name)
-          roster.heads.push(person)
-          clients[person] = log_in(person.name)
-        }
-        :hire(author, hired, is_manager) => {
-          is_allowed = roster.heads.has(author) or roster.managers.has(author)
-          if not is_allowed or roster.disabled.has(author) or clients.has(hired) { continue }
-          job = if is_manager { "manager" } else { "agent" }
-          clients[hired] = hire(clients[author], hired.name, job)
-          if is_manager { roster.managers.push(hired) }
-        }
-        :disable(author, target) => {
-          if not clients.has(author) or not clients.has(target) { continue }
-          if roster.disabled.has(author) { continue }
-          is_allowed = roster.may_disable(author, target)
-          expect disable(clients[author], target.name).status()
-            == if is_allowed { 204 } else { 403 }
-          if is_allowed { roster.disabled.push(target) }
-        }
-      }
-    }
-
-    start_as("owner")
-    owner = log_in("owner")
-    for person, client in clients {
-      if roster.disabled.has(person) {
-        expect client.get("/staff").status() == 401
-      } else {
-        expect disable(client, "owner").status() == 403
-      }
-
-      expect disable(owner, person.name).status() == 204 and client.get("/staff").status() == 401
-    }
-  })
-}
-
-test "starting as a name that's taken warns the operator, unless it's a working head manager's" {
-  with_server(() => {
-    _ = hire(log_in("meral"), "kerem", "manager")
-    for name in ["defne", "selin"] { start_as(name) }
-    expect disable(log_in("selin"), "meral").status() == 204
-    for name in ["selin", "defne", "meral", "kerem"] {
-      since = checkpoint()
-      start_as(name)
-      expect since.was_logged("give a new name") == (name is "meral" | "kerem")
-    }
-  })
 }
