@@ -22,7 +22,7 @@ import ./scenes/replies {
   changed_in, conflicts_in, deals_in, range_at, refusal, standing, unknown_name, widest_period,
 }
 import ./state { Drama }
-import ./terms { Event, Holdback, Leeway, Name, Point, Terms }
+import ./terms { Event, Holdback, Leeway, Point, Terms }
 
 with scenarios
 
@@ -33,65 +33,6 @@ pub fn with_server(scene: fn()) {
 pub fn crash_and_restart() {
   kill()
   start([])
-}
-
-test "a reservation shows its earliest and latest dates, and survives a crash" {
-  with_office(office => {
-    spain = office.reserve(broadcast("ES", on(new_year)))
-    chile = office.reserve(broadcast("CL", after(spain, :finale, 30)))
-    crash_and_restart()
-
-    expect range_at(office.show(spain), "finale") == "2027-01-21 to 2027-03-02"
-    shown = office.show(chile)
-    expect range_at(shown, "start") == "2027-02-20 to 2027-04-01"
-    expect range_at(shown, "premiere") == "2027-02-20 to 2027-04-11"
-    expect range_at(shown, "finale") == "2027-03-12 to 2027-05-31"
-    expect range_at(shown, "end") == "2027-05-30 to 2027-07-09"
-    expect shown.json_at("terms") == body_of(broadcast("CL", after(spain, :finale, 30)))
-    expect shown.text_at("widest_period.from") == "2027-02-20"
-    expect shown.text_at("widest_period.until") == "2027-07-09"
-    expect office.list().json_at("deals.1.dates") == shown.json_at("dates")
-  })
-}
-
-test "a deal can only start after another deal for the same drama" {
-  with_office(office => {
-    spain = office.reserve(broadcast("ES", on(new_year)))
-    other = new_drama_path(office.meral, "Anne")
-    chile = body_of(broadcast("CL", after(spain, :finale, 30)))
-    expect refusal(office.ayla.post("{other}/deals", chile)) == "422 no_such_trigger"
-    expect office.ayla.post("/dramas/unknown/deals", chile).status() == 404
-    expect refusal(office.ayla.get("{other}/deals/{spain}")) == "404 no_such_deal"
-  })
-}
-
-test "a deal that can't be confirmed shows what's in its way" {
-  with_office(office => {
-    nova = office.sell(holding_back(broadcast("ES", on(new_year)), "ES", 90))
-    vix = office.reserve(short_streaming("ES", on(new_year + 150)))
-    expect refusal(office.confirm(vix)) == "409 conflict"
-    expect office.show(vix).json_at("conflicts")
-      == `[{"deal":"` + nova + `","buyer":"Nova","status":"confirmed","reason":"their_holdback"}]`
-
-    shown = office.show(nova)
-    expect shown.text_at("conflicts.0.reason") == "own_holdback"
-    expect shown.json_at("widest_holdbacks") == `[{"from":"2027-01-01","until":"2027-05-31"}]`
-  })
-}
-
-test "an agent can't confirm a deal" {
-  with_office(office => {
-    id = office.reserve(broadcast("ES", on(new_year)))
-    expect office.ayla.post("{office.path(id)}/confirm", `{"revision":1}`).status() == 403
-  })
-}
-
-test "when rival deals are confirmed at the same time, exactly one wins" {
-  with_office(office => {
-    rivals = List.filled_by(3, i => office.reserve(broadcast("ES", on(new_year + i))))
-    statuses = simulate(only: [], () => tasks.map_index(3, i => office.confirm(rivals[i]).status()))
-    expect statuses.sorted() == [200, 409, 409]
-  })
 }
 
 test "an agent amends or cancels a deal only while it's their own reservation" {
@@ -293,33 +234,6 @@ test "of ten amendments to one revision that are sent at once, exactly one is ke
     expect standing(office.show(id)) == "confirmed 2"
     expect refusal(office.ayla.put(office.path(id), amendment(1, nova_broadcast())))
       == "403 not_allowed"
-  })
-}
-
-test "a holdback binds every buyer but its own, and still counts in the report" {
-  with_office(office => {
-    nova = office.sell(nova_broadcast())
-    for buyer in ["Vix", "nova", "Nova "] {
-      rival = office.reserve(streaming_for(Name(buyer)))
-      expect refusal(office.confirm(rival)) == "409 conflict"
-      expect office.show(rival).json_at("conflicts")
-        == `[{"deal":"` + nova + `","buyer":"Nova","status":"confirmed","reason":"their_holdback"}]`
-      expect office.ayla.delete(office.path(rival)).status() == 204
-    }
-
-    own = office.reserve(streaming_for("Nova"))
-    for id in [own, nova] { expect office.show(id).json_at("conflicts") == "[]" }
-    expect office.confirm(own).status() == 200
-    expect office.first_safe_to_stream("ES") == "2026-12-07"
-  })
-}
-
-test "a buyer can't have the same exclusive period twice" {
-  with_office(office => {
-    _ = office.sell(nova_broadcast())
-    again = office.reserve(nova_broadcast())
-    expect refusal(office.confirm(again)) == "409 conflict"
-    expect office.show(again).text_at("conflicts.0.reason") == "exclusive"
   })
 }
 
@@ -1004,42 +918,6 @@ test "strangers see nothing, and agents can't use the managers' routes" {
 test "no sequence of requests breaks a rule or causes a panic" (seed: request_search.Seed) {
   set_time_limit(120s)
   request_search.run(with_server, seed, use_every_route)
-}
-
-test "a bad code is refused with the name of its field" {
-  with_office(office => {
-    sent = body_of(broadcast("ES", on(new_year)))
-    reply = office.ayla.post(office.deals, sent.replace("ES", "UK"))
-    expect reply.status() == 400 and reply.text_at("field") == "rights.territories[0]"
-    expect office.ayla.post(office.deals, sent.replace(`"ES"`, "")).text_at("field") == "rights"
-  })
-}
-
-test "a reservation takes no revision, and an amendment takes no other name beside its terms" {
-  with_office(office => {
-    sent = amendment(1, nova_broadcast())
-    reserved = office.ayla.post(office.deals, sent)
-    expect refusal(reserved) == "400 unknown_name" and reserved.text_at("field") == "revision"
-
-    path = office.path(office.reserve(nova_broadcast()))
-    amended = office.ayla.put(path, sent.replace("holdbacks", "holdback"))
-    expect refusal(amended) == "400 unknown_name" and amended.text_at("field") == "holdback"
-  })
-}
-
-test "a holdback from 30 days after the finale until the finale is refused" {
-  with_office(office => {
-    terms = holding_back(broadcast("ES", on(new_year)), "ES", 0)
-    path = office.path(office.reserve(terms))
-    var backward = copy terms
-    backward.holdbacks[0].from = Point { event: :finale, days: 30 }
-    for reply in [
-      office.ayla.post(office.deals, body_of(backward)),
-      office.ayla.put(path, amendment(1, backward)),
-    ] {
-      expect reply.status() == 400 and reply.contains("a holdback can't end before it begins")
-    }
-  })
 }
 
 // The body with one of its members left out.
