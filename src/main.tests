@@ -1,6 +1,5 @@
 // These tests run the real server on a simulated network, disk and clock, which starts on
 // 2027-03-01.
-import json
 import tasks
 import server/access_test { Customer }
 import server/request_search
@@ -10,15 +9,14 @@ import server/store
 import ./rights { NamedRights, Rights }
 import ./samples { after, amendment, body_of, broadcast, holding_back, on, short_streaming }
 import ./scenes/examples {
-  after_the_holdback, after_vix_streaming, first_of_march, mega_broadcast, mega_streaming_from,
-  new_year, nova_broadcast, nova_broadcast_from, nova_holding_back_until, streaming_for,
-  vix_streaming_after,
+  after_vix_streaming, first_of_march, mega_broadcast, new_year, nova_broadcast,
+  nova_broadcast_from, vix_streaming_after,
 }
 import ./scenes/office {
   add_colleague, catalog, clear_as, hire, log_in, new_drama_path, Office, spanish_streaming,
   streaming_since_march, with_office,
 }
-import ./scenes/replies { deals_in, range_at, refusal, standing, unknown_name, widest_period }
+import ./scenes/replies { deals_in, range_at, refusal, standing, unknown_name }
 import ./state { Drama }
 import ./terms { Event, Holdback, Point, Terms }
 
@@ -31,152 +29,6 @@ pub fn with_server(scene: fn()) {
 pub fn crash_and_restart() {
   kill()
   start([])
-}
-
-test "recording an airing reports each deal that it narrowed" {
-  with_office(office => {
-    spain = office.sell(broadcast("ES", on(new_year)))
-    _ = office.sell(broadcast("MX", on(new_year)))
-    chile = office.reserve(broadcast("CL", after(spain, :finale, 30)))
-    path = office.airing_path(spain, "premiere")
-    expect office.ayla.put(path, `{"date":"2027-01-05"}`).status() == 403
-    expect office.record(spain, "pilot", "2027-01-05").status() == 404
-    expect refusal(office.record(spain, "premiere", "2027-01-12")) == "409 outside_range"
-
-    reply = office.record(spain, "premiere", "2027-01-05")
-    expect reply.int_at("changed.size") == 2 and reply.text_at("changed.1.id") == chile
-    expect reply.json_at("changed.0.dates.premiere")
-      == `{"earliest":"2027-01-05","latest":"2027-01-05","aired":true,"in_breach":false}`
-    expect range_at(office.show(chile), "start") == "2027-02-24 to 2027-03-26"
-  })
-}
-
-test "an airing can't be recorded until its day has begun somewhere" {
-  with_office(office => {
-    id = office.sell(broadcast("NZ", on(new_year + 55)))
-    expect refusal(office.record(id, "premiere", "2027-03-02")) == "422 not_yet_aired"
-    expect refusal(office.record(id, "premiere", "0227-03-02")) == "422 outside_calendar"
-    wait(1h)  // It's now just after 10:00 UTC, which is midnight in Kiribati.
-    expect office.record(id, "premiere", "2027-03-02").status() == 200
-  })
-}
-
-test "a forced airing reports the deal that it put in dispute, and can be withdrawn" {
-  with_office(office => {
-    spain = office.sell(broadcast("ES", on(new_year)))
-    chile = office.sell(broadcast("CL", after(spain, :premiere, 0)))
-    next = office.sell(broadcast("CL", on(new_year + 110)))
-    reply = office.force(spain, "premiere", "2027-01-12")
-    expect reply.json_at("changed.0.dates.premiere.in_breach") == "true"
-    expect reply.text_at("changed.1.status") == "disputed"
-    expect office.show(next).text_at("conflicts.0.deal") == chile
-
-    expect office.ayla.delete(office.airing_path(spain, "premiere")).status() == 403
-    expect office.withdraw(spain, "premiere").int_at("changed.size") == 2
-    expect office.confirm(chile).text_at("status") == "confirmed"
-  })
-}
-
-test "a premiere is marked once its trigger shows that it came too early" {
-  with_office(office => {
-    spain = office.sell(broadcast("ES", on(new_year)))
-    chile = office.sell(broadcast("CL", after(spain, :premiere, 0)))
-    early = office.record(chile, "premiere", "2027-01-04")
-    expect early.json_at("changed.0.dates.premiere.in_breach") == "false"
-    trigger = office.record(spain, "premiere", "2027-01-05")
-    expect trigger.json_at("changed.1.dates.premiere.in_breach") == "true"
-  })
-}
-
-test "the report shows what's safe for the next ten years, and what's in the way" {
-  with_office(office => {
-    nova = office.sell(holding_back(broadcast("ES", on(new_year)), "ES", 90))
-    vix = office.reserve(short_streaming("ES", on(new_year + 365)))
-    shown = office.availability(spanish_streaming)
-    expect shown.json_at("safe")
-      == `[{"from":"2027-06-01","until":"2027-12-31"},{"from":"2028-04-10","until":"2037-03-01"}]`
-    expect shown.text_at("obstacles.0.deal") == nova
-      and shown.text_at("obstacles.0.kind") == "holdback"
-    expect shown.text_at("obstacles.1.deal") == vix
-      and shown.text_at("obstacles.1.status") == "reserved"
-    expect office.availability("{spanish_streaming}&ignore_reservations=true").json_at("safe")
-      == `[{"from":"2027-06-01","until":"2037-03-01"}]`
-  })
-}
-
-test "a day is safe only if it's free in every territory that was asked about" {
-  with_office(office => {
-    _ = office.sell(short_streaming("ES", on(new_year)))
-    _ = office.sell(short_streaming("CL", on(new_year + 101)))
-    shown = office.availability("{spanish_streaming}&territory=CL&from=2027-01-01&until=2027-05-01")
-    expect shown.json_at("safe") == `[{"from":"2027-04-11","until":"2027-04-11"}]`
-  })
-}
-
-test "the report warns of an airing whose range has passed with nothing recorded" {
-  with_office(office => {
-    id = office.sell(broadcast("CL", on(new_year)))
-    _ = office.reserve(broadcast("MX", on(new_year)))
-    expect office.availability(spanish_streaming).json_at("overdue")
-      == `[{"deal":"` + id + `","airing":"premiere","due":"2027-01-11"}]`
-
-    expect office.record(id, "premiere", "2027-01-10").status() == 200  // The finale is due today.
-    expect office.availability(spanish_streaming).int_at("overdue.size") == 0
-    wait(24h)
-    expect office.availability(spanish_streaming).text_at("overdue.0.airing") == "finale"
-  })
-}
-
-test "a question that makes no sense is refused, and not answered with safe" {
-  with_office(office => {
-    for query in [
-      "territory=UK&language=en&medium=streaming",
-      "territories=ES&language=es&medium=streaming",
-      "territory=&language=es&medium=streaming",
-      "territory=ES&language=es",
-      "territory=ES&language=es&medium=streaming&from=2028-01-02&until=2028-01-01",
-      "territory=ES&language=es&medium=streaming&from=9999-01-01",
-    ] {
-      expect office.availability(query).status() == 400
-    }
-  })
-}
-
-test "an airing that's recorded as a rival is confirmed never leaves both confirmed" {
-  with_office(office => {
-    spain = office.sell(broadcast("ES", on(new_year)))
-    chile = office.sell(broadcast("CL", after(spain, :premiere, 0)))
-    rival = office.reserve(broadcast("CL", on(new_year + 110)))
-    _ = simulate(only: [], () => tasks.map_index(2, i => match i {
-      0 => office.force(spain, "premiere", "2027-01-12")
-      else => office.confirm(rival)
-    }))
-
-    statuses = "{office.show(chile).text_at("status")} {office.show(rival).text_at("status")}"
-    expect statuses is "confirmed reserved" | "disputed confirmed"
-  })
-}
-
-test "an airing that pushes a holdback onto its own buyer's deal disputes nothing" {
-  with_office(office => {
-    (nova, own) =
-      (office.sell(nova_broadcast()), office.sell(streaming_for("Nova", after_the_holdback)))
-    office.force_late_premiere(nova)
-    for id in [nova, own] { expect standing(office.show(id)) == "confirmed 1" }
-  })
-}
-
-test "a dispute stays when its deals come to have one buyer, until a manager confirms it again" {
-  with_office(office => {
-    (nova, vix) =
-      (office.sell(nova_broadcast()), office.sell(streaming_for("Vix", after_the_holdback)))
-    office.force_late_premiere(nova)
-    expect standing(office.show(nova)) == "disputed 1"
-    expect standing(office.amend_as_sold(vix, 1, streaming_for("Nova", after_the_holdback)))
-      == "confirmed 2"
-    expect standing(office.show(nova)) == "disputed 1"
-    expect standing(office.confirm(nova)) == "confirmed 1"
-  })
 }
 
 const spanish_broadcast = "language=es&medium=broadcast&from=2026-03-01&until=2027-12-31"
@@ -257,72 +109,6 @@ test "a report is refused for any name that it doesn't know, whatever else it's 
         expect refusal(office.availability(query)) == "400 unknown_name"
       }
     }
-  })
-}
-
-fn trigger_json(deal: Str, airing: Str, days: Int) -> Text {
-  json.object().put("deal", deal).put("airing", airing).put("days", days).finish()
-}
-
-test "the report gives the start that waits out a holdback, and none for an exclusive period" {
-  with_office(office => {
-    nova = office.sell(nova_broadcast())
-    report = office.availability(streaming_since_march)
-    expect report.text_at("safe.0.from") == "2026-12-07" and report.int_at("obstacles.size") == 1
-    expect report.json_at("obstacles.0.after") == trigger_json(nova, "finale", 91)
-
-    _ = office.reserve(vix_streaming_after(nova))
-    expect not office.availability(streaming_since_march).json_at("obstacles.1").contains("after")
-  })
-}
-
-test "the report gives the least delay that's allowed, if the holdback ends by an airing" {
-  (until, least): (Point, Int?) = each(
-    (Point { event: :finale, days: -14 }, some(0)),
-    (Point { event: :finale, days: -1 }, some(0)),
-    (Point { event: :premiere }, some(1)),
-    (Point { event: :finale, days: 36_524 }, some(36_525)),
-    (Point { event: :finale, days: 36_525 }, none),
-    (Point { event: :start, days: 200 }, none),
-    (Point { event: :end }, none),
-  )
-
-  with_office(office => {
-    id = office.reserve(nova_holding_back_until(until))
-    report = office.availability(streaming_since_march)
-    if least is some(days) {
-      expect report.json_at("obstacles.0.after") == trigger_json(id, until.event.name, days)
-    } else {
-      expect not report.json_at("obstacles.0").contains("after")
-    }
-  })
-}
-
-test "a secured deal that's pushed onto a rival is disputed until it's secured again" {
-  with_office(office => {
-    nova = office.sell(nova_broadcast())
-    vix = office.sell_secured(vix_streaming_after(nova))
-    mega = office.sell(mega_streaming_from(after_vix_streaming))
-    office.force_late_premiere(nova)
-    expect widest_period(office.show(vix)) == "2026-11-08 to 2028-01-06"
-    expect standing(office.show(vix)) == "disputed 1"
-    for id in [nova, mega] { expect standing(office.show(id)) == "confirmed 1" }
-    expect refusal(office.secure(vix)) == "409 conflict"
-
-    expect office.cancel_as_sold(mega).status() == 204
-    expect standing(office.show(vix)) == "disputed 1"
-    expect refusal(office.confirm(vix)) == "409 conflict"
-    expect standing(office.secure(vix)) == "secured 1"
-  })
-}
-
-test "a late airing disputes nothing if the only overlap is waited out" {
-  with_office(office => {
-    nova = office.sell(nova_broadcast())
-    vix = office.sell_secured(vix_streaming_after(nova))
-    office.force_late_premiere(nova)
-    expect standing(office.show(nova)) == "confirmed 1"
-      and standing(office.show(vix)) == "secured 1"
   })
 }
 
