@@ -130,3 +130,18 @@ test "an airing that's recorded as a rival is confirmed never leaves both confir
     expect statuses is "confirmed reserved" | "disputed confirmed"
   })
 }
+
+test "correcting an airing takes force, and withdrawing one that isn't recorded changes nothing" {
+  with_office(office => {
+    nova = office.sell(nova_broadcast())
+    expect office.record(nova, "premiere", "2026-03-10").status() == 200
+    expect refusal(office.record(nova, "premiere", "2026-03-11")) == "409 outside_range"
+    expect office.force(nova, "premiere", "2026-03-11").status() == 200
+    shown = office.show(nova)
+    expect shown.json_at("dates.premiere.in_breach") == "false"
+    expect range_at(shown, "finale") == "2026-06-19 to 2026-08-18"
+
+    withdrawn = office.withdraw(nova, "finale")
+    expect withdrawn.status() == 200 and withdrawn.json_at("changed") == "[]"
+  })
+}

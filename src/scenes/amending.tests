@@ -3,14 +3,15 @@ import json
 import tasks
 import server/scenarios
 import ../main { crash_and_restart }
-import ../samples { after, amendment, body_of, broadcast, on }
+import ../samples { after, amendment, body_of, broadcast, on, spanish_in }
 import ../terms { Leeway, Point, Terms }
 import ./examples {
-  after_the_holdback, after_vix_streaming, mega_broadcast, mega_streaming_from, new_year,
-  nova_broadcast, nova_holding_back_until, streaming_for, vix_streaming_after,
+  after_the_holdback, after_vix_streaming, first_of_march, mega_broadcast, mega_streaming_from,
+  new_year, nova_broadcast, nova_broadcast_from, nova_holding_back_until, streaming_for,
+  vix_streaming_after,
 }
 import ./office { hire, with_office }
-import ./replies { conflicts_in, refusal, standing, widest_period }
+import ./replies { conflicts_in, range_at, refusal, standing, widest_period }
 
 with scenarios
 
@@ -285,5 +286,58 @@ test "a reservation that's confirmed as it's canceled or amended is never change
     } else {
       expect refusal(replies[0]) == "409 stale_revision" and standing(replies[1]) == "reserved 2"
     }
+  })
+}
+
+test "the flag that says a deal is sold can be spelled in a few ways, and has to be clear" {
+  with_office(office => {
+    yes = each("1", "on", "yes")
+    path = office.path(office.sell(nova_broadcast()))
+    for no in ["0", "no", "off"] {
+      expect refusal(office.meral.delete("{path}?sold={no}")) == "409 is_sold"
+    }
+
+    for unclear in ["", "maybe", "true&sold=true"] {
+      reply = office.meral.delete("{path}?sold={unclear}")
+      expect reply.status() == 400 and reply.text_at("field") == "sold"
+    }
+
+    expect office.meral.delete("{path}?sold={yes}").status() == 204
+  })
+}
+
+test "an amendment moves the deals that follow, without listing them or raising their revisions" {
+  with_office(office => {
+    nova = office.sell(nova_broadcast())
+    mega = office.reserve(mega_broadcast(nova))
+    reply = office.amend_as_sold(nova, 1, nova_broadcast_from(first_of_march + 365))
+    expect reply.status() == 200 and not reply.body.contains("changed")
+
+    confirmed = office.confirm(mega, revision: 1)
+    expect confirmed.status() == 200 and standing(confirmed) == "confirmed 1"
+    expect range_at(confirmed, "start") == "2027-07-09 to 2027-10-07"
+  })
+}
+
+test "a deal that has aired can't be canceled, but can be amended, and keeps its airings" {
+  with_office(office => {
+    nova = office.sell(nova_broadcast())
+    expect office.record(nova, "premiere", "2026-03-10").status() == 200
+    expect office.record(nova, "finale", "2026-07-15").status() == 200
+    expect refusal(office.cancel_as_sold(nova)) == "409 has_aired"
+
+    portugal = Terms { ..nova_broadcast(), rights: spanish_in("PT", :broadcast) }
+    moved = office.amend_as_sold(nova, 1, portugal)
+    expect moved.status() == 200
+    expect moved.json_at("dates.premiere.in_breach") == "false"
+    expect moved.json_at("dates.finale.in_breach") == "false"
+    report = office.availability("territory=ES&language=es&medium=broadcast&from=2026-03-01")
+    expect report.text_at("safe.0.from") == "2026-03-01"
+
+    later = office.amend_as_sold(nova, 2, nova_broadcast_from(first_of_march + 31))
+    expect standing(later) == "confirmed 3"
+    expect range_at(later, "premiere") == "2026-03-10 to 2026-03-10"
+    expect later.json_at("dates.premiere.in_breach") == "true"
+    expect later.json_at("dates.finale.in_breach") == "false"
   })
 }

@@ -74,3 +74,23 @@ test "a title that an earlier release saved twice keeps both dramas, and gets no
     expect catalog(meral) == ["Kara Sevda", "Kara Sevda"]
   })
 }
+
+test "a title's ß is the same as ss" {
+  with_server(() => {
+    meral = log_in("meral")
+    added = add_drama(meral, "Straße")
+    expect added.status() == 201 and is_taken_by(add_drama(meral, "STRASSE"), added.text_at("id"))
+  })
+}
+
+test "a page of the catalog has 1 to 200 dramas, and a false `from` gets the first" {
+  with_server(() => {
+    meral = log_in("meral")
+    for title in ["Ezel", "Anne"] { expect add_drama(meral, title).status() == 201 }
+    first = meral.get("/dramas?limit=1")
+    expect first.status() == 200 and meral.get("/dramas?limit=1&from=nonsense").body == first.body
+    for (limit, status) in [(0, 400), (200, 200), (201, 400)] {
+      expect meral.get("/dramas?limit={limit}").status() == status
+    }
+  })
+}

@@ -25,7 +25,7 @@ pub fn hire(manager: TestClient, name: Str, job: Str) -> TestClient {
   log_in(name)
 }
 
-fn staff_id(caller: TestClient, name: Str) -> Text {
+pub fn staff_id(caller: TestClient, name: Str) -> Text {
   staff = caller.get("/staff")
   at = rows_in(staff, "staff", ["name"]).find(name) else panic("nobody has that name")
   staff.text_at("staff.{at}.id")
@@ -48,7 +48,8 @@ pub fn catalog(caller: TestClient) -> List<Text> {
   rows_in(caller.get("/dramas"), "dramas", ["title"])
 }
 
-// A manager, two agents and the path of one drama's deals.
+// A manager, two agents, and the paths of one drama and its deals. In the methods, the agent Ayla
+// reserves, the agent Baran reads, and the manager Meral makes every other change.
 pub data Office { meral: TestClient, ayla: TestClient, baran: TestClient, drama: Text, deals: Text }
 
 pub fn with_office(scene: fn(Office)) {

@@ -175,3 +175,24 @@ test "a write doesn't know another route's parameter, a field of its own body, o
   name = each("sold", "Sold", "force", "revision", "before", "password", "limit", "")
   with_office(office => office.expect_writes_to_refuse(name.bytes, "true".bytes))
 }
+
+test "a caller who may not use a route is told that, and not about an unknown parameter" {
+  with_office(office => {
+    nova = office.reserve(nova_broadcast())
+    listed = office.list().body
+    for (path, body) in [
+      ("{office.path(nova)}/confirm?x=1", `{"revision":1}`),
+      ("{office.drama}/reservations/clear?x=1", `{"before":"2026-03-02"}`),
+      ("/dramas?x=1", `{"title":"Anne"}`),
+    ] {
+      expect refusal(office.baran.post(path, body)) == "403 forbidden"
+      expect unknown_name(office.meral.post(path, body)) == "x"
+      expect anonymous().post(path, body).status() == 401
+    }
+
+    // An agent may use these routes, though not on a colleague's deal.
+    expect unknown_name(office.baran.post("{office.deals}?x=1", body_of(nova_broadcast()))) == "x"
+    expect unknown_name(office.baran.delete("{office.path(nova)}?x=1")) == "x"
+    expect office.list().body == listed and catalog(office.meral) == ["Ezel"]
+  })
+}

@@ -35,6 +35,8 @@ pub fn changed_in(reply: Reply) -> List<Text> {
   rows_in(reply, "changed", ["terms.buyer", "status", "revision"])
 }
 
+pub fn overdue_in(reply: Reply) -> List<Text> { rows_in(reply, "overdue", ["airing", "due"]) }
+
 // The JSON of each deal in one of a reply's lists, by its id.
 pub fn deals_in(reply: Reply, list: Str) -> Map<Text, Text> {
   var deals = Map<Text, Text>()

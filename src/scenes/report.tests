@@ -5,6 +5,7 @@ import ../samples { broadcast, holding_back, on, short_streaming }
 import ../terms { Point }
 import ./examples { new_year, nova_broadcast, nova_holding_back_until, vix_streaming_after }
 import ./office { spanish_streaming, streaming_since_march, with_office }
+import ./replies { overdue_in }
 
 with scenarios
 
@@ -97,5 +98,32 @@ test "the report gives the least delay that's allowed, if the holdback ends by a
     } else {
       expect not report.json_at("obstacles.0").contains("after")
     }
+  })
+}
+
+test "only a deal's first missing airing is overdue" {
+  with_office(office => {
+    nova = office.sell(nova_broadcast())
+    expect overdue_in(office.availability(spanish_streaming)) == ["premiere 2026-03-31"]
+    expect office.record(nova, "premiere", "2026-03-10").status() == 200
+    expect overdue_in(office.availability(spanish_streaming)) == ["finale 2026-08-17"]
+  })
+}
+
+test "a holdback that turns out to end before it begins holds nothing back" {
+  with_office(office => {
+    var terms = nova_holding_back_until(Point { event: :finale, days: 30 })
+    terms.holdbacks[0].from.days = 200
+    nova = office.sell(terms)
+    expect office.show(nova).json_at("widest_holdbacks")
+      == `[{"from":"2026-09-17","until":"2026-10-07"}]`
+
+    expect office.record(nova, "premiere", "2026-03-10").status() == 200
+    expect office.record(nova, "finale", "2026-07-15").status() == 200
+    expect office.show(nova).json_at("widest_holdbacks")
+      == `[{"from":"2026-09-17","until":"2026-08-14"}]`
+    report = office.availability(streaming_since_march)
+    expect report.json_at("obstacles") == "[]"
+    expect report.json_at("safe") == "[{report.json_at("period")}]"
   })
 }

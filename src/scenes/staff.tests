@@ -2,7 +2,9 @@
 import server/scenarios { anonymous, checkpoint, start }
 import ../main { start_as, with_earlier_data, with_server }
 import ./examples { nova_broadcast }
-import ./office { add_colleague, add_drama, catalog, disable, hire, log_in, try_login, with_office }
+import ./office {
+  add_colleague, add_drama, catalog, disable, hire, log_in, staff_id, try_login, with_office,
+}
 import ./replies { refusal, standing }
 
 with scenarios
@@ -44,6 +46,37 @@ test "a new password replaces the one that the manager chose" {
     expect ayla.post("/password", change).status() == 200
     expect anonymous().post("/login", "name=ayla&password=ayla+password", :form).status() == 401
     expect anonymous().post("/login", "name=ayla&password=only+ayla+knows", :form).status() == 200
+  })
+}
+
+test "adding a colleague can't be repeated, even with its idempotency key" {
+  with_server(() => {
+    meral = log_in("meral").with_header("idempotency-key", "ayla")
+    expect add_colleague(meral, "ayla", "agent").status() == 201
+    expect refusal(add_colleague(meral, "ayla", "agent")) == "409 already_done"
+  })
+}
+
+test "a 21st login ends the session that was least recently used" {
+  with_server(() => {
+    expect add_colleague(log_in("meral"), "ayla", "agent").status() == 201
+    var sessions = List.filled_by(20, _ => log_in("ayla"))
+    expect sessions[0].get("/staff").status() == 200
+    sessions.push(log_in("ayla"))
+    for at, session in sessions {
+      expect session.get("/staff").status() == if at == 1 { 401 } else { 200 }
+    }
+  })
+}
+
+test "a disabled agent's reservation stays theirs, and can be confirmed" {
+  with_office(office => {
+    nova = office.reserve(nova_broadcast())
+    expect disable(office.meral, "ayla").status() == 204
+    shown = office.show(nova)
+    expect standing(shown) == "reserved 1"
+    expect shown.text_at("agent") == staff_id(office.meral, "ayla")
+    expect standing(office.confirm(nova)) == "confirmed 1"
   })
 }
 
