@@ -23,7 +23,7 @@ fn day_of_airing(date: Date, now: Moment) -> Day {
 }
 
 // A date outside the range is more often a slip than a breach, so it needs `force`.
-data Report is Json { date: Date, force: Bool = false }
+data SentAiring is Json { date: Date, force: Bool = false }
 
 fn record(
   manager: Staff<Text>,
@@ -31,12 +31,12 @@ fn record(
   drama: Str,
   id: Str,
   airing: Airing,
-  report: Report,
+  sent: SentAiring,
 ) -> Response {
   database.write(request, manager, (state, tx) => state.edit_schedule(drama, schedule => {
     before = copy schedule
-    day = day_of_airing(report.date, tx.now)
-    if report.force {
+    day = day_of_airing(sent.date, tx.now)
+    if sent.force {
       schedule.force_airing(id, airing, day)
     } else {
       schedule.record(id, airing, day)

@@ -42,13 +42,14 @@ pub spec fn is_chained(windows: Windows) -> Bool {
   every _, window in windows { follows_contract(window, windows) }
 }
 
-pub spec fn is_waiting(deal: Deal, windows: Windows) -> Bool {
+// Whether the deal starts after one that isn't in `windows`.
+pub spec fn lacks_trigger(deal: Deal, windows: Windows) -> Bool {
   deal.terms.start is :after(trigger) and not windows.has(trigger.deal)
 }
 
 // Whether none of the deal's dates would be outside the calendar, as far as they're known yet.
 pub spec fn fits_calendar(deal: Deal, windows: Windows) -> Bool {
-  if is_waiting(deal, windows) { return true }
+  if lacks_trigger(deal, windows) { return true }
   Deal { terms, aired, .. } = deal
   start = match terms.start {
     :on(date) => Int(date.day_number())
@@ -73,7 +74,7 @@ pub fn place(deal: Deal, windows: Windows) -> Window? {
   }
 
   claim succeeds == fits_calendar(deal, windows)
-  claim if succeeds { (result is none) == is_waiting(deal, windows) }
+  claim if succeeds { (result is none) == lacks_trigger(deal, windows) }
 
   (start, depth) = match deal.terms.start {
     :on(date) => (Day.of(date.day_number()).map(day => Range.only(day)), 0)
@@ -106,15 +107,15 @@ pub fn place_all(deals: Map<Text, Deal>) -> Windows {
       deals.get(id) is some(deal) and identical(window.deal, deal)
     }
 
-    waiting = deals.keys().filter(id => not windows.has(id))
-    if waiting.is_empty() {
+    unplaced = deals.keys().filter(id => not windows.has(id))
+    if unplaced.is_empty() {
       prove datable.is_plan_for(windows, deals)
       return windows
     }
 
     placed_before = windows.size
     spec before = windows
-    for at, id in waiting {
+    for at, id in unplaced {
       invariant is_chained(windows)
       invariant every key, window in windows {
         deals.get(key) is some(deal) and identical(window.deal, deal)
@@ -122,15 +123,15 @@ pub fn place_all(deals: Map<Text, Deal>) -> Windows {
 
       invariant windows.size > placed_before or identical(windows, before)
       invariant windows.size > placed_before
-        or every done in waiting[..at] { is_waiting(deals[done], before) }
+        or every done in unplaced[..at] { lacks_trigger(deals[done], before) }
 
       proof datable.next_fits_calendar(deals, windows, id)
       if place(deals[id], windows) is some(window) { windows[id] = window }
     }
 
-    // Each deal that's left is waiting for another that's left.
+    // Each deal that's left follows another that's left.
     if windows.size == placed_before {
-      proof datable.stuck_means_circle(deals, windows, waiting[0])
+      proof datable.stuck_means_circle(deals, windows, unplaced[0])
       fail Refusal.circle
     }
   }

@@ -54,9 +54,9 @@ pub proof fn next_fits_calendar(deals: Map<Text, Deal>, windows: Windows, id: Te
   }
 }
 
-// Whether each deal that isn't in `windows` is waiting for another that isn't.
+// Whether each deal that isn't in `windows` follows another that isn't.
 pub spec fn is_stuck(deals: Map<Text, Deal>, windows: Windows) -> Bool {
-  every id, deal in deals { windows.has(id) or chains.is_waiting(deal, windows) }
+  every id, deal in deals { windows.has(id) or chains.lacks_trigger(deal, windows) }
 }
 
 proof fn planned_is_placed(deals: Map<Text, Deal>, plan: Windows, windows: Windows, id: Text) {
