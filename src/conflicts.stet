@@ -112,10 +112,11 @@ pub fn is_clear(id: Str, window: Window, windows: Windows) -> Bool {
   })
 }
 
+// Whether no two approved deals conflict, be they confirmed or secured.
 pub spec fn is_conflict_free(windows: Windows) -> Bool {
   every id, window in windows {
-    window.deal.status is not :confirmed or every other_id, other in windows {
-      other.deal.status is not :confirmed or not blocks(id, window, other) or id == other_id
+    window.deal.status is not :approved or every other_id, other in windows {
+      other.deal.status is not :approved or not blocks(id, window, other) or id == other_id
     }
   }
 }

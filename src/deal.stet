@@ -1,12 +1,15 @@
 // A deal, and the window that it gets once its dates have been worked out.
+import server/store
 import ./dates { Aired, Dates }
 import ./terms { Terms }
 
-// A confirmed deal becomes disputed if an airing outside its range pushes it into another's way. It
-// still keeps others out, until a manager amends it, cancels it or confirms it again.
-//
-// A secured deal is saved as confirmed too. Only `shown_status` tells those two apart.
-pub type Status = reserved | confirmed | disputed
+// A deal is approved once a manager has confirmed or secured it, and `shown_status` tells those two
+// apart. It becomes disputed if a forced or withdrawn airing pushes it into another's way. It still
+// keeps others out, until a manager cancels it or approves it again.
+pub type Status = reserved | approved | disputed
+
+// Saved data has the name that earlier releases gave this case.
+pub Status is store.Row { approved as "confirmed" }
 
 pub data Deal {
   terms: Terms,

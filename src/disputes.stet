@@ -1,4 +1,4 @@
-// What becomes of confirmed deals when an airing moves them after all.
+// What becomes of sold deals when an airing moves them after all.
 import ./chains { is_chained }
 import ./conflicts { blocks, contests, is_conflict_free }
 import ./deal { Deal, Status, Window, Windows }
@@ -73,8 +73,8 @@ pub fn with_disputes(before: Windows, after: Windows) -> Windows {
   claim if is_conflict_free(before) { is_conflict_free(result) } by {
     prove every a, first in result {
       every b, second in result {
-        first.deal.status is not :confirmed
-          or second.deal.status is not :confirmed
+        first.deal.status is not :approved
+          or second.deal.status is not :approved
           or a == b
           or not blocks(a, first, second)
       }
@@ -107,8 +107,8 @@ proof fn others_stay_apart(
   require identical(first.deal.terms, after[a].deal.terms), first.dates == after[a].dates
   require identical(second.deal.terms, after[b].deal.terms), second.dates == after[b].dates
   claim if a != b
-      and after[a].deal.status is :confirmed
-      and after[b].deal.status is :confirmed
+      and after[a].deal.status is :approved
+      and after[b].deal.status is :approved
       and blocks(a, first, second) {
     is_pushed(a, before, after) or is_pushed(b, before, after)
   }

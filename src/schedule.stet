@@ -80,7 +80,7 @@ spec fn new_deal(terms: Terms, agent: Text) -> Deal {
   }
 }
 
-// A reservation may overlap other deals. That's only settled when it's confirmed.
+// A reservation may overlap other deals. That's only settled when it's approved.
 pub fn Schedule.reserve(edit self, id: Str, terms: Terms, agent: Str) {
   require not @windows.has(id)
   claim if fails { identical(self, old self) }
@@ -127,7 +127,7 @@ pub fn Schedule.confirm(edit self, id: Str, revision: Int) {
       and not has_to_wait(window, old @windows))
   claim if succeeds { shown_status(@windows[id], @windows) is :confirmed }
   claim if succeeds and old @windows.get(id) is some(was) {
-    identical(@windows.get(id), Window { ..was, deal: Deal { ..was.deal, status: :confirmed } })
+    identical(@windows.get(id), Window { ..was, deal: Deal { ..was.deal, status: :approved } })
   }
 
   claim if fails { identical(self, old self) }
@@ -137,7 +137,7 @@ pub fn Schedule.confirm(edit self, id: Str, revision: Int) {
 
   @check_approval(id, revision)
   if has_to_wait(@windows[id], @windows) { fail Refusal.conflict }
-  @windows[id].deal.status = :confirmed
+  @windows[id].deal.status = :approved
 }
 
 // Works as `confirm` does, but also accepts a deal that has to wait out a holdback.
@@ -148,7 +148,7 @@ pub fn Schedule.secure(edit self, id: Str, revision: Int) {
       and is_trigger_sold(window.deal.terms, old @windows)
       and is_clear(id, window, old @windows))
   claim if succeeds and old @windows.get(id) is some(was) {
-    identical(@windows.get(id), Window { ..was, deal: Deal { ..was.deal, status: :confirmed } })
+    identical(@windows.get(id), Window { ..was, deal: Deal { ..was.deal, status: :approved } })
   }
 
   claim if fails { identical(self, old self) }
@@ -157,7 +157,7 @@ pub fn Schedule.secure(edit self, id: Str, revision: Int) {
   }
 
   @check_approval(id, revision)
-  @windows[id].deal.status = :confirmed
+  @windows[id].deal.status = :approved
 }
 
 fn Schedule.deals(self) -> Map<Text, Deal> {

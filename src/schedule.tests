@@ -86,7 +86,7 @@ test "an amendment moves the whole chain" {
   expect schedule.start_of("c") == (1040, 1120)
   schedule.amend_sold("a", 1, broadcast("ES", on(2000)))
   expect schedule.start_of("c") == (2040, 2120)
-  expect schedule.window("c").deal.status is :confirmed
+  expect schedule.window("c").deal.status is :approved
 }
 
 test "a deal can be moved behind one that was reserved later" {
@@ -231,7 +231,7 @@ fn after_late_finale() -> Schedule {
 test "a late airing moves the chain, and disputes only the deal that it pushed onto another" {
   schedule = after_late_finale()
   expect schedule.start_of("b") == (1061, 1061) and schedule.start_of("c") == (1081, 1121)
-  expect schedule.statuses() == [:confirmed, :disputed, :confirmed, :confirmed]
+  expect schedule.statuses() == [:approved, :disputed, :approved, :approved]
 }
 
 test "a disputed deal still keeps others out, and is confirmed again once it's clear" {
@@ -248,7 +248,7 @@ test "a dispute doesn't hold up other changes, and can't be spread by an amendme
   schedule.amend_sold("d", 1, Terms { ..broadcast("CL", on(1160)), buyer: "Mega" })
   schedule.sell("e", broadcast("AR", on(1100)))
   expect schedule.amend_sold("b", 1, broadcast("AR", after("a", :finale, 0))) fails :conflict
-  expect schedule.statuses() == [:confirmed, :disputed, :confirmed, :confirmed, :confirmed]
+  expect schedule.statuses() == [:approved, :disputed, :approved, :approved, :approved]
 }
 
 test "an amendment can't take more of a disputed deal's days, or give it more of its rival's" {
@@ -313,9 +313,9 @@ test "a confirmed deal is disputed too if it's pushed further onto a disputed on
   ])
 
   schedule.force_airing("a", :premiere, 1011)
-  expect schedule.statuses() == [:confirmed, :confirmed, :disputed, :confirmed]
+  expect schedule.statuses() == [:approved, :approved, :disputed, :approved]
   schedule.force_airing("b", :premiere, 950)
-  expect schedule.statuses() == [:confirmed, :confirmed, :disputed, :disputed]
+  expect schedule.statuses() == [:approved, :approved, :disputed, :disputed]
 }
 
 test "withdrawing an airing widens the chain again, and disputes what was sold on the strength of it" {

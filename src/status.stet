@@ -14,9 +14,9 @@ pub fn has_to_wait(window: Window, windows: Windows) -> Bool {
 }
 
 pub fn shown_status(window: Window, windows: Windows) -> ShownStatus {
-  claim (result is :confirmed | :secured) == (window.deal.status is :confirmed)
+  claim (result is :confirmed | :secured) == (window.deal.status is :approved)
   claim (result is :disputed) == (window.deal.status is :disputed)
-  claim if window.deal.status is :confirmed {
+  claim if window.deal.status is :approved {
     (result is :secured) == any id, holder in windows {
       holder.deal.terms.buyer != window.deal.terms.buyer
         and any holdback in holder.deal.terms.holdbacks {
@@ -29,7 +29,7 @@ pub fn shown_status(window: Window, windows: Windows) -> ShownStatus {
 
   match window.deal.status {
     :reserved => :reserved
-    :confirmed => if has_to_wait(window, windows) { :secured } else { :confirmed }
+    :approved => if has_to_wait(window, windows) { :secured } else { :confirmed }
     :disputed => :disputed
   }
 }
