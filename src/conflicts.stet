@@ -1,7 +1,6 @@
 // When two deals are in each other's way. Holdbacks only keep other buyers from showing the drama,
-// so two of them never conflict. Nor does one conflict with a deal that waits it out, which names
-// the holdback's deal by its id. So wherever `id` comes before a window, it's that window's.
-import ./deal { Window, Windows }
+// so two of them never conflict. Nor does one conflict with a deal that waits it out.
+import ./deal { Entry, Window, Windows }
 import ./rights { Outlet }
 import ./terms { Holdback }
 
@@ -18,10 +17,11 @@ pub spec fn may_forbid(window: Window, outlet: Outlet, day: Int) -> Bool {
   }
 }
 
-// Whether `window` might forbid that showing, and `other` might allow it. A buyer's own holdback
+// Whether `holder` might forbid that showing, and `other` might allow it. A buyer's own holdback
 // doesn't bind it, but its own exclusive period does. A holdback that's waited out contests
 // nothing.
-pub spec fn contests(id: Str, window: Window, other: Window, outlet: Outlet, day: Int) -> Bool {
+pub spec fn contests(holder: Entry, other: Window, outlet: Outlet, day: Int) -> Bool {
+  Entry { id, window } = holder
   is_held = window.deal.terms.buyer != other.deal.terms.buyer
     and any holdback in window.deal.terms.holdbacks {
       holdback.rights.covers(outlet)
@@ -47,68 +47,68 @@ fn holdback_reaches(window: Window, holdback: Holdback, other: Window) -> Bool {
     and holdback.rights.overlaps(other.deal.terms.rights)
 }
 
-fn holdback_blocks(id: Str, window: Window, other: Window) -> Bool {
+fn holdback_blocks(holder: Entry, other: Window) -> Bool {
+  Entry { id, window } = holder
   window.deal.terms.holdbacks.any(holdback => {
     holdback_reaches(window, holdback, other) and not other.deal.terms.start.waits_out(id, holdback)
   }) and are_different_buyers(window, other)
 }
 
-// Whether `window` has a holdback that binds `other` and overlaps its widest period, but that it
+// Whether `holder` has a holdback that binds `other` and overlaps its widest period, but that it
 // waits out.
-pub fn is_waited_out(id: Str, window: Window, other: Window) -> Bool {
+pub fn is_waited_out(holder: Entry, other: Window) -> Bool {
+  Entry { id, window } = holder
   window.deal.terms.holdbacks.any(holdback => {
     other.deal.terms.start.waits_out(id, holdback) and holdback_reaches(window, holdback, other)
   }) and are_different_buyers(window, other)
 }
 
-// Whether `window` might forbid a showing that `other` might allow.
-pub fn blocks(id: Str, window: Window, other: Window) -> Bool {
+// Whether `holder` might forbid a showing that `other` might allow.
+pub fn blocks(holder: Entry, other: Window) -> Bool {
   claim every outlet: Outlet, day: Int {
-    if contests(id, window, other, outlet, day) { result }
+    if contests(holder, other, outlet, day) { result }
   }
 
-  exclusive_blocks(window, other) or holdback_blocks(id, window, other)
+  exclusive_blocks(holder.window, other) or holdback_blocks(holder, other)
 }
 
 // Two deals are never called in conflict without a day and an outlet to show for it.
-pub proof fn blocks_have_cause(id: Str, window: Window, other: Window) {
-  claim if blocks(id, window, other) {
-    any outlet: Outlet, day: Int { contests(id, window, other, outlet, day) }
+pub proof fn blocks_have_cause(holder: Entry, other: Window) {
+  claim if blocks(holder, other) {
+    any outlet: Outlet, day: Int { contests(holder, other, outlet, day) }
   }
 }
 
 pub type Conflict = exclusive | their_holdback | own_holdback | waited_out
 
 // Returns the first reason why `own` and `theirs` can't both be sold.
-pub fn conflict(own_id: Str, own: Window, their_id: Str, theirs: Window) -> Conflict? {
-  claim (result is not none) == (blocks(own_id, own, theirs) or blocks(their_id, theirs, own))
+pub fn conflict(own: Entry, theirs: Entry) -> Conflict? {
+  claim (result is not none) == (blocks(own, theirs.window) or blocks(theirs, own.window))
 
-  if exclusive_blocks(theirs, own) { return :exclusive }
-  if holdback_blocks(their_id, theirs, own) { return :their_holdback }
-  if holdback_blocks(own_id, own, theirs) { return :own_holdback }
+  if exclusive_blocks(theirs.window, own.window) { return :exclusive }
+  if holdback_blocks(theirs, own.window) { return :their_holdback }
+  if holdback_blocks(own, theirs.window) { return :own_holdback }
   none
 }
 
 // The same, but two deals are also listed if they only overlap where one waits the other out.
-pub fn listed_conflict(own_id: Str, own: Window, their_id: Str, theirs: Window) -> Conflict? {
-  if conflict(own_id, own, their_id, theirs) is some(reason) { return reason }
-  if is_waited_out(own_id, own, theirs) or is_waited_out(their_id, theirs, own) {
-    return :waited_out
-  }
+pub fn listed_conflict(own: Entry, theirs: Entry) -> Conflict? {
+  if conflict(own, theirs) is some(reason) { return reason }
+  if is_waited_out(own, theirs.window) or is_waited_out(theirs, own.window) { return :waited_out }
 
   none
 }
 
-// Whether `window`, as the deal with this id, conflicts with no other that's been sold.
-pub fn is_clear(id: Str, window: Window, windows: Windows) -> Bool {
+// Whether this deal conflicts with no other that's been sold.
+pub fn is_clear(own: Entry, windows: Windows) -> Bool {
   claim result == every other_id, other in windows {
-    if other_id != id and other.deal.is_sold() {
-      not blocks(id, window, other) and not blocks(other_id, other, window)
+    if other_id != own.id and other.deal.is_sold() {
+      not blocks(own, other) and not blocks(Entry(other_id, other), own.window)
     }
   }
 
   windows.all((other_id, other) => {
-    not other.deal.is_sold() or conflict(id, window, other_id, other) is none or other_id == id
+    not other.deal.is_sold() or conflict(own, Entry(other_id, other)) is none or other_id == own.id
   })
 }
 
@@ -116,7 +116,7 @@ pub fn is_clear(id: Str, window: Window, windows: Windows) -> Bool {
 pub spec fn is_conflict_free(windows: Windows) -> Bool {
   every id, window in windows {
     window.deal.status is not :approved or every other_id, other in windows {
-      other.deal.status is not :approved or not blocks(id, window, other) or id == other_id
+      other.deal.status is not :approved or not blocks(Entry(id, window), other) or id == other_id
     }
   }
 }

@@ -27,3 +27,11 @@ pub data Window { deal: Deal, dates: Dates, depth: Size }
 
 // One drama's deals, by id.
 pub type Windows = Map<Text, Window>
+
+// A window, with the id of its deal. That's how another deal's start would name it.
+pub data Entry { id: Str, window: read Window }
+
+pub fn Entry.new(id: Str, window: Window) -> Entry { Entry { id, window } }
+
+// One deal's window before a change, and after it.
+pub data Versions { id: Str, was: read Window, now: read Window }

@@ -1,7 +1,7 @@
 // What becomes of sold deals when an airing moves them after all.
 import ./chains { is_chained }
 import ./conflicts { blocks, contests, is_conflict_free }
-import ./deal { Deal, Status, Window, Windows }
+import ./deal { Deal, Entry, Status, Versions, Window, Windows }
 import ./narrowing
 import ./overlaps { gains_overlap }
 import ./rights { Outlet }
@@ -37,8 +37,8 @@ pub spec fn disputes_every_push(before: Windows, after: Windows) -> Bool {
           if a != b
               and old_first.deal.is_sold()
               and old_second.deal.is_sold()
-              and contests(a, first, second, outlet, day)
-              and not contests(a, old_first, old_second, outlet, day) {
+              and contests(Entry(a, first), second, outlet, day)
+              and not contests(Entry(a, old_first), old_second, outlet, day) {
             is_disputed_if_wider(first, old_first) and is_disputed_if_wider(second, old_second)
           }
         }
@@ -52,7 +52,7 @@ pub spec fn disputes_have_cause(before: Windows, after: Windows) -> Bool {
     before.get(id)?.deal.status == now.deal.status or any other_id, other in after {
       other_id != id
         and other.deal.is_sold()
-        and (blocks(id, now, other) or blocks(other_id, other, now))
+        and (blocks(Entry(id, now), other) or blocks(Entry(other_id, other), now))
     }
   }
 }
@@ -76,7 +76,7 @@ pub fn with_disputes(before: Windows, after: Windows) -> Windows {
         first.deal.status is not :approved
           or second.deal.status is not :approved
           or a == b
-          or not blocks(a, first, second)
+          or not blocks(Entry(a, first), second)
       }
     } by {
       others_stay_apart(before, after, a, b, first, second)
@@ -109,11 +109,14 @@ proof fn others_stay_apart(
   claim if a != b
       and after[a].deal.status is :approved
       and after[b].deal.status is :approved
-      and blocks(a, first, second) {
+      and blocks(Entry(a, first), second) {
     is_pushed(a, before, after) or is_pushed(b, before, after)
   }
 
-  narrowing.conflicts_narrow(a, after[a], after[b], before[a], before[b])
+  narrowing.conflicts_narrow(
+    Versions { id: a, was: before[a], now: after[a] },
+    Versions { id: b, was: before[b], now: after[b] },
+  )
 }
 
 proof fn every_push_is_disputed(before: Windows, after: Windows, marked: Windows) {
@@ -130,8 +133,8 @@ proof fn every_push_is_disputed(before: Windows, after: Windows, marked: Windows
   prove every a, _ in before {
     every b, _ in before {
       every outlet: Outlet, day: Int {
-        contests(a, marked[a], marked[b], outlet, day)
-          == contests(a, after[a], after[b], outlet, day)
+        contests(Entry(a, marked[a]), marked[b], outlet, day)
+          == contests(Entry(a, after[a]), after[b], outlet, day)
       }
     }
   }
@@ -150,6 +153,8 @@ proof fn every_dispute_has_cause(before: Windows, after: Windows, marked: Window
 
   // The prover needs this to be quick.
   prove every a, first in after {
-    every b, second in after { blocks(a, marked[a], marked[b]) == blocks(a, first, second) }
+    every b, second in after {
+      blocks(Entry(a, marked[a]), marked[b]) == blocks(Entry(a, first), second)
+    }
   }
 }

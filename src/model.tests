@@ -6,6 +6,7 @@ import random
 import ./availability { availability, Question }
 import ./conflicts { Conflict, listed_conflict }
 import ./dates { Day, Period }
+import ./deal { Entry }
 import ./named_terms { NamedTerms }
 import ./rights { Medium, NamedRights, Rights }
 import ./samples { after, on }
@@ -414,7 +415,7 @@ fn expect_agreement(schedule: Schedule, model: Model) {
     expect window.deal.revision == contract.revision
     for other_id, other in schedule.windows {
       if other_id == id { continue }
-      expect listed_conflict(id, window, other_id, other)
+      expect listed_conflict(Entry(id, window), Entry(other_id, other))
         == reason_listed(model, reach, id, other_id)
     }
 

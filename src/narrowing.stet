@@ -2,7 +2,7 @@
 import ./chains { is_chained }
 import ./conflicts { blocks }
 import ./dates { Day, Range }
-import ./deal { Window, Windows }
+import ./deal { Entry, Versions, Window, Windows }
 import ./status { has_to_wait }
 
 pub spec fn is_in_range(recorded: Day?, was_recorded: Day?, range: Range) -> Bool {
@@ -36,9 +36,11 @@ pub spec fn is_narrower(now: Window, was: Window) -> Bool {
 }
 
 // Narrowing never brings two deals into conflict.
-pub proof fn conflicts_narrow(id: Str, a: Window, b: Window, old_a: Window, old_b: Window) {
-  claim if is_narrower(a, old_a) and is_narrower(b, old_b) and blocks(id, a, b) {
-    blocks(id, old_a, old_b)
+pub proof fn conflicts_narrow(holder: Versions, other: Versions) {
+  claim if is_narrower(holder.now, holder.was)
+      and is_narrower(other.now, other.was)
+      and blocks(Entry(holder.id, holder.now), other.now) {
+    blocks(Entry(holder.id, holder.was), other.was)
   }
 }
 
@@ -50,7 +52,7 @@ pub proof fn everything_narrows(before: Windows, after: Windows) {
 
   claim every a, old_a in before {
     every b, old_b in before {
-      if blocks(a, after[a], after[b]) { blocks(a, old_a, old_b) }
+      if blocks(Entry(a, after[a]), after[b]) { blocks(Entry(a, old_a), old_b) }
     }
   }
 }

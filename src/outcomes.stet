@@ -5,7 +5,7 @@ import ./availability { availability, is_among, Question }
 import ./chains { is_chained }
 import ./conflicts { blocks, contests, may_forbid, may_show }
 import ./dates { Dates, Day }
-import ./deal { Deal, Windows }
+import ./deal { Deal, Entry, Windows }
 import ./rights { Outlet }
 import ./schedule { Schedule }
 import ./status { shown_status }
@@ -159,7 +159,7 @@ proof fn only_contested_days_are_held_back(
   require is_licensed(windows[b].deal, outcome[b], outlet, day)
   claim if is_held_back(windows[a].deal, outcome[a], outlet, day)
       and windows[a].deal.terms.buyer != windows[b].deal.terms.buyer {
-    contests(a, windows[a], windows[b], outlet, day)
+    contests(Entry(a, windows[a]), windows[b], outlet, day)
   }
 
   real_dates_are_in_range(windows, outcome, a)

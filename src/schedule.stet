@@ -7,7 +7,7 @@ import ./clearing { follows, is_stale, kept_deals }
 import ./conflicts { is_clear, is_conflict_free }
 import ./datable { is_plan_for }
 import ./dates { Aired, Day }
-import ./deal { Deal, Window, Windows }
+import ./deal { Deal, Entry, Window, Windows }
 import ./disputes { disputes_every_push, disputes_have_cause, with_disputes }
 import ./narrowing
 import ./overlaps { has_new_overlap, is_harmless, keeps_others_out }
@@ -115,7 +115,7 @@ fn Schedule.check_approval(self, id: Str, revision: Int) {
   window = @window(id)
   if window.deal.revision != revision { fail Refusal.stale_revision }
   if not is_trigger_sold(window.deal.terms, @windows) { fail Refusal.trigger_not_sold }
-  if not is_clear(id, window, @windows) { fail Refusal.conflict }
+  if not is_clear(Entry(id, window), @windows) { fail Refusal.conflict }
 }
 
 pub fn Schedule.confirm(edit self, id: Str, revision: Int) {
@@ -123,7 +123,7 @@ pub fn Schedule.confirm(edit self, id: Str, revision: Int) {
     == (old @windows.get(id) is some(window)
       and window.deal.revision == revision
       and is_trigger_sold(window.deal.terms, old @windows)
-      and is_clear(id, window, old @windows)
+      and is_clear(Entry(id, window), old @windows)
       and not has_to_wait(window, old @windows))
   claim if succeeds { shown_status(@windows[id], @windows) is :confirmed }
   claim if succeeds and old @windows.get(id) is some(was) {
@@ -146,7 +146,7 @@ pub fn Schedule.secure(edit self, id: Str, revision: Int) {
     == (old @windows.get(id) is some(window)
       and window.deal.revision == revision
       and is_trigger_sold(window.deal.terms, old @windows)
-      and is_clear(id, window, old @windows))
+      and is_clear(Entry(id, window), old @windows))
   claim if succeeds and old @windows.get(id) is some(was) {
     identical(@windows.get(id), Window { ..was, deal: Deal { ..was.deal, status: :approved } })
   }

@@ -2,7 +2,7 @@
 // and those of the deal before it, so it's worked out when it's needed, and no change can leave it
 // stale.
 import ./conflicts { is_waited_out }
-import ./deal { Window, Windows }
+import ./deal { Entry, Window, Windows }
 
 pub type ShownStatus = reserved | confirmed | secured | disputed
 
@@ -10,7 +10,7 @@ pub type ShownStatus = reserved | confirmed | secured | disputed
 pub fn has_to_wait(window: Window, windows: Windows) -> Bool {
   window.deal.terms.start is :after(trigger)
     and windows.get(trigger.deal) is some(earlier)
-    and is_waited_out(trigger.deal, earlier, window)
+    and is_waited_out(Entry(trigger.deal, earlier), window)
 }
 
 pub fn shown_status(window: Window, windows: Windows) -> ShownStatus {

@@ -3,7 +3,7 @@ import json { Json }
 import time { Date }
 import ./conflicts { Conflict, listed_conflict }
 import ./dates { Day, Period, Range }
-import ./deal { Window, Windows }
+import ./deal { Entry, Window, Windows }
 import ./named_terms { ShownTerms }
 import ./schedule { Schedule }
 import ./status { shown_status, ShownStatus }
@@ -76,7 +76,7 @@ pub fn full_view(schedule: Schedule, id: Str) -> DealView {
       deal: other_id,
       buyer: other.deal.terms.buyer,
       status: shown_status(other, schedule.windows),
-      reason: try listed_conflict(id, window, other_id, other),
+      reason: try listed_conflict(Entry(id, window), Entry(other_id, other)),
     }
   })
 
