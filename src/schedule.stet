@@ -1,4 +1,6 @@
 // One drama's deals, and every change that can be made to them.
+part schedule_specs, schedule_proofs
+
 import time { DayNumber }
 import server/store
 import ./access { is_agents_own_change }
@@ -54,30 +56,10 @@ pub type Schedule { pub readonly windows: Windows }
 
 pub Schedule is store.Row
 
-spec fn keeps_sales(before: Windows, after: Windows) -> Bool {
-  every id, was in before {
-    if was.deal.status is not :reserved {
-      after.get(id) is some(now)
-        and now.deal.status is not :reserved
-        and identical(now.deal.terms, was.deal.terms)
-    }
-  }
-}
-
 pub fn Schedule.new() -> Schedule { Schedule { windows: Map() } }
 
 pub fn Schedule.window(self, id: Str) -> read Window {
   @windows.get(id) else fail Refusal.no_such_deal
-}
-
-spec fn new_deal(terms: Terms, agent: Text) -> Deal {
-  Deal {
-    terms,
-    agent,
-    status: :reserved,
-    revision: 1,
-    aired: Aired { premiere: none, finale: none },
-  }
 }
 
 // A reservation may overlap other deals. That's only settled when it's approved.
@@ -166,19 +148,6 @@ fn Schedule.deals(self) -> Map<Text, Deal> {
   var deals = Map<Text, Deal>()
   for id, window in @windows { deals[id] = window.deal }
   deals
-}
-
-// Whether `plan` has the same deals with dates that follow from them, but one has these terms.
-spec fn is_amended(before: Windows, plan: Windows, id: Text, terms: Terms) -> Bool {
-  is_chained(plan)
-    and before.has(id)
-    and (every key, _ in plan { before.has(key) })
-    and every key, was in before {
-      plan.get(key) is some(now)
-        and identical(now.deal.terms, if key == id { terms } else { was.deal.terms })
-        and now.deal.status == was.deal.status
-        and now.deal.aired == was.deal.aired
-    }
 }
 
 // Replaces a deal's terms, which moves the deals that follow it too. A deal that's been sold stays
@@ -276,35 +245,6 @@ pub fn Schedule.amend(edit self, id: Str, revision: Int, terms: Terms, says_sold
   @windows = windows
 }
 
-proof fn triggers_stay_sold(schedule: Schedule, after: Windows, id: Text) {
-  require every key: Text {
-    after.get(key)?.deal.status == schedule.windows.get(key)?.deal.status
-  }
-
-  require every key, now in after {
-    key == id or identical(now.deal.terms, schedule.windows[key].deal.terms)
-  }
-
-  claim every key, now in after {
-    if key != id and now.deal.is_sold() { is_trigger_sold(now.deal.terms, after) }
-  }
-}
-
-// A sold deal only follows other sold deals, so nothing else can move it.
-proof fn sold_dates_stay(schedule: Schedule, after: Windows, id: Text) {
-  require is_chained(after), schedule.windows.get(id) is some(window) and window.deal.is_sold()
-  require every key, was in schedule.windows {
-    if was.deal.is_sold() { identical(after.get(key)?.deal, was.deal) }
-  }
-
-  decreases schedule.windows[id].depth
-  claim after[id].dates == schedule.windows[id].dates
-
-  if schedule.windows[id].deal.terms.start is :after(trigger) {
-    sold_dates_stay(schedule, after, trigger.deal)
-  }
-}
-
 pub fn Schedule.cancel(edit self, id: Str, says_sold: Bool = false) {
   claim says_sold or keeps_sales(old @windows, @windows)
   claim if old @windows.get(id) is some(was)
@@ -355,60 +295,6 @@ pub fn Schedule.clear_stale(edit self, before: DayNumber, today: DayNumber) {
   if before > today { fail Refusal.not_yet_stale }
   kept = kept_deals(@windows, before)
   @windows.retain((id, _) => kept.has(id))
-}
-
-// Whether this airing has that day, and nothing else about any deal has changed but its status.
-spec fn only_sets_airing(
-  before: Windows,
-  after: Windows,
-  id: Text,
-  airing: Airing,
-  day: Day?,
-) -> Bool {
-  before.has(id) and (every key, _ in after { before.has(key) }) and every key, was in before {
-    aired = Aired {
-      premiere: if key == id and airing is :premiere { day } else { was.deal.aired.premiere },
-      finale: if key == id and airing is :finale { day } else { was.deal.aired.finale },
-    }
-
-    after.get(key) is some(now)
-      and identical(now.deal, Deal { ..was.deal, aired, status: now.deal.status })
-  }
-}
-
-// Whether the deal is sold, and this would leave its finale with a premiere on or before its day.
-spec fn may_air(deal: Deal, airing: Airing, day: Day?) -> Bool {
-  premiere = if airing is :premiere { day } else { deal.aired.premiere }
-  finale = if airing is :finale { day } else { deal.aired.finale }
-  deal.status is not :reserved
-    and if finale is some(last) { premiere is some(first) and first <= last }
-}
-
-spec fn is_agreed(window: Window, airing: Airing, day: Day) -> Bool {
-  range = if airing is :premiere { window.dates.premiere } else { window.dates.finale }
-  range.earliest <= day <= range.latest
-}
-
-// Whether each deal has the status that it was shown with, or has gone from secured to confirmed.
-spec fn loses_no_status(before: Windows, after: Windows) -> Bool {
-  every id, was in before {
-    after.get(id) is some(now)
-      and (shown_status(now, after) == shown_status(was, before)
-        or shown_status(now, after) is :confirmed and shown_status(was, before) is :secured)
-  }
-}
-
-proof fn narrowing_loses_no_status(before: Windows, after: Windows) {
-  require every id, _ in after { before.has(id) }
-  require every id, was in before {
-    after.get(id) is some(now)
-      and narrowing.is_narrower(now, was)
-      and now.deal.status == was.deal.status
-  }
-
-  claim loses_no_status(before, after)
-
-  narrowing.waiting_narrows(before, after)
 }
 
 // Returns the windows as they'd be with this day for the airing.

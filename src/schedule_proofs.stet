@@ -1,0 +1,44 @@
+// The lemmas that Schedule's claims need.
+part of schedule
+
+proof fn triggers_stay_sold(schedule: Schedule, after: Windows, id: Text) {
+  require every key: Text {
+    after.get(key)?.deal.status == schedule.windows.get(key)?.deal.status
+  }
+
+  require every key, now in after {
+    key == id or identical(now.deal.terms, schedule.windows[key].deal.terms)
+  }
+
+  claim every key, now in after {
+    if key != id and now.deal.is_sold() { is_trigger_sold(now.deal.terms, after) }
+  }
+}
+
+// A sold deal only follows other sold deals, so nothing else can move it.
+proof fn sold_dates_stay(schedule: Schedule, after: Windows, id: Text) {
+  require is_chained(after), schedule.windows.get(id) is some(window) and window.deal.is_sold()
+  require every key, was in schedule.windows {
+    if was.deal.is_sold() { identical(after.get(key)?.deal, was.deal) }
+  }
+
+  decreases schedule.windows[id].depth
+  claim after[id].dates == schedule.windows[id].dates
+
+  if schedule.windows[id].deal.terms.start is :after(trigger) {
+    sold_dates_stay(schedule, after, trigger.deal)
+  }
+}
+
+proof fn narrowing_loses_no_status(before: Windows, after: Windows) {
+  require every id, _ in after { before.has(id) }
+  require every id, was in before {
+    after.get(id) is some(now)
+      and narrowing.is_narrower(now, was)
+      and now.deal.status == was.deal.status
+  }
+
+  claim loses_no_status(before, after)
+
+  narrowing.waiting_narrows(before, after)
+}
