@@ -24,7 +24,7 @@ pub spec fn is_part_of(windows: Windows, deals: Map<Text, Deal>) -> Bool {
     and every id, window in windows { deals.get(id) is some(deal) and identical(window.deal, deal) }
 }
 
-pub proof fn stays_within_plan(deals: Map<Text, Deal>, plan: Windows, windows: Windows, id: Text) {
+proof fn stays_within_plan(deals: Map<Text, Deal>, plan: Windows, windows: Windows, id: Text) {
   require is_plan_for(plan, deals), is_part_of(windows, deals), windows.has(id)
   decreases windows[id].depth
   claim windows[id].dates.is_within(plan[id].dates)

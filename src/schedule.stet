@@ -150,6 +150,30 @@ fn Schedule.deals(self) -> Map<Text, Deal> {
   deals
 }
 
+// Returns the windows as they'd be with these terms for the deal, as its next revision.
+fn Schedule.with_terms(self, id: Str, terms: Terms) -> Windows {
+  claim if succeeds {
+    is_chained(result) and only_sets_terms(@windows, result, id, terms)
+  }
+
+  claim every plan: Windows {
+    if is_amended(@windows, plan, id, terms) { succeeds }
+  }
+
+  deal = @window(id).deal
+  if terms.start is :after(trigger) and not @windows.has(trigger.deal) {
+    fail Refusal.no_such_trigger
+  }
+
+  var deals = @deals()
+  deals[id] = Deal { ..deal, terms, revision: deal.revision + 1 }
+  prove every plan: Windows {
+    if is_amended(@windows, plan, id, terms) { is_plan_for(plan, deals) }
+  }
+
+  chains.place_all(deals)
+}
+
 // Replaces a deal's terms, which moves the deals that follow it too. A deal that's been sold stays
 // sold, so this is refused if that would put any sold deal in another's way, or further into it.
 //
@@ -165,27 +189,10 @@ pub fn Schedule.amend(edit self, id: Str, revision: Int, terms: Terms, says_sold
     if was.deal.status is not :reserved and not says_sold { fails Refusal.is_sold }
   }
 
-  claim if succeeds {
-    old @windows.get(id) is some(was) and identical(@windows.get(id)?.deal, Deal {
-      ..was.deal,
-      terms,
-      revision: was.deal.revision + 1,
-    })
-  }
-
+  claim if succeeds { only_sets_terms(old @windows, @windows, id, terms) }
   claim if fails { identical(self, old self) }
-  claim every other: Text {
-    other == id or identical(@windows.get(other)?.deal, old @windows.get(other)?.deal)
-  }
 
-  // Amending a reservation never moves a sold deal.
-  claim if old @windows.get(id)?.deal.status == :reserved {
-    every key, was in old @windows {
-      if was.deal.is_sold() { @windows[key].dates == was.dates }
-    }
-  }
-
-  // So it's a change that the reservation's agent may make.
+  // Amending a reservation is a change that its agent may make, so it never moves a sold deal.
   claim if old @windows.get(id) is some(was) and was.deal.status is :reserved {
     is_agents_own_change(was.deal.agent, old @windows, @windows)
   }
@@ -210,37 +217,10 @@ pub fn Schedule.amend(edit self, id: Str, revision: Int, terms: Terms, says_sold
   deal = @window(id).deal
   if deal.revision != revision { fail Refusal.stale_revision }
   if deal.is_sold() and not says_sold { fail Refusal.is_sold }
-  if terms.start is :after(trigger) and not @windows.has(trigger.deal) {
-    fail Refusal.no_such_trigger
-  }
 
-  var deals = @deals()
-  deals[id] = Deal { ..deal, terms, revision: deal.revision + 1 }
-  prove every plan: Windows {
-    if is_amended(@windows, plan, id, terms) { is_plan_for(plan, deals) }
-  }
-
-  windows = chains.place_all(deals)
-  prove every plan: Windows {
-    if is_amended(@windows, plan, id, terms) and is_harmless(@windows, plan) {
-      is_harmless(@windows, windows)
-    }
-  } by {
-    prove every key, now in windows { now.dates.is_within(plan[key].dates) } by {
-      datable.stays_within_plan(deals, plan, windows, key)
-    }
-
-    overlaps.narrower_is_harmless(@windows, plan, windows)
-  }
-
+  windows = @with_terms(id, terms)
+  proof after_amending(self, windows, id, terms)
   if deal.is_sold() and not is_trigger_sold(terms, windows) { fail Refusal.trigger_not_sold }
-  proof triggers_stay_sold(self, windows, id)
-  prove every key, was in @windows {
-    if not deal.is_sold() and was.deal.is_sold() { windows[key].dates == was.dates }
-  } by {
-    sold_dates_stay(self, windows, key)
-  }
-
   if has_new_overlap(id, @windows, windows) { fail Refusal.conflict }
   @windows = windows
 }

@@ -22,6 +22,16 @@ spec fn new_deal(terms: Terms, agent: Text) -> Deal {
   }
 }
 
+// Whether this deal has those terms as its next revision, and nothing else about any deal has
+// changed but its dates.
+spec fn only_sets_terms(before: Windows, after: Windows, id: Text, terms: Terms) -> Bool {
+  before.get(id) is some(was)
+    and identical(after.get(id)?.deal, Deal { ..was.deal, terms, revision: was.deal.revision + 1 })
+    and every other: Text {
+      other == id or identical(after.get(other)?.deal, before.get(other)?.deal)
+    }
+}
+
 // Whether `plan` has the same deals with dates that follow from them, but one has these terms.
 spec fn is_amended(before: Windows, plan: Windows, id: Text, terms: Terms) -> Bool {
   is_chained(plan)
