@@ -42,10 +42,19 @@ pub spec fn is_chained(windows: Windows) -> Bool {
   every _, window in windows { follows_contract(window, windows) }
 }
 
+pub spec fn follows(window: Window, id: Text) -> Bool {
+  window.deal.terms.start is :after(trigger) and trigger.deal == id
+}
+
 // Whether the deal starts after one that isn't in `windows`.
 pub spec fn lacks_trigger(deal: Deal, windows: Windows) -> Bool {
   deal.terms.start is :after(trigger) and not windows.has(trigger.deal)
 }
+
+// The calendar that README.md promises, in days from 1970. These repeat the bounds of `Day` on
+// purpose, since a claim that used those would hold whatever they were changed to.
+const first_day = -25_567   // 1900-01-01
+const last_day = 2_567_654  // 8999-12-31
 
 // Whether none of the deal's dates would be outside the calendar, as far as they're known yet.
 pub spec fn fits_calendar(deal: Deal, windows: Windows) -> Bool {
@@ -58,7 +67,7 @@ pub spec fn fits_calendar(deal: Deal, windows: Windows) -> Bool {
 
   premiere = if aired.premiere is some(day) { Int(day) } else { start + terms.premiere.max_days }
   finale = if aired.finale is some(day) { Int(day) } else { premiere + terms.finale.max_days }
-  start >= -25_567 and finale <= 2_567_654 and start + terms.days - 1 <= 2_567_654
+  start >= first_day and finale <= last_day and start + terms.days - 1 <= last_day
 }
 
 // Returns none if the deal starts after one that isn't in `windows`.

@@ -1,13 +1,9 @@
 // Which deals stay when a drama's stale reservations are cleared.
-import ./chains { is_chained }
+import ./chains { follows, is_chained }
 import ./deal { Window, Windows }
 
 pub spec fn is_stale(window: Window, before: Int) -> Bool {
   window.deal.status is :reserved and window.dates.start.latest < before
-}
-
-pub spec fn follows(window: Window, id: Text) -> Bool {
-  window.deal.terms.start is :after(trigger) and trigger.deal == id
 }
 
 // Whether the deal isn't stale, or one in `kept` follows it.

@@ -4,8 +4,8 @@ part schedule_specs, schedule_proofs
 import time { DayNumber }
 import server/store
 import ./access { is_agents_own_change }
-import ./chains { follows_contract, is_chained }
-import ./clearing { follows, is_stale, kept_deals }
+import ./chains { follows, follows_contract, is_chained }
+import ./clearing { is_stale, kept_deals }
 import ./conflicts { is_clear, is_conflict_free }
 import ./datable { is_plan_for }
 import ./dates { Aired, Day }
@@ -72,7 +72,7 @@ pub fn Schedule.reserve(edit self, id: Str, terms: Terms, agent: Str) {
 
   // It's only refused if the drama is full, or if no dates in the calendar follow from the terms.
   claim succeeds
-    == (old @windows.size < 1000 and any window: Window {
+    == (old @windows.size < promised_deals and any window: Window {
       identical(window.deal, new_deal(terms, agent)) and follows_contract(window, old @windows)
     })
 
@@ -237,9 +237,7 @@ pub fn Schedule.cancel(edit self, id: Str, says_sold: Bool = false) {
     == (old @windows.get(id) is some(window)
       and (window.deal.status is :reserved or says_sold)
       and window.deal.aired == Aired { premiere: none, finale: none }
-      and every _, other in old @windows {
-        if other.deal.terms.start is :after(trigger) { trigger.deal != id }
-      })
+      and every _, other in old @windows { not follows(other, id) })
 
   claim if succeeds { not @windows.has(id) }
   claim if fails { identical(self, old self) }

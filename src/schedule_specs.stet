@@ -2,6 +2,10 @@
 // one slip can't change both.
 part of schedule
 
+// README.md promises room for this many deals. A claim that used `max_deals` would hold whatever
+// that was changed to.
+const promised_deals = 1000
+
 spec fn keeps_sales(before: Windows, after: Windows) -> Bool {
   every id, was in before {
     if was.deal.status is not :reserved {
