@@ -1,5 +1,4 @@
 // The routes for a drama's deals.
-import error
 import format
 import json { Json }
 import time { Date }
@@ -69,8 +68,7 @@ fn amend(
     sent.terms.value.holdbacks is some(listed) and terms.holdbacks.size == listed.size
   }
 
-  _ = error.check_field("holdbacks", sent.terms.value.holdbacks, "is needed")
-  terms = sent.terms.value.to_terms()
+  terms = sent.terms.value.to_amended_terms()
   database.write(request, caller, (state, tx) => state.edit_schedule(drama, schedule => {
     if not may_change(tx.user_id, tx.role, schedule.window(id).deal) { fail Refusal.not_allowed }
     schedule.amend(id, sent.revision, terms, says_sold: query.sold)

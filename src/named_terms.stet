@@ -16,7 +16,7 @@ pub data NamedTerms {
   days: Days,
   premiere: Leeway,
   finale: Leeway,
-  holdbacks: NamedHoldbacks?,  // Only a new reservation may leave these out.
+  holdbacks: NamedHoldbacks?,  // none if they were left out, which isn't the same as an empty list
 } where premiere.max_days + finale.max_days < days, "the latest finale must be inside the period"
 
 pub NamedTerms is Json { null_is_none = false }
@@ -32,31 +32,50 @@ pub fn NamedTerms.of(terms: Terms) -> NamedTerms {
   NamedTerms { buyer, rights: rights.named(), start, days, premiere, finale, holdbacks }
 }
 
+spec fn has_none_backward(sent: NamedTerms, listed: [NamedHoldback]) -> Bool {
+  every each in listed {
+    can_last_a_day(each.from, each.until, sent.days, sent.premiere, sent.finale)
+  }
+}
+
+// The schedule has to get all that was sent, since it can't protect a holdback that it never saw.
+spec fn is_as_sent(terms: Terms, sent: NamedTerms, listed: [NamedHoldback]) -> Bool {
+  terms.buyer == sent.buyer
+    and terms.rights.are_named(sent.rights)
+    and terms.start == sent.start
+    and terms.days == sent.days
+    and terms.premiere == sent.premiere
+    and terms.finale == sent.finale
+    and terms.holdbacks.size == listed.size
+    and every at, each in listed {
+      terms.holdbacks[at].rights.are_named(each.rights)
+        and terms.holdbacks[at].from == each.from
+        and terms.holdbacks[at].until == each.until
+    }
+}
+
+// A new deal has no holdbacks to lose, so it may leave them out.
+pub fn NamedTerms.to_terms(self) -> Terms {
+  claim succeeds == has_none_backward(self, @holdbacks else [])
+  claim if succeeds { is_as_sent(result, self, @holdbacks else []) }
+
+  @to_terms_with(@holdbacks else [])
+}
+
+// Terms that replace a deal's have to list their holdbacks, even if there are none.
+pub fn NamedTerms.to_amended_terms(self) -> Terms {
+  claim succeeds == (@holdbacks is some(listed) and has_none_backward(self, listed))
+  claim if succeeds {
+    @holdbacks is some(listed) and is_as_sent(result, self, listed)
+  }
+
+  @to_terms_with(error.check_field("holdbacks", @holdbacks, "is needed"))
+}
+
 // A holdback that's written backward would protect nothing, and nobody would notice. That's refused
 // here, and not by a `where`, since an earlier release saved some that still have to be shown.
-pub fn NamedTerms.to_terms(self) -> Terms {
-  claim succeeds == every each in (@holdbacks else []) {
-    can_last_a_day(each.from, each.until, @days, @premiere, @finale)
-  }
-
-  // The schedule gets all that was sent, since it can't protect a holdback that it never saw.
-  claim if succeeds {
-    result.buyer == @buyer
-      and result.rights.are_named(@rights)
-      and result.start == @start
-      and result.days == @days
-      and result.premiere == @premiere
-      and result.finale == @finale
-      and result.holdbacks.size == (@holdbacks else []).size
-      and every at, sent in (@holdbacks else []) {
-        result.holdbacks[at].rights.are_named(sent.rights)
-          and result.holdbacks[at].from == sent.from
-          and result.holdbacks[at].until == sent.until
-      }
-  }
-
+fn NamedTerms.to_terms_with(self, named: NamedHoldbacks) -> Terms {
   NamedTerms { buyer, rights, start, days, premiere, finale, .. } = self
-  named = @holdbacks else []
   if not named.all(each => can_last_a_day(each.from, each.until, days, premiere, finale)) {
     fail error.bad_request("a holdback can't end before it begins")
   }
