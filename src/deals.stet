@@ -6,17 +6,27 @@ import server/http { Created, Reply, Request, Response, SignedIn, Staff }
 import server/verbs { Verbs }
 import ./access { may_change }
 import ./named_terms { NamedTerms }
+import ./queries { KnownNames, names_in }
 import ./refusal { Refusal }
 import ./schedule { Schedule }
 import ./state { database }
 import ./views { canceled_view, deal_view, DealView, full_view }
 
+const amend_route = "PUT /dramas/:drama/deals/:id"
+const cancel_route = "DELETE /dramas/:drama/deals/:id"
+
+// Whether the sender of an amendment or a cancellation knows that the deal is sold.
+data SoldFlag is http.Query { sold: Bool = false }
+
+pub const write_parameters: KnownNames =
+  Map.of_pairs([(amend_route, names_in<SoldFlag>()), (cancel_route, names_in<SoldFlag>())])
+
 pub fn add_routes(edit router: http.Router<Text>) {
   router.read("GET /dramas/:drama/deals", list)
   router.write("POST /dramas/:drama/deals", reserve)
   router.read("GET /dramas/:drama/deals/:id", show)
-  router.write("PUT /dramas/:drama/deals/:id", amend)
-  router.write("DELETE /dramas/:drama/deals/:id", cancel)
+  router.write(amend_route, amend)
+  router.write(cancel_route, cancel)
   router.write("POST /dramas/:drama/deals/:id/confirm", confirm)
   router.write("POST /dramas/:drama/deals/:id/secure", secure)
   router.write("POST /dramas/:drama/reservations/clear", clear_stale)
@@ -45,9 +55,6 @@ fn reserve(caller: SignedIn<Text>, request: Request, drama: Str, sent: NamedTerm
   }))
 }
 
-// The query of an amendment or a cancellation.
-pub data Awareness is http.Query { sold: Bool = false }
-
 data Amendment is Json { revision: Int, terms: format.Flat<NamedTerms> }
 
 fn amend(
@@ -55,7 +62,7 @@ fn amend(
   request: Request,
   drama: Str,
   id: Str,
-  query: Awareness,
+  query: SoldFlag,
   sent: Amendment,
 ) -> Response {
   // The revision and the flag are the client's. Any that were looked up here would always be right.
@@ -81,7 +88,7 @@ fn cancel(
   request: Request,
   drama: Str,
   id: Str,
-  query: Awareness,
+  query: SoldFlag,
 ) -> Response {
   claim before Schedule.cancel(_, canceled, says_sold) {
     canceled == id and says_sold == query.sold

@@ -62,7 +62,7 @@ fn main() {
         http.coded_errors,
         add_routes,
         store: database.upkeep(),
-        order: StrictWrites {},
+        order: StrictWrites { known: deals.write_parameters },
       )
     })
   }

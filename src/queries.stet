@@ -4,9 +4,13 @@ import error
 import format
 import url
 import server/http { Request }
-import ./deals { Awareness }
 
-pub fn check_names(request: Request, known: [Str]) {
+// The parameters that a query of this type knows.
+pub fn names_in<Q: http.Query>() -> List<Text> {
+  format.names_of<Q, http.InQuery>().map(name => copy name)
+}
+
+pub fn check_names(request: Request, known: [Text]) {
   (_, query) = request.target().cut('?')
   for parameter in url.parse_query(query else "") {
     if not known.has(parameter.name) {
@@ -16,25 +20,22 @@ pub fn check_names(request: Request, known: [Str]) {
   }
 }
 
-const awareness_names: List<Str> = format.names_of<Awareness, http.InQuery>()
-
-// A write that's added later takes no parameters until it has a row here.
-table names_for_write(method: Str, route: Str) -> [Str] {
-  "PUT" or "DELETE" | "/dramas/:drama/deals/:id" => awareness_names
-  _                 | _                          => []
-}
+// The parameters that writes know, by their routes, as in "PUT /notes/:id". One that isn't listed
+// knows none.
+pub type KnownNames = Map<Text, List<Text>>
 
 // The library's usual order of refusals, with a check of the query for every route that isn't a
 // GET.
-pub data StrictWrites {}
+pub data StrictWrites { known: KnownNames }
 
 pub StrictWrites is http.Order<Text> {
   fn answer(self, edit arrived: http.Arrived<Text>, steps: http.OrderSteps<Text>) -> http.Response {
     arrived.require_path()
     route = arrived.require_route()
     if route.method is not "GET" | "HEAD" {
+      // This also refuses an agent on a managers' route.
       if route.needs_caller { arrived.require_caller() }
-      check_names(arrived.request(), names_for_write(route.method, arrived.pattern(route)))
+      check_names(arrived.request(), @known.get("{route.method} {arrived.pattern(route)}") else [])
     }
 
     arrived.run(steps, route)

@@ -1,6 +1,5 @@
 // The route that reports what's safe to sell.
 import error
-import format
 import json { Json }
 import time { Date }
 import server/http { Request, SignedIn }
@@ -8,7 +7,7 @@ import server/verbs { Verbs }
 import ./availability { availability, Kind, Obstacle, Question }
 import ./dates { Period }
 import ./deal { Window, Windows }
-import ./queries { check_names }
+import ./queries { check_names, names_in }
 import ./rights { Language, Medium, NamedRights, Rights, Territory }
 import ./state { database }
 import ./status { shown_status, ShownStatus }
@@ -30,7 +29,7 @@ data Asked is http.Query {
   ignore_reservations: Bool = false,
 }
 
-const known_names: List<Str> = format.names_of<Asked, http.InQuery>()
+const known_names: List<Text> = names_in<Asked>()
 
 fn Asked.question(self, today: Date) -> Question {
   if @territory.is_empty() or @language.is_empty() or @medium.is_empty() {
