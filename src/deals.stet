@@ -118,23 +118,24 @@ fn confirm(
   request: Request,
   drama: Str,
   id: Str,
-  approval: Approval,
+  sent: Approval,
 ) -> Response {
-  database.write(request, manager, (state, _) => state.edit_schedule(drama, schedule => {
-    schedule.confirm(id, approval.revision)
-    http.json_of(200, full_view(schedule, id))
-  }))
+  approve(manager, request, drama, id, schedule => schedule.confirm(id, sent.revision))
 }
 
-fn secure(
+fn secure(manager: Staff<Text>, request: Request, drama: Str, id: Str, sent: Approval) -> Response {
+  approve(manager, request, drama, id, schedule => schedule.secure(id, sent.revision))
+}
+
+fn approve(
   manager: Staff<Text>,
   request: Request,
   drama: Str,
   id: Str,
-  approval: Approval,
+  change: pure fn(edit Schedule) fails Refusal,
 ) -> Response {
   database.write(request, manager, (state, _) => state.edit_schedule(drama, schedule => {
-    schedule.secure(id, approval.revision)
+    change(edit schedule)
     http.json_of(200, full_view(schedule, id))
   }))
 }
