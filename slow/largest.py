@@ -13,54 +13,32 @@ In a third, 999 deals are secured behind one broadcast, and each waits out all o
 
 A fourth has a chain like the first that's only reserved, and is cleared.
 """
-import http.client
-import itertools
-import json
-import os
-import string
-import subprocess
+import pathlib
+import sys
 import time
+
+sys.path.insert(0, str(pathlib.Path(__file__).resolve().parent.parent / "test"))
+from harness import MANAGER, MEDIA, Client, running_server
 
 DEALS = 1000
 HOLDBACKS = 5
-MEDIA = ["broadcast", "pay_tv", "streaming", "home_video", "in_flight"]
-LOGIN = {"name": "meral", "password": "a long password"}
 slowest = {}
-token = ""
 
 
-def start():
-    began = time.monotonic()
-    settings = {"MANAGER_NAME": LOGIN["name"], "MANAGER_PASSWORD": LOGIN["password"]}
-    server = subprocess.Popen(
-        [os.environ["PROGRAM"]], env=os.environ | settings, stdout=subprocess.PIPE
-    )
-    assert server.stdout.readline(), "the server didn't start"
-    slowest["start"] = time.monotonic() - began
-    return server
+def note_time(label, seconds):
+    slowest[label] = max(slowest.get(label, 0), seconds)
 
 
-def send(method, path, body=None):
-    connection = http.client.HTTPConnection("127.0.0.1", int(os.environ["PORT"]), timeout=60)
-    headers = {"content-type": "application/json"}
-    if token:
-        headers["authorization"] = f"Bearer {token}"
-    connection.request(method, path, body and json.dumps(body), headers)
-    response = connection.getresponse()
-    return response.status, response.read()
+def timed(label, *request):
+    reply = manager.call(*request)
+    note_time(label, manager.seconds)
+    return reply
 
 
-def call(label, method, path, body=None):
-    began = time.monotonic()
-    status, reply = send(method, path, body)
-    slowest[label] = max(slowest.get(label, 0), time.monotonic() - began)
-    assert status < 300, (label, status, reply)
-    return reply and json.loads(reply)
-
-
-def accepted_codes(letters, path):
-    codes = map("".join, itertools.product(letters, repeat=2))
-    return [code for code in codes if send("GET", path.format(code))[0] == 200]
+def add_drama(title):
+    drama = manager.add_drama(title)
+    note_time("add a drama", manager.seconds)
+    return drama
 
 
 def terms(number, begins, territories, languages):
@@ -97,15 +75,15 @@ def sell_chain(drama, date, all_rights):
             "finale": {"min_days": 0, "max_days": 0},
             "holdbacks": [holdback] * HOLDBACKS,
         }
-        deal = call("reserve", "POST", drama + "/deals", sent)["id"]
+        deal = timed("reserve", "POST", drama + "/deals", sent)["id"]
         deals.append((f"{drama}/deals/{deal}", sent))
-        call("confirm", "POST", deals[-1][0] + "/confirm", {"revision": 1})
+        timed("confirm", "POST", deals[-1][0] + "/confirm", {"revision": 1})
         begins = {"after": {"deal": deal, "airing": "premiere", "days": 0}}
     return deals
 
 
 def time_a_dispute(territories, languages):
-    drama = "/dramas/" + call("add a drama", "POST", "/dramas", {"title": "Anne"})["id"]
+    drama = add_drama("Anne")
     # The deals of each chain share no rights, but each shares some with every deal of the other.
     early = sell_chain(drama, "2020-01-01", [
         {"territories": territories[i::25], "languages": languages[j::20], "media": MEDIA}
@@ -121,28 +99,28 @@ def time_a_dispute(territories, languages):
     ])
     path, sent = early[0]
     late = {"date": "2020-12-01", "force": True}
-    changed = call("force a dispute", "PUT", path + "/airings/premiere", late)["changed"]
+    changed = timed("force a dispute", "PUT", path + "/airings/premiere", late)["changed"]
     assert [deal["status"] for deal in changed[1:]] == ["disputed"] * (len(early) - 1)
-    call("amend in a dispute", "PUT", path + "?sold=true", sent | {"buyer": "c", "revision": 1})
+    timed("amend in a dispute", "PUT", path + "?sold=true", sent | {"buyer": "c", "revision": 1})
 
 
 def time_secured_deals(territories, languages):
-    drama = "/dramas/" + call("add a drama", "POST", "/dramas", {"title": "Sila"})["id"]
+    drama = add_drama("Sila")
     first = terms(0, {"on": "2020-01-01"}, territories, languages)
     first["holdbacks"] = [first["holdbacks"][0] | {"until": {"event": "finale"}}] * HOLDBACKS
-    deal = call("reserve", "POST", drama + "/deals", first)["id"]
+    deal = timed("reserve", "POST", drama + "/deals", first)["id"]
     path, begins = f"{drama}/deals/{deal}", {"after": {"deal": deal, "airing": "finale", "days": 1}}
-    call("confirm", "POST", path + "/confirm", {"revision": 1})
+    timed("confirm", "POST", path + "/confirm", {"revision": 1})
     for number in range(1, DEALS):
         sent = terms(number, begins, territories, languages)
         sent["rights"]["media"] = ["streaming"]
         sent["holdbacks"][0]["rights"]["media"] = ["pay_tv"]
-        follower = call("reserve", "POST", drama + "/deals", sent)["id"]
-        secured = call("secure", "POST", f"{drama}/deals/{follower}/secure", {"revision": 1})
+        follower = timed("reserve", "POST", drama + "/deals", sent)["id"]
+        secured = timed("secure", "POST", f"{drama}/deals/{follower}/secure", {"revision": 1})
         assert secured["status"] == "secured"
 
     later = first | {"start": {"on": "2020-02-01"}, "revision": 1}
-    amended = call("amend before secured deals", "PUT", path + "?sold=true", later)
+    amended = timed("amend before secured deals", "PUT", path + "?sold=true", later)
     assert [each["reason"] for each in amended["conflicts"]] == ["waited_out"] * (DEALS - 1)
     late = {"date": "2020-03-01", "force": True}
     for label, method, airing, body, status in [
@@ -150,72 +128,76 @@ def time_secured_deals(territories, languages):
         ("record before secured deals", "PUT", "finale", {"date": "2020-04-01"}, "confirmed"),
         ("withdraw before secured deals", "DELETE", "finale", None, "secured"),
     ]:
-        changed = call(label, method, f"{path}/airings/{airing}", body)["changed"]
+        changed = timed(label, method, f"{path}/airings/{airing}", body)["changed"]
         assert [each["status"] for each in changed] == ["confirmed"] + [status] * (DEALS - 1)
-    call("list", "GET", drama + "/deals")
+    timed("list", "GET", drama + "/deals")
     ask = "/availability?territory=all&language=all&medium=streaming&medium=pay_tv&from=2020-01-01"
-    obstacles = call("availability", "GET", drama + ask)["obstacles"]
+    obstacles = timed("availability", "GET", drama + ask)["obstacles"]
     assert [each["after"] for each in obstacles if "after" in each] == [begins["after"]] * HOLDBACKS
 
 
 def time_clearing(territories, languages):
-    drama = "/dramas/" + call("add a drama", "POST", "/dramas", {"title": "Cukur"})["id"]
+    drama = add_drama("Cukur")
     begins = {"on": "2020-01-01"}
     for number in range(DEALS):
         sent = terms(number, begins, territories, languages)
         sent["rights"] |= {"territories": territories, "languages": languages}
-        deal = call("reserve", "POST", drama + "/deals", sent)["id"]
+        deal = timed("reserve", "POST", drama + "/deals", sent)["id"]
         begins = {"after": {"deal": deal, "airing": "premiere", "days": 0}}
 
-    listed = call("list", "GET", drama + "/deals")["deals"]
+    listed = timed("list", "GET", drama + "/deals")["deals"]
     for label, before, canceled in [
         ("clear before a live deal", listed[-1]["dates"]["start"]["latest"], []),
         ("clear", "2026-01-01", listed),
     ]:
-        reply = call(label, "POST", drama + "/reservations/clear", {"before": before})
+        reply = timed(label, "POST", drama + "/reservations/clear", {"before": before})
         assert reply["canceled"] == canceled
 
 
-server = start()
-try:
-    token = call("log in", "POST", "/login", LOGIN)["token"]
-    drama = "/dramas/" + call("add a drama", "POST", "/dramas", {"title": "Ezel"})["id"]
-    ask = drama + "/availability?medium=streaming&from=2020-01-01&"
-    territories = accepted_codes(string.ascii_uppercase, ask + "language=all&territory={}")
-    languages = accepted_codes(string.ascii_lowercase, ask + "territory=all&language={}")
-
+# Returns how many deals are left in it.
+def time_a_chain(drama, territories, languages):
     paths, begins = [], {"on": "2020-01-01"}
     for number in range(DEALS):
         sent = terms(number, begins, territories, languages)
-        deal = call("reserve", "POST", drama + "/deals", sent)["id"]
+        deal = timed("reserve", "POST", drama + "/deals", sent)["id"]
         paths.append(f"{drama}/deals/{deal}")
-        call("confirm", "POST", paths[-1] + "/confirm", {"revision": 1})
+        timed("confirm", "POST", paths[-1] + "/confirm", {"revision": 1})
         begins = {"after": {"deal": deal, "airing": "premiere", "days": 0}}
-    assert send("POST", drama + "/deals", sent)[0] == 409
+    manager.call("POST", drama + "/deals", sent, expect=409)
 
     later = terms(0, {"on": "2020-02-01"}, territories, languages)
-    call("amend", "PUT", paths[0] + "?sold=true", later | {"revision": 1})
+    timed("amend", "PUT", paths[0] + "?sold=true", later | {"revision": 1})
     premiere = paths[0] + "/airings/premiere"
     for label, method, body in [
         ("record", "PUT", {"date": "2020-02-01"}),
         ("force", "PUT", {"date": "2020-03-01", "force": True}),
         ("withdraw", "DELETE", None),
     ]:
-        assert len(call(label, method, premiere, body)["changed"]) == DEALS
-    call("cancel", "DELETE", paths.pop() + "?sold=true")
-    call("show", "GET", paths[-1])
-    report = call("availability", "GET", ask + "territory=all&language=all")
+        assert len(timed(label, method, premiere, body)["changed"]) == DEALS
+    timed("cancel", "DELETE", paths.pop() + "?sold=true")
+    timed("show", "GET", paths[-1])
+    ask = "/availability?territory=all&language=all&medium=streaming&from=2020-01-01"
+    report = timed("availability", "GET", drama + ask)
     assert len(report["obstacles"]) == len(paths) * HOLDBACKS
+    return len(paths)
 
-    server.kill()
-    server.wait()
-    server = start()
-    listed = call("list", "GET", drama + "/deals")["deals"]
-    assert [deal["status"] for deal in listed] == ["confirmed"] * len(paths)
-    time_a_dispute(territories, languages)
-    time_secured_deals(territories, languages)
-    time_clearing(territories, languages)
+
+try:
+    with running_server():
+        manager = Client(MANAGER)
+        note_time("log in", manager.seconds)
+        ezel = add_drama("Ezel")
+        codes = manager.accepted_codes(ezel)
+        left = time_a_chain(ezel, *codes)
+
+    began = time.monotonic()
+    with running_server():
+        note_time("start", time.monotonic() - began)
+        listed = timed("list", "GET", ezel + "/deals")["deals"]
+        assert [deal["status"] for deal in listed] == ["confirmed"] * left
+        time_a_dispute(*codes)
+        time_secured_deals(*codes)
+        time_clearing(*codes)
 finally:
-    server.kill()
     for label, seconds in slowest.items():
         print(f"{label}: {seconds:.3f} s")

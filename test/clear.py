@@ -1,12 +1,9 @@
 #!/usr/bin/env python3
 """Fills a drama with stale reservations, and clears them in the time that README.md gives."""
-import http.client
-import json
-import os
-import subprocess
 import time
 
-MANAGER = {"name": "meral", "password": "a long password"}
+from harness import MANAGER, Client, running_server
+
 NOVA = {
     "buyer": "Nova",
     "rights": {"territories": ["ES"], "languages": ["es"], "media": ["broadcast"]},
@@ -20,37 +17,20 @@ NOVA = {
         "until": {"event": "finale", "days": 90},
     }],
 }
-headers = {"content-type": "application/json"}
 
-
-def call(expected_status, method, path, body=None):
-    connection = http.client.HTTPConnection("127.0.0.1", int(os.environ["PORT"]), timeout=60)
-    connection.request(method, path, body and json.dumps(body), headers)
-    response = connection.getresponse()
-    reply = response.read()
-    assert response.status == expected_status, (method, path, response.status, reply)
-    return json.loads(reply)
-
-
-settings = {"MANAGER_NAME": MANAGER["name"], "MANAGER_PASSWORD": MANAGER["password"]}
-server = subprocess.Popen(
-    [os.environ["PROGRAM"]], env=os.environ | settings, stdout=subprocess.PIPE
-)
-try:
-    assert server.stdout.readline(), "the server didn't start"
-    headers["authorization"] = "Bearer " + call(200, "POST", "/login", MANAGER)["token"]
-    drama = "/dramas/" + call(201, "POST", "/dramas", {"title": "Ezel"})["id"]
+with running_server():
+    manager = Client(MANAGER)
+    drama = manager.add_drama("Ezel")
     for _ in range(1000):
-        call(201, "POST", drama + "/deals", NOVA)
-    assert call(409, "POST", drama + "/deals", NOVA)["error"] == "too_many_deals"
-    listed = call(200, "GET", drama + "/deals")["deals"]
+        manager.call("POST", drama + "/deals", NOVA, expect=201)
+    assert manager.call("POST", drama + "/deals", NOVA, expect=409)["error"] == "too_many_deals"
+    listed = manager.call("GET", drama + "/deals", expect=200)["deals"]
 
+    before = {"before": "2026-03-02"}
     began = time.monotonic()
-    reply = call(200, "POST", drama + "/reservations/clear", {"before": "2026-03-02"})
+    reply = manager.call("POST", drama + "/reservations/clear", before, expect=200)
     seconds = time.monotonic() - began
     print(f"clear: {seconds:.3f} s")
     assert reply == {"canceled": listed} and len(listed) == 1000
     assert seconds < 1
-    call(201, "POST", drama + "/deals", NOVA)
-finally:
-    server.kill()
+    manager.call("POST", drama + "/deals", NOVA, expect=201)

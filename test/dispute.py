@@ -8,48 +8,19 @@ can't be compared by any shortcut.
 
 slow/largest_dispute.sh runs this on a full drama.
 """
-import http.client
 import itertools
-import json
 import os
-import string
-import subprocess
-import time
+
+from harness import MANAGER, MEDIA, Client, running_server
 
 DEALS = int(os.environ.get("DEALS", 600))
-MEDIA = ["broadcast", "pay_tv", "streaming", "home_video", "in_flight"]
-MANAGER = {"name": "meral", "password": "a long password"}
 AGENT = {"name": "ayla", "password": "another long password"}
 
 
-def send(token, method, path, body=None):
-    connection = http.client.HTTPConnection("127.0.0.1", int(os.environ["PORT"]), timeout=60)
-    headers = {"content-type": "application/json"}
-    if token:
-        headers["authorization"] = f"Bearer {token}"
-    connection.request(method, path, body and json.dumps(body), headers)
-    response = connection.getresponse()
-    return response.status, response.read()
-
-
-def call(token, method, path, body=None):
-    status, reply = send(token, method, path, body)
-    assert status < 300, (method, path, status, reply)
-    return json.loads(reply)
-
-
-def timed(label, *request):
-    began = time.monotonic()
-    call(*request)
-    seconds = time.monotonic() - began
-    print(f"{label}: {seconds:.3f} s")
-    return seconds
-
-
-def accepted_codes(letters, query):
-    path = f"{drama}/availability?medium=streaming&{query}="
-    codes = map("".join, itertools.product(letters, repeat=2))
-    return [code for code in codes if send(manager, "GET", path + code)[0] == 200]
+def timed(label, client, *request):
+    client.call(*request)
+    print(f"{label}: {client.seconds:.3f} s")
+    return client.seconds
 
 
 def rights(territories, languages, media=MEDIA):
@@ -72,8 +43,8 @@ def terms(covered, start, days=100, finale=(0, 0), holdbacks=(), buyer="Nova"):
 
 
 def sell(sent):
-    deal = call(manager, "POST", f"{drama}/deals", sent)["id"]
-    call(manager, "POST", f"{drama}/deals/{deal}/confirm", {"revision": 1})
+    deal = manager.call("POST", f"{drama}/deals", sent)["id"]
+    manager.call("POST", f"{drama}/deals/{deal}/confirm", {"revision": 1})
     return deal
 
 
@@ -97,33 +68,27 @@ def amend_reservation(label):
     )
 
 
-settings = {"MANAGER_NAME": MANAGER["name"], "MANAGER_PASSWORD": MANAGER["password"]}
-server = subprocess.Popen(
-    [os.environ["PROGRAM"]], env=os.environ | settings, stdout=subprocess.PIPE
-)
-try:
-    assert server.stdout.readline(), "the server didn't start"
-    manager = call("", "POST", "/login", MANAGER)["token"]
-    call(manager, "POST", "/staff", AGENT | {"job": "agent"})
-    agent = call("", "POST", "/login", AGENT)["token"]
-    drama = "/dramas/" + call(manager, "POST", "/dramas", {"title": "Ezel"})["id"]
-    territories = accepted_codes(string.ascii_uppercase, "language=all&territory")
-    languages = accepted_codes(string.ascii_lowercase, "territory=all&language")
+with running_server():
+    manager = Client(MANAGER)
+    manager.call("POST", "/staff", AGENT | {"job": "agent"})
+    agent = Client(AGENT)
+    drama = manager.add_drama("Ezel")
+    territories, languages = manager.accepted_codes(drama)
 
     spain = rights(["ES"], ["es"])
     first = sell(terms(spain, {"on": "2020-01-01"}, days=400, finale=(50, 300)))
     path = f"{drama}/deals/{first}"
-    call(manager, "PUT", f"{path}/airings/premiere", {"date": "2020-01-01"})
-    call(manager, "PUT", f"{path}/airings/finale", {"date": "2020-10-01"})
+    manager.call("PUT", f"{path}/airings/premiere", {"date": "2020-01-01"})
+    manager.call("PUT", f"{path}/airings/finale", {"date": "2020-10-01"})
     east, west = territories[-100:-50], territories[-50:]
     sell_half({"after": {"deal": first, "airing": "premiere", "days": 0}}, east, west)
     sell_half({"after": {"deal": first, "airing": "finale", "days": 0}}, west, east)
     reserved = terms(spain, {"on": "2050-01-01"})
-    reservation = f"{drama}/deals/" + call(agent, "POST", f"{drama}/deals", reserved)["id"]
+    reservation = f"{drama}/deals/" + agent.call("POST", f"{drama}/deals", reserved)["id"]
     revisions = itertools.count(1)
     usual = amend_reservation("amend a reservation")
 
-    changed = call(manager, "DELETE", f"{path}/airings/finale")["changed"]
+    changed = manager.call("DELETE", f"{path}/airings/finale")["changed"]
     assert [deal["status"] for deal in changed].count("disputed") == DEALS // 2
 
     # An amendment that has nothing to do with the dispute doesn't pay for it.
@@ -131,12 +96,10 @@ try:
 
     # These move hundreds of deals and add no overlap, so every pair has to be compared. They're
     # valid, so they have to be accepted however long that takes.
-    call(manager, "DELETE", f"{path}/airings/premiere")
+    manager.call("DELETE", f"{path}/airings/premiere")
     wider = terms(spain, {"on": "2019-12-31"}, days=400, finale=(52, 302))
     timed("move both halves", manager, "PUT", path + "?sold=true", wider | {"revision": 1})
-    call(manager, "PUT", f"{path}/airings/premiere", {"date": "2019-12-31"})
-    call(manager, "PUT", f"{path}/airings/finale", {"date": "2020-02-21"})
+    manager.call("PUT", f"{path}/airings/premiere", {"date": "2019-12-31"})
+    manager.call("PUT", f"{path}/airings/finale", {"date": "2020-02-21"})
     early = {"date": "2019-12-30", "force": True}
     timed("force one half back", manager, "PUT", f"{path}/airings/premiere", early)
-finally:
-    server.kill()
