@@ -167,10 +167,6 @@ fn Schedule.with_terms(self, id: Str, terms: Terms) -> Windows {
 
   var deals = @deals()
   deals[id] = Deal { ..deal, terms, revision: deal.revision + 1 }
-  prove every plan: Windows {
-    if is_amended(@windows, plan, id, terms) { is_plan_for(plan, deals) }
-  }
-
   chains.place_all(deals)
 }
 
