@@ -41,15 +41,12 @@ The spec has no open questions.
 - A false `from` restarts `GET /dramas` at its first page.
 
 ### Terms and selling
-- Every length and delay is in days, and every deal is exclusive.
-- A deal follows at most one other, which has to be for the same drama and is sold first.
+- A deal follows at most one other, which has to be for the same drama.
 - Terms are refused if the latest agreed finale is after the period, or if a holdback would always
   end before it begins. One that only turns out that way shows an `until` before its `from`, and
   holds nothing back.
-- A holdback's end that leaves out its `days` is on the day of its event.
 - Two holdbacks never conflict.
-- A reservation never expires by itself, and doesn't keep a rival from being sold. The first to be
-  confirmed or secured wins.
+- A reservation never expires by itself.
 - Reservations have no limit for each agent, so one agent can use up a drama's 1,000 deals. Until
   it's canceled, a reservation also blocks any change that would push its dates past 8999.
 - Each holdback is waited out separately, and never through a longer chain. An overlap that's waited
@@ -69,14 +66,12 @@ The spec has no open questions.
 - In a dispute, each overlap that an amendment leaves has to lie inside a single one that the two
   deals had. That refuses a few harmless ones, such as joining two holdbacks that overlap a rival,
   or shortening a period so that its holdback takes days that the period had.
-- A canceled deal is deleted. A deal can't be canceled if another follows it, unless both are
-  cleared in one call.
+- A canceled deal is deleted.
 - A deal that has aired can't be canceled, but its rights can be amended, like its other terms. It
   keeps its recorded airings, even if that puts them in breach.
 
 ### Airings and disputes
-- Airings are only recorded on sold deals, a premiere before its finale, and not before their date
-  has begun somewhere in the world.
+- An airing can't be recorded before its date has begun somewhere in the world.
 - An airing may be recorded before the one that its deal follows. It narrows the deals after it, but
   not those before it or its own start, since one buyer's airing doesn't bind an earlier buyer.
 - Correcting a recorded date takes `force`, even to another day of the agreed range. It shifts the

@@ -1,39 +1,45 @@
 # Drama Licensing Windows
 
-An HTTP service that books exclusive showing periods for television dramas, when a period can start
-a set time after another buyer's premiere or finale. It works out the earliest and latest dates
+This HTTP service keeps a television distributor from selling the same rights twice. Its staff book
+exclusive showing periods for dramas, and a period can start a set time after another buyer's
+premiere or finale, whose date isn't known yet. The service works out the earliest and latest dates
 along those chains, narrows them as airings are recorded, and reports what's safe to sell.
-NOTES.md has the rules, and the questions that the spec leaves open.
+
+## How a sale works
+
+A **deal** gives one buyer some **rights** for a period, such as a year of broadcast in Spain, in
+Spanish. Every deal is exclusive. It can also have **holdbacks**, which are periods when no other
+buyer may show the drama in some way, such as by streaming it.
+
+A deal starts on a fixed date, or it **follows** another deal and starts some days after one of that
+deal's **airings**, which are its premiere and its finale. The contract gives each airing a range of
+days, so a deal that follows one has a range of starts. Its **widest period** runs from its earliest
+start to its latest end, and so has every day that it could turn out to cover.
+
+Sales agents reserve deals, and managers approve them and record airings. A deal has one of four
+statuses, and it's **sold** in any of them but the first.
+
+| Status | What it means |
+|-|-|
+| `reserved` | Someone has asked for it. It may overlap other deals, and doesn't stop their sale. |
+| `confirmed` | A manager approved it, and its widest period was clear of every other sale. |
+| `secured` | A manager approved it. Its widest period overlaps a holdback, but it **waits out** that holdback, since its start is counted from the same airing as the holdback's end, and comes later. |
+| `disputed` | An airing was forced outside its range or withdrawn, and that pushed it into another sale's way. |
 
 ## Running it
+
+Build the server and start it:
 
     stet build
     MANAGER_NAME=meral MANAGER_PASSWORD='a long password' tmp/main
 
-Those two settings create the head manager, who adds the rest of the staff. It listens on `HOST` and
-`PORT` (127.0.0.1:8080), and keeps its data in the folder `DATA` (data/).
-
-Starting with a `MANAGER_NAME` that no account has adds a head manager who can disable every earlier
-one, and whom none of them can disable. That disables nobody by itself. Starting with a name that an
-account already has changes nothing: not its password, its rank or its being disabled.
-
-### If a head manager's account is stolen, or its password is lost
-
-1. Restart the server with a new `MANAGER_PASSWORD`, and a `MANAGER_NAME` that no account has ever
-   had, whatever its capitals. A new password alone does nothing.
-2. Log in with those. If you can't, the log says why: the name may be taken, even by an account that
-   the thief added, or the password may be too weak. Go back to step 1.
-3. Find the old account's `id` in `GET /staff`, and send `DELETE /staff/:id`. That ends its sessions
-   at once, and for good.
-4. Check `GET /staff` for accounts that the thief added, and disable each one, since they still
-   work. The list is in the order that people joined. Any manager can add more, so read it again
-   until it has nobody enabled whom you don't know.
-5. Check the dramas and deals, since nothing that the thief did is undone. A colleague whom they
-   disabled needs a new account, under a new name.
+Those two settings create the **head manager**, who adds the rest of the staff. The server listens
+on `HOST` and `PORT` (127.0.0.1:8080), and keeps its data in the folder `DATA` (data/).
 
 ## An example
 
-In another shell, log in and add a drama:
+This needs bash, curl and Python, and a server that has no dramas yet. In another shell, log in and
+add a drama:
 
 ```sh
 api() { curl -s "127.0.0.1:8080$1" ${TOKEN:+-H "Authorization: Bearer $TOKEN"} "${@:2}"; }
@@ -72,10 +78,10 @@ api $DRAMA/deals --json '{
 }' | field dates  # It starts between 2026-07-09 and 2026-10-07.
 ```
 
-Vix wants to stream it in Spain from the day after the holdback ends. That's only safe from a fixed
-date if it allows for the latest finale, but the report also gives the start that *waits out* the
-holdback. Vix's widest period overlaps the holdback, so the deal can't be confirmed yet. It can be
-*secured*, which keeps rivals out just as well:
+Vix wants to stream it in Spain from the day after the holdback ends. A fixed date is only safe if
+it allows for the latest finale, but the report also gives the start that waits out the holdback.
+Vix's widest period overlaps the holdback, so the deal can't be confirmed yet. It can be secured,
+which keeps rivals out just as well:
 
 ```sh
 SPAIN="$DRAMA/availability?territory=ES&language=es&medium=streaming&from=2026-03-01"
@@ -109,6 +115,9 @@ api "$SPAIN" | field safe                    # from 2027-10-14
 
 ## Routes
 
+Staff are agents and managers. They send the token from `POST /login` with each request, as in the
+example.
+
 | Route | Who | What it does |
 |-|-|-|
 | `POST /login` | anyone | Takes `name` and `password`, and returns a bearer `token` |
@@ -134,71 +143,150 @@ These are under `/dramas/:drama`:
 | `DELETE /deals/:id/airings/:airing` | managers | Withdraws a record that was a mistake |
 | `GET /availability` | staff | Reports the `safe` periods, the `obstacles`, and any airings that are `overdue` |
 
-- **A title** that the catalog already has gets 409 `title_taken`, with that drama's id in the
-  message. So a remake needs its own title, such as "Kara Sevda (2027)". Titles are compared
-  ignoring capitals, spaces at either end, and whether an accented letter was typed as one character
-  or two. I, İ, ı and i count as one letter. Other differences count, so "Diriliş" and "Dirilis" are
-  two dramas. A title is shown as it was typed. Doubles that an earlier release saved keep working,
-  and each still has its own deals, so sell from only one.
-- **Rights** list ISO 3166-1 territories and ISO 639-1 languages, or `all`. The media are
-  `broadcast`, `pay_tv`, `streaming`, `home_video` and `in_flight`.
-- **Periods** include their first and last days. A holdback's ends are counted in `days` from the
-  deal's `start`, `premiere`, `finale` or `end`, and a negative number is before it.
-- **A holdback** binds only other buyers' deals. Two deals have the same buyer when their `buyer`
-  texts are exactly equal, capitals and spaces included. Two exclusive periods conflict whoever
-  bought them, and the report names no buyer, so every holdback counts there.
-- **A deal waits out a holdback** when it starts after an airing of the holdback's own deal, the
-  holdback's `until` counts from that same airing, and the delay is greater than `until`'s `days`.
-  Where nothing else overlaps, the two list each other in `conflicts` as `waited_out`. An amendment
-  that ends the waiting gets `conflict` if both are sold and their widest days still overlap, unless
-  those days were in dispute anyway.
-- **A secured deal** is sold, just as a confirmed one is. It's `secured` while its widest period
-  overlaps a holdback that binds it and that it waits out, and `confirmed` otherwise. Airings and
-  amendments move it between the two, either way, and its revision doesn't rise for that.
-- **An amendment** sends all of the terms, and beside them the `revision` that it replaces. If that
-  isn't the current one, it gets 409 `stale_revision`, so read the deal again. A new reservation
-  takes none, and may leave out `holdbacks`. An amendment that leaves them out gets 400, so send an
-  empty list to remove them.
-- **Amending or canceling a sold deal** takes `sold=true` in the query, whether it's confirmed,
-  secured or disputed. Otherwise it gets 409 `is_sold`, which comes after `not_allowed` and
-  `stale_revision`, and before the schedule's other refusals. So leave the flag out for a deal that
-  you read as reserved, in case it's since been sold. `sold=false` counts as left out. The flag
-  gives an agent no more rights, and makes no difference to a reservation.
-- **Clearing** takes a body such as `{"before": "2026-10-08"}`. A reservation is *stale* if its
-  latest start is earlier than that day, whichever agent made it. A stale one stays if a reservation
-  that isn't stale comes after it in a chain, so amend or cancel that one first. `canceled` has each
-  deal as `GET /deals` showed it just before, and in that order. A `before` that's later than today,
-  in UTC, gets 422 `not_yet_stale`.
-- **A date outside the agreed range** takes `"force": true`, and is shown as `in_breach`. If that,
-  or a withdrawal, pushes a sold deal into another's way, it becomes `disputed`. It still keeps
-  others out, and a manager has to settle it by amending or canceling one, and then confirming or
-  securing it again.
-- **The report** takes one or more each of `territory`, `language` and `medium`, and a day is safe
-  if all of them are free. `from` and `until` default to the next ten years. Reservations count as
-  obstacles unless `ignore_reservations=true`. It assumes that buyers keep to their ranges, so chase
-  an `overdue` airing before relying on it. Any other parameter gets 400 `unknown_name`, with its
-  name in `field`. A holdback that ends by an airing has `after`, which is the start with the least
-  delay that waits it out, unless that's over 100 years. It promises nothing about other obstacles.
-- **A route that isn't a GET** refuses a query parameter that it doesn't know in the same way, and
-  changes nothing. Only amending and canceling know one, which is `sold`. Someone who needs a
-  sign-in and has none still gets 401. The GET routes other than the report ignore what they don't
-  know.
-- **A refusal** is `{"error": code, "message": …}`, and src/refusal.stet lists the schedule's codes.
-  To retry a write safely, send an `idempotency-key` header. If the first reply was over 1 MiB, the
-  retry gets 409 `already_done` in its place.
-- **Limits:** 1,000 deals for a drama, 5 holdbacks for a deal, 100 years for a length or a delay,
-  and dates from 1900 to 8999. At those sizes a change takes up to about 1 s (slow/largest.py), or
-  3 s in the largest dispute (slow/largest_dispute.sh). Other writes wait for it, and it's stopped
-  after 30 s.
+## The rules
+
+NOTES.md lists the rules that must always hold, and the finer points that this section leaves out.
+
+### Titles
+
+Adding a title that the catalog already has gets 409 `title_taken`, with that drama's id in the
+message. So a remake needs its own title, such as "Kara Sevda (2027)".
+
+Titles are compared ignoring capitals, spaces at either end, and whether an accented letter was
+typed as one character or two. I, İ, ı and i count as one letter. Other differences count, so
+"Diriliş" and "Dirilis" are two dramas. A title is shown as it was typed.
+
+If an earlier release saved a title twice, both copies keep working. Each has its own deals, so sell
+from only one.
+
+### A deal's terms
+
+Rights list ISO 3166-1 territories and ISO 639-1 languages, or `all`. The media are `broadcast`,
+`pay_tv`, `streaming`, `home_video` and `in_flight`.
+
+Every length and delay is in days, and a period includes its first and last days. The `premiere` is
+counted from the start, and the `finale` from the premiere. A holdback's `from` and `until` are each
+counted in `days` from the deal's `start`, `premiere`, `finale` or `end`. A negative number is
+before that event, and leaving `days` out means on its day.
+
+A holdback binds only other buyers' deals. Two deals have the same buyer when their `buyer` texts
+are exactly equal, capitals and spaces included. Two exclusive periods conflict whoever bought them.
+
+### Confirming and securing
+
+A manager confirms or secures a deal by sending the `revision` of its terms that they've read.
+Securing gets 409 `conflict` if the deal's widest period overlaps a sold deal's, or if a holdback of
+either could reach the other, which doesn't wait it out. Confirming is stricter, and also refuses a
+deal that would be `secured`. So of two rival reservations, the first to be approved wins. A chain
+has to be sold from its beginning.
+
+A deal waits out a holdback when it starts after an airing of the holdback's own deal, the
+holdback's `until` counts from that same airing, and the delay is greater than `until`'s `days`.
+Where nothing else overlaps, the two list each other in `conflicts` as `waited_out`.
+
+An approved deal is `secured` while its widest period overlaps a holdback that binds it and that it
+waits out, and `confirmed` otherwise. Airings and amendments move it between the two, either way,
+and its revision doesn't rise for that.
+
+### Amending and canceling
+
+An amendment sends all of the terms, and beside them the `revision` that it replaces. If that isn't
+the current one, it gets 409 `stale_revision`, so read the deal again. An amendment that leaves out
+`holdbacks` gets 400, so send an empty list to remove them. A new reservation takes no revision, and
+may leave its holdbacks out.
+
+A deal can't be canceled if it has aired, or while another follows it.
+
+An amendment that stops a deal from waiting out a holdback gets `conflict` if both deals are sold
+and their widest days still overlap, unless those days were in dispute anyway.
+
+Amending or canceling a sold deal takes `sold=true` in the query. Otherwise it gets 409 `is_sold`,
+which comes after `not_allowed` and `stale_revision`, and before the other refusals. So leave the
+flag out for a deal that you read as reserved, in case it's since been sold. `sold=false` counts as
+left out. The flag gives an agent no more rights, and makes no difference to a reservation.
+
+### Airings and disputes
+
+Airings are recorded only on sold deals, and a premiere before its finale. Recording one narrows the
+dates of its deal, and of those that follow it. A date outside the agreed range takes
+`"force": true`, and is shown as `in_breach`.
+
+If a forced or withdrawn airing pushes a sold deal into another's way, that deal becomes `disputed`.
+It still keeps others out. A manager settles the dispute by amending or canceling one of the two,
+and then confirming or securing the disputed deal again.
+
+### The report of what's safe
+
+The report takes one or more each of `territory`, `language` and `medium`, and a day is safe if all
+of them are free. `from` and `until` default to the next ten years. Reservations count as obstacles
+unless you send `ignore_reservations=true`. The report names no buyer, so every holdback counts.
+
+It assumes that buyers keep to their ranges. An airing is `overdue` if its range has passed with
+nothing recorded, so chase those before relying on the report.
+
+A holdback whose end is counted from an airing has `after`, which is the start with the least delay
+that waits it out, unless that's over 100 years. That start promises nothing about other obstacles.
+
+### Clearing stale reservations
+
+Clearing takes a body such as `{"before": "2026-10-08"}`. A reservation is **stale** if its latest
+start is earlier than that day, whichever agent made it. A `before` that's later than today, in UTC,
+gets 422 `not_yet_stale`.
+
+A stale reservation stays if one that isn't stale comes after it in a chain, so amend or cancel that
+one first. `canceled` has each deal as `GET /deals` showed it just before, and in that order.
+
+### Refusals and retries
+
+A refusal is `{"error": code, "message": …}`, and src/refusal.stet lists the codes about deals.
+
+The report and every route that isn't a GET refuse a query parameter that they don't know, and
+change nothing. They answer 400 `unknown_name`, with its name in `field`. The only one that a write
+knows is `sold`, on amending and canceling. Someone who needs a sign-in and has none still gets 401.
+The other GET routes ignore what they don't know.
+
+To retry a write safely, send an `idempotency-key` header. If the first reply was over 1 MiB, the
+retry gets 409 `already_done` in its place.
+
+### Limits
+
+A drama can have 1,000 deals, and a deal can have 5 holdbacks. A length or a delay can be up to 100
+years, and dates run from 1900 to 8999. At those sizes a change takes up to about 1 s
+(slow/largest.py), or 3 s in the largest dispute (slow/largest_dispute.sh). Other writes wait for
+it, and it's stopped after 30 s.
+
+## Head managers
+
+Starting with a `MANAGER_NAME` that no account has adds a head manager who can disable every earlier
+one, and whom none of them can disable. That disables nobody by itself. Starting with a name that an
+account already has changes nothing: not its password, its rank or its being disabled.
+
+### If a head manager's account is stolen, or its password is lost
+
+1. Restart the server with a new `MANAGER_PASSWORD`, and a `MANAGER_NAME` that no account has ever
+   had, whatever its capitals. A new password alone does nothing.
+2. Log in with those. If you can't, the log says why: the name may be taken, even by an account that
+   the thief added, or the password may be too weak. Go back to step 1.
+3. Find the old account's `id` in `GET /staff`, and send `DELETE /staff/:id`. That ends its sessions
+   at once, and for good.
+4. Check `GET /staff` for accounts that the thief added, and disable each one, since they still
+   work. The list is in the order that people joined. Any manager can add more, so read it again
+   until it has nobody enabled whom you don't know.
+5. Check the dramas and deals, since nothing that the thief did is undone. A colleague whom they
+   disabled needs a new account, under a new name.
 
 ## What's proved, and what's tested
 
-A *schedule* is one drama's deals, and a deal is *sold* if it's confirmed, secured or disputed. An
-overlap that's waited out isn't a conflict. What's said of real days assumes that each airing that
-isn't recorded falls in its agreed range, even if it's overdue. It's about the days that a deal
-licenses or holds back, so it doesn't cover a buyer who airs outside its own period.
+`stet prove` proves the rules in the first three lists below for every input, and
+`stet test --scripts` runs the tests. The scripts in slow/ are run by hand.
 
-Proved, for every schedule that the server can hold:
+A **schedule** is one drama's deals. An overlap that's waited out isn't a conflict. What's said of
+real days assumes that each airing that isn't recorded falls in its agreed range, even if it's
+overdue. It's about the days that a deal licenses or holds back, so it doesn't cover a buyer who
+airs outside its own period.
+
+### Proved for every schedule that the server can hold
+
 - Two deals that are each confirmed or secured never license the same rights on the same day. Nor
   does one license what the other holds back, unless they have the same buyer.
 - A confirmed deal's widest period avoids the widest period of every other confirmed or secured deal
@@ -232,7 +320,10 @@ Proved, for every schedule that the server can hold:
 - Clearing never cancels or changes a sold deal, or a reservation that could still start on or after
   `before`. The list of canceled deals names each one that's gone, once, and no other.
 
-Proved about what a schedule accepts, once a request has been read and allowed:
+### Proved about what a schedule accepts
+
+These apply once a request has been read and allowed.
+
 - A reservation with valid terms is accepted unless the drama is full, the deal that it follows is
   missing or its dates leave the calendar.
 - A holdback is refused as backward exactly when no airings in the agreed ranges would give it a
@@ -252,7 +343,8 @@ Proved about what a schedule accepts, once a request has been read and allowed:
 - Two sold deals that conflict already don't stop it, if they keep their rights and holdbacks, get
   no wider dates, don't go from one buyer to two, and still wait out the holdbacks that they did.
 
-Proved for every route, including any that's added later:
+### Proved for every route, including any that's added later
+
 - Only a manager changes the catalog, confirms or secures a deal, records an airing, or changes,
   moves or cancels a sold deal. An agent changes only their own reservations, though a colleague's
   that follows one moves with it. Each write checks this too.
@@ -260,22 +352,27 @@ Proved for every route, including any that's added later:
   spellings count as the same title is only tested.
 - Every route but `POST /login` and `GET /healthz` needs a sign-in.
 
-Where the proofs stop: the first two lists are about a schedule and its terms, and not about the
-HTTP requests that lead to them. So a route that refused everyone, or showed a wrong answer, would
-only be caught by tests. The proofs take the word of Stet's libraries for the store and for who is
-signed in, and say nothing of a request that panics or runs out of time, which saves nothing.
+### Where the proofs stop
 
-Only tested:
-- That the contracts also allow each day between the earliest and the latest, just when an airing
-  disputes a deal that overlapped already, and which other amendments a dispute allows, such as a
-  change of buyer. Those are compared with a model that lists every outcome of five short deals,
-  valid or not (src/model.tests).
-- Finding whether the deal that another follows is sold, so that a chain is sold from its beginning.
-- Reading requests. That includes which terms and codes are valid, that the report and the writes
-  skip no parameter, whether a request leaves out `holdbacks` or says `sold`, whether an airing is
-  forced or is refused as still to come, and which day is today.
-- Writing replies. That includes which refusal is given, the order and details of `canceled`, and
-  the `obstacles`, `after`, `conflicts`, `changed`, `in_breach` and `overdue` fields.
-- Signing in, who is made a manager or a head manager, who may add or disable staff, that staff are
-  let in to do what they may, and that an agent can't clear even their own reservations.
-- Simultaneous requests, surviving crashes and disk faults, and finishing in time.
+The first two lists are about a schedule and its terms, and not about the HTTP requests that lead to
+them. So a route that refused everyone, or showed a wrong answer, would only be caught by tests. The
+proofs take the word of Stet's libraries for the store and for who is signed in, and say nothing of
+a request that panics or runs out of time, which saves nothing.
+
+### Only tested
+
+- A model that lists every outcome of five short deals, valid or not, checks three more things
+  (src/model.tests). They are that the contracts allow each day between the earliest and the latest,
+  just when an airing disputes a deal that overlapped already, and which other amendments a dispute
+  allows, such as a change of buyer.
+- The rule that a chain is sold from its beginning rests on finding whether the deal that another
+  follows is sold, and that's only tested.
+- Reading requests is only tested. That includes which terms and codes are valid, that the report
+  and the writes skip no parameter, whether a request leaves out `holdbacks` or says `sold`, whether
+  an airing is forced or is refused as still to come, and which day is today.
+- So is writing replies. That includes which refusal is given, the order and details of `canceled`,
+  and the `obstacles`, `after`, `conflicts`, `changed`, `in_breach` and `overdue` fields.
+- Tests cover signing in, who is made a manager or a head manager, who may add or disable staff,
+  that staff are let in to do what they may, and that an agent can't clear even their own
+  reservations.
+- They also cover simultaneous requests, surviving crashes and disk faults, and finishing in time.
