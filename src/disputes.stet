@@ -71,16 +71,7 @@ pub fn with_disputes(before: Windows, after: Windows) -> Windows {
   }
 
   claim if is_conflict_free(before) { is_conflict_free(result) } by {
-    prove every a, first in result {
-      every b, second in result {
-        first.deal.status is not :approved
-          or second.deal.status is not :approved
-          or a == b
-          or not blocks(Entry(a, first), second)
-      }
-    } by {
-      others_stay_apart(before, after, a, b, first, second)
-    }
+    undisputed_stay_apart(before, after, result)
   }
 
   claim disputes_have_cause(before, result) by { every_dispute_has_cause(before, after, result) }
@@ -92,6 +83,29 @@ pub fn with_disputes(before: Windows, after: Windows) -> Windows {
   }
 
   windows
+}
+
+// As a step of `with_disputes`, this is only found by the prover's longer search.
+proof fn undisputed_stay_apart(before: Windows, after: Windows, marked: Windows) {
+  require has_same_deals(before, after), is_conflict_free(before)
+  require every id: Text { marked.has(id) == after.has(id) }
+  require every id, now in after {
+    status = if is_pushed(id, before, after) { Status.disputed } else { now.deal.status }
+    identical(marked[id], Window { ..now, deal: Deal { ..now.deal, status } })
+  }
+
+  claim is_conflict_free(marked)
+
+  prove every a, first in marked {
+    every b, second in marked {
+      first.deal.status is not :approved
+        or second.deal.status is not :approved
+        or a == b
+        or not blocks(Entry(a, first), second)
+    }
+  } by {
+    others_stay_apart(before, after, a, b, first, second)
+  }
 }
 
 // Two deals that didn't conflict still don't, unless one of them was pushed.
